@@ -1,0 +1,19 @@
+const sample =
+  `{"id":"g-1","donor":"ann","cents":2500,"given_at":"2027-03-01T21:00:00+01:00","tv":2}`
+
+test "a donation needs no region or first_time, and may have other fields" {
+  donation = parse(sample)
+  expect donation.id == "g-1" and donation.donor == "ann" and donation.cents == 2500
+  expect "{donation.given_at}" == "2027-03-01T20:00:00.000Z"
+  expect donation.region is none and not donation.first_time
+}
+
+test "an amount has to be a whole number of cents, in range" {
+  cents = each("0", "-5", "25.5", "10000000001", "9223372036854775808", `"25"`)
+  expect parse(sample.replace("2500", cents)) fails json.Error { path: "cents", .. }
+}
+
+test "an id can't reach another path or header" {
+  id = each("", "..", "a/b", "a b", `a\r\nb`, "é")
+  expect parse(sample.replace("g-1", id)) fails json.Error { path: "id", .. }
+}
