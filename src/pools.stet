@@ -1,7 +1,12 @@
 // One sponsor's money, shared among gifts in the order that they arrived.
 //
 // A gift's share depends on every gift before it, but a pool doesn't go over them again when a
-// payment settles. It keeps a mark where the money runs out, which a failure moves forward.
+// payment settles. It keeps two marks in the queue, and each passes a gift at most once each way:
+//
+//     | met in full | waiting for freed money | out of reach, whatever fails |
+//                   ^ covered                 ^ reach
+//
+// A failed payment moves `covered` to the right, and a cleared one moves `reach` to the left.
 import ./donations { Cents }
 
 pub type Payment = pending | cleared | failed
@@ -14,6 +19,10 @@ pub fn live_cents(request: Request) -> Cents {
   if request.payment is :failed { 0 } else { request.cents }
 }
 
+pub fn cleared_cents(request: Request) -> Cents {
+  if request.payment is :cleared { request.cents } else { 0 }
+}
+
 // The rule of the appeal: a gift that hasn't failed gets what it asks for, as far as the earlier
 // gifts that haven't failed leave enough.
 pub spec fn fair_share(cap: Int, requests: [Request], at: Int) -> Int {
@@ -24,18 +33,64 @@ pub spec fn fair_share(cap: Int, requests: [Request], at: Int) -> Int {
   min(asked, max(cap - taken, 0))
 }
 
-// A number of requests from the start of the list, and a total over them.
-data Mark { size: Size = 0, cents: Cents = 0 }
+// A cleared gift's share is final if it would be no larger even if every pending payment failed.
+pub spec fn is_final(cap: Int, requests: [Request], at: Int) -> Bool {
+  require 0 <= at < requests.size
+
+  best_share = min(requests[at].cents, max(cap - requests[..at].sum(cleared_cents), 0))
+  requests[at].payment is :cleared and fair_share(cap, requests, at) == best_share
+}
+
+// Whether a queue could come to look like `later`, as payments settle and more gifts arrive.
+pub spec fn could_become(requests: [Request], later: [Request]) -> Bool {
+  requests.size <= later.size and every at, request in requests {
+    later[at].cents == request.cents
+      and (request.payment is :pending or later[at].payment == request.payment)
+  }
+}
+
+// A number of requests from the front of the queue, and their totals.
+data Mark { size: Size = 0, live: Cents = 0, cleared: Cents = 0 }
+
+spec fn Mark.is_true_of(self, requests: [Request]) -> Bool {
+  @size <= requests.size
+    and @live == requests[..@size].sum(live_cents)
+    and @cleared == requests[..@size].sum(cleared_cents)
+}
+
+fn Mark.step_forward(edit self, request: Request) {
+  @size += 1
+  @live += live_cents(request)
+  @cleared += cleared_cents(request)
+}
+
+fn Mark.step_back(edit self, request: Request) {
+  @size -= 1
+  @live -= live_cents(request)
+  @cleared -= cleared_cents(request)
+}
+
+fn Mark.note_settled(edit self, at: Size, cents: Cents, outcome: Outcome) {
+  if at >= @size { return }
+  if outcome is :cleared { @cleared += cents } else { @live -= cents }
+}
 
 pub type Pool {
   pub readonly cap: Cents,
   pub readonly requests: List<Request> = [],
-  covered: Mark = Mark {},  // These requests are met in full, and the next one isn't.
+  covered: Mark = Mark {},
+  reach: Mark = Mark {},
 }
-  claim @covered.size <= @requests.size
-  claim @covered.cents == @requests[..@covered.size].sum(live_cents) <= @cap
+  claim @covered.is_true_of(@requests) and @reach.is_true_of(@requests)
+
+  // `covered` is as far on as the cap allows.
+  claim @covered.live <= @cap
   claim @covered.size == @requests.size
-    or @covered.cents + live_cents(@requests[@covered.size]) > @cap
+    or @covered.live + live_cents(@requests[@covered.size]) > @cap
+
+  // `reach` is the first place where cleared gifts have used up the cap, or else the end.
+  claim @reach.size == @requests.size or @reach.cleared >= @cap
+  claim @reach.size == 0 or @reach.cleared - cleared_cents(@requests[@reach.size - 1]) < @cap
 
 pub fn Pool.new(cap: Cents) -> Pool {
   claim result.cap == cap and result.requests.is_empty()
@@ -48,11 +103,14 @@ pub fn Pool.add(edit self, cents: Cents) {
   claim @cap == old @cap
   claim @requests == old @requests + [Request { cents, payment: :pending }]
 
-  @requests.push(Request { cents, payment: :pending })
+  request = Request { cents, payment: :pending }
+  @requests.push(request)
+  if @reach.cleared < @cap { @reach.step_forward(request) }
   cover_more(edit @covered, @requests, @cap)
 }
 
-pub fn Pool.settle(edit self, at: Size, outcome: Outcome) {
+// Returns the positions of the gifts whose shares this may have made final.
+pub fn Pool.settle(edit self, at: Size, outcome: Outcome) -> List<Size> {
   require at < @requests.size and @requests[at].payment is :pending
   claim @cap == old @cap
   claim @requests == (old @requests).with_item_at(at, Request {
@@ -60,21 +118,55 @@ pub fn Pool.settle(edit self, at: Size, outcome: Outcome) {
     payment: outcome,
   })
 
+  claim every position in result { position < @requests.size }
+  claim every position in 0..@requests.size {
+    if is_final(@cap, @requests, position) and not is_final(@cap, old @requests, position) {
+      result.has(position)
+    }
+  }
+
+  proof marks_show_finality(self)
+  (covered_before, reach_before) = (@covered.size, @reach.size)
   @requests[at].payment = outcome
-  if outcome is :failed and at < @covered.size { @covered.cents -= @requests[at].cents }
+  @covered.note_settled(at, @requests[at].cents, outcome)
+  @reach.note_settled(at, @requests[at].cents, outcome)
   cover_more(edit @covered, @requests, @cap)
+  shorten_reach(edit @reach, @requests, @cap)
+  proof marks_show_finality(self)
+
+  [at]
+    + positions(covered_before, min(@covered.size + 1, @requests.size))
+    + positions(@reach.size, reach_before)
+}
+
+fn positions(from: Size, to: Size) -> List<Size> {
+  proved require from <= to
+  claim every position in result { from <= position < to }
+  claim every position in from..to { result.has(position) }
+
+  List.filled_by(to - from, offset => from + offset)
 }
 
 // Gives the money that's free to the next requests, for as long as it meets them in full.
 fn cover_more(edit covered: Mark, requests: [Request], cap: Cents) {
-  proved require covered.size <= requests.size
-  proved require covered.cents == requests[..covered.size].sum(live_cents) <= cap
-  claim old covered.size <= covered.size <= requests.size
-  claim covered.cents == requests[..covered.size].sum(live_cents) <= cap
-  claim covered.size == requests.size or covered.cents + live_cents(requests[covered.size]) > cap
+  proved require covered.is_true_of(requests) and covered.live <= cap
+  claim covered.is_true_of(requests) and covered.live <= cap and covered.size >= old covered.size
+  claim covered.size == requests.size or covered.live + live_cents(requests[covered.size]) > cap
 
-  while requests.get(covered.size) is some(next) and live_cents(next) <= cap - covered.cents {
-    covered = Mark { size: covered.size + 1, cents: covered.cents + live_cents(next) }
+  while requests.get(covered.size) is some(next) and live_cents(next) <= cap - covered.live {
+    covered.step_forward(next)
+  }
+}
+
+// Leaves out the last requests, for as long as the cleared gifts before them use up the cap.
+fn shorten_reach(edit reach: Mark, requests: [Request], cap: Cents) {
+  proved require reach.is_true_of(requests)
+  claim reach.is_true_of(requests) and reach.size <= old reach.size
+  claim reach == old reach or reach.cleared >= cap
+  claim reach.size == 0 or reach.cleared - cleared_cents(requests[reach.size - 1]) < cap
+
+  while requests.get(reach.size - 1) is some(last) and reach.cleared - cleared_cents(last) >= cap {
+    reach.step_back(last)
   }
 }
 
@@ -84,7 +176,28 @@ pub fn Pool.share(self, at: Size) -> Cents {
   claim result == fair_share(@cap, @requests, at)
 
   if at < @covered.size { return live_cents(@requests[at]) }
-  if at == @covered.size { @cap - @covered.cents } else { 0 }
+  if at == @covered.size { @cap - @covered.live } else { 0 }
+}
+
+// Returns true if a gift has cleared, and no pending payment can change its share.
+pub fn Pool.has_final_share(self, at: Size) -> Bool {
+  require at < @requests.size
+  claim result == is_final(@cap, @requests, at)
+
+  request = @requests[at]
+  if request.payment is not :cleared { return false }
+  if request.cents == 0 or at < @covered.size or at >= @reach.size { return true }
+
+  // The gift that takes the last of the money gets more if anything before it can still fail.
+  at == @covered.size and @covered.live == @covered.cleared
+}
+
+// Returns what the sponsor pays even if every pending payment fails. That can be more than the
+// final shares come to, since it may not be known yet which gifts the money will go to.
+pub fn Pool.certain(self) -> Cents {
+  claim result == certain_total(@cap, @requests)
+
+  min(@reach.cleared, @cap)
 }
 
 // Returns all the money that's set aside, which is what the sponsor pays if nothing else fails.
@@ -93,11 +206,15 @@ pub fn Pool.committed(self) -> Cents {
   claim result <= @cap
 
   proof shares_add_up(@cap, @requests, @requests.size)
-  if @covered.size == @requests.size { @covered.cents } else { @cap }
+  if @covered.size == @requests.size { @covered.live } else { @cap }
 }
 
 pub spec fn total_of_shares(cap: Int, requests: [Request]) -> Int {
   range_list(0, requests.size).sum(at => fair_share(cap, requests, at))
+}
+
+pub spec fn certain_total(cap: Int, requests: [Request]) -> Int {
+  min(cap, requests.sum(cleared_cents))
 }
 
 // The shares never come to more than the cap, and none of it is held back while a gift goes short.
@@ -107,4 +224,43 @@ pub proof fn shares_add_up(cap: Int, requests: [Request], count: Int) {
     == min(cap, requests[..count].sum(live_cents))
 
   if count > 0 { shares_add_up(cap, requests, count - 1) }
+}
+
+// A share that's final stays just as it is, however the pending payments turn out.
+pub proof fn final_share_stands(cap: Int, requests: [Request], later: [Request], at: Int) {
+  require 0 <= at < requests.size and is_final(cap, requests, at) and could_become(requests, later)
+  claim fair_share(cap, later, at) == fair_share(cap, requests, at)
+  claim is_final(cap, later, at)
+
+  totals_close_in(requests, later, at)
+}
+
+// Certain money is paid however the pending payments turn out, and its total never goes down.
+pub proof fn certain_money_stands(cap: Int, requests: [Request], later: [Request]) {
+  require cap >= 0 and could_become(requests, later)
+  claim certain_total(cap, requests) <= certain_total(cap, later) <= total_of_shares(cap, later)
+
+  totals_close_in(requests, later, requests.size)
+  shares_add_up(cap, later, later.size)
+}
+
+proof fn totals_close_in(requests: [Request], later: [Request], count: Int) {
+  require 0 <= count <= requests.size and could_become(requests, later)
+  claim requests[..count].sum(cleared_cents)
+    <= later[..count].sum(cleared_cents)
+    <= later[..count].sum(live_cents)
+    <= requests[..count].sum(live_cents)
+
+  if count > 0 { totals_close_in(requests, later, count - 1) }
+}
+
+proof fn marks_show_finality(pool: Pool) {
+  claim every at, request in pool.requests {
+    is_final(pool.cap, pool.requests, at)
+      == (request.payment is :cleared
+        and (request.cents == 0
+          or at < pool.covered.size
+          or at >= pool.reach.size
+          or (at == pool.covered.size and pool.covered.live == pool.covered.cleared)))
+  }
 }
