@@ -120,8 +120,10 @@ pub fn Pool.settle(edit self, at: Size, outcome: Outcome) -> List<Size> {
 
   claim every position in result { position < @requests.size }
   claim every position in 0..@requests.size {
-    if is_final(@cap, @requests, position) and not is_final(@cap, old @requests, position) {
-      result.has(position)
+    if is_final(@cap, old @requests, position) {
+      is_final(@cap, @requests, position)
+    } else {
+      result.has(position) or not is_final(@cap, @requests, position)
     }
   }
 

@@ -1,0 +1,200 @@
+// The state of an appeal: its gifts in arrival order, and what each sponsor matches. It uses no
+// ports, so the same donations and outcomes always give the same appeal.
+import ./donations { Cents, Donation }
+import ./pools { Outcome, Payment, Pool, Request, fair_share }
+import ./sponsors { Sponsor }
+
+pub data Gift {
+  donation: Donation,
+  payment: Payment = :pending,
+  is_final: Bool = false,  // It has cleared, and no pending payment can change any of its matches.
+}
+
+pub data Fund { sponsor: Sponsor, pool: Pool }
+
+// Whether a fund has its sponsor's cap, and queues each gift for what the sponsor promised it.
+pub spec fn Fund.queues(self, gifts: [Gift]) -> Bool {
+  @pool.cap == @sponsor.cap_cents
+    and @pool.requests.size == gifts.size
+    and every at, gift in gifts {
+      @pool.requests[at].cents == @sponsor.promise(gift.donation)
+        and @pool.requests[at].payment == gift.payment
+    }
+}
+
+pub spec fn is_final(funds: [Fund], gifts: [Gift], at: Int) -> Bool {
+  require 0 <= at < gifts.size, every fund in funds { at < fund.pool.requests.size }
+
+  gifts[at].payment is :cleared
+    and every fund in funds { pools.is_final(fund.pool.cap, fund.pool.requests, at) }
+}
+
+pub type Appeal {
+  pub readonly funds: List<Fund>,
+  pub readonly gifts: List<Gift> = [],
+  positions: Map<Text, Size> = Map(),
+}
+  claim every fund in @funds { fund.queues(@gifts) }
+  claim every at, gift in @gifts { gift.is_final == is_final(@funds, @gifts, at) }
+
+  // No two gifts have the same id.
+  claim every at, gift in @gifts { @positions.get(gift.donation.id) == at }
+  claim every id, at in @positions { at < @gifts.size and @gifts[at].donation.id == id }
+
+pub fn Appeal.new(backers: [Sponsor]) -> Appeal {
+  claim result.gifts.is_empty() and result.funds.map(fund => fund.sponsor) == backers
+
+  Appeal { funds: backers.map(sponsor => Fund { sponsor, pool: Pool.new(sponsor.cap_cents) }) }
+}
+
+pub type Arrival =
+  | added(at: Size)
+  | repeated     // The same donation has arrived before.
+  | conflicting  // Another donation has its id.
+
+// Puts a new donation at the back of every sponsor's queue.
+pub fn Appeal.add(edit self, donation: Donation) -> Arrival {
+  claim (result is :added(_)) == not (old @gifts).any(gift => gift.donation.id == donation.id)
+  claim if result is :added(at) {
+    at == old @gifts.size and @gifts == old @gifts + [Gift { donation }]
+  } else {
+    identical(self, old self)
+  }
+
+  claim moves_on(old @funds, @funds)
+
+  if @positions.get(donation.id) is some(earlier) {
+    return if @gifts[earlier].donation == donation { :repeated } else { :conflicting }
+  }
+
+  at = @gifts.size
+  for edit fund in @funds { fund.pool.add(fund.sponsor.promise(donation)) }
+  @positions[donation.id] = at
+  @gifts.push(Gift { donation })
+  :added(at)
+}
+
+// Records how a payment ended, and returns the positions of the gifts that this made final.
+pub fn Appeal.settle(edit self, at: Size, outcome: Outcome) -> List<Size> {
+  require at < @gifts.size and @gifts[at].payment is :pending
+  claim @gifts.size == old @gifts.size and every position, gift in @gifts {
+    gift.donation == (old @gifts)[position].donation
+      and gift.payment == if position == at { outcome } else { (old @gifts)[position].payment }
+  }
+
+  claim moves_on(old @funds, @funds)
+  claim every position in result { position < @gifts.size }
+  claim every position, gift in @gifts {
+    result.count_of(position)
+      == if gift.is_final and not (old @gifts)[position].is_final { 1 } else { 0 }
+  }
+
+  @gifts[at].payment = outcome
+  affected = settle_in_each(edit @funds, at, outcome)
+  prove every fund in @funds { fund.queues(@gifts) }
+  prove every position, gift in old @gifts {
+    if gift.is_final { is_final(@funds, @gifts, position) }
+  }
+
+  prove every position, gift in old @gifts {
+    if is_final(@funds, @gifts, position) { gift.is_final or affected.has(position) }
+  }
+
+  mark_final(edit @gifts, @funds, affected)
+}
+
+// Returns the positions of the gifts that may have become final, in order.
+fn settle_in_each(edit funds: List<Fund>, at: Size, outcome: Outcome) -> List<Size> {
+  proved require every fund in funds {
+    at < fund.pool.requests.size and fund.pool.requests[at].payment is :pending
+  }
+
+  claim funds.size == old funds.size
+  claim every index, fund in funds { fund.has_settled((old funds)[index], at, outcome, result) }
+  claim result.has(at)
+  claim every position in result {
+    position == at or any fund in funds { position < fund.pool.requests.size }
+  }
+
+  var affected: List<Size> = [at]
+  for index in 0..funds.size {
+    invariant funds.size == old funds.size and affected.has(at)
+    invariant every done in 0..index {
+      funds[done].has_settled((old funds)[done], at, outcome, affected)
+    }
+
+    invariant every left in index..funds.size { identical(funds[left], (old funds)[left]) }
+
+    affected.append(funds[index].pool.settle(at, outcome))
+  }
+
+  affected.sort()
+  affected
+}
+
+// Marks those of the candidates that have become final, and returns them.
+fn mark_final(edit gifts: List<Gift>, funds: [Fund], candidates: [Size]) -> List<Size> {
+  proved require every fund in funds { fund.pool.requests.size == gifts.size }
+  proved require every at in candidates { at < gifts.size }
+  claim gifts.size == old gifts.size and every at in result { at < gifts.size }
+  claim every at, gift in gifts {
+    gift.donation == (old gifts)[at].donation and gift.payment == (old gifts)[at].payment
+  }
+
+  claim every at, gift in old gifts {
+    gifts[at].is_final == (gift.is_final or (candidates.has(at) and is_final(funds, old gifts, at)))
+  }
+
+  claim every at, gift in gifts {
+    result.count_of(at) == if gift.is_final and not (old gifts)[at].is_final { 1 } else { 0 }
+  }
+
+  var marked = List<Size>()
+  for at in candidates {
+    if gifts[at].is_final or gifts[at].payment is not :cleared { continue }
+    if funds.all(fund => fund.pool.has_final_share(at)) {
+      gifts[at].is_final = true
+      marked.push(at)
+    }
+  }
+
+  marked
+}
+
+spec fn Fund.has_settled(self, before: Fund, at: Int, outcome: Outcome, affected: [Size]) -> Bool {
+  (now, earlier) = (@pool.requests, before.pool.requests)
+  @sponsor == before.sponsor
+    and @pool.cap == before.pool.cap
+    and 0 <= at < earlier.size
+    and now == earlier.with_item_at(at, Request { cents: earlier[at].cents, payment: outcome })
+    and every position in 0..now.size {
+      if pools.is_final(@pool.cap, earlier, position) {
+        pools.is_final(@pool.cap, now, position)
+      } else {
+        affected.has(position) or not pools.is_final(@pool.cap, now, position)
+      }
+    }
+}
+
+// Whether the sponsors are the same, and their queues have only grown or had payments settle. The
+// lemmas in pools.stet say what such a change can't undo.
+pub spec fn moves_on(funds: [Fund], later: [Fund]) -> Bool {
+  funds.size == later.size and every index, fund in funds {
+    later[index].sponsor == fund.sponsor
+      and pools.could_become(fund.pool.requests, later[index].pool.requests)
+  }
+}
+
+// Two appeals that have the same gifts, with the same outcomes, match them alike. So it doesn't
+// matter in which order their payments settled.
+pub proof fn only_outcomes_matter(first: Appeal, second: Appeal, index: Size, at: Size) {
+  require first.gifts.size == second.gifts.size and at < first.gifts.size
+  require every position, gift in first.gifts {
+    gift.donation == second.gifts[position].donation
+      and gift.payment == second.gifts[position].payment
+  }
+
+  require index < first.funds.size and index < second.funds.size
+  require first.funds[index].sponsor == second.funds[index].sponsor
+  claim first.funds[index].pool.share(at) == second.funds[index].pool.share(at)
+}

@@ -1,0 +1,125 @@
+import ./sponsors { Offer }
+
+fn donation(id: donations.GiftId, cents: donations.GiftCents, region: Str = "South") -> Donation {
+  Donation { id, donor: "ann", cents, given_at: Moment.epoch(), region }
+}
+
+// Acme matches everything, and Borealis doubles gifts from the North.
+fn appeal_with(acme_cap: sponsors.Cap, borealis_cap: sponsors.Cap) -> Appeal {
+  northern = Offer { percent: 200, regions: ["North"] }
+  Appeal.new([
+    Sponsor { name: "Acme", cap_cents: acme_cap, offers: [Offer {}] },
+    Sponsor { name: "Borealis", cap_cents: borealis_cap, offers: [northern] },
+  ])
+}
+
+fn Appeal.shares(self, at: Size) -> List<Int> { @funds.map(fund => Int(fund.pool.share(at))) }
+
+test "a donation is counted once, and its id can't be used for another" {
+  var appeal = appeal_with(100, 100)
+  expect appeal.add(donation("a", 10)) == :added(0)
+  expect appeal.add(donation("a", 10)) == :repeated
+  expect appeal.add(donation("a", 11)) == :conflicting
+  expect appeal.gifts == [Gift { donation: donation("a", 10) }]
+}
+
+test "a gift is final only when it is with every sponsor" {
+  var appeal = appeal_with(1000, 100)
+  _ = appeal.add(donation("a", 40, "North"))
+  _ = appeal.add(donation("b", 30, "North"))
+  _ = appeal.add(donation("c", 30))
+  expect appeal.settle(1, :cleared) == [] and appeal.shares(1) == [30, 20]
+  expect appeal.settle(2, :cleared) == [2] and appeal.shares(2) == [30, 0]
+  expect appeal.settle(0, :failed) == [1] and appeal.shares(1) == [30, 60]
+}
+
+test "with no sponsors, a gift is final as soon as it clears" {
+  var appeal = Appeal.new([])
+  _ = appeal.add(donation("a", 40))
+  _ = appeal.add(donation("b", 40))
+  expect appeal.settle(1, :cleared) == [1] and appeal.settle(0, :failed) == []
+}
+
+// ## A slow model, which tries every way that the pending payments could end
+
+type SmallCents = Int where 1 <= it <= 6
+type SmallCap = Int where 0 <= it <= 15
+type Pledge { cents: SmallCents, is_northern: Bool, clears: Bool, delay: u8 }
+type Pledges = List<Pledge> where it.size <= 6
+
+// Returns each gift's matches from Acme and Borealis, if just these payments clear.
+fn model_matches(caps: [Int], pledges: [Pledge], clears: [Bool]) -> List<List<Int>> {
+  var acme_left = caps[0], borealis_left = caps[1], matches = List<List<Int>>()
+  for at, pledge in pledges {
+    acme = if clears[at] { min(pledge.cents, acme_left) } else { 0 }
+    borealis = if clears[at] and pledge.is_northern {
+      min(2 * pledge.cents, borealis_left)
+    } else {
+      0
+    }
+
+    acme_left -= acme
+    borealis_left -= borealis
+    matches.push([acme, borealis])
+  }
+
+  matches
+}
+
+fn possible_endings(pledges: [Pledge], is_settled: [Bool]) -> List<List<Bool>> {
+  var endings: List<List<Bool>> = [[]]
+  for at, pledge in pledges {
+    choices: List<Bool> = if is_settled[at] { [pledge.clears] } else { [true, false] }
+    endings = endings.flat_map(ending => choices.map(choice => ending + [choice]))
+  }
+
+  endings
+}
+
+fn expect_agreement(appeal: Appeal, pledges: [Pledge], is_settled: [Bool], announced: [Size]) {
+  caps = appeal.funds.map(fund => Int(fund.sponsor.cap_cents))
+  futures =
+    possible_endings(pledges, is_settled).map(ending => model_matches(caps, pledges, ending))
+  for at, pledge in pledges {
+    // In the first future, every pending payment clears.
+    expect appeal.shares(at) == futures[0][at]
+    is_beyond_change = futures.all(future => future[at] == futures[0][at])
+    expect announced.count(each => each == at)
+      == if is_settled[at] and pledge.clears and is_beyond_change { 1 } else { 0 }
+  }
+
+  for index, fund in appeal.funds {
+    totals = futures.map(future => future.sum(matches => matches[index]))
+    expect totals.min() == Int(fund.pool.certain()) and totals.max() == Int(fund.pool.committed())
+  }
+}
+
+test "in any order of events, it agrees with the model after each one" (
+  acme_cap: SmallCap,
+  borealis_cap: SmallCap,
+  pledges: Pledges,
+) {
+  // Each event is its time, whether it's a payment's end, and the gift's position.
+  var events = List<(Int, Bool, Size)>()
+  for at, pledge in pledges {
+    events.push((at, false, at))
+    events.push((at + Int(pledge.delay) % 8, true, at))
+  }
+
+  var appeal = appeal_with(acme_cap, borealis_cap)
+  var is_settled = List<Bool>(), announced = List<Size>()
+  for (_, is_end, at) in events.sorted() {
+    pledge = pledges[at]
+    if is_end {
+      announced.append(appeal.settle(at, if pledge.clears { :cleared } else { :failed }))
+      is_settled[at] = true
+    } else {
+      _ = appeal.add(
+        donation("g{at}", pledge.cents, if pledge.is_northern { "North" } else { "South" })
+      )
+      is_settled.push(false)
+    }
+
+    expect_agreement(appeal, pledges[..is_settled.size], is_settled, announced)
+  }
+}
