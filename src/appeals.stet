@@ -29,13 +29,33 @@ pub spec fn is_final(funds: [Fund], gifts: [Gift], at: Int) -> Bool {
     and every fund in funds { pools.is_final(fund.pool.cap, fund.pool.requests, at) }
 }
 
+// A number of gifts, and what their donors gave.
+pub data Tally { gifts: Size = 0, cents: Cents = 0 }
+
+fn Tally.add(edit self, cents: Cents) { self = Tally { gifts: @gifts + 1, cents: @cents + cents } }
+
+fn Tally.remove(edit self, cents: Cents) {
+  self = Tally { gifts: @gifts - 1, cents: @cents - cents }
+}
+
+pub spec fn given(gifts: [Gift], payment: Payment) -> Int {
+  gifts.sum(gift => if gift.payment == payment { gift.donation.cents } else { 0 })
+}
+
+pub spec fn Tally.counts(self, all_gifts: [Gift], payment: Payment) -> Bool {
+  @gifts == all_gifts.count(gift => gift.payment == payment) and @cents == given(all_gifts, payment)
+}
+
 pub type Appeal {
   pub readonly funds: List<Fund>,
   pub readonly gifts: List<Gift> = [],
+  pub readonly cleared: Tally = Tally {},
+  pub readonly pending: Tally = Tally {},
   positions: Map<Text, Size> = Map(),
 }
   claim every fund in @funds { fund.queues(@gifts) }
   claim every at, gift in @gifts { gift.is_final == is_final(@funds, @gifts, at) }
+  claim @cleared.counts(@gifts, :cleared) and @pending.counts(@gifts, :pending)
 
   // No two gifts have the same id.
   claim every at, gift in @gifts { @positions.get(gift.donation.id) == at }
@@ -71,6 +91,7 @@ pub fn Appeal.add(edit self, donation: Donation) -> Arrival {
   for edit fund in @funds { fund.pool.add(fund.sponsor.promise(donation)) }
   @positions[donation.id] = at
   @gifts.push(Gift { donation })
+  @pending.add(donation.cents)
   :added(at)
 }
 
@@ -89,6 +110,8 @@ pub fn Appeal.settle(edit self, at: Size, outcome: Outcome) -> List<Size> {
       == if gift.is_final and not (old @gifts)[position].is_final { 1 } else { 0 }
   }
 
+  @pending.remove(@gifts[at].donation.cents)
+  if outcome is :cleared { @cleared.add(@gifts[at].donation.cents) }
   @gifts[at].payment = outcome
   affected = settle_in_each(edit @funds, at, outcome)
   prove every fund in @funds { fund.queues(@gifts) }

@@ -1,0 +1,57 @@
+// The total that the studio puts on screen.
+import json { Json }
+import ./appeals { Appeal, Fund, Tally }
+import ./pools
+
+pub data Money { gifts: Int, given_cents: Int, matched_cents: Int, total_cents: Int }
+pub data SponsorTotal { name: Text, cap_cents: Int, certain_cents: Int, pending_cents: Int }
+
+// `certain` is raised even if every pending payment fails, and `pending` is what's added to that if
+// they all clear.
+pub data Total { certain: Money, pending: Money, sponsors: List<SponsorTotal> }
+
+pub Total is Json
+
+pub fn total_of(appeal: Appeal) -> Total {
+  claim result.sponsors == appeal.funds.map(sponsor_total)
+  claim result.certain.given_cents == appeals.given(appeal.gifts, :cleared)
+  claim result.pending.given_cents == appeals.given(appeal.gifts, :pending)
+  claim result.certain.matched_cents == result.sponsors.sum(sponsor => sponsor.certain_cents)
+  claim result.pending.matched_cents == result.sponsors.sum(sponsor => sponsor.pending_cents)
+  claim every part in [result.certain, result.pending] {
+    part.total_cents == part.given_cents + part.matched_cents
+  }
+
+  sponsors = appeal.funds.map(sponsor_total)
+  Total {
+    certain: money(appeal.cleared, sponsors.sum(sponsor => sponsor.certain_cents)),
+    pending: money(appeal.pending, sponsors.sum(sponsor => sponsor.pending_cents)),
+    sponsors,
+  }
+}
+
+fn money(given: Tally, matched_cents: Int) -> Money {
+  Money {
+    gifts: given.gifts,
+    given_cents: given.cents,
+    matched_cents,
+    total_cents: given.cents + matched_cents,
+  }
+}
+
+fn sponsor_total(fund: Fund) -> SponsorTotal {
+  claim result.certain_cents == pools.certain_total(fund.pool.cap, fund.pool.requests)
+  claim result.certain_cents + result.pending_cents
+    == pools.total_of_shares(fund.pool.cap, fund.pool.requests)
+
+  // The studio is never shown a debt, or more than the sponsor's cap.
+  claim result.certain_cents >= 0 and result.pending_cents >= 0
+  claim result.certain_cents + result.pending_cents <= fund.pool.cap
+
+  SponsorTotal {
+    name: fund.sponsor.name,
+    cap_cents: fund.pool.cap,
+    certain_cents: fund.pool.certain(),
+    pending_cents: fund.pool.committed() - fund.pool.certain(),
+  }
+}
