@@ -1,0 +1,21 @@
+// A call to another service that didn't work this time, and will be made again.
+import web
+
+// A mistaken Retry-After mustn't stall the appeal for the rest of the night.
+const longest_pause = 5m
+
+pub data Trouble {
+  reason: Text,
+  pause: Duration = 0s,  // This is how long the service asked to be left alone.
+}
+
+pub fn require_success(take sent: web.SendResult) -> web.Response {
+  match take sent {
+    :response(response) if response.ok() => response
+    :response(response) => fail Trouble {
+      reason: "status {response.status}",
+      pause: response.retry_after(Clock.now(), longest_pause) else 0s,
+    }
+    other => fail Trouble { reason: other.describe() }
+  }
+}
