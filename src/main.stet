@@ -7,6 +7,7 @@ import io
 import ./appeals { Appeal }
 import ./payments
 import ./sponsors
+import ./thanks
 import ./worker
 
 // Applies sponsors' matching offers to the donations of an appeal.
@@ -14,6 +15,7 @@ type Command =
   | run(sponsors: cli.File, RunOptions)  // match the donations on standard input
 
 data RunOptions {
+  pace: worker.Pace = 100ms,  // leave at least this long between thank-you messages
   max_calls: CallCount = 16,  // make at most N calls at once to each service
 }
 
@@ -30,14 +32,18 @@ fn read_sponsors(file: cli.File) -> List<sponsors.Sponsor> {
   }
 }
 
+fn find_services(options: RunOptions) -> worker.Services {
+  worker.Services {
+    payments: payments.from_env(),
+    messages: thanks.from_env(),
+    max_calls: options.max_calls,
+    pace: options.pace,
+  }
+}
+
 fn run(sponsors_file: cli.File, options: RunOptions) -> u8 {
   appeal = Appeal.new(read_sponsors(sponsors_file))
-  services = worker.Services {
-    payments: payments.from_env(),
-    max_calls: options.max_calls,
-  } catch e {
-    fail Failure.cannot_start("{e}")
-  }
+  services = find_services(options) catch e { fail Failure.cannot_start("{e}") }
 
   // The worker logs failed calls itself.
   with Http = client.new_pool(quiet: true) {

@@ -1,10 +1,11 @@
 // These tests run the real main against fake services, on a simulated network, disk and clock.
 import json
 import server/scenarios {
-  CommandResult, FakeResponse, HostProcess, PeerRequest, Peers, peer_address, run_command, set_peer,
-  start_command, wait, write_file,
+  Behavior, set_peer_behavior, CommandResult, FakeResponse, HostProcess, PeerRequest, Peers,
+  peer_address, run_command, set_peer, start_command, wait, write_file,
 }
 import ./studio { Total }
+import ./thanks { Letter }
 
 with scenarios
 
@@ -13,13 +14,19 @@ with scenarios
 // A payment is pending until its `ends_at`, and one that isn't listed is unknown.
 data FakePayment { outcome: Text, ends_at: Moment }
 
-shared type Services { payments: Map<Text, FakePayment> = Map(), checks: Int = 0 }
+shared type Services {
+  payments: Map<Text, FakePayment> = Map(),
+  checks: Int = 0,
+  letters: Map<Text, Letter> = Map(),  // These are kept by their idempotency keys.
+  message_times: List<Moment> = [],
+}
 
 Services is Peers {
   fn respond(edit self, request: PeerRequest) -> FakeResponse {
     expect request.header("authorization") == "Bearer {request.peer}-token"
     match request.route {
       ["GET", "payments", id] => @payment_status(id, request.at)
+      ["POST", "messages"] => @deliver(request)
       else => FakeResponse { status: 404 }
     }
   }
@@ -30,6 +37,28 @@ fn Services.payment_status(edit self, id: Str, now: Moment) -> FakeResponse {
   payment = @payments.get(id) else return FakeResponse { status: 404 }
   status = if now < payment.ends_at { "pending" } else { payment.outcome }
   FakeResponse { body: json.object().put("status", status).finish(), delay_ms: 100 }
+}
+
+fn Services.deliver(edit self, request: PeerRequest) -> FakeResponse {
+  letter = json.try_decode<Letter>(request.body) else panic("a message is a letter")
+  key = request.header("idempotency-key") else panic("a message has a key")
+  @message_times.push(request.at)
+
+  // Nobody is thanked before their payment has cleared, thanked twice, or told two things.
+  expect @payments.get(letter.gift) is some(paid)
+    and paid.outcome == "cleared"
+    and paid.ends_at <= request.at
+  expect @letters.all((other_key, other) => (other_key == key) == (other.gift == letter.gift))
+  expect (@letters.get(key) else letter) == letter
+
+  if letter.gift == "moved" { return FakeResponse { status: 422 } }
+  @letters[key] = letter
+  FakeResponse { status: 202, delay_ms: 500 }
+}
+
+// Returns each gift that has been thanked, and the match that its donor was told of.
+fn Services.told(self) -> List<(Text, Int)> {
+  @letters.map((_, letter) => (letter.gift, letter.matches.sum(each => each.cents))).sorted()
 }
 
 fn Services.end_payment(edit self, id: Str, outcome: Str, after: Duration = 0s) {
@@ -43,7 +72,12 @@ with Peers = Services {}
 const run_appeal = "run sponsors.json"
 
 fn with_appeal(story: fn()) {
-  variables: [Str] = ["PAYMENTS_URL={peer_address("payments")}", "PAYMENTS_TOKEN=payments-token"]
+  variables: [Str] = [
+    "PAYMENTS_URL={peer_address("payments")}",
+    "PAYMENTS_TOKEN=payments-token",
+    "MESSAGES_URL={peer_address("messages")}",
+    "MESSAGES_TOKEN=messages-token",
+  ]
   acme = `[{"name":"Acme","cap_cents":100,"offers":[{}]}]`
   scenarios.run(
     main,
@@ -133,6 +167,91 @@ test "a payment stays pending while the service is down or hasn't heard of it" {
     set_peer("payments", :ok)
     Peers.end_payment("a", "cleared")
     expect process.wait_for_exit(1m) == 0 and on_screen(process.stdout()) == [80, 80, 0, 0]
+  })
+}
+
+// ## Thanking donors
+
+test "a donor hears of a match only once no pending payment can change it" {
+  with_appeal(() => {
+    outcome = each("cleared", "failed")
+    Peers.end_payment("slow", outcome, after: 10m)
+    for id in ["a", "b", "c"] { Peers.end_payment(id, "cleared") }
+    process = start_on(gift("slow", 50) + gift("a", 30) + gift("b", 90) + gift("c", 10))
+
+    // Whatever happens to the first gift, a is matched in full and nothing is left for c.
+    wait(9m)
+    expect Peers.told() == [("a", 30), ("c", 0)]
+
+    expect process.wait_for_exit(2m) == 0
+    expect Peers.told()
+      == if outcome == "failed" {
+        [("a", 30), ("b", 70), ("c", 0)]
+      } else {
+        [("a", 30), ("b", 20), ("c", 0), ("slow", 50)]
+      }
+
+    expect json.encode(Peers.letters.values()).contains(
+      `{"gift":"a","donor":"a@example.org","cents":30,"matches":[{"sponsor":"Acme","cents":30}]}`
+    )
+    expect json.encode(Peers.letters.values()).contains(`"cents":10,"matches":[]`)
+  })
+}
+
+fn cleared_gifts(count: Int) -> Text {
+  var feed = ""
+  for n in 0..count {
+    Peers.end_payment("g{n}", "cleared")
+    feed += gift("g{n}", 1)
+  }
+
+  feed
+}
+
+test "messages keep to the pace, even though each takes longer than that to answer" {
+  with_appeal(() => {
+    expect run_command("{run_appeal} --pace 200ms", input: cleared_gifts(12)).exit_code == 0
+    times = Peers.message_times
+    expect times.size == 12
+    for n in 1..times.size { expect 200ms <= times[n] - times[n - 1] <= 250ms }
+  })
+}
+
+test "every message waits when the service asks for a pause" {
+  with_appeal(() => {
+    set_peer_behavior("messages", Behavior {
+      response: :status(429),
+      headers: [("retry-after", "60")],
+    })
+
+    process = start_on(cleared_gifts(3), "--pace 1s")
+    wait(5s)
+    set_peer("messages", :ok)
+    wait(50s)
+    expect Peers.told() == []
+    expect process.wait_for_exit(20s) == 0 and Peers.told().size == 3
+  })
+}
+
+test "a message is sent again until it's accepted, and the studio's total doesn't wait for it" {
+  with_appeal(() => {
+    set_peer("messages", each(:down, :slow(20s), :status(401), :status(500)))
+    process = start_on(cleared_gifts(2))
+    wait(2m)
+    expect on_screen(process.stdout()) == [2, 2, 0, 0]
+    expect process.stderr().contains("can't send the thank-you for g0, and will try again")
+
+    set_peer("messages", :ok)
+    expect process.wait_for_exit(1m) == 0 and Peers.told() == [("g0", 1), ("g1", 1)]
+  })
+}
+
+test "a donor who can't be reached is reported, and keeps their match" {
+  with_appeal(() => {
+    for id in ["moved", "b"] { Peers.end_payment(id, "cleared") }
+    run = run_command(run_appeal, input: gift("moved", 80) + gift("b", 80))
+    expect run.exit_code == 0 and Peers.told() == [("b", 20)]
+    expect run.stderr == "matchgift: the thank-you for moved can't be delivered\n"
   })
 }
 

@@ -1,9 +1,10 @@
 // Runs an appeal. One task, the coordinator, owns all of its state. The others each wait on one
 // thing outside, and talk to the coordinator through queues:
 //
-//     the feed ── Inbox ──> coordinator ── Totals ──> the studio
-//                   ^            └─ Checks ──> the payment service ─┐
-//                   └───────────────────────────────────────────────┘
+//                               ┌─ Totals ──> the studio
+//     the feed ─┬─ Inbox ──> coordinator ── Checks ──> the payment service ─┐
+//               │               └─ Outbox ──> the message service ──────────┤
+//               └───────────────────────────────────────────────────────────┘
 import backoff
 import io
 import json
@@ -16,6 +17,7 @@ import ./donations { Donation }
 import ./payments
 import ./pools { Outcome }
 import ./studio { Total }
+import ./thanks { Delivery, ThankYou }
 import ./timetable { Timetable }
 import ./trouble { Trouble }
 
@@ -27,45 +29,63 @@ const studio_interval = 1s
 // An outage fails every call, so only a sample of the failures is logged.
 const warning_limit = rate_limit.WindowLimit { n: 5, per: 1m }
 
-pub data Services { payments: payments.Service, max_calls: Size }
+pub data Services {
+  payments: payments.Service,
+  messages: thanks.Service,
+  max_calls: Size,  // This is how many calls each service may have at once.
+  pace: Pace,
+}
 
-data Check { at: Size, gift_id: Text }
+// The least time between two messages.
+pub type Pace = Duration where 1ms <= it <= 1h
 
-// Something to do at another service, and how often it has been tried.
-data Job<T> { task: T, tries: Size = 0 }
+// A call to make about the gift at this position, and how often it has been tried.
+data Job<T> { at: Size, subject: T, tries: Size = 0 }
+
+type Work = check(Job<Text>) | thank(Job<ThankYou>)
 
 type Event =
   | donated(line_number: Int, Donation)
   | unreadable(line_number: Int, json.Error)
   | feed_ended
   | settled(at: Size, Outcome)
-  | unsettled(Job<Check>, Trouble?)
+  | thanked(at: Size, Delivery)
+  | put_off(Work, Trouble?)
 
 // The coordinator never waits for room in a queue, so a slow service holds up nothing else. A full
 // Inbox holds up the feed.
 shared port Inbox = queue.Queue<Event> { handle }
-shared port Checks = queue.Queue<Job<Check>> { handle }
+shared port Checks = queue.Queue<Job<Text>> { handle }
+shared port Outbox = queue.Queue<Job<ThankYou>> { handle }
 shared port Totals = queue.Queue<Total> { handle }
+shared port Pacer = rate_limit.Limiter
 
 fn inbox(take request: queue.Request<Event>) -> queue.Response<Event> { Inbox.handle(request) }
 
-fn checks(take request: queue.Request<Job<Check>>) -> queue.Response<Job<Check>> {
+fn checks(take request: queue.Request<Job<Text>>) -> queue.Response<Job<Text>> {
   Checks.handle(request)
+}
+
+fn outbox(take request: queue.Request<Job<ThankYou>>) -> queue.Response<Job<ThankYou>> {
+  Outbox.handle(request)
 }
 
 fn totals(take request: queue.Request<Total>) -> queue.Response<Total> { Totals.handle(request) }
 
-// Works until the feed has ended and every payment has settled. Returns the number of the feed's
-// lines that were refused.
+// Works until the feed has ended, every payment has settled and every donor has been thanked.
+// Returns the number of the feed's lines that were refused.
 pub fn run(take appeal: Appeal, services: Services) -> Int {
   var coordinator = Coordinator { appeal }
   with Inbox = queue.Queue<Event>.new(inbox_size),
-      Checks = queue.Queue<Job<Check>>.new(system.no_limit),
-      Totals = queue.Queue<Total>.new(1) {
+      Checks = queue.Queue<Job<Text>>.new(system.no_limit),
+      Outbox = queue.Queue<Job<ThankYou>>.new(system.no_limit),
+      Totals = queue.Queue<Total>.new(1),
+      Pacer = rate_limit.Limiter.new(rate_limit.WindowLimit { n: 1, per: services.pace }) {
     _ = tasks.all(
       () => coordinator.run(),
       read_feed,
       () => tasks.each_index(services.max_calls, _ => check_payments(services.payments)),
+      () => tasks.each_index(services.max_calls, _ => send_thanks(services.messages)),
       feed_studio,
     )
   }
@@ -97,15 +117,28 @@ fn event_for(line_number: Int, line: [u8]) -> Event {
 // A payment that's still pending goes back to the coordinator, so slow ones can't fill every task.
 fn check_payments(service: payments.Service) {
   while take queue.pop(checks) is :ok(job) {
-    status = service.status(job.task.gift_id) catch problem {
-      tell_coordinator(:unsettled(job, problem))
+    status = service.status(job.subject) catch problem {
+      tell_coordinator(:put_off(:check(job), problem))
       _ = tasks.sleep(problem.pause)
       continue
     }
 
     tell_coordinator(
-      if status is :pending { :unsettled(job, none) } else { :settled(job.task.at, status) }
+      if status is :pending { :put_off(:check(job), none) } else { :settled(job.at, status) }
     )
+  }
+}
+
+fn send_thanks(service: thanks.Service) {
+  while take queue.pop(outbox) is :ok(job) {
+    rate_limit.wait_for_turn(Pacer)
+    delivery = service.send(job.subject) catch problem {
+      Pacer.pause(problem.pause)
+      tell_coordinator(:put_off(:thank(job), problem))
+      continue
+    }
+
+    tell_coordinator(:thanked(job.at, delivery))
   }
 }
 
@@ -123,8 +156,9 @@ fn feed_studio() {
 
 type Coordinator {
   appeal: Appeal,
-  retries: Timetable<Job<Check>> = Timetable.new(),
+  retries: Timetable<Work> = Timetable.new(),
   warnings: rate_limit.Window = rate_limit.Window.new(),
+  unthanked: Size = 0,
   has_feed_ended: Bool = false,
   refused_lines: Int = 0,
 }
@@ -132,13 +166,14 @@ type Coordinator {
 fn Coordinator.run(edit self) {
   loop {
     @post_total()
-    if @has_feed_ended and @appeal.pending.gifts == 0 { break }
+    if @has_feed_ended and @appeal.pending.gifts == 0 and @unthanked == 0 { break }
 
-    while @retries.take_due(Clock.monotonic()) is some(job) { start(job) }
+    while @retries.take_due(Clock.monotonic()) is some(work) { start(work) }
     for event in take next_events(@retries.time_until_due(Clock.monotonic())) { @handle(event) }
   }
 
   queue.close(checks)
+  queue.close(outbox)
   queue.close(totals)
 }
 
@@ -151,26 +186,50 @@ fn next_events(time_limit: Duration) -> List<Event> {
 fn Coordinator.handle(edit self, take event: Event) {
   match take event {
     :donated(line_number, donation) => match @appeal.add(donation) {
-      :added(at) => start(Job { task: Check { at, gift_id: donation.id } })
+      :added(at) => start(:check(Job { at, subject: donation.id }))
       :repeated => {}
       :conflicting => @refuse(line_number, "a different gift has the id {donation.id}")
     }
     :unreadable(line_number, e) => @refuse(line_number, "{e}")
     :feed_ended => @has_feed_ended = true
-    :settled(at, outcome) => _ = @appeal.settle(at, outcome)
-    :unsettled(job, problem) => {
-      if problem is some(cause) { @warn("can't check payment {job.task.gift_id}", cause) }
-      @retries.add(Job { ..job, tries: job.tries + 1 }, retry_time(job.tries + 1))
+    :settled(at, outcome) => for final in @appeal.settle(at, outcome) {
+      @unthanked += 1
+      start(:thank(Job { at: final, subject: thanks.write(@appeal, final) }))
     }
+    :thanked(at, delivery) => {
+      @unthanked -= 1
+      if delivery is :undeliverable {
+        Log.line("matchgift: the thank-you for {@appeal.gifts[at].donation.id} can't be delivered")
+      }
+    }
+    :put_off(work, problem) => @put_off(work, problem)
   }
 }
 
-fn start(take job: Job<Check>) {
-  if not queue.try_put(checks, job) { panic("the queue has no limit, and is open") }
+fn start(take work: Work) {
+  is_queued = match take work {
+    :check(job) => queue.try_put(checks, job)
+    :thank(job) => queue.try_put(outbox, job)
+  }
+
+  if not is_queued { panic("these queues have no limit, and are open") }
 }
 
-fn retry_time(tries: Int) -> MonotonicTime {
-  Clock.monotonic() + backoff.delay_after(tries, first_retry_delay, longest_retry_delay)
+// Schedules another try, which comes later the more tries there have been.
+fn Coordinator.put_off(edit self, take work: Work, problem: Trouble?) {
+  if problem is some(cause) { @warn(work, cause) }
+  tries = match edit work {
+    :check(job) => job.count_try()
+    :thank(job) => job.count_try()
+  }
+
+  delay = backoff.delay_after(tries, first_retry_delay, longest_retry_delay)
+  @retries.add(work, Clock.monotonic() + delay)
+}
+
+fn Job.count_try(edit self) -> Size {
+  @tries += 1
+  @tries
 }
 
 // The studio only wants the latest total, so this replaces any that it hasn't taken.
@@ -184,8 +243,12 @@ fn Coordinator.refuse(edit self, line_number: Int, reason: LogLine) {
   Log.line("matchgift: line {line_number} was refused: {reason}")
 }
 
-fn Coordinator.warn(edit self, what: LogLine, cause: Trouble) {
-  if @warnings.try_take(warning_limit, Clock.monotonic()) is :allowed {
-    Log.line("matchgift: {what}, and will try again: {system.unquoted_line(cause.reason)}")
+fn Coordinator.warn(edit self, work: Work, cause: Trouble) {
+  if @warnings.try_take(warning_limit, Clock.monotonic()) is not :allowed { return }
+  action: LogLine = match work {
+    :check(job) => "check payment {job.subject}"
+    :thank(job) => "send the thank-you for {job.subject.letter.gift}"
   }
+
+  Log.line("matchgift: can't {action}, and will try again: {system.unquoted_line(cause.reason)}")
 }

@@ -27,5 +27,6 @@ expect_exit 2 "$PROGRAM" run sponsors.json
 expect_text err PAYMENTS_URL
 
 export PAYMENTS_URL="$URL" PAYMENTS_TOKEN=placeholder
+export MESSAGES_URL="$URL" MESSAGES_TOKEN=placeholder
 expect_exit 0 "$PROGRAM" run sponsors.json
 expect_text out '"cap_cents":100,"certain_cents":0,"pending_cents":0'

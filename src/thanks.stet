@@ -1,0 +1,57 @@
+// Thank-you messages, and the service that delivers them.
+import json { Json }
+import web
+import ./appeals { Appeal, Fund }
+import ./pools { fair_share }
+import ./trouble { Trouble }
+
+pub data Match { sponsor: Text, cents: Int }
+pub data Letter { gift: Text, donor: Text, cents: Int, matches: List<Match> }
+
+pub Letter is Json
+
+// A letter that may be sent. Only `write` makes one, and only for a gift that's final.
+pub type ThankYou { pub readonly letter: Letter }
+
+pub fn write(appeal: Appeal, at: Size) -> ThankYou {
+  require at < appeal.gifts.size and appeal.gifts[at].is_final
+  claim result.letter.gift == appeal.gifts[at].donation.id
+  claim result.letter.donor == appeal.gifts[at].donation.donor
+  claim result.letter.cents == appeal.gifts[at].donation.cents
+  claim result.letter.matches
+    == appeal.funds.map(fund => match_from(fund, at)).filter(each => each.cents > 0)
+
+  donation = appeal.gifts[at].donation
+  matches = appeal.funds.map(fund => match_from(fund, at)).filter(each => each.cents > 0)
+  ThankYou {
+    letter: Letter { gift: donation.id, donor: donation.donor, cents: donation.cents, matches },
+  }
+}
+
+fn match_from(fund: Fund, at: Size) -> Match {
+  require at < fund.pool.requests.size
+  claim result.sponsor == fund.sponsor.name
+  claim result.cents == fair_share(fund.pool.cap, fund.pool.requests, at)
+
+  Match { sponsor: fund.sponsor.name, cents: fund.pool.share(at) }
+}
+
+pub type Service { api: web.Client }
+
+pub fn from_env() -> Service {
+  Service { api: web.from_env(url: "MESSAGES_URL", bearer: "MESSAGES_TOKEN") }
+}
+
+pub type Delivery = sent | undeliverable
+
+// The key is the same at every try, so the service can drop a repeat. Only a 422 is blamed on the
+// donor's address. Any other error may be one of setup, which would lose every donor's thanks.
+pub fn Service.send(self, thank_you: ThankYou) -> Delivery fails Trouble {
+  key = "thanks-{thank_you.letter.gift}"
+  body = json.encode(thank_you.letter)
+  call = web.Request { method: "POST", headers: [("idempotency-key", key)], body: :json(body) }
+  sent = @api.send("/messages", call)
+  if sent.status() == 422 { return :undeliverable }
+  _ = trouble.require_success(sent)
+  :sent
+}
