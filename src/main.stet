@@ -1,10 +1,10 @@
-// matchgift run SPONSORS < donations
+// matchgift run SPONSORS FOLDER < donations
 //
 // Reads the command line and the settings, and turns each failure into a message and an exit code.
 import cli
 import client
 import io
-import ./appeals { Appeal }
+import ./journal
 import ./payments
 import ./sponsors
 import ./thanks
@@ -12,7 +12,7 @@ import ./worker
 
 // Applies sponsors' matching offers to the donations of an appeal.
 type Command =
-  | run(sponsors: cli.File, RunOptions)  // match the donations on standard input
+  | run(sponsors: cli.File, folder: cli.File, RunOptions)  // match the donations on standard input
 
 data RunOptions {
   pace: worker.Pace = 100ms,  // leave at least this long between thank-you messages
@@ -41,13 +41,16 @@ fn find_services(options: RunOptions) -> worker.Services {
   }
 }
 
-fn run(sponsors_file: cli.File, options: RunOptions) -> u8 {
-  appeal = Appeal.new(read_sponsors(sponsors_file))
+fn run(sponsors_file: cli.File, folder: cli.File, options: RunOptions) -> u8 {
+  backers = read_sponsors(sponsors_file)
   services = find_services(options) catch e { fail Failure.cannot_start("{e}") }
+  (record, history) = journal.open(folder.path(), backers) catch e {
+    fail Failure.cannot_start("can't open the appeal: {e}")
+  }
 
   // The worker logs failed calls itself.
   with Http = client.new_pool(quiet: true) {
-    refused_lines = worker.run(appeal, services) catch e { fail Failure.stopped("{e}") }
+    refused_lines = worker.run(record, history, services) catch e { fail Failure.stopped("{e}") }
     if refused_lines > 0 { 1 } else { 0 }
   }
 }
@@ -55,7 +58,7 @@ fn run(sponsors_file: cli.File, options: RunOptions) -> u8 {
 fn main() -> u8 {
   command = cli.read<Command>("matchgift") catch e { return cli.report(e) }
   match command {
-    :run(sponsors_file, options) => run(sponsors_file, options)
+    :run(sponsors_file, folder, options) => run(sponsors_file, folder, options)
   } catch failure {
     match failure {
       :cannot_start(reason) => io.report(2, "matchgift: {reason}")

@@ -2,7 +2,7 @@
 import json
 import server/scenarios {
   Behavior, set_peer_behavior, CommandResult, FakeResponse, HostProcess, PeerRequest, Peers,
-  peer_address, run_command, set_peer, start_command, wait, write_file,
+  peer_address, power_loss, run_command, set_peer, start_command, wait, write_file,
 }
 import ./studio { Total }
 import ./thanks { Letter }
@@ -69,7 +69,8 @@ with Peers = Services {}
 
 // ## Running the tool
 
-const run_appeal = "run sponsors.json"
+const run_appeal = "run sponsors.json appeal"
+const new_journal = "journal: journal wasn't in appeal, so a new empty one was created there"
 
 fn with_appeal(story: fn()) {
   variables: [Str] = [
@@ -132,7 +133,7 @@ test "the studio's total follows the payments as they settle" {
     expect on_screen(process.stdout()) == [70, 70, 0, 0]
 
     process.close_input()
-    expect process.wait_for_exit(5s) == 0 and process.stderr() == ""
+    expect process.wait_for_exit(5s) == 0 and process.stderr().lines() == [new_journal]
   })
 }
 
@@ -251,7 +252,72 @@ test "a donor who can't be reached is reported, and keeps their match" {
     for id in ["moved", "b"] { Peers.end_payment(id, "cleared") }
     run = run_command(run_appeal, input: gift("moved", 80) + gift("b", 80))
     expect run.exit_code == 0 and Peers.told() == [("b", 20)]
-    expect run.stderr == "matchgift: the thank-you for moved can't be delivered\n"
+    expect run.stderr.lines()
+      == [new_journal, "matchgift: the thank-you for moved can't be delivered"]
+  })
+}
+
+// ## Crashes and restarts
+
+test "after a power cut it carries on, with the order of arrival that it had" {
+  with_appeal(() => {
+    Peers.end_payment("slow", "cleared", after: 10m)
+    for id in ["a", "b", "c"] { Peers.end_payment(id, "cleared") }
+    _ = start_on(gift("a", 30) + gift("slow", 50) + gift("b", 90))
+    wait(1m)
+    power_loss()
+
+    // This time the feed starts with a new gift, and leaves out the slow one.
+    run = run_command(run_appeal, input: gift("c", 100) + gift("b", 90) + gift("a", 30))
+    expect run.exit_code == 0 and on_screen(run.stdout) == [270, 100, 0, 0]
+    expect Peers.told() == [("a", 30), ("b", 20), ("c", 0), ("slow", 50)]
+    expect Peers.message_times.size == 4
+  })
+}
+
+test "whatever fails, nothing that a donor or the studio was told is taken back" {
+  set_time_limit(120s)
+  with_appeal(() => {
+    Peers.end_payment("a", "failed", after: 2s)
+    for id in ["b", "c", "late"] { Peers.end_payment(id, "cleared") }
+    feed = gift("a", 30) + gift("b", 60) + gift("c", 60)
+    first = simulate(() => run_command(run_appeal, input: feed))
+
+    was_announced = not Peers.letters.is_empty()
+      or totals_in(first.stdout).any(total => total.certain.gifts + total.pending.gifts > 0)
+
+    // The late gift goes first only if the first run ended before it had saved any.
+    second = run_command(run_appeal, input: gift("late", 100) + feed)
+    expect second.exit_code == 0 and on_screen(second.stdout) == [220, 100, 0, 0]
+    if was_announced or on_screen(second.stdout.lines()[0]) != [0, 0, 0, 0] {
+      expect Peers.told() == [("b", 60), ("c", 40), ("late", 0)]
+    } else {
+      expect Peers.told() == [("b", 0), ("c", 0), ("late", 100)]
+    }
+
+    certain = totals_in(first.stdout + second.stdout).map(total => total.certain.total_cents)
+    expect certain.is_sorted()
+  })
+}
+
+test "a second worker can't run the same appeal" {
+  with_appeal(() => {
+    first = start_command(run_appeal)
+    wait(1s)
+    second = run_command(run_appeal, input: cleared_gifts(1))
+    expect second.exit_code == 2 and second.stdout == "" and Peers.checks == 0
+
+    first.close_input()
+    expect first.wait_for_exit(5s) == 0
+  })
+}
+
+test "an appeal can't be carried on under other terms" {
+  with_appeal(() => {
+    expect run_command(run_appeal, input: cleared_gifts(1)).exit_code == 0
+    write_file("sponsors.json", `[{"name":"Acme","cap_cents":0,"offers":[{}]}]`)
+    run = run_command(run_appeal)
+    expect run.exit_code == 2 and run.stderr.contains("other sponsors or terms")
   })
 }
 
@@ -264,6 +330,7 @@ test "a repeated line is counted once, and a bad one is reported and passed over
     run = run_command(run_appeal, input: feed)
     expect run.exit_code == 1 and on_screen(run.stdout) == [15, 15, 0, 0]
     expect run.stderr.lines() == [
+      new_journal,
       "matchgift: line 3 was refused: a different gift has the id a",
       `matchgift: line 5 was refused: "cents": must be 1 to 10000000000`,
     ]
@@ -272,7 +339,7 @@ test "a repeated line is counted once, and a bad one is reported and passed over
 
 test "it doesn't start without valid sponsors and settings" {
   with_appeal(() => {
-    expect run_command("run x")
+    expect run_command("run x appeal")
       == CommandResult { exit_code: 2, stderr: "matchgift: \"x\": no such file or folder\n" }
     expect run_command("{run_appeal} --max-calls 0").exit_code == 2
 

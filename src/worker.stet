@@ -14,6 +14,7 @@ import system
 import tasks
 import ./appeals { Appeal }
 import ./donations { Donation }
+import ./journal { History, Journal }
 import ./payments
 import ./pools { Outcome }
 import ./studio { Total }
@@ -74,13 +75,14 @@ fn totals(take request: queue.Request<Total>) -> queue.Response<Total> { Totals.
 
 // Works until the feed has ended, every payment has settled and every donor has been thanked.
 // Returns the number of the feed's lines that were refused.
-pub fn run(take appeal: Appeal, services: Services) -> Int {
-  var coordinator = Coordinator { appeal }
+pub fn run(take record: Journal, take history: History, services: Services) -> Int {
+  var coordinator = Coordinator.resume(record, history)
   with Inbox = queue.Queue<Event>.new(inbox_size),
       Checks = queue.Queue<Job<Text>>.new(system.no_limit),
       Outbox = queue.Queue<Job<ThankYou>>.new(system.no_limit),
       Totals = queue.Queue<Total>.new(1),
       Pacer = rate_limit.Limiter.new(rate_limit.WindowLimit { n: 1, per: services.pace }) {
+    Pacer.pause(services.pace)  // An earlier run may have sent a message just now.
     _ = tasks.all(
       () => coordinator.run(),
       read_feed,
@@ -156,6 +158,8 @@ fn feed_studio() {
 
 type Coordinator {
   appeal: Appeal,
+  journal: Journal,
+  new_work: List<Work> = [],  // This waits here until the entries that led to it are saved.
   retries: Timetable<Work> = Timetable.new(),
   warnings: rate_limit.Window = rate_limit.Window.new(),
   unthanked: Size = 0,
@@ -163,8 +167,27 @@ type Coordinator {
   refused_lines: Int = 0,
 }
 
+// Takes up whatever an earlier run left unfinished.
+fn Coordinator.resume(take record: Journal, take history: History) -> Coordinator {
+  History { appeal, deliveries } = take history
+  var coordinator = Coordinator { appeal, journal: record }
+  for at in 0..coordinator.appeal.gifts.size {
+    if coordinator.appeal.gifts[at].payment is :pending {
+      coordinator.plan_check(at)
+    } else if coordinator.appeal.gifts[at].is_final and not deliveries.has(at) {
+      coordinator.plan_thanks(at)
+    }
+  }
+
+  coordinator
+}
+
 fn Coordinator.run(edit self) {
   loop {
+    // This comes first, so that nobody is told anything that a crash could undo.
+    @journal.save()
+
+    for work in take replace(edit @new_work, []) { start(work) }
     @post_total()
     if @has_feed_ended and @appeal.pending.gifts == 0 and @unthanked == 0 { break }
 
@@ -186,17 +209,21 @@ fn next_events(time_limit: Duration) -> List<Event> {
 fn Coordinator.handle(edit self, take event: Event) {
   match take event {
     :donated(line_number, donation) => match @appeal.add(donation) {
-      :added(at) => start(:check(Job { at, subject: donation.id }))
+      :added(at) => {
+        @journal.note(:arrived(donation))
+        @plan_check(at)
+      }
       :repeated => {}
       :conflicting => @refuse(line_number, "a different gift has the id {donation.id}")
     }
     :unreadable(line_number, e) => @refuse(line_number, "{e}")
     :feed_ended => @has_feed_ended = true
-    :settled(at, outcome) => for final in @appeal.settle(at, outcome) {
-      @unthanked += 1
-      start(:thank(Job { at: final, subject: thanks.write(@appeal, final) }))
+    :settled(at, outcome) => {
+      @journal.note(:settled(at, outcome))
+      for final in @appeal.settle(at, outcome) { @plan_thanks(final) }
     }
     :thanked(at, delivery) => {
+      @journal.note(:thanked(at, delivery))
       @unthanked -= 1
       if delivery is :undeliverable {
         Log.line("matchgift: the thank-you for {@appeal.gifts[at].donation.id} can't be delivered")
@@ -204,6 +231,15 @@ fn Coordinator.handle(edit self, take event: Event) {
     }
     :put_off(work, problem) => @put_off(work, problem)
   }
+}
+
+fn Coordinator.plan_check(edit self, at: Size) {
+  @new_work.push(:check(Job { at, subject: @appeal.gifts[at].donation.id }))
+}
+
+fn Coordinator.plan_thanks(edit self, at: Size) {
+  @unthanked += 1
+  @new_work.push(:thank(Job { at, subject: thanks.write(@appeal, at) }))
 }
 
 fn start(take work: Work) {

@@ -23,10 +23,10 @@ expect_text out usage
 
 echo '[{"name": "Acme", "cap_cents": 100, "offers": [{}]}]' > sponsors.json
 unset PAYMENTS_URL
-expect_exit 2 "$PROGRAM" run sponsors.json
+expect_exit 2 "$PROGRAM" run sponsors.json appeal
 expect_text err PAYMENTS_URL
 
 export PAYMENTS_URL="$URL" PAYMENTS_TOKEN=placeholder
 export MESSAGES_URL="$URL" MESSAGES_TOKEN=placeholder
-expect_exit 0 "$PROGRAM" run sponsors.json
+expect_exit 0 "$PROGRAM" run sponsors.json appeal
 expect_text out '"cap_cents":100,"certain_cents":0,"pending_cents":0'

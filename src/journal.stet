@@ -1,0 +1,92 @@
+// The appeal's record on disk. It holds the order of arrival and each payment's outcome, from which
+// every match follows, so a run that's started again stands by all that the last one announced.
+import bytes { Bytes }
+import server/wal
+import ./appeals { Appeal }
+import ./donations { Donation }
+import ./pools { Outcome }
+import ./sponsors { Sponsor }
+import ./thanks { Delivery }
+
+const log_name = "journal"
+
+// `at` is a gift's position in the order of arrival.
+pub type Entry =
+  | opened(List<Sponsor>)
+  | arrived(Donation)
+  | settled(at: Size, Outcome)
+  | thanked(at: Size, Delivery)
+
+// Entries that are saved together, with one sync.
+data Batch { entries: List<Entry> = [] }
+
+Batch is Bytes { is_saved = true }
+
+pub data History { appeal: Appeal, deliveries: Map<Size, Delivery> = Map() }
+
+pub type Journal { log: wal.BlockingLog, unsaved: Batch = Batch {} }
+
+pub data OtherSponsors {}
+
+pub OtherSponsors is Shown {
+  fn text(self) -> LogLine {
+    "it began with other sponsors or terms, and those can't change"
+  }
+}
+
+// Opens the journal in a folder, or begins one, and returns what has happened so far. It keeps
+// other runs out until the program ends.
+pub fn open(folder: Path, sponsors: [Sponsor]) -> (Journal, History) {
+  var history: History? = none
+  var log = wal.open_blocking(folder, log_name, record => replay(edit history, record))
+  if history is some(past) and past.appeal.funds.map(fund => fund.sponsor) != sponsors {
+    fail OtherSponsors {}
+  }
+
+  // Even an empty batch is saved, since that makes sure of what a killed run may have left
+  // unsynced.
+  entries: List<Entry> = if history is none { [:opened(sponsors)] } else { [] }
+  log.append(bytes.encode(Batch { entries }))
+  (Journal { log }, history else History { appeal: Appeal.new(sponsors) })
+}
+
+// An entry isn't on disk until the next `save`.
+pub fn Journal.note(edit self, take entry: Entry) { @unsaved.entries.push(entry) }
+
+pub fn Journal.save(edit self) {
+  if @unsaved.entries.is_empty() { return }
+  @log.append(bytes.encode(@unsaved))
+  @unsaved.entries.clear()
+}
+
+// Returns false for a record that this program wouldn't have written.
+fn replay(edit history: History?, record: [u8]) -> Bool {
+  batch = bytes.try_decode<Batch>(record) else return false
+  for entry in batch.entries {
+    if edit history is some(past) {
+      if not past.apply(entry) { return false }
+    } else {
+      :opened(sponsors) = entry else return false
+      history = History { appeal: Appeal.new(sponsors) }
+    }
+  }
+
+  true
+}
+
+fn History.apply(edit self, entry: Entry) -> Bool {
+  match entry {
+    :opened(_) => return false
+    :arrived(donation) => if @appeal.add(donation) is not :added(_) { return false }
+    :settled(at, outcome) => {
+      if @appeal.gifts.get(at)?.payment != :pending { return false }
+      _ = @appeal.settle(at, outcome)
+    }
+    :thanked(at, delivery) => {
+      if @appeal.gifts.get(at)?.is_final != true or @deliveries.has(at) { return false }
+      @deliveries[at] = delivery
+    }
+  }
+
+  true
+}

@@ -1,0 +1,19 @@
+fn replays(take entries: List<Entry>) -> Bool {
+  var history: History? = none
+  replay(edit history, bytes.encode(Batch { entries }))
+}
+
+test "entries that couldn't have happened are refused" {
+  opened = Entry.opened([])
+  arrived = Entry.arrived(Donation { id: "a", donor: "ann", cents: 5, given_at: Moment.epoch() })
+  (cleared, thanked) = (Entry.settled(0, :cleared), Entry.thanked(0, :sent))
+  expect replays([opened, arrived, cleared, thanked])
+
+  expect not replays([arrived])
+  expect not replays([opened, opened])
+  expect not replays([opened, arrived, arrived])
+  expect not replays([opened, cleared])
+  expect not replays([opened, arrived, cleared, :settled(0, :failed)])
+  expect not replays([opened, arrived, thanked])
+  expect not replays([opened, arrived, cleared, thanked, thanked])
+}
