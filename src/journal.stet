@@ -1,6 +1,7 @@
 // The appeal's record on disk. It holds the order of arrival and each payment's outcome, from which
 // every match follows, so a run that's started again stands by all that the last one announced.
 import bytes { Bytes }
+import error
 import server/wal
 import ./appeals { Appeal }
 import ./donations { Donation }
@@ -48,6 +49,13 @@ pub fn open(folder: Path, sponsors: [Sponsor]) -> (Journal, History) {
   entries: List<Entry> = if history is none { [:opened(sponsors)] } else { [] }
   log.append(bytes.encode(Batch { entries }))
   (Journal { log }, history else History { appeal: Appeal.new(sponsors) })
+}
+
+// Returns what has happened so far. It changes nothing, so it may be called while a worker runs.
+pub fn read(folder: Path) -> History {
+  var history: History? = none
+  wal.read(folder, log_name, record => replay(edit history, record))
+  history else fail error.other("it hasn't begun")
 }
 
 // An entry isn't on disk until the next `save`.

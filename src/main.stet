@@ -1,4 +1,5 @@
 // matchgift run SPONSORS FOLDER < donations
+// matchgift report FOLDER
 //
 // Reads the command line and the settings, and turns each failure into a message and an exit code.
 import cli
@@ -6,6 +7,7 @@ import client
 import io
 import ./journal
 import ./payments
+import ./report
 import ./sponsors
 import ./thanks
 import ./worker
@@ -13,6 +15,7 @@ import ./worker
 // Applies sponsors' matching offers to the donations of an appeal.
 type Command =
   | run(sponsors: cli.File, folder: cli.File, RunOptions)  // match the donations on standard input
+  | report(folder: cli.File)  // print every gift and its matches, as CSV
 
 data RunOptions {
   pace: worker.Pace = 100ms,  // leave at least this long between thank-you messages
@@ -55,10 +58,20 @@ fn run(sponsors_file: cli.File, folder: cli.File, options: RunOptions) -> u8 {
   }
 }
 
+fn print_report(folder: cli.File) -> u8 {
+  history = journal.read(folder.path()) catch e {
+    fail Failure.cannot_start("can't read the appeal: {e}")
+  }
+
+  io.with_stdout(add => report.write(history, add)) catch e { fail Failure.stopped("{e}") }
+  0
+}
+
 fn main() -> u8 {
   command = cli.read<Command>("matchgift") catch e { return cli.report(e) }
   match command {
     :run(sponsors_file, folder, options) => run(sponsors_file, folder, options)
+    :report(folder) => print_report(folder)
   } catch failure {
     match failure {
       :cannot_start(reason) => io.report(2, "matchgift: {reason}")

@@ -321,6 +321,40 @@ test "an appeal can't be carried on under other terms" {
   })
 }
 
+// ## The report
+
+test "the report shows what's set aside while the worker runs, and then the final matches" {
+  with_appeal(() => {
+    Peers.end_payment("slow", "failed", after: 10m)
+    for id in ["a", "b", "moved"] { Peers.end_payment(id, "cleared") }
+    process = start_on(gift("slow", 50) + gift("a", 30) + gift("b", 90) + gift("moved", 10))
+    wait(1m)
+    expect run_command("report appeal").stdout.lines() == [
+      "gift,cents,payment,match,thanks,Acme",
+      "slow,50,pending,provisional,waiting,50",
+      "a,30,cleared,final,sent,30",
+      "b,90,cleared,provisional,waiting,20",
+      "moved,10,cleared,final,undeliverable,0",
+    ]
+
+    expect process.wait_for_exit(15m) == 0
+    expect run_command("report appeal").stdout.lines() == [
+      "gift,cents,payment,match,thanks,Acme",
+      "slow,50,failed,final,none,0",
+      "a,30,cleared,final,sent,30",
+      "b,90,cleared,final,sent,70",
+      "moved,10,cleared,final,undeliverable,0",
+    ]
+  })
+}
+
+test "there's no report on an appeal that isn't there" {
+  with_appeal(() => {
+    run = run_command("report appeal")
+    expect run.exit_code == 2 and run.stdout == "" and run.stderr.contains("can't read the appeal")
+  })
+}
+
 // ## Mistakes in the input
 
 test "a repeated line is counted once, and a bad one is reported and passed over" {
