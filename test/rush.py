@@ -1,0 +1,118 @@
+#!/usr/bin/env python3
+"""Runs a rush of donations through the built program, over real HTTP, and kills it partway.
+
+What the donors, the studio and the report are told has to agree with a plain pass over the gifts.
+The number of donations may be given as an argument.
+"""
+import csv
+import json
+import os
+import random
+import subprocess
+import sys
+import time
+from pathlib import Path
+
+sys.dont_write_bytecode = True
+sys.path.insert(0, str(Path(__file__).resolve().parent.parent / "example"))
+from services import Services
+
+PROGRAM = os.environ["PROGRAM"]
+COUNT = int(sys.argv[1]) if len(sys.argv) > 1 else 10_000
+REGIONS = ["North", "South", "East", "West"]
+HOUR = ("2027-03-01T20:00:00Z", "2027-03-01T21:00:00Z")
+
+rng = random.Random(1)
+gifts = [
+    {
+        "id": f"g{n}-declined" if rng.random() < 0.3 else f"g{n}",
+        "donor": f"donor{n}@example.org",
+        "cents": rng.randint(1, 20_000),
+        "given_at": f"2027-03-01T{19 + 3 * n // COUNT}:{rng.randrange(60):02}:00Z",
+        "region": rng.choice(REGIONS),
+        "first_time": rng.random() < 0.4,
+    }
+    for n in range(COUNT)
+]
+
+# Each sponsor's cap, offer, and what that offer means. All but the last run out along the way.
+terms = {
+    "Everyone": (COUNT * 2000 + 1, {}, lambda gift: gift["cents"]),
+    "Northern": (
+        COUNT * 500 + 7,
+        {"regions": ["North"], "percent": 50},
+        lambda gift: gift["cents"] // 2 if gift["region"] == "North" else 0,
+    ),
+    "Hourly": (
+        COUNT * 1000 + 3,
+        {"from": HOUR[0], "until": HOUR[1]},
+        lambda gift: gift["cents"] if HOUR[0] <= gift["given_at"] < HOUR[1] else 0,
+    ),
+    "Newcomers": (
+        10**12,
+        {"first_time_only": True, "percent": 200, "max_cents_per_gift": 5000},
+        lambda gift: min(2 * gift["cents"], 5000) if gift["first_time"] else 0,
+    ),
+}
+
+
+def expected_matches():
+    left = {name: cap for name, (cap, _, _) in terms.items()}
+    matches = {}
+    for gift in gifts:
+        if not gift["id"].endswith("declined"):
+            shares = {name: min(promise(gift), left[name]) for name, (_, _, promise) in terms.items()}
+            left = {name: left[name] - shares[name] for name in terms}
+            matches[gift["id"]] = {name: cents for name, cents in shares.items() if cents > 0}
+    assert [name for name in terms if left[name] > 0] == ["Newcomers"]
+    return matches
+
+
+def start_worker():
+    with open("feed") as feed, open("totals", "a") as totals:
+        command = [PROGRAM, "run", "sponsors.json", "appeal", "--pace", "1ms"]
+        return subprocess.Popen(command, stdin=feed, stdout=totals)
+
+
+sponsors = [{"name": name, "cap_cents": cap, "offers": [offer]} for name, (cap, offer, _) in terms.items()]
+Path("sponsors.json").write_text(json.dumps(sponsors))
+Path("feed").write_text("".join(json.dumps(gift) + "\n" for gift in gifts))
+
+letters = []
+Services(int(os.environ["PORT"]), lambda key, letter: letters.append((key, letter)))
+for service in ["PAYMENTS", "MESSAGES"]:
+    os.environ[f"{service}_URL"] = os.environ["URL"]
+    os.environ[f"{service}_TOKEN"] = "placeholder"
+
+deadline = time.monotonic() + 120 + COUNT / 200
+worker = start_worker()
+try:
+    while len(letters) < COUNT // 20:
+        assert worker.poll() is None and time.monotonic() < deadline
+        time.sleep(0.01)
+    worker.kill()
+    worker.wait()
+    worker = start_worker()
+    assert worker.wait(deadline - time.monotonic()) == 0
+finally:
+    worker.kill()
+
+expected = expected_matches()
+assert {letter["gift"] for _, letter in letters} == set(expected)
+for key, letter in letters:
+    assert key == f"thanks-{letter['gift']}"
+    assert {each["sponsor"]: each["cents"] for each in letter["matches"]} == expected[letter["gift"]]
+
+totals = [json.loads(line) for line in Path("totals").read_text().splitlines()]
+certain = [total["certain"]["total_cents"] for total in totals]
+given = sum(gift["cents"] for gift in gifts if gift["id"] in expected)
+assert certain == sorted(certain)
+assert certain[-1] == given + sum(sum(shares.values()) for shares in expected.values())
+assert totals[-1]["pending"]["total_cents"] == 0
+
+report = subprocess.run([PROGRAM, "report", "appeal"], check=True, capture_output=True, text=True)
+rows = list(csv.DictReader(report.stdout.splitlines()))
+assert [row["gift"] for row in rows] == [gift["id"] for gift in gifts]
+for row in rows:
+    shares = {name: int(row[name]) for name in terms if row[name] != "0"}
+    assert row["match"] == "final" and shares == expected.get(row["gift"], {})
