@@ -15,12 +15,18 @@ pub type Outcome = Payment where it is not :pending
 // What one gift would take from the pool if there were no cap.
 pub data Request { cents: Cents, payment: Payment }
 
-pub fn live_cents(request: Request) -> Cents {
-  if request.payment is :failed { 0 } else { request.cents }
+pub spec fn unless_failed(request: Request) -> Int {
+  match request.payment {
+    :pending | :cleared => request.cents
+    :failed => 0
+  }
 }
 
-pub fn cleared_cents(request: Request) -> Cents {
-  if request.payment is :cleared { request.cents } else { 0 }
+pub spec fn if_cleared(request: Request) -> Int {
+  match request.payment {
+    :cleared => request.cents
+    :pending | :failed => 0
+  }
 }
 
 // The rule of the appeal: a gift that hasn't failed gets what it asks for, as far as the earlier
@@ -28,16 +34,14 @@ pub fn cleared_cents(request: Request) -> Cents {
 pub spec fn fair_share(cap: Int, requests: [Request], at: Int) -> Int {
   require 0 <= at < requests.size
 
-  asked = if requests[at].payment is :failed { 0 } else { requests[at].cents }
-  taken = requests[..at].sum(live_cents)
-  min(asked, max(cap - taken, 0))
+  min(unless_failed(requests[at]), max(cap - requests[..at].sum(unless_failed), 0))
 }
 
 // A cleared gift's share is final if it would be no larger even if every pending payment failed.
 pub spec fn is_final(cap: Int, requests: [Request], at: Int) -> Bool {
   require 0 <= at < requests.size
 
-  best_share = min(requests[at].cents, max(cap - requests[..at].sum(cleared_cents), 0))
+  best_share = min(requests[at].cents, max(cap - requests[..at].sum(if_cleared), 0))
   requests[at].payment is :cleared and fair_share(cap, requests, at) == best_share
 }
 
@@ -49,13 +53,25 @@ pub spec fn could_become(requests: [Request], later: [Request]) -> Bool {
   }
 }
 
+fn live_cents(request: Request) -> Cents {
+  claim result == unless_failed(request)
+
+  if request.payment is :failed { 0 } else { request.cents }
+}
+
+fn cleared_cents(request: Request) -> Cents {
+  claim result == if_cleared(request)
+
+  if request.payment is :cleared { request.cents } else { 0 }
+}
+
 // A number of requests from the front of the queue, and their totals.
 data Mark { size: Size = 0, live: Cents = 0, cleared: Cents = 0 }
 
 spec fn Mark.is_true_of(self, requests: [Request]) -> Bool {
   @size <= requests.size
-    and @live == requests[..@size].sum(live_cents)
-    and @cleared == requests[..@size].sum(cleared_cents)
+    and @live == requests[..@size].sum(unless_failed)
+    and @cleared == requests[..@size].sum(if_cleared)
 }
 
 fn Mark.step_forward(edit self, request: Request) {
@@ -216,14 +232,14 @@ pub spec fn total_of_shares(cap: Int, requests: [Request]) -> Int {
 }
 
 pub spec fn certain_total(cap: Int, requests: [Request]) -> Int {
-  min(cap, requests.sum(cleared_cents))
+  min(cap, requests.sum(if_cleared))
 }
 
 // The shares never come to more than the cap, and none of it is held back while a gift goes short.
 pub proof fn shares_add_up(cap: Int, requests: [Request], count: Int) {
   require cap >= 0 and 0 <= count <= requests.size
   claim range_list(0, count).sum(at => fair_share(cap, requests, at))
-    == min(cap, requests[..count].sum(live_cents))
+    == min(cap, requests[..count].sum(unless_failed))
 
   if count > 0 { shares_add_up(cap, requests, count - 1) }
 }
@@ -248,10 +264,10 @@ pub proof fn certain_money_stands(cap: Int, requests: [Request], later: [Request
 
 proof fn totals_close_in(requests: [Request], later: [Request], count: Int) {
   require 0 <= count <= requests.size and could_become(requests, later)
-  claim requests[..count].sum(cleared_cents)
-    <= later[..count].sum(cleared_cents)
-    <= later[..count].sum(live_cents)
-    <= requests[..count].sum(live_cents)
+  claim requests[..count].sum(if_cleared)
+    <= later[..count].sum(if_cleared)
+    <= later[..count].sum(unless_failed)
+    <= requests[..count].sum(unless_failed)
 
   if count > 0 { totals_close_in(requests, later, count - 1) }
 }

@@ -14,6 +14,8 @@ pub Total is Json
 
 pub fn total_of(appeal: Appeal) -> Total {
   claim result.sponsors == appeal.funds.map(sponsor_total)
+  claim result.certain.gifts == appeal.gifts.count(gift => gift.payment == :cleared)
+  claim result.pending.gifts == appeal.gifts.count(gift => gift.payment == :pending)
   claim result.certain.given_cents == appeals.given(appeal.gifts, :cleared)
   claim result.pending.given_cents == appeals.given(appeal.gifts, :pending)
   claim result.certain.matched_cents == result.sponsors.sum(sponsor => sponsor.certain_cents)

@@ -14,7 +14,7 @@ pub Letter is Json
 pub type ThankYou { pub readonly letter: Letter }
 
 pub fn write(appeal: Appeal, at: Size) -> ThankYou {
-  require at < appeal.gifts.size and appeal.gifts[at].is_final
+  proved require at < appeal.gifts.size and appeal.gifts[at].is_final
   claim result.letter.gift == appeal.gifts[at].donation.id
   claim result.letter.donor == appeal.gifts[at].donation.donor
   claim result.letter.cents == appeal.gifts[at].donation.cents

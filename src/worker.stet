@@ -238,6 +238,8 @@ fn Coordinator.plan_check(edit self, at: Size) {
 }
 
 fn Coordinator.plan_thanks(edit self, at: Size) {
+  proved require at < @appeal.gifts.size and @appeal.gifts[at].is_final
+
   @unthanked += 1
   @new_work.push(:thank(Job { at, subject: thanks.write(@appeal, at) }))
 }
