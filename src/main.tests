@@ -2,7 +2,7 @@
 import json
 import server/scenarios {
   Behavior, set_peer_behavior, CommandResult, FakeResponse, HostProcess, PeerRequest, Peers,
-  peer_address, power_loss, run_command, set_peer, start_command, wait, write_file,
+  peer_address, power_loss, set_disk_fault, run_command, set_peer, start_command, wait, write_file,
 }
 import ./studio { Total }
 import ./thanks { Letter }
@@ -297,6 +297,38 @@ test "whatever fails, nothing that a donor or the studio was told is taken back"
 
     certain = totals_in(first.stdout + second.stdout).map(total => total.certain.total_cents)
     expect certain.is_sorted()
+  })
+}
+
+test "a restart doesn't break the pace" {
+  with_appeal(() => {
+    for count in [1, 2] {
+      expect run_command("{run_appeal} --pace 1m", input: cleared_gifts(count)).exit_code == 0
+    }
+
+    expect Peers.message_times is [first, second] and second - first >= 1m
+  })
+}
+
+test "a restart recognizes terms and gifts whose times are finer than a millisecond" {
+  with_appeal(() => {
+    offer = `{"from":"2027-03-01T08:00:00.123456789Z"}`
+    write_file("sponsors.json", `[{"name":"Acme","cap_cents":9,"offers":[` + offer + "]}]")
+    feed = cleared_gifts(1).replace("09:00:00Z", "09:00:00.123456789Z")
+    for _ in 0..2 { expect run_command(run_appeal, input: feed).exit_code == 0 }
+    expect Peers.told() == [("g0", 1)]
+  })
+}
+
+test "if the disk fills up, it stops before it announces what it couldn't save" {
+  with_appeal(() => {
+    process = start_command(run_appeal)
+    wait(5s)
+    set_disk_fault(:full)
+    process.type_text(cleared_gifts(1))
+    expect process.wait_for_exit(1m) == 3
+    expect on_screen(process.stdout()) == [0, 0, 0, 0] and Peers.told() == []
+    set_disk_fault(:ok)
   })
 }
 
