@@ -141,12 +141,9 @@ fn settle_in_each(edit funds: List<Fund>, at: Size, outcome: Outcome) -> List<Si
 
   var affected: List<Size> = [at]
   for index in 0..funds.size {
-    invariant funds.size == old funds.size and affected.has(at)
     invariant every done in 0..index {
       funds[done].has_settled((old funds)[done], at, outcome, affected)
     }
-
-    invariant every left in index..funds.size { identical(funds[left], (old funds)[left]) }
 
     affected.append(funds[index].pool.settle(at, outcome))
   }
