@@ -1,7 +1,7 @@
 // The state of an appeal: its gifts in arrival order, and what each sponsor matches. It uses no
 // ports, so the same donations and outcomes always give the same appeal.
 import ./donations { Cents, Donation }
-import ./pools { Outcome, Payment, Pool, Request, fair_share }
+import ./pools { Outcome, Payment, Pool, Request }
 import ./sponsors { Sponsor }
 
 pub data Gift {

@@ -65,6 +65,10 @@ fn Services.end_payment(edit self, id: Str, outcome: Str, after: Duration = 0s) 
   @payments[id] = FakePayment { outcome, ends_at: Clock.now() + after }
 }
 
+fn busy_for_a_minute() -> Behavior {
+  Behavior { response: :status(429), headers: [("retry-after", "60")] }
+}
+
 with Peers = Services {}
 
 // ## Running the tool
@@ -97,6 +101,16 @@ fn gift(id: Str, cents: Int) -> Text {
       .put("given_at", "2027-03-01T09:00:00Z")
       .finish()
     + "\n"
+}
+
+fn cleared_gifts(count: Int) -> Text {
+  var feed = ""
+  for n in 0..count {
+    Peers.end_payment("g{n}", "cleared")
+    feed += gift("g{n}", 1)
+  }
+
+  feed
 }
 
 fn totals_in(output: Str) -> List<Total> {
@@ -171,6 +185,18 @@ test "a payment stays pending while the service is down or hasn't heard of it" {
   })
 }
 
+test "every check waits when the service asks for a pause" {
+  with_appeal(() => {
+    set_peer_behavior("payments", busy_for_a_minute())
+    process = start_on(cleared_gifts(3))
+    wait(500ms)
+    set_peer("payments", :ok)
+    wait(55s)
+    expect Peers.checks == 0
+    expect process.wait_for_exit(10s) == 0 and on_screen(process.stdout()) == [3, 3, 0, 0]
+  })
+}
+
 // ## Thanking donors
 
 test "a donor hears of a match only once no pending payment can change it" {
@@ -199,16 +225,6 @@ test "a donor hears of a match only once no pending payment can change it" {
   })
 }
 
-fn cleared_gifts(count: Int) -> Text {
-  var feed = ""
-  for n in 0..count {
-    Peers.end_payment("g{n}", "cleared")
-    feed += gift("g{n}", 1)
-  }
-
-  feed
-}
-
 test "messages keep to the pace, even though each takes longer than that to answer" {
   with_appeal(() => {
     expect run_command("{run_appeal} --pace 200ms", input: cleared_gifts(12)).exit_code == 0
@@ -220,11 +236,7 @@ test "messages keep to the pace, even though each takes longer than that to answ
 
 test "every message waits when the service asks for a pause" {
   with_appeal(() => {
-    set_peer_behavior("messages", Behavior {
-      response: :status(429),
-      headers: [("retry-after", "60")],
-    })
-
+    set_peer_behavior("messages", busy_for_a_minute())
     process = start_on(cleared_gifts(3), "--pace 1s")
     wait(5s)
     set_peer("messages", :ok)

@@ -1,10 +1,10 @@
 // Runs an appeal. One task, the coordinator, owns all of its state. The others each wait on one
 // thing outside, and talk to the coordinator through queues:
 //
-//                               ┌─ Totals ──> the studio
-//     the feed ─┬─ Inbox ──> coordinator ── Checks ──> the payment service ─┐
-//               │               └─ Outbox ──> the message service ──────────┤
-//               └───────────────────────────────────────────────────────────┘
+//     the feed ──> Inbox ──> coordinator ──> Totals ──> the studio
+//                    ^            ├────────> Checks ──> the payment service ──┐
+//                    │            └────────> Outbox ──> the message service ──┤
+//                    └────────────────────────────────────────────────────────┘
 import backoff
 import io
 import json
@@ -26,6 +26,7 @@ const inbox_size = 1024
 const first_retry_delay = 1s
 const longest_retry_delay = 30s
 const studio_interval = 1s
+const unpaced = rate_limit.WindowLimit { n: 0x7fff_ffff, per: 1s }
 
 // An outage fails every call, so only a sample of the failures is logged.
 const warning_limit = rate_limit.WindowLimit { n: 5, per: 1m }
@@ -59,7 +60,11 @@ shared port Inbox = queue.Queue<Event> { handle }
 shared port Checks = queue.Queue<Job<Text>> { handle }
 shared port Outbox = queue.Queue<Job<ThankYou>> { handle }
 shared port Totals = queue.Queue<Total> { handle }
-shared port Pacer = rate_limit.Limiter
+
+// Each call to a service waits for a turn, so a pause that the service asks for holds back all
+// tasks.
+shared port CheckTurns = rate_limit.Limiter
+shared port MessageTurns = rate_limit.Limiter
 
 fn inbox(take request: queue.Request<Event>) -> queue.Response<Event> { Inbox.handle(request) }
 
@@ -81,8 +86,9 @@ pub fn run(take record: Journal, take history: History, services: Services) -> I
       Checks = queue.Queue<Job<Text>>.new(system.no_limit),
       Outbox = queue.Queue<Job<ThankYou>>.new(system.no_limit),
       Totals = queue.Queue<Total>.new(1),
-      Pacer = rate_limit.Limiter.new(rate_limit.WindowLimit { n: 1, per: services.pace }) {
-    Pacer.pause(services.pace)  // An earlier run may have sent a message just now.
+      CheckTurns = rate_limit.Limiter.new(unpaced),
+      MessageTurns = rate_limit.Limiter.new(rate_limit.WindowLimit { n: 1, per: services.pace }) {
+    MessageTurns.pause(services.pace)  // An earlier run may have sent a message just now.
     _ = tasks.all(
       () => coordinator.run(),
       read_feed,
@@ -119,9 +125,10 @@ fn event_for(line_number: Int, line: [u8]) -> Event {
 // A payment that's still pending goes back to the coordinator, so slow ones can't fill every task.
 fn check_payments(service: payments.Service) {
   while take queue.pop(checks) is :ok(job) {
+    rate_limit.wait_for_turn(CheckTurns)
     status = service.status(job.subject) catch problem {
+      CheckTurns.pause(problem.pause)
       tell_coordinator(:put_off(:check(job), problem))
-      _ = tasks.sleep(problem.pause)
       continue
     }
 
@@ -133,9 +140,9 @@ fn check_payments(service: payments.Service) {
 
 fn send_thanks(service: thanks.Service) {
   while take queue.pop(outbox) is :ok(job) {
-    rate_limit.wait_for_turn(Pacer)
+    rate_limit.wait_for_turn(MessageTurns)
     delivery = service.send(job.subject) catch problem {
-      Pacer.pause(problem.pause)
+      MessageTurns.pause(problem.pause)
       tell_coordinator(:put_off(:thank(job), problem))
       continue
     }
