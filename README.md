@@ -34,7 +34,9 @@ FOLDER holds the appeal's journal. Stop the worker in any way, and it carries on
 it's run again. Replay the feed then, from its start or from before the stop, since the last lines
 may not have been saved. A gift that it already has is counted once.
 
-`report FOLDER` prints each gift and its matches in cents, as CSV, even while the worker runs.
+`report FOLDER` prints each gift and its matches in cents, as CSV, even while the worker runs. If
+the worker has stopped on a disk error, run it again before you rely on a report, which may show
+last entries that never reached the disk.
 
 The exit code is 0 for success, 1 if some donations were refused and the rest were handled, 2 if it
 couldn't start, and 3 if it had to stop because the journal, the input or the output failed.

@@ -2,6 +2,7 @@
 // every match follows, so a run that's started again stands by all that the last one announced.
 import bytes { Bytes }
 import error
+import io
 import server/wal
 import ./appeals { Appeal }
 import ./donations { Donation }
@@ -51,10 +52,13 @@ pub fn open(folder: Path, sponsors: [Sponsor]) -> (Journal, History) {
   (Journal { log }, history else History { appeal: Appeal.new(sponsors) })
 }
 
-// Returns what has happened so far. It changes nothing, so it may be called while a worker runs.
+// Returns what has happened so far. It writes nothing, so it may be called while a worker runs.
 pub fn read(folder: Path) -> History {
   var history: History? = none
   wal.read(folder, log_name, record => replay(edit history, record))
+
+  // A worker may not have synced its last batch, and a power cut mustn't undo what's reported.
+  io.sync_tree(folder)
   history else fail error.other("it hasn't begun")
 }
 

@@ -287,28 +287,46 @@ test "after a power cut it carries on, with the order of arrival that it had" {
   })
 }
 
+// Sets up three gifts that ask for more than the cap, and one that comes late. Returns the three.
+fn contested_feed() -> Text {
+  Peers.end_payment("a", "failed", after: 2s)
+  for id in ["b", "c", "late"] { Peers.end_payment(id, "cleared") }
+  gift("a", 30) + gift("b", 60) + gift("c", 60)
+}
+
+// If the first run lost a gift that it had announced, the late one would take its money.
+fn expect_restart_to_stand_by(first: CommandResult, feed: Str) {
+  second = run_command(run_appeal, input: gift("late", 100) + feed)
+  expect second.exit_code == 0 and on_screen(second.stdout) == [220, 100, 0, 0]
+
+  // The late gift takes its place behind those that were saved, which include all that were shown.
+  rows = run_command("report appeal").stdout.lines()
+  saved_gifts = rows[1..].find_where(row => row.starts_with("late,")) else panic("it has a row")
+  expect totals_in(first.stdout)
+    .all(total => total.certain.gifts + total.pending.gifts <= saved_gifts)
+  expect Peers.told() == match saved_gifts {
+    0 | 1 => [("b", 0), ("c", 0), ("late", 100)]
+    2 => [("b", 60), ("c", 0), ("late", 40)]
+    else => [("b", 60), ("c", 40), ("late", 0)]
+  }
+
+  certain = totals_in(first.stdout + second.stdout).map(total => total.certain.total_cents)
+  expect certain.is_sorted()
+}
+
 test "whatever fails, nothing that a donor or the studio was told is taken back" {
   set_time_limit(120s)
   with_appeal(() => {
-    Peers.end_payment("a", "failed", after: 2s)
-    for id in ["b", "c", "late"] { Peers.end_payment(id, "cleared") }
-    feed = gift("a", 30) + gift("b", 60) + gift("c", 60)
-    first = simulate(() => run_command(run_appeal, input: feed))
+    feed = contested_feed()
+    expect_restart_to_stand_by(simulate(() => run_command(run_appeal, input: feed)), feed)
+  })
+}
 
-    was_announced = not Peers.letters.is_empty()
-      or totals_in(first.stdout).any(total => total.certain.gifts + total.pending.gifts > 0)
-
-    // The late gift goes first only if the first run ended before it had saved any.
-    second = run_command(run_appeal, input: gift("late", 100) + feed)
-    expect second.exit_code == 0 and on_screen(second.stdout) == [220, 100, 0, 0]
-    if was_announced or on_screen(second.stdout.lines()[0]) != [0, 0, 0, 0] {
-      expect Peers.told() == [("b", 60), ("c", 40), ("late", 0)]
-    } else {
-      expect Peers.told() == [("b", 0), ("c", 0), ("late", 100)]
-    }
-
-    certain = totals_in(first.stdout + second.stdout).map(total => total.certain.total_cents)
-    expect certain.is_sorted()
+test "a run that saved only the start of the feed keeps those gifts' places" {
+  with_appeal(() => {
+    feed = contested_feed()
+    start = feed.lines()[..each(1, 2)].join("\n")
+    expect_restart_to_stand_by(run_command(run_appeal, input: start), feed)
   })
 }
 
@@ -389,6 +407,16 @@ test "the report shows what's set aside while the worker runs, and then the fina
       "b,90,cleared,final,sent,70",
       "moved,10,cleared,final,undeliverable,0",
     ]
+  })
+}
+
+test "a power cut doesn't undo a report on what a killed worker hadn't synced" {
+  with_appeal(() => {
+    feed = contested_feed()
+    _ = simulate(replay: "crash(Disk.sync, 4)", () => run_command(run_appeal, input: feed))
+    before = run_command("report appeal").stdout
+    power_loss()
+    expect before.lines().size == 4 and run_command("report appeal").stdout == before
   })
 }
 
