@@ -12,6 +12,9 @@ import ./sponsors
 import ./thanks
 import ./worker
 
+// There's no way to the message service that goes around the pace.
+claim never uses thanks.Service.send except [worker.send_thanks]
+
 // Applies sponsors' matching offers to the donations of an appeal.
 type Command =
   | run(sponsors: cli.File, folder: cli.File, RunOptions)  // match the donations on standard input

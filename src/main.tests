@@ -1,8 +1,9 @@
 // These tests run the real main against fake services, on a simulated network, disk and clock.
 import json
 import server/scenarios {
-  Behavior, set_peer_behavior, CommandResult, FakeResponse, HostProcess, PeerRequest, Peers,
-  peer_address, power_loss, set_disk_fault, run_command, set_peer, start_command, wait, write_file,
+  Behavior, becomes_true, set_peer_behavior, CommandResult, FakeResponse, HostProcess, PeerRequest,
+  Peers, peer_address, power_loss, set_disk_fault, run_command, set_peer, start_command, wait,
+  write_file,
 }
 import ./studio { Total }
 import ./thanks { Letter }
@@ -14,22 +15,50 @@ with scenarios
 // A payment is pending until its `ends_at`, and one that isn't listed is unknown.
 data FakePayment { outcome: Text, ends_at: Moment }
 
+// A call that reached a service, whatever its answer was.
+data Call { service: Text, gift: Text, at: Moment }
+
 shared type Services {
   payments: Map<Text, FakePayment> = Map(),
   checks: Int = 0,
   letters: Map<Text, Letter> = Map(),  // These are kept by their idempotency keys.
   message_times: List<Moment> = [],
+  calls: List<Call> = [],
+  scripts: Map<Text, List<FakeResponse?>> = Map(),
 }
 
 Services is Peers {
   fn respond(edit self, request: PeerRequest) -> FakeResponse {
     expect request.header("authorization") == "Bearer {request.peer}-token"
-    match request.route {
-      ["GET", "payments", id] => @payment_status(id, request.at)
-      ["POST", "messages"] => @deliver(request)
-      else => FakeResponse { status: 404 }
+    scripted = @next_in_script(request.peer)
+    (gift, response) = match request.route {
+      ["GET", "payments", id] => (copy id, scripted else @payment_status(id, request.at))
+      ["POST", "messages"] => (request.text_at("gift"), scripted else @deliver(request))
+      else => return FakeResponse { status: 404 }
     }
+
+    @calls.push(Call { service: request.peer, gift, at: request.at })
+    response
   }
+}
+
+// Has a service give these answers to its next calls. For a none, it answers as usual.
+fn Services.script(edit self, service: Str, take answers: List<FakeResponse?>) {
+  @scripts[service] = answers
+}
+
+fn Services.next_in_script(edit self, service: Str) -> FakeResponse? {
+  edit answers = @scripts.get(service) else return none
+  if answers.is_empty() { none } else { answers.remove(0) }
+}
+
+fn Services.calls_to(self, service: Str) -> List<Call> {
+  @calls.filter(call => call.service == service)
+}
+
+// Returns the time from the start of each call to the start of the next.
+fn gaps_between(calls: [Call]) -> List<Duration> {
+  List.filled_by(max(calls.size - 1, 0), n => calls[n + 1].at - calls[n].at)
 }
 
 fn Services.payment_status(edit self, id: Str, now: Moment) -> FakeResponse {
@@ -232,6 +261,40 @@ test "messages keep to the pace, even though each takes longer than that to answ
     expect times.size == 12
     for n in 1..times.size { expect 200ms <= times[n] - times[n - 1] <= 250ms }
   })
+}
+
+table Answer | status: Int {
+  accepted   | 202
+  hung_up    | 0
+  too_many   | 429
+  broken     | 500
+}
+
+type Answers = List<Answer> where it.size <= 20
+
+// Thanks three donors, while the service gives these answers.
+fn expect_every_try_to_keep_pace(pace: Duration, answers: [Answer]) {
+  with_appeal(() => {
+    Peers.script("messages", answers.map(answer => if answer is :accepted {
+      none
+    } else {
+      FakeResponse { status: answer.status }
+    }))
+
+    process = start_on(cleared_gifts(3), "--pace {pace}")
+    expect becomes_true(30m, () => process.exit_code() == 0)
+    expect Peers.told() == [("g0", 1), ("g1", 1), ("g2", 1)]
+    expect gaps_between(Peers.calls_to("messages")).all(gap => gap >= pace)
+  })
+}
+
+// This pace is longer than any retry's delay, so a try that skipped its turn would come early.
+test "a message keeps to the pace however often it has been tried" {
+  expect_every_try_to_keep_pace(45s, List.filled(30, each(Answer.hung_up, :too_many, :broken)))
+}
+
+test "messages keep to the pace whatever the service answers" (is_slow: Bool, answers: Answers) {
+  expect_every_try_to_keep_pace(if is_slow { 45s } else { 700ms }, answers)
 }
 
 test "every message waits when the service asks for a pause" {

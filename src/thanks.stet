@@ -37,6 +37,7 @@ fn match_from(fund: Fund, at: Size) -> Match {
 }
 
 pub type Service { api: web.Client }
+  claim @api.retry is none
 
 pub fn from_env() -> Service {
   Service { api: web.from_env(url: "MESSAGES_URL", bearer: "MESSAGES_TOKEN") }
@@ -47,6 +48,9 @@ pub type Delivery = sent | undeliverable
 // The key is the same at every try, so the service can drop a repeat. Only a 422 is blamed on the
 // donor's address. Any other error may be one of setup, which would lose every donor's thanks.
 pub fn Service.send(self, thank_you: ThankYou) -> Delivery fails Trouble {
+  // The client makes no further try of its own, which wouldn't wait for a turn.
+  claim web.Http.send.calls.size <= 1
+
   key = "thanks-{thank_you.letter.gift}"
   body = json.encode(thank_you.letter)
   call = web.Request { method: "POST", headers: [("idempotency-key", key)], body: :json(body) }

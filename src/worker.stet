@@ -138,9 +138,18 @@ fn check_payments(service: payments.Service) {
   }
 }
 
+fn wait_for_message_turn() { rate_limit.wait_for_turn(MessageTurns) }
+
 fn send_thanks(service: thanks.Service) {
+  // Every try has a turn of its own, which comes after the try before it has ended.
+  claim before thanks.Service.send(_, _) {
+    wait_for_message_turn returned _
+      and after thanks.Service.send(_, _) returned _ { wait_for_message_turn returned _ }
+      and after thanks.Service.send(_, _) failed _ { wait_for_message_turn returned _ }
+  }
+
   while take queue.pop(outbox) is :ok(job) {
-    rate_limit.wait_for_turn(MessageTurns)
+    wait_for_message_turn()
     delivery = service.send(job.subject) catch problem {
       MessageTurns.pause(problem.pause)
       tell_coordinator(:put_off(:thank(job), problem))
