@@ -16,7 +16,7 @@ with scenarios
 data FakePayment { outcome: Text, ends_at: Moment }
 
 // A call that reached a service, whatever its answer was.
-data Call { service: Text, gift: Text, at: Moment }
+data Call { service: Text, gift: Text, at: Moment, answered_at: Moment }
 
 shared type Services {
   payments: Map<Text, FakePayment> = Map(),
@@ -37,7 +37,8 @@ Services is Peers {
       else => return FakeResponse { status: 404 }
     }
 
-    @calls.push(Call { service: request.peer, gift, at: request.at })
+    answered_at = request.at + Duration.from_ms(response.delay_ms)
+    @calls.push(Call { service: request.peer, gift, at: request.at, answered_at })
     response
   }
 }
@@ -329,6 +330,28 @@ test "a donor who can't be reached is reported, and keeps their match" {
     expect run.exit_code == 0 and Peers.told() == [("b", 20)]
     expect run.stderr.lines()
       == [new_journal, "matchgift: the thank-you for moved can't be delivered"]
+  })
+}
+
+// ## Limits on the calls
+
+fn most_at_once(calls: [Call]) -> Int? {
+  calls.map(call => calls.count(other => other.at <= call.at < other.answered_at)).max()
+}
+
+test "each service has as many calls at once as --max-calls allows, and no more" {
+  (option, limit) = each(("--max-calls 1", 1), ("--max-calls 3", 3), ("", 16))
+  with_appeal(() => {
+    // The retries fall due while first tries are still being made.
+    slow_error = FakeResponse { status: 500, delay_ms: 3000 }
+    for service in ["payments", "messages"] {
+      Peers.script(service, List.filled_by(40, n => if n % 4 == 3 { none } else { slow_error }))
+    }
+
+    process = start_on(cleared_gifts(40), "--pace 1ms {option}")
+    expect process.wait_for_exit(10m) == 0 and Peers.told().size == 40
+    expect most_at_once(Peers.calls_to("payments")) == limit
+    expect most_at_once(Peers.calls_to("messages")) == limit
   })
 }
 
