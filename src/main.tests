@@ -355,6 +355,87 @@ test "each service has as many calls at once as --max-calls allows, and no more"
   })
 }
 
+// Returns the whole seconds from each answer to the next call.
+fn rests_between(calls: [Call]) -> List<Int> {
+  List.filled_by(max(calls.size - 1, 0), n => (calls[n + 1].at - calls[n].answered_at).seconds())
+}
+
+test "a call is made again after 1 s, doubling up to 30 s, however many tries it takes" {
+  (service, answer) = each(
+    ("payments", FakeResponse { body: `{"status":"pending"}` }),
+    ("payments", FakeResponse { status: 500 }),
+    ("messages", FakeResponse { status: 500 }),
+  )
+  with_appeal(() => {
+    Peers.script(service, List.filled(100, answer))
+    process = start_on(cleared_gifts(1))
+    expect becomes_true(1h, () => process.exit_code() == 0) and Peers.told() == [("g0", 1)]
+    expect rests_between(Peers.calls_to(service)) == [1, 2, 4, 8, 16] + List.filled(95, 30)
+  })
+}
+
+test "a pause lasts as long as the service asks, up to five minutes" {
+  service = each("payments", "messages")
+  (retry_after, seconds) =
+    each(("299", 299), ("301", 300), ("86400", 300), ("Fri, 01 Jan 2100 00:00:00 GMT", 300))
+  with_appeal(() => {
+    Peers.script(service, [FakeResponse { status: 503, headers: [("retry-after", retry_after)] }])
+    expect start_on(cleared_gifts(1)).wait_for_exit(6m) == 0
+    expect rests_between(Peers.calls_to(service)) == [seconds]
+  })
+}
+
+// ## Limits on the output
+
+// Takes a step again and again, and returns the time at which each new line was first seen.
+fn times_of_lines(steps: Int, output: fn() -> Text, step: fn(Int)) -> List<Moment> {
+  var times = List<Moment>()
+  for n in 0..steps {
+    step(n)
+    times.grow_to(output().lines().size, Clock.now())
+  }
+
+  times
+}
+
+test "the studio gets a total each second while it keeps changing, and no more often" {
+  with_appeal(() => {
+    feed = cleared_gifts(250).lines().map(line => "{line}\n")
+    process = start_command(run_appeal)
+    times = times_of_lines(
+      feed.size,
+      () => process.stdout(),
+      n => {
+        process.type_text(feed[n])
+        wait(20ms)
+      },
+    )
+
+    expect times.size == 5
+    for n in 1..times.size { expect 1s <= times[n] - times[n - 1] <= 1040ms }
+    process.signal(:kill)
+  })
+}
+
+test "five failed calls a minute are logged, for the two services together" {
+  with_appeal(() => {
+    // Half of the payments clear, so that both services go on failing.
+    Peers.script("messages", List.filled(1000, FakeResponse { status: 500 }))
+    var feed = cleared_gifts(10)
+    for n in 0..10 { feed += gift("unknown{n}", 1) }
+
+    process = start_on(feed)
+    warnings = times_of_lines(
+      170,
+      () => process.stderr().lines().filter(line => line != new_journal).join("\n"),
+      _ => wait(1s),
+    )
+    expect warnings.size == 15
+    for n in 5..warnings.size { expect warnings[n] - warnings[n - 5] >= 1m }
+    process.signal(:kill)
+  })
+}
+
 // ## Crashes and restarts
 
 test "after a power cut it carries on, with the order of arrival that it had" {
