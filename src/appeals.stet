@@ -218,3 +218,17 @@ pub proof fn only_outcomes_matter(first: Appeal, second: Appeal, index: Size, at
   require first.funds[index].sponsor == second.funds[index].sponsor
   claim first.funds[index].pool.share(at) == second.funds[index].pool.share(at)
 }
+
+// What's set aside for a gift is within its sponsor's terms, and a failed gift holds nothing.
+pub proof fn shares_keep_to_terms(appeal: Appeal, index: Size, at: Size) {
+  require index < appeal.funds.size and at < appeal.gifts.size
+
+  spec fund = appeal.funds[index]
+  claim fund.sponsor.has_agreed_to(fund.pool.share(at), appeal.gifts[at].donation)
+  claim if appeal.gifts[at].payment is :failed { fund.pool.share(at) == 0 }
+  claim range_list(0, appeal.gifts.size)
+      .sum(each => pools.fair_share(fund.pool.cap, fund.pool.requests, each))
+    <= fund.sponsor.cap_cents
+
+  pools.shares_add_up(fund.pool.cap, fund.pool.requests, appeal.gifts.size)
+}

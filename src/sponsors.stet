@@ -73,7 +73,47 @@ fn Offer.promise(self, donation: Donation) -> Cents {
 // Returns what the sponsor would add to this gift if there were no cap. If several of their offers
 // cover it, the most generous one applies.
 pub fn Sponsor.promise(self, donation: Donation) -> Cents {
+  claim every offer in @offers {
+    if offer.is_met_by(donation) { result >= offer.worth(donation) }
+  }
+
+  claim result == 0 or any offer in @offers {
+    offer.is_met_by(donation) and result == offer.worth(donation)
+  }
+
+  claim @has_agreed_to(result, donation)
+
   var best: Cents = 0
   for offer in @offers { best = max(best, offer.promise(donation)) }
   best
+}
+
+// ## What an offer means, as README.md has it. These share nothing with the code above.
+
+pub spec fn Offer.is_met_by(self, donation: Donation) -> Bool {
+  in_region = match (@regions, donation.region) {
+    (none, _) => true
+    (some(_), none) => false
+    (some(listed), some(given)) => any region in listed { given.equals_no_case_ascii(region) }
+  }
+
+  in_region
+    and (if @first_time_only { donation.first_time })
+    and (if @from is some(start) { start <= donation.given_at })
+    and (if @until is some(end) { donation.given_at < end })
+}
+
+pub spec fn Offer.worth(self, donation: Donation) -> Int {
+  at_its_rate = (@percent * donation.cents).floor_div(100)
+  if @max_cents_per_gift is some(most) and most < at_its_rate { most } else { at_its_rate }
+}
+
+// A sponsor pays nothing for a gift outside their conditions, and never goes over their rate or
+// their limit for one gift, even by a fraction of a cent.
+pub spec fn Sponsor.has_agreed_to(self, cents: Int, donation: Donation) -> Bool {
+  cents == 0 or any offer in @offers {
+    offer.is_met_by(donation)
+      and 100 * cents <= offer.percent * donation.cents
+      and (if offer.max_cents_per_gift is some(most) { cents <= most })
+  }
 }
