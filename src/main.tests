@@ -419,12 +419,12 @@ test "the studio gets a total each second while it keeps changing, and no more o
 
 test "five failed calls a minute are logged, for the two services together" {
   with_appeal(() => {
-    // Half of the payments clear, so that both services go on failing.
+    // Some payments clear, so both services go on failing, and a message fails every second.
     Peers.script("messages", List.filled(1000, FakeResponse { status: 500 }))
-    var feed = cleared_gifts(10)
+    var feed = cleared_gifts(60)
     for n in 0..10 { feed += gift("unknown{n}", 1) }
 
-    process = start_on(feed)
+    process = start_on(feed, "--pace 500ms")
     warnings = times_of_lines(
       170,
       () => process.stderr().lines().filter(line => line != new_journal).join("\n"),
