@@ -22,6 +22,12 @@ pub spec fn Fund.queues(self, gifts: [Gift]) -> Bool {
     }
 }
 
+pub spec fn Fund.share_of(self, at: Int) -> Int {
+  require 0 <= at < @pool.requests.size
+
+  pools.fair_share(@pool.cap, @pool.requests, at)
+}
+
 pub spec fn is_final(funds: [Fund], gifts: [Gift], at: Int) -> Bool {
   require 0 <= at < gifts.size, every fund in funds { at < fund.pool.requests.size }
 
@@ -60,6 +66,20 @@ pub type Appeal {
   // No two gifts have the same id.
   claim every at, gift in @gifts { @positions.get(gift.donation.id) == at }
   claim every id, at in @positions { at < @gifts.size and @gifts[at].donation.id == id }
+
+  // This goes for any method that's added later too, so the lemmas below cover it.
+  claim every method { (old self).could_become(self) }
+
+// Whether an appeal could come to look like `later`, as payments settle and more gifts arrive.
+pub spec fn Appeal.could_become(self, later: Appeal) -> Bool {
+  @funds.size == later.funds.size
+    and @gifts.size <= later.gifts.size
+    and (every index, fund in @funds { later.funds[index].sponsor == fund.sponsor })
+    and every at, gift in @gifts {
+      later.gifts[at].donation == gift.donation
+        and (gift.payment is :pending or later.gifts[at].payment == gift.payment)
+    }
+}
 
 pub fn Appeal.new(backers: [Sponsor]) -> Appeal {
   claim result.gifts.is_empty() and result.funds.map(fund => fund.sponsor) == backers
@@ -226,9 +246,32 @@ pub proof fn shares_keep_to_terms(appeal: Appeal, index: Size, at: Size) {
   spec fund = appeal.funds[index]
   claim fund.sponsor.has_agreed_to(fund.pool.share(at), appeal.gifts[at].donation)
   claim if appeal.gifts[at].payment is :failed { fund.pool.share(at) == 0 }
-  claim range_list(0, appeal.gifts.size)
-      .sum(each => pools.fair_share(fund.pool.cap, fund.pool.requests, each))
-    <= fund.sponsor.cap_cents
+  claim range_list(0, appeal.gifts.size).sum(each => fund.share_of(each)) <= fund.sponsor.cap_cents
 
   pools.shares_add_up(fund.pool.cap, fund.pool.requests, appeal.gifts.size)
+}
+
+// What holds after one change holds after any number of them.
+pub proof fn changes_chain(first: Appeal, second: Appeal, third: Appeal) {
+  require first.could_become(second) and second.could_become(third)
+  claim first.could_become(third)
+}
+
+// A gift that's final stays final, and keeps its match from every sponsor to the cent.
+pub proof fn final_gift_stands(appeal: Appeal, later: Appeal, at: Size) {
+  require appeal.could_become(later) and at < appeal.gifts.size and appeal.gifts[at].is_final
+  claim later.gifts[at].is_final
+  claim every index, fund in appeal.funds { later.funds[index].share_of(at) == fund.share_of(at) }
+
+  prove every index, fund in appeal.funds {
+    later.funds[index].share_of(at) == fund.share_of(at)
+      and pools.is_final(fund.pool.cap, later.funds[index].pool.requests, at)
+  } by {
+    pools.final_share_stands(
+      fund.pool.cap,
+      fund.pool.requests,
+      later.funds[index].pool.requests,
+      at,
+    )
+  }
 }

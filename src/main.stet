@@ -15,6 +15,9 @@ import ./worker
 // There's no way to the message service that goes around the pace.
 claim never uses thanks.Service.send except [worker.send_thanks]
 
+// Every thank-you is written from the worker's own appeal.
+claim never uses thanks.write except [worker.Coordinator.plan_thanks]
+
 // Applies sponsors' matching offers to the donations of an appeal.
 type Command =
   | run(sponsors: cli.File, folder: cli.File, RunOptions)  // match the donations on standard input

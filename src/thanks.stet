@@ -36,6 +36,14 @@ fn match_from(fund: Fund, at: Size) -> Match {
   Match { sponsor: fund.sponsor.name, cents: fund.pool.share(at) }
 }
 
+// No later payment or gift changes a word of a thank-you.
+pub proof fn thank_you_stands(appeal: Appeal, later: Appeal, at: Size) {
+  require appeal.could_become(later) and at < appeal.gifts.size and appeal.gifts[at].is_final
+  claim later.gifts[at].is_final and write(later, at).letter == write(appeal, at).letter
+
+  appeals.final_gift_stands(appeal, later, at)
+}
+
 pub type Service { api: web.Client }
   claim @api.retry is none
 

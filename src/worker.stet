@@ -182,6 +182,8 @@ type Coordinator {
   has_feed_ended: Bool = false,
   refused_lines: Int = 0,
 }
+  // The worker's appeal only moves on, so a thank-you stays true however late it's sent.
+  claim every method { (old @appeal).could_become(@appeal) }
 
 // Takes up whatever an earlier run left unfinished.
 fn Coordinator.resume(take record: Journal, take history: History) -> Coordinator {
@@ -255,6 +257,10 @@ fn Coordinator.plan_check(edit self, at: Size) {
 
 fn Coordinator.plan_thanks(edit self, at: Size) {
   proved require at < @appeal.gifts.size and @appeal.gifts[at].is_final
+  claim @new_work.size == old @new_work.size + 1
+    and @new_work.last() is some(:thank(job))
+    and job.at == at
+    and job.subject.letter == thanks.write(@appeal, at).letter
 
   @unthanked += 1
   @new_work.push(:thank(Job { at, subject: thanks.write(@appeal, at) }))
