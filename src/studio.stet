@@ -42,6 +42,7 @@ fn money(given: Tally, matched_cents: Int) -> Money {
 }
 
 fn sponsor_total(fund: Fund) -> SponsorTotal {
+  claim result.name == fund.sponsor.name and result.cap_cents == fund.pool.cap
   claim result.certain_cents == pools.certain_total(fund.pool.cap, fund.pool.requests)
   claim result.certain_cents + result.pending_cents
     == pools.total_of_shares(fund.pool.cap, fund.pool.requests)
@@ -56,4 +57,36 @@ fn sponsor_total(fund: Fund) -> SponsorTotal {
     certain_cents: fund.pool.certain(),
     pending_cents: fund.pool.committed() - fund.pool.certain(),
   }
+}
+
+// No part of what the studio is told is certain ever goes down.
+pub proof fn certain_total_stands(appeal: Appeal, later: Appeal) {
+  require appeal.could_become(later)
+  claim if total_of(appeal) returns shown and total_of(later) returns next {
+    shown.certain.gifts <= next.certain.gifts
+      and shown.certain.given_cents <= next.certain.given_cents
+      and shown.certain.matched_cents <= next.certain.matched_cents
+      and shown.certain.total_cents <= next.certain.total_cents
+      and every index, sponsor in shown.sponsors {
+        sponsor.certain_cents <= next.sponsors[index].certain_cents
+      }
+  }
+
+  cleared_gifts_stand(appeal, later, appeal.gifts.size)
+  prove every index, fund in appeal.funds {
+    pools.certain_total(fund.pool.cap, fund.pool.requests)
+      <= pools.certain_total(later.funds[index].pool.cap, later.funds[index].pool.requests)
+  } by {
+    pools.certain_money_stands(fund.pool.cap, fund.pool.requests, later.funds[index].pool.requests)
+  }
+}
+
+proof fn cleared_gifts_stand(appeal: Appeal, later: Appeal, count: Int) {
+  require appeal.could_become(later) and 0 <= count <= appeal.gifts.size
+  claim appeal.gifts[..count].count(gift => gift.payment == :cleared)
+    <= later.gifts[..count].count(gift => gift.payment == :cleared)
+  claim appeals.given(appeal.gifts[..count], :cleared)
+    <= appeals.given(later.gifts[..count], :cleared)
+
+  if count > 0 { cleared_gifts_stand(appeal, later, count - 1) }
 }
