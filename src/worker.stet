@@ -185,11 +185,40 @@ type Coordinator {
   // The worker's appeal only moves on, so a thank-you stays true however late it's sent.
   claim every method { (old @appeal).could_become(@appeal) }
 
+spec fn checks_for(at: Int, planned: [Work]) -> Int {
+  planned.count(work => work is :check(job) and job.at == at)
+}
+
+spec fn thanks_for(at: Int, planned: [Work]) -> Int {
+  planned.count(work => work is :thank(job) and job.at == at)
+}
+
 // Takes up whatever an earlier run left unfinished.
 fn Coordinator.resume(take record: Journal, take history: History) -> Coordinator {
+  claim identical(result.appeal, old history.appeal)
+  claim every at, gift in result.appeal.gifts {
+    checks_for(at, result.new_work) == if gift.payment is :pending { 1 } else { 0 }
+  }
+
+  claim every at, gift in result.appeal.gifts {
+    thanks_for(at, result.new_work)
+      == if gift.is_final and not (old history.deliveries).has(at) { 1 } else { 0 }
+  }
+
   History { appeal, deliveries } = take history
   var coordinator = Coordinator { appeal, journal: record }
   for at in 0..coordinator.appeal.gifts.size {
+    invariant identical(coordinator.appeal, old history.appeal)
+    invariant every other, gift in coordinator.appeal.gifts {
+      checks_for(other, coordinator.new_work)
+        == if other < at and gift.payment is :pending { 1 } else { 0 }
+    }
+
+    invariant every other, gift in coordinator.appeal.gifts {
+      thanks_for(other, coordinator.new_work)
+        == if other < at and gift.is_final and not deliveries.has(other) { 1 } else { 0 }
+    }
+
     if coordinator.appeal.gifts[at].payment is :pending {
       coordinator.plan_check(at)
     } else if coordinator.appeal.gifts[at].is_final and not deliveries.has(at) {
@@ -225,6 +254,18 @@ fn next_events(time_limit: Duration) -> List<Event> {
 }
 
 fn Coordinator.handle(edit self, take event: Event) {
+  // A gift gets one check when it arrives, and one thank-you when it becomes final.
+  claim every at in 0..@appeal.gifts.size {
+    checks_for(at, @new_work) - checks_for(at, old @new_work)
+      == if at >= old @appeal.gifts.size { 1 } else { 0 }
+  }
+
+  claim every at, gift in @appeal.gifts {
+    was_final = (old @appeal.gifts).get(at)?.is_final == true
+    thanks_for(at, @new_work) - thanks_for(at, old @new_work)
+      == if gift.is_final and not was_final { 1 } else { 0 }
+  }
+
   match take event {
     :donated(line_number, donation) => match @appeal.add(donation) {
       :added(at) => {
@@ -238,7 +279,15 @@ fn Coordinator.handle(edit self, take event: Event) {
     :feed_ended => @has_feed_ended = true
     :settled(at, outcome) => {
       @journal.note(:settled(at, outcome))
-      for final in @appeal.settle(at, outcome) { @plan_thanks(final) }
+      finals = @appeal.settle(at, outcome)
+      for done, final in finals {
+        invariant every other in 0..@appeal.gifts.size {
+          thanks_for(other, @new_work)
+            == thanks_for(other, old @new_work) + finals[..done].count_of(other)
+        }
+
+        @plan_thanks(final)
+      }
     }
     :thanked(at, delivery) => {
       @journal.note(:thanked(at, delivery))
