@@ -63,9 +63,19 @@ pub fn read(folder: Path) -> History {
 }
 
 // An entry isn't on disk until the next `save`.
-pub fn Journal.note(edit self, take entry: Entry) { @unsaved.entries.push(entry) }
+pub fn Journal.note(edit self, take entry: Entry) {
+  claim not @is_saved()
+
+  @unsaved.entries.push(entry)
+}
+
+pub spec fn Journal.is_saved(self) -> Bool { @unsaved.entries.is_empty() }
 
 pub fn Journal.save(edit self) {
+  claim if succeeds { @is_saved() }
+  claim if succeeds and not (old self).is_saved() { wal.BlockingLog.append returned _ }
+  claim before wal.BlockingLog.append(_, record) { record == bytes.encode(old @unsaved) }
+
   if @unsaved.entries.is_empty() { return }
   @log.append(bytes.encode(@unsaved))
   @unsaved.entries.clear()

@@ -234,11 +234,11 @@ fn Coordinator.run(edit self) {
     // This comes first, so that nobody is told anything that a crash could undo.
     @journal.save()
 
-    for work in take replace(edit @new_work, []) { start(work) }
+    for work in take replace(edit @new_work, []) { @start(work) }
     @post_total()
     if @has_feed_ended and @appeal.pending.gifts == 0 and @unthanked == 0 { break }
 
-    while @retries.take_due(Clock.monotonic()) is some(work) { start(work) }
+    while @retries.take_due(Clock.monotonic()) is some(work) { @start(work) }
     for event in take next_events(@retries.time_until_due(Clock.monotonic())) { @handle(event) }
   }
 
@@ -254,6 +254,9 @@ fn next_events(time_limit: Duration) -> List<Event> {
 }
 
 fn Coordinator.handle(edit self, take event: Event) {
+  // Whatever changes the appeal has to be saved before any more is announced.
+  claim identical(@appeal, old @appeal) or not @journal.is_saved()
+
   // A gift gets one check when it arrives, and one thank-you when it becomes final.
   claim every at in 0..@appeal.gifts.size {
     checks_for(at, @new_work) - checks_for(at, old @new_work)
@@ -315,7 +318,9 @@ fn Coordinator.plan_thanks(edit self, at: Size) {
   @new_work.push(:thank(Job { at, subject: thanks.write(@appeal, at) }))
 }
 
-fn start(take work: Work) {
+fn Coordinator.start(self, take work: Work) {
+  proved require @journal.is_saved()
+
   is_queued = match take work {
     :check(job) => queue.try_put(checks, job)
     :thank(job) => queue.try_put(outbox, job)
@@ -343,6 +348,8 @@ fn Job.count_try(edit self) -> Size {
 
 // The studio only wants the latest total, so this replaces any that it hasn't taken.
 fn Coordinator.post_total(self) {
+  proved require @journal.is_saved()
+
   _ = queue.drain(totals)
   if not queue.try_put(totals, studio.total_of(@appeal)) { panic("the queue is empty, and open") }
 }
