@@ -40,6 +40,7 @@ SPEC.md is a short brief. These are the answers that the program takes for now.
   refused, and so is a name that's listed twice.
 - A pending payment, or a call that goes wrong, is tried again after 1 s, doubling up to 30 s, with
   no end. An error or a 404 never fails a payment. At most five such errors a minute are logged.
-- A Retry-After header pauses all calls to that service, for up to five minutes.
+- A Retry-After header on an error that's tried again pauses all calls to that service, for up to
+  five minutes. A restart forgets the pause.
 - A thank-you that gets a 422 is logged and isn't sent again. The gift keeps its matches.
 - Only one worker can use a folder at a time.

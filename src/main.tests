@@ -333,7 +333,36 @@ test "a donor who can't be reached is reported, and keeps their match" {
   })
 }
 
+test "only a 2xx counts as sent, and only a 422 as unreachable" {
+  with_appeal(() => {
+    statuses: List<Int> = [
+      301, 303, 304, 307, 400, 401, 403, 404, 409, 410, 421, 423, 429, 500, 503,
+    ]
+    Peers.script("messages", statuses.map(status => some(FakeResponse { status })))
+    expect start_on(cleared_gifts(1)).wait_for_exit(10m) == 0 and Peers.told() == [("g0", 1)]
+    expect Peers.calls_to("messages").size == statuses.size + 1
+  })
+}
+
+test "a restart sends nothing again to a donor who was thanked or can't be reached" {
+  with_appeal(() => {
+    for id in ["moved", "b"] { Peers.end_payment(id, "cleared") }
+    for _ in 0..2 {
+      expect run_command(run_appeal, input: gift("moved", 80) + gift("b", 80)).exit_code == 0
+    }
+
+    expect Peers.calls.map(call => call.gift).sorted() == ["b", "b", "moved", "moved"]
+  })
+}
+
 // ## Limits on the calls
+
+test "the pace is 100 ms unless another is given" {
+  with_appeal(() => {
+    expect run_command(run_appeal, input: cleared_gifts(2)).exit_code == 0
+    expect gaps_between(Peers.calls_to("messages")) is [gap] and 100ms <= gap <= 125ms
+  })
+}
 
 fn most_at_once(calls: [Call]) -> Int? {
   calls.map(call => calls.count(other => other.at <= call.at < other.answered_at)).max()
@@ -382,6 +411,34 @@ test "a pause lasts as long as the service asks, up to five minutes" {
     Peers.script(service, [FakeResponse { status: 503, headers: [("retry-after", retry_after)] }])
     expect start_on(cleared_gifts(1)).wait_for_exit(6m) == 0
     expect rests_between(Peers.calls_to(service)) == [seconds]
+  })
+}
+
+test "a pause holds back calls that have been tried many times, whatever the error" {
+  (service, status) = (each("payments", "messages"), each(404, 429, 500, 503))
+  with_appeal(() => {
+    pause = FakeResponse { status, headers: [("retry-after", "120")] }
+    Peers.script(
+      service,
+      List.filled_by(31, n => some(if n < 30 { FakeResponse { status } } else { pause })),
+    )
+    expect start_on(cleared_gifts(3), "--max-calls 1").wait_for_exit(10m) == 0
+    expect rests_between(Peers.calls_to(service))[30] == 120
+  })
+}
+
+test "one service's pause doesn't hold up the other" {
+  (paused, other) = each(("payments", "messages"), ("messages", "payments"))
+  with_appeal(() => {
+    // The first gift keeps the message service busy, and the unknown one the payment service.
+    Peers.script("messages", List.filled(100, FakeResponse { status: 500 }))
+    process = start_on(cleared_gifts(1) + gift("unknown", 1))
+    wait(5s)
+    Peers.script(paused, [FakeResponse { status: 429, headers: [("retry-after", "120")] }])
+    wait(4m)
+    expect rests_between(Peers.calls_to(paused)).has(120)
+    expect rests_between(Peers.calls_to(other)).max() == 30
+    process.signal(:kill)
   })
 }
 
