@@ -95,6 +95,7 @@ pub type Arrival =
 // Puts a new donation at the back of every sponsor's queue.
 pub fn Appeal.add(edit self, donation: Donation) -> Arrival {
   claim (result is :added(_)) == not (old @gifts).any(gift => gift.donation.id == donation.id)
+  claim (result is :repeated) == (old @gifts).any(gift => gift.donation == donation)
   claim if result is :added(at) {
     at == old @gifts.size and @gifts == old @gifts + [Gift { donation }]
   } else {

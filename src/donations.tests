@@ -17,3 +17,8 @@ test "an id can't reach another path or header" {
   id = each("", "..", "a/b", "a b", `a\r\nb`, "é")
   expect parse(sample.replace("g-1", id)) fails json.Error { path: "id", .. }
 }
+
+test "an id has at most 200 characters" {
+  expect parse(sample.replace("g-1", "g".repeat(200))).id.size == 200
+  expect parse(sample.replace("g-1", "g".repeat(201))) fails json.Error { path: "id", .. }
+}

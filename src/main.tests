@@ -607,6 +607,26 @@ test "an appeal can't be carried on under other terms" {
   })
 }
 
+test "any change to the terms is noticed, even one that leaves the caps alone" {
+  (acme, zed) =
+    (`{"name":"Acme","cap_cents":9,"offers":[{}]}`, `{"name":"Zed","cap_cents":9,"offers":[{}]}`)
+  changed = each(
+    "[{acme}]",
+    "[{zed},{acme}]",
+    "[{acme},{zed},{zed.replace("Zed", "New")}]",
+    "[{acme},{zed.replace("Zed", "New")}]",
+    "[{acme},{zed.replace("\{}", `{"percent":101}`)}]",
+    "[{acme},{zed.replace("\{}", `{"regions":["North"]}`)}]",
+  )
+  with_appeal(() => {
+    write_file("sponsors.json", "[{acme},{zed}]")
+    expect run_command(run_appeal).exit_code == 0
+    write_file("sponsors.json", changed)
+    run = run_command(run_appeal)
+    expect run.exit_code == 2 and run.stderr.contains("other sponsors or terms")
+  })
+}
+
 // ## The report
 
 test "the report shows what's set aside while the worker runs, and then the final matches" {
@@ -664,6 +684,14 @@ test "a repeated line is counted once, and a bad one is reported and passed over
       "matchgift: line 3 was refused: a different gift has the id a",
       `matchgift: line 5 was refused: "cents": must be 1 to 10000000000`,
     ]
+  })
+}
+
+test "one bad line of any kind shows in the exit code, and a blank one doesn't" {
+  (line, exit_code) = each(("\{\n", 1), (gift("g0", 2), 1), (gift("g0", 1), 0), (" \t\r\n", 0))
+  with_appeal(() => {
+    run = run_command(run_appeal, input: cleared_gifts(1) + line)
+    expect run.exit_code == exit_code and Peers.told() == [("g0", 1)]
   })
 }
 

@@ -62,3 +62,23 @@ test "a condition that's misspelled or can't be met is refused" {
   mistake = each(`"region":["North"]`, `"regions":[]`, `"until":"2027-03-01T20:00:00Z"`)
   expect parse("[{acme.replace(`"from"`, mistake + `,"from"`)}]") fails json.Error { .. }
 }
+
+fn is_accepted(cap_cents: Int, percent: Int) -> Bool {
+  offer = json.object().put("percent", percent).finish()
+  _ = parse(
+    "[\{\"name\":\"Acme\",\"cap_cents\":{cap_cents},\"offers\":[{offer}]}]"
+  ) catch json.Error { .. } {
+    return false
+  }
+
+  true
+}
+
+test is_accepted {
+  0, 1                      => true
+  1_000_000_000_000, 10_000 => true
+  -1, 100                   => false
+  1_000_000_000_001, 100    => false
+  500, 0                    => false
+  500, 10_001               => false
+}
