@@ -6,7 +6,7 @@ import server/scenarios {
   write_file,
 }
 import ./studio { Total }
-import ./thanks { Letter }
+import ./thanks { Letter, Match }
 
 with scenarios
 
@@ -123,11 +123,12 @@ fn with_appeal(story: fn()) {
   )
 }
 
-fn gift(id: Str, cents: Int) -> Text {
+fn gift(id: Str, cents: Int, first_time: Bool = false) -> Text {
   json.object()
       .put("id", id)
       .put("donor", "{id}@example.org")
       .put("cents", cents)
+      .put("first_time", first_time)
       .put("given_at", "2027-03-01T09:00:00Z")
       .finish()
     + "\n"
@@ -624,6 +625,98 @@ test "any change to the terms is noticed, even one that leaves the caps alone" {
     write_file("sponsors.json", changed)
     run = run_command(run_appeal)
     expect run.exit_code == 2 and run.stderr.contains("other sponsors or terms")
+  })
+}
+
+// ## A whole appeal, against a plain pass over its gifts
+
+type SmallCents = Int where 1 <= it <= 9
+type SmallCap = Int where 0 <= it <= 25
+type Tenths = Int where 0 <= it <= 40
+type Pledge { cents: SmallCents, is_first: Bool, clears: Bool, delay: Tenths }
+type Pledges = List<Pledge> where it.size <= 6
+type Stop { after: Tenths, is_power_cut: Bool }
+type Stops = List<Stop> where it.size <= 3
+
+// Acme matches every gift, and Borealis matches half of a first one.
+fn two_sponsors(acme_cap: Int, borealis_cap: Int) -> Text {
+  acme = `{"name":"Acme","offers":[{}],"cap_cents":`
+  borealis = `{"name":"Borealis","offers":[{"percent":50,"first_time_only":true}],"cap_cents":`
+  "[{acme}{acme_cap}},{borealis}{borealis_cap}}]"
+}
+
+// Returns the letters that should be sent, and the rows that the report should end with.
+fn plain_pass(acme_cap: Int, borealis_cap: Int, pledges: [Pledge]) -> (List<Letter>, List<Text>) {
+  var acme_left = acme_cap, borealis_left = borealis_cap
+  var letters = List<Letter>(), rows: List<Text> = ["gift,cents,payment,match,thanks,Acme,Borealis"]
+  for n, pledge in pledges {
+    if not pledge.clears {
+      rows.push("g{n},{pledge.cents},failed,final,none,0,0")
+      continue
+    }
+
+    acme = min(pledge.cents, acme_left)
+    borealis = if pledge.is_first { min(pledge.cents / 2, borealis_left) } else { 0 }
+    acme_left -= acme
+    borealis_left -= borealis
+    matches = [
+      Match { sponsor: "Acme", cents: acme },
+      Match { sponsor: "Borealis", cents: borealis },
+    ].filter(each => each.cents > 0)
+    letters.push(Letter { gift: "g{n}", donor: "g{n}@example.org", cents: pledge.cents, matches })
+    rows.push("g{n},{pledge.cents},cleared,final,sent,{acme},{borealis}")
+  }
+
+  (letters, rows)
+}
+
+test "however it's stopped, the donors, the studio and the report agree with a plain pass" (
+  acme_cap: SmallCap,
+  borealis_cap: SmallCap,
+  pledges: Pledges,
+  stops: Stops,
+) {
+  set_time_limit(120s)
+  with_appeal(() => {
+    write_file("sponsors.json", two_sponsors(acme_cap, borealis_cap))
+    var feed = "", shown = ""
+    for n, pledge in pledges {
+      Peers.end_payment(
+        "g{n}",
+        if pledge.clears { "cleared" } else { "failed" },
+        after: 100ms * pledge.delay,
+      )
+      feed += gift("g{n}", pledge.cents, pledge.is_first)
+    }
+
+    for stop in stops {
+      process = start_command(run_appeal)
+      process.type_text(feed)
+      wait(100ms * stop.after)
+      if stop.is_power_cut { power_loss() } else { process.signal(:kill) }
+      _ = process.wait_for_exit(1s)
+      shown += process.stdout()
+    }
+
+    last_run = run_command(run_appeal, input: feed)
+    (letters, rows) = plain_pass(acme_cap, borealis_cap, pledges)
+    expect last_run.exit_code == 0
+    expect Peers.letters.values().sorted_by(letter => letter.gift[..]) == letters
+    expect run_command("report appeal").stdout == rows.join("\n") + "\n"
+    expect gaps_between(Peers.calls_to("messages")).all(gap => gap >= 100ms)
+
+    expect on_screen(last_run.stdout) == [
+      letters.sum(letter => letter.cents),
+      letters.sum(letter => letter.matches.sum(each => each.cents)),
+      0,
+      0,
+    ]
+    totals = totals_in(shown + last_run.stdout)
+    for index, cap in [acme_cap, borealis_cap] {
+      sponsor = totals.map(total => total.sponsors[index])
+      expect sponsor.map(each => each.certain_cents).is_sorted()
+      expect sponsor.all(each => each.certain_cents + each.pending_cents <= cap)
+    }
   })
 }
 
