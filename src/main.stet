@@ -69,7 +69,8 @@ fn print_report(folder: cli.File) -> u8 {
     fail Failure.cannot_start("can't read the appeal: {e}")
   }
 
-  io.with_stdout(add => report.write(history, add)) catch e { fail Failure.stopped("{e}") }
+  // With `io.with_stdout`, the runtime would choose the exit code if the output failed.
+  report.write(history, piece => io.write_stdout(piece)) catch e { fail Failure.stopped("{e}") }
   0
 }
 

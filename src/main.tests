@@ -757,6 +757,15 @@ test "a power cut doesn't undo a report on what a killed worker hadn't synced" {
   })
 }
 
+test "a report that can't be written out isn't taken for a success" {
+  with_appeal(() => {
+    expect run_command(run_appeal, input: cleared_gifts(1)).exit_code == 0
+    process = start_command("report appeal")
+    process.close_output()
+    expect process.wait_for_exit(5s) == 3
+  })
+}
+
 test "there's no report on an appeal that isn't there" {
   with_appeal(() => {
     run = run_command("report appeal")

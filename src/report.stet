@@ -4,6 +4,8 @@ import ./appeals { Gift }
 import ./journal { History }
 import ./thanks { Delivery }
 
+const piece_bytes = 64 * 1024
+
 // Writes a row for each gift, in the order of arrival, with a column of cents for each sponsor.
 pub fn write<E>(history: History, add: fn([u8]) fails E) {
   funds = history.appeal.funds
@@ -11,7 +13,6 @@ pub fn write<E>(history: History, add: fn([u8]) fails E) {
   writer.write_row(
     ["gift", "cents", "payment", "match", "thanks"] + funds.map(fund => fund.sponsor.name)
   )
-  add(writer.take_text())
 
   for at, gift in history.appeal.gifts {
     writer.write_cell(gift.donation.id)
@@ -22,8 +23,11 @@ pub fn write<E>(history: History, add: fn([u8]) fails E) {
     )
     writer.write_cell(thanks_status(gift, history.deliveries.get(at)))
     for fund in funds { writer.write_cell("{fund.pool.share(at)}") }
-    add(writer.take_text())
+    writer.end_row()
+    if writer.pending_bytes() >= piece_bytes { add(writer.take_text()) }
   }
+
+  add(writer.take_text())
 }
 
 fn thanks_status(gift: Gift, delivery: Delivery?) -> Str {

@@ -30,3 +30,8 @@ export PAYMENTS_URL="$URL" PAYMENTS_TOKEN=placeholder
 export MESSAGES_URL="$URL" MESSAGES_TOKEN=placeholder
 expect_exit 0 "$PROGRAM" run sponsors.json appeal
 expect_text out '"cap_cents":100,"certain_cents":0,"pending_cents":0'
+
+# A report that's lost to a full disk has the exit code for output that failed.
+if [ -w /dev/full ]; then
+  expect_exit 3 sh -c '"$PROGRAM" report appeal > /dev/full'
+fi
