@@ -24,6 +24,9 @@ data Batch { entries: List<Entry> = [] }
 
 Batch is Bytes { is_saved = true }
 
+// A restart reads back just what was saved.
+claim every batch: Batch { bytes.try_decode<Batch>(bytes.encode(batch)) == batch }
+
 pub data History { appeal: Appeal, deliveries: Map<Size, Delivery> = Map() }
 
 pub type Journal { log: wal.BlockingLog, unsaved: Batch = Batch {} }

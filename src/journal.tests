@@ -17,3 +17,8 @@ test "entries that couldn't have happened are refused" {
   expect not replays([opened, arrived, thanked])
   expect not replays([opened, arrived, cleared, thanked, thanked])
 }
+
+test "a record that isn't a batch is refused, and not passed over" {
+  var history: History? = none
+  expect not replay(edit history, "not a batch")
+}

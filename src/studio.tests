@@ -26,3 +26,13 @@ test "the total keeps certain money apart from pending money, and leaves out fai
     ],
   }
 }
+
+test "a total's JSON has the names that the studio reads" {
+  var appeal = appeal_with([70, 60])
+  _ = appeal.settle(1, :cleared)
+  expect json.encode(total_of(appeal))
+    == `{"certain":{"gifts":1,"given_cents":60,"matched_cents":90,"total_cents":150},`
+      + `"pending":{"gifts":1,"given_cents":70,"matched_cents":75,"total_cents":145},"sponsors":[`
+      + `{"name":"Acme","cap_cents":100,"certain_cents":60,"pending_cents":40},`
+      + `{"name":"Borealis","cap_cents":1000,"certain_cents":30,"pending_cents":35}]}`
+}
