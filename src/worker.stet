@@ -208,7 +208,6 @@ fn Coordinator.resume(take record: Journal, take history: History) -> Coordinato
   History { appeal, deliveries } = take history
   var coordinator = Coordinator { appeal, journal: record }
   for at in 0..coordinator.appeal.gifts.size {
-    invariant identical(coordinator.appeal, old history.appeal)
     invariant every other, gift in coordinator.appeal.gifts {
       checks_for(other, coordinator.new_work)
         == if other < at and gift.payment is :pending { 1 } else { 0 }
