@@ -75,25 +75,43 @@ Each service is sent its own token, PAYMENTS_TOKEN or MESSAGES_TOKEN, as a beare
 
 ## What's proved, and what's tested
 These are proved, for any sponsors, gifts and order of events:
+- A sponsor promises a gift what their most generous offer that it meets is worth, rounded down.
+  They pay nothing for a gift outside their conditions or one that has failed, and never more than
+  that offer's rate or its limit for one gift.
 - A sponsor's matches never come to more than their cap, and none of it is held back while an
   eligible gift goes short.
 - A gift that hasn't failed gets what it was promised, as far as the earlier gifts that haven't
   failed leave enough. So the same gifts with the same outcomes get the same matches, whichever
   payments settle first.
-- A thank-you is only written for a gift that has cleared and whose matches are final, and it lists
-  exactly those matches. No later payment or gift changes a final match.
-- The studio's certain money for each sponsor never goes down and is paid however the pending
-  payments end, and the totals are the sums of the gifts and the matches.
-- No two gifts in an appeal have the same id.
+- A thank-you is only written for a gift that has cleared and whose matches are final in the
+  worker's own appeal, and it lists exactly those matches. No later payment or gift changes what it
+  says.
+- No part of the studio's certain total goes down as the appeal goes on, and each sponsor's certain
+  money is paid however the pending payments end. The totals are the sums of the gifts and the
+  matches.
+- No two gifts in an appeal have the same id, and only the very same donation counts as a repeat.
+- The worker plans one payment check when a gift arrives, and one thank-you when it becomes final.
+  When it starts, it plans one check for each pending gift, and one thank-you for each final gift
+  whose message isn't recorded as dealt with.
+- Every change to the worker's appeal is followed by a save of the journal, before another call is
+  queued or another total is posted. A saved batch of entries decodes to the same entries.
+- Every try of a message, first or later, waits for a turn of its own.
 
-These are only tested:
-- What an offer promises a gift: its conditions, its rate and its rounding.
+The proofs stop at one run of the worker, and at its queues, the disk and the network. These are
+only tested:
 - Reading the input and the services' answers, and writing the JSON and the report.
-- That every cleared gift's thank-you is sent, once and at the pace.
-- That a restart stands by all that was announced. This is tried with simulated kills, power cuts
-  and failing disks and networks, and by killing the real program in a rush of 10,000 gifts.
+- That what's planned is carried out, so that every payment is checked until it settles, every
+  cleared gift's thank-you is sent, and the studio gets the totals in order.
+- That the turns come at the pace, also across a restart, and that the HTTP client doesn't send a
+  message again by itself when the service hangs up.
+- The other limits: `--max-calls` for each service, a total at most once a second, the delays
+  between tries, the pauses that a service asks for, and how many errors are logged.
+- That the journal gets the right entries, and a restart stands by all that was announced. This is
+  tried with simulated kills, power cuts and failing disks and networks, against a plain pass over
+  generated appeals, and by killing the real program in a rush of 10,000 gifts.
 
-That a payment is settled only once is checked at run time.
+That a payment is settled only once is checked at run time. Dropping a message that's sent again is
+left to the message service.
 
 The appeal is kept in memory. A million gifts with 20 sponsors took about 700 MB, and under half a
 minute to confirm against a local service that answered at once.
