@@ -1,3 +1,4 @@
+import tasks
 import ./sponsors { Offer }
 
 fn donation(id: donations.GiftId, cents: donations.GiftCents, region: Str = "South") -> Donation {
@@ -122,4 +123,23 @@ test "in any order of events, it agrees with the model after each one" (
 
     expect_agreement(appeal, pledges[..is_settled.size], is_settled, announced)
   }
+}
+
+// ## The work that many sponsors make
+
+test "a slow payment doesn't make the work grow with the square of the number of sponsors" {
+  finals = tasks.isolated(limits: tasks.Limits { cpu: :total(100ms) }, () => {
+    // Only the last sponsor's money depends on the first gift, which stays pending.
+    var appeal = Appeal.new(List.filled_by(1000, n => Sponsor {
+      name: "s{n}",
+      cap_cents: if n < 999 { 1_000_000 } else { 1000 },
+      offers: [Offer {}],
+    }))
+
+    _ = appeal.add(donation("slow", 1000))
+    for n in 1..=50 { _ = appeal.add(donation("g{n}", 1)) }
+    List.filled_by(50, n => n + 1).flat_map(at => appeal.settle(at, :cleared))
+  })
+
+  expect finals == []
 }
