@@ -1,3 +1,4 @@
+import random
 import tasks
 import ./sponsors { Offer }
 
@@ -142,4 +143,42 @@ test "a slow payment doesn't make the work grow with the square of the number of
   })
 
   expect finals == []
+}
+
+type Order = rising | falling | shuffled
+type Percentage = Int where 0 <= it <= 100
+
+fn Order.positions(self, count: Size, edit rng: random.Rng) -> List<Size> {
+  var positions: List<Size> = List.filled_by(count, at => at)
+  match self {
+    :rising => {}
+    :falling => positions.reverse()
+    :shuffled => rng.shuffle(edit positions)
+  }
+
+  positions
+}
+
+test "each gift costs a few steps for each sponsor, however the caps and the payments fall" (
+  cap_order: Order,
+  payment_order: Order,
+  failing: Percentage,
+  seed: u64,
+) {
+  // A test measures CPU time in steps, so the limit is the same on any machine.
+  (sponsor_count, gift_count) = (1000, 60)
+  tasks.isolated(limits: tasks.Limits { cpu: :total(2us * sponsor_count * gift_count) }, () => {
+    // The caps run out all along the queue.
+    var rng = random.new(seed)
+    var appeal = Appeal.new(cap_order.positions(sponsor_count, edit rng)
+      .map(rank => Sponsor { name: "s{rank}", cap_cents: rank * gift_count, offers: [Offer {}] }))
+
+    for n in 0..gift_count { _ = appeal.add(donation("g{n}", 1000)) }
+    var finals = 0
+    for at in payment_order.positions(gift_count, edit rng) {
+      finals += appeal.settle(at, if rng.below(100) < failing { :failed } else { :cleared }).size
+    }
+
+    expect finals == appeal.cleared.gifts
+  })
 }
