@@ -8,6 +8,7 @@ pub data Gift {
   donation: Donation,
   payment: Payment = :pending,
   is_final: Bool = false,  // It has cleared, and no pending payment can change any of its matches.
+  final_shares: Size = 0,  // Its shares of this many funds, from the first, are known to be final.
 }
 
 pub data Fund { sponsor: Sponsor, pool: Pool }
@@ -33,6 +34,14 @@ pub spec fn is_final(funds: [Fund], gifts: [Gift], at: Int) -> Bool {
 
   gifts[at].payment is :cleared
     and every fund in funds { pools.is_final(fund.pool.cap, fund.pool.requests, at) }
+}
+
+spec fn has_final_shares(funds: [Fund], count: Int, at: Int) -> Bool {
+  require 0 <= at, every fund in funds { at < fund.pool.requests.size }
+
+  count <= funds.size and every index in 0..count {
+    pools.is_final(funds[index].pool.cap, funds[index].pool.requests, at)
+  }
 }
 
 // A number of gifts, and what their donors gave.
@@ -61,6 +70,7 @@ pub type Appeal {
 }
   claim every fund in @funds { fund.queues(@gifts) }
   claim every at, gift in @gifts { gift.is_final == is_final(@funds, @gifts, at) }
+  claim every at, gift in @gifts { has_final_shares(@funds, gift.final_shares, at) }
   claim @cleared.counts(@gifts, :cleared) and @pending.counts(@gifts, :pending)
 
   // No two gifts have the same id.
@@ -177,7 +187,9 @@ fn settle_in_each(edit funds: List<Fund>, at: Size, outcome: Outcome) -> List<Si
 fn mark_final(edit gifts: List<Gift>, funds: [Fund], candidates: [Size]) -> List<Size> {
   proved require every fund in funds { fund.pool.requests.size == gifts.size }
   proved require every at in candidates { at < gifts.size }
+  proved require every at, gift in gifts { has_final_shares(funds, gift.final_shares, at) }
   claim gifts.size == old gifts.size and every at in result { at < gifts.size }
+  claim every at, gift in gifts { has_final_shares(funds, gift.final_shares, at) }
   claim every at, gift in gifts {
     gift.donation == (old gifts)[at].donation and gift.payment == (old gifts)[at].payment
   }
@@ -193,13 +205,26 @@ fn mark_final(edit gifts: List<Gift>, funds: [Fund], candidates: [Size]) -> List
   var marked = List<Size>()
   for at in candidates {
     if gifts[at].is_final or gifts[at].payment is not :cleared { continue }
-    if funds.all(fund => fund.pool.has_final_share(at)) {
+    gifts[at].final_shares = count_final_shares(funds, at, known: gifts[at].final_shares)
+    if gifts[at].final_shares == funds.size {
       gifts[at].is_final = true
       marked.push(at)
     }
   }
 
   marked
+}
+
+// Returns how many funds, from the first, have a final share for a gift. It goes on from those that
+// are known to, since every fund may propose the same gift, at every payment.
+fn count_final_shares(funds: [Fund], at: Size, known: Size) -> Size {
+  proved require every fund in funds { at < fund.pool.requests.size }
+  proved require has_final_shares(funds, known, at)
+  claim has_final_shares(funds, result, at) and not has_final_shares(funds, result + 1, at)
+
+  var count = known
+  while count < funds.size and funds[count].pool.has_final_share(at) { count += 1 }
+  count
 }
 
 spec fn Fund.has_settled(self, before: Fund, at: Int, outcome: Outcome, affected: [Size]) -> Bool {
