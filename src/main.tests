@@ -494,6 +494,19 @@ test "five failed calls a minute are logged, for the two services together" {
   })
 }
 
+test "a wrong token for the messages is logged, even while some payments are unknown" {
+  with_appeal(() => {
+    set_peer("messages", :status(401))
+    var feed = cleared_gifts(1)
+    for n in 0..50 { feed += gift("unknown{n}", 1) }
+
+    process = start_on(feed)
+    wait(10m)
+    expect process.stderr().contains("the thank-you for g0, and will try again: status 401")
+    process.signal(:kill)
+  })
+}
+
 // ## Crashes and restarts
 
 test "after a power cut it carries on, with the order of arrival that it had" {
