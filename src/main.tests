@@ -507,6 +507,31 @@ test "a wrong token for the messages is logged, even while some payments are unk
   })
 }
 
+type FailingCalls = Int where 1 <= it <= 30
+
+test "a service that keeps failing keeps being logged, however often the other one fails" (
+  checks: FailingCalls,
+  messages: FailingCalls,
+) {
+  set_time_limit(120s)
+  with_appeal(() => {
+    set_peer("messages", :status(500))
+    var feed = cleared_gifts(messages)
+    for n in 0..checks { feed += gift("unknown{n}", 1) }
+
+    // A service may have to wait a minute for room in the log, and then 30 s for its next try.
+    process = start_on(feed)
+    for _ in 0..3 {
+      seen = process.stderr().size
+      wait(100s)
+      news = process.stderr()[seen..]
+      expect news.contains("can't check payment") and news.contains("can't send the thank-you")
+    }
+
+    process.signal(:kill)
+  })
+}
+
 // ## Crashes and restarts
 
 test "after a power cut it carries on, with the order of arrival that it had" {
