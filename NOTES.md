@@ -39,7 +39,8 @@ SPEC.md is a short brief. These are the answers that the program takes for now.
   lines and a donation's unknown fields are ignored, but an unknown field among the sponsors is
   refused, and so is a name that's listed twice.
 - A pending payment, or a call that goes wrong, is tried again after 1 s, doubling up to 30 s, with
-  no end. An error or a 404 never fails a payment. At most five such errors a minute are logged.
+  no end. An error or a 404 never fails a payment. At most five such errors a minute are logged:
+  three for payments, and two for messages.
 - A Retry-After header on an error that's tried again pauses all calls to that service, for up to
   five minutes. A restart forgets the pause.
 - A thank-you that gets a 422 is logged and isn't sent again. The gift keeps its matches.

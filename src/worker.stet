@@ -28,8 +28,10 @@ const longest_retry_delay = 30s
 const studio_interval = 1s
 const unpaced = rate_limit.WindowLimit { n: 0x7fff_ffff, per: 1s }
 
-// An outage fails every call, so only a sample of the failures is logged.
-const warning_limit = rate_limit.WindowLimit { n: 5, per: 1m }
+// An outage fails every call, so only a sample of the failures is logged. Each service has its own
+// allowance, so that one's failures can't hide the other's.
+const check_warning_limit = rate_limit.WindowLimit { n: 3, per: 1m }
+const message_warning_limit = rate_limit.WindowLimit { n: 2, per: 1m }
 
 pub data Services {
   payments: payments.Service,
@@ -177,7 +179,8 @@ type Coordinator {
   journal: Journal,
   new_work: List<Work> = [],  // This waits here until the entries that led to it are saved.
   retries: Timetable<Work> = Timetable.new(),
-  warnings: rate_limit.Window = rate_limit.Window.new(),
+  check_warnings: rate_limit.Window = rate_limit.Window.new(),
+  message_warnings: rate_limit.Window = rate_limit.Window.new(),
   unthanked: Size = 0,
   has_feed_ended: Bool = false,
   refused_lines: Int = 0,
@@ -359,7 +362,12 @@ fn Coordinator.refuse(edit self, line_number: Int, reason: LogLine) {
 }
 
 fn Coordinator.warn(edit self, work: Work, cause: Trouble) {
-  if @warnings.try_take(warning_limit, Clock.monotonic()) is not :allowed { return }
+  decision = match work {
+    :check(_) => @check_warnings.try_take(check_warning_limit, Clock.monotonic())
+    :thank(_) => @message_warnings.try_take(message_warning_limit, Clock.monotonic())
+  }
+
+  if decision is not :allowed { return }
   action: LogLine = match work {
     :check(job) => "check payment {job.subject}"
     :thank(job) => "send the thank-you for {job.subject.letter.gift}"
