@@ -90,6 +90,8 @@ These are proved, for any sponsors, gifts and order of events:
   money is paid however the pending payments end. The totals are the sums of the gifts and the
   matches.
 - No two gifts in an appeal have the same id, and only the very same donation counts as a repeat.
+- The worker puts each gift with a new id at the back of the queue, and changes a payment only to
+  the outcome that its check reported.
 - The worker plans one payment check when a gift arrives, and one thank-you when it becomes final.
   When it starts, it plans one check for each pending gift, and one thank-you for each final gift
   whose message isn't recorded as dealt with.

@@ -12,7 +12,7 @@ import queue
 import rate_limit
 import system
 import tasks
-import ./appeals { Appeal }
+import ./appeals { Appeal, Gift }
 import ./donations { Donation }
 import ./journal { History, Journal }
 import ./payments
@@ -140,7 +140,11 @@ fn check_payments(service: payments.Service) {
   }
 }
 
-fn wait_for_message_turn() { rate_limit.wait_for_turn(MessageTurns) }
+fn wait_for_message_turn() {
+  claim if succeeds { rate_limit.wait_for_turn returned _ }
+
+  rate_limit.wait_for_turn(MessageTurns)
+}
 
 fn send_thanks(service: thanks.Service) {
   // Every try has a turn of its own, which comes after the try before it has ended.
@@ -259,6 +263,21 @@ fn Coordinator.handle(edit self, take event: Event) {
   // Whatever changes the appeal has to be saved before any more is announced.
   claim identical(@appeal, old @appeal) or not @journal.is_saved()
 
+  // A gift with a new id joins the queue, and a payment ends just as it was reported to.
+  claim if old event is :donated(_, donation)
+      and not (old @appeal.gifts).any(gift => gift.donation.id == donation.id) {
+    @appeal.gifts == old @appeal.gifts + [Gift { donation }]
+  }
+
+  claim every at, gift in old @appeal.gifts {
+    @appeal.gifts[at].payment
+      == if old event is :settled(position, outcome) and position == at {
+        outcome
+      } else {
+        gift.payment
+      }
+  }
+
   // A gift gets one check when it arrives, and one thank-you when it becomes final.
   claim every at in 0..@appeal.gifts.size {
     checks_for(at, @new_work) - checks_for(at, old @new_work)
@@ -306,6 +325,10 @@ fn Coordinator.handle(edit self, take event: Event) {
 }
 
 fn Coordinator.plan_check(edit self, at: Size) {
+  claim @new_work.last() is some(:check(job))
+    and job.at == at
+    and job.subject == @appeal.gifts[at].donation.id
+
   @new_work.push(:check(Job { at, subject: @appeal.gifts[at].donation.id }))
 }
 
