@@ -10,9 +10,23 @@ SPEC.md is a short brief. These are the answers that the program takes for now.
   If it marks two gifts from one donor as first, both count.
 - **Can a payment be refunded or charged back?** Not here. The first `cleared` or `failed` stands.
 - **When is a slow payment given up on?** Never, since a deadline would make the matches depend on
-  timing. Only the payment service can fail a payment.
+  timing. Only the payment service can fail a payment. So one large gift that it never hears of
+  holds up the thank-you of every later gift that could get its money, and the run never ends.
 - **Can sponsors join or change their terms during an appeal?** No, since that could change a
   match that a donor has been told of.
+- **Does the pace hold for when messages arrive?** No, for when they're started. If the service is
+  slow to accept connections, up to `--max-calls` of them arrive together. Spacing their arrivals
+  would mean sending one at a time, and counting the pace from each answer.
+- **Is a message that the service keeps refusing ever given up on?** Only after a 422. One that
+  always gets a 400, or a 409 as a repeat, is sent again for as long as the worker runs.
+- **Should a journal that has lost its end be refused?** It isn't, since it looks like one from a
+  crash. So `report` on a copy that was cut short shows an earlier state, with no warning.
+- **Is the report for a spreadsheet or a program?** A spreadsheet, so an id or a name that could run
+  as a formula gets a `'` in front, and the gift `-abc` is listed as `'-abc`.
+- **How closely does a region have to match?** Exactly, but for the case of A to Z. `MÜNCHEN` isn't
+  `München`, and a trailing space counts. Such a gift gets no regional match, with no warning.
+- **Is `"first_time": null` the same as leaving it out?** No, that line is refused, though a null
+  `region` is accepted.
 
 ## Rules that must always hold
 1. No sponsor is committed beyond their cap, to the cent.
@@ -23,13 +37,12 @@ SPEC.md is a short brief. These are the answers that the program takes for now.
    change the match.
 5. Money that the studio is told is certain is never taken back.
 6. Each gift is counted once, and each cleared gift is thanked once, even after a crash.
-7. Thank-you messages never go out faster than the pace that was set.
+7. Thank-you messages are never started faster than the pace that was set.
 
 ## Other rules
 - The order of arrival is the order of the feed's lines. `given_at` only decides an offer's hour.
 - If several of one sponsor's offers cover a gift, only the most generous applies.
-- Regions are compared without regard to the case of A to Z. A gift with no region meets no regional
-  offer.
+- A gift with no region meets no regional offer.
 - A gift is 1 cent to 100 million, and a cap is at most 10 billion, all in one currency.
 - A cleared gift gets one message, even if it has no match. That waits until all of its matches are
   final, and no longer. A failed gift gets none.
@@ -38,6 +51,7 @@ SPEC.md is a short brief. These are the answers that the program takes for now.
 - A line that's invalid, or that uses an id for a different gift, is logged and passed over. Blank
   lines and a donation's unknown fields are ignored, but an unknown field among the sponsors is
   refused, and so is a name that's listed twice.
+- A call that takes over 10 s has gone wrong, so a service that's always that slow settles nothing.
 - A pending payment, or a call that goes wrong, is tried again after 1 s, doubling up to 30 s, with
   no end. An error or a 404 never fails a payment. At most five such errors a minute are logged:
   three for payments, and two for messages.

@@ -28,7 +28,8 @@ The second gift fails, so the money that it held goes to the three after it:
 `run SPONSORS FOLDER` reads donations from standard input, and prints the studio's totals. It ends
 when the input has ended, every payment has settled and every thank-you has been dealt with.
 `--pace 100ms` is the least time between the starts of two messages, and `--max-calls 16` is how
-many calls each service may have at once.
+many calls each service may have at once. If the message service is slow to accept connections, that
+many messages can reach it together.
 
 FOLDER holds the appeal's journal. Stop the worker in any way, and it carries on from there when
 it's run again. Replay the feed then, from its start or from before the stop, since the last lines
@@ -36,7 +37,7 @@ may not have been saved. A gift that it already has is counted once.
 
 `report FOLDER` prints each gift and its matches in cents, as CSV, even while the worker runs. If
 the worker has stopped on a disk error, run it again before you rely on a report, which may show
-last entries that never reached the disk.
+last entries that never reached the disk. Nor can it tell if a copy of the journal was cut short.
 
 The exit code is 0 for success, 1 if some donations were refused and the rest were handled, 2 if it
 couldn't start, and 3 if it had to stop because the journal, the input or the output failed.
@@ -108,6 +109,7 @@ only tested:
   message again by itself when the service hangs up.
 - The other limits: `--max-calls` for each service, a total at most once a second, the delays
   between tries, the pauses that a service asks for, and how many errors are logged.
+- That the work for each gift grows only in proportion to the number of sponsors.
 - That the journal gets the right entries, and a restart stands by all that was announced. This is
   tried with simulated kills, power cuts and failing disks and networks, against a plain pass over
   generated appeals, and by killing the real program in a rush of 10,000 gifts.
