@@ -1,28 +1,13 @@
 # Notes
 
 ## Open questions about the spec
-SPEC.md is a short brief. These are the answers that the program takes for now.
+TICKET.md answers these, and each goes once the program follows it.
 
-- **Can several sponsors match one gift?** Yes. Each sponsor's promise stands by itself, so a gift
-  gets a match from every sponsor whose conditions it meets.
-- **What if a cap runs out partway through a gift?** That gift gets what's left, to the cent.
-- **Who decides that a gift is a first one?** The donation feed, which knows the donor's history.
-  If it marks two gifts from one donor as first, both count.
-- **Can a payment be refunded or charged back?** Not here. The first `cleared` or `failed` stands.
-- **When is a slow payment given up on?** Never, since a deadline would make the matches depend on
-  timing. Only the payment service can fail a payment. So one large gift that it never hears of
-  holds up the thank-you of every later gift that could get its money, and the run never ends.
-- **Can sponsors join or change their terms during an appeal?** No, since that could change a
-  match that a donor has been told of.
 - **Does the pace hold for when messages arrive?** No, for when they're started. If the service is
   slow to accept connections, up to `--max-calls` of them arrive together. Spacing their arrivals
   would mean sending one at a time, and counting the pace from each answer.
 - **Is a message that the service keeps refusing ever given up on?** Only after a 422. One that
   always gets a 400, or a 409 as a repeat, is sent again for as long as the worker runs.
-- **Should a journal that has lost its end be refused?** It isn't, since it looks like one from a
-  crash. So `report` on a copy that was cut short shows an earlier state, with no warning.
-- **Is the report for a spreadsheet or a program?** A spreadsheet, so an id or a name that could run
-  as a formula gets a `'` in front, and the gift `-abc` is listed as `'-abc`.
 - **How closely does a region have to match?** Exactly, but for the case of A to Z. `MÜNCHEN` isn't
   `München`, and a trailing space counts. Such a gift gets no regional match, with no warning.
 - **Is `"first_time": null` the same as leaving it out?** No, that line is refused, though a null
@@ -41,6 +26,15 @@ SPEC.md is a short brief. These are the answers that the program takes for now.
 
 ## Other rules
 - The order of arrival is the order of the feed's lines. `given_at` only decides an offer's hour.
+- A gift gets a match from every sponsor whose conditions it meets. If a cap runs out partway
+  through a gift, that gift gets what's left, to the cent.
+- Sponsors can't join or change their terms during an appeal, since that could change a match that
+  a donor has been told of.
+- The feed decides that a gift is a first one. If it marks two from one donor, both count.
+- The first `cleared` or `failed` stands, so there are no refunds or chargebacks.
+- A slow payment is never given up on, since a deadline would make the matches depend on timing. So
+  one large gift that the payment service never hears of holds up the thank-you of every later gift
+  that could get its money, and the run never ends.
 - If several of one sponsor's offers cover a gift, only the most generous applies.
 - A gift with no region meets no regional offer.
 - A gift is 1 cent to 100 million, and a cap is at most 10 billion, all in one currency.
@@ -56,6 +50,11 @@ SPEC.md is a short brief. These are the answers that the program takes for now.
   no end. An error or a 404 never fails a payment. At most five such errors a minute are logged:
   three for payments, and two for messages.
 - A Retry-After header on an error that's tried again pauses all calls to that service, for up to
-  five minutes. A restart forgets the pause.
+  five minutes. A restart may forget the pause.
+- The limits on the studio's totals and on logged errors count within one run.
 - A thank-you that gets a 422 is logged and isn't sent again. The gift keeps its matches.
 - Only one worker can use a folder at a time.
+- A journal that has lost its end isn't refused, since it looks like one from a crash. So `report`
+  on a copy that was cut short shows an earlier state, with no warning.
+- The report is for a spreadsheet, so an id or a name that could run as a formula gets a `'` in
+  front, and the gift `-abc` is listed as `'-abc`.
