@@ -827,6 +827,22 @@ test "a repeated line is counted once, and a bad one is reported and passed over
   })
 }
 
+test "a null first_time is the same gift as a false one or none, also in a replay" {
+  with_appeal(() => {
+    write_file("sponsors.json", two_sponsors(100, 100))
+    Peers.end_payment("a", "cleared")
+    with_false = gift("a", 10)
+    with_null = with_false.replace("false", "null")
+    without = with_false.replace(`"first_time":false,`, "")
+    for feed in [with_null, with_false + without + with_null] {
+      expect run_command(run_appeal, input: feed).exit_code == 0
+      expect run_command("report appeal").stdout.lines()[1..] == ["a,10,cleared,final,sent,10,0"]
+    }
+
+    expect Peers.calls_to("messages").size == 1
+  })
+}
+
 test "one bad line of any kind shows in the exit code, and a blank one doesn't" {
   (line, exit_code) = each(("\{\n", 1), (gift("g0", 2), 1), (gift("g0", 1), 0), (" \t\r\n", 0))
   with_appeal(() => {
