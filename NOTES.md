@@ -10,8 +10,6 @@ TICKET.md answers these, and each goes once the program follows it.
   always gets a 400, or a 409 as a repeat, is sent again for as long as the worker runs.
 - **How closely does a region have to match?** Exactly, but for the case of A to Z. `MÜNCHEN` isn't
   `München`, and a trailing space counts. Such a gift gets no regional match, with no warning.
-- **Is `"first_time": null` the same as leaving it out?** No, that line is refused, though a null
-  `region` is accepted.
 
 ## Rules that must always hold
 1. No sponsor is committed beyond their cap, to the cent.

@@ -57,7 +57,7 @@ every gift one for one.
 
 **Donations** are JSON, one to a line, as in example/donations.jsonl. Each has an `id` of up to 200
 letters, digits, hyphens or underscores, a `donor`, `cents` and an RFC 3339 `given_at`. It may have
-a `region` and `first_time`.
+a `region` and `first_time`, and a null there is the same as leaving the field out.
 
 **The studio's total** is a line of JSON, printed when it changes and at most once a second.
 `certain` is raised even if every pending payment fails, and `pending` is added if they all clear.

@@ -21,7 +21,15 @@ pub data Donation {
   first_time: Bool = false,
 }
 
-pub Donation is Json
+// A line of the feed, which writes null for whatever it doesn't know.
+data FeedLine is Json {
+  id: GiftId,
+  donor: Name,
+  cents: GiftCents,
+  given_at: Moment,
+  region: Text?,
+  first_time: Bool?,
+}
 
 fn is_gift_id(text: Str) -> Bool {
   1 <= text.size <= 200
@@ -29,4 +37,7 @@ fn is_gift_id(text: Str) -> Bool {
 }
 
 // Reads one line of the feed. Fields that matching doesn't need are skipped.
-pub fn parse(line: [u8]) -> Donation { json.decode<Donation>(line) }
+pub fn parse(line: [u8]) -> Donation {
+  FeedLine { id, donor, cents, given_at, region, first_time } = json.decode<FeedLine>(line)
+  Donation { id, donor, cents, given_at, region, first_time: first_time else false }
+}

@@ -63,6 +63,11 @@ test "a condition that's misspelled or can't be met is refused" {
   expect parse("[{acme.replace(`"from"`, mistake + `,"from"`)}]") fails json.Error { .. }
 }
 
+test "a null isn't taken for false among the sponsors" {
+  source = `[{"name":"Acme","cap_cents":10000,"offers":[{"first_time_only":null}]}]`
+  expect parse(source) fails json.Error { path: "[0].offers[0].first_time_only", .. }
+}
+
 fn is_accepted(cap_cents: Int, percent: Int) -> Bool {
   offer = json.object().put("percent", percent).finish()
   _ = parse(
