@@ -666,6 +666,44 @@ test "any change to the terms is noticed, even one that leaves the caps alone" {
   })
 }
 
+// ## Regions
+
+fn cleared_gift_from(id: Str, cents: Int, region: Str) -> Text {
+  Peers.end_payment(id, "cleared")
+  gift(id, cents).replace(`"first_time":false`, "\"region\":{json.quote(region)}")
+}
+
+fn report_rows() -> List<Text> {
+  run_command("report appeal").stdout.lines()[1..].map(row => copy row)
+}
+
+test "a region matches in any case, with spaces around it, and however its accents are written" {
+  with_appeal(() => {
+    write_file(
+      "sponsors.json",
+      `[{"name":"Acme","cap_cents":10000,"offers":[{"regions":["München","North "]}]},`
+        + `{"name":"Newco","cap_cents":10000,"offers":[{"first_time_only":true}]}]`,
+    )
+    last = cleared_gift_from("f", 700, "North")
+    feed = cleared_gift_from("a", 1000, "MÜNCHEN")
+      + cleared_gift_from("b", 2000, " north")
+      + cleared_gift_from("c", 300, "Mu\u{308}nchen")
+      + cleared_gift_from("d", 500, "Munchen")
+      + cleared_gift_from("e", 600, "No rth")
+      + last.replace(`"region"`, `"first_time":null,"region"`)
+      + last
+    expect run_command(run_appeal, input: feed).exit_code == 0
+    expect report_rows() == [
+      "a,1000,cleared,final,sent,1000,0",
+      "b,2000,cleared,final,sent,2000,0",
+      "c,300,cleared,final,sent,300,0",
+      "d,500,cleared,final,sent,0,0",
+      "e,600,cleared,final,sent,0,0",
+      "f,700,cleared,final,sent,700,0",
+    ]
+  })
+}
+
 // ## A whole appeal, against a plain pass over its gifts
 
 type SmallCents = Int where 1 <= it <= 9
@@ -836,7 +874,7 @@ test "a null first_time is the same gift as a false one or none, also in a repla
     without = with_false.replace(`"first_time":false,`, "")
     for feed in [with_null, with_false + without + with_null] {
       expect run_command(run_appeal, input: feed).exit_code == 0
-      expect run_command("report appeal").stdout.lines()[1..] == ["a,10,cleared,final,sent,10,0"]
+      expect report_rows() == ["a,10,cleared,final,sent,10,0"]
     }
 
     expect Peers.calls_to("messages").size == 1
