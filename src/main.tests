@@ -1,5 +1,7 @@
 // These tests run the real main against fake services, on a simulated network, disk and clock.
+import codec
 import json
+import random
 import server/scenarios {
   Behavior, becomes_true, set_peer_behavior, CommandResult, FakeResponse, HostProcess, PeerRequest,
   Peers, peer_address, power_loss, set_disk_fault, run_command, set_peer, start_command, wait,
@@ -701,6 +703,95 @@ test "a region matches in any case, with spaces around it, and however its accen
       "e,600,cleared,final,sent,0,0",
       "f,700,cleared,final,sent,700,0",
     ]
+  })
+}
+
+// A part of a region's name, the ways to write it, and something like it that isn't the same.
+table Syllable | spellings: Str          | lookalike: Str {
+  plain        | "u,U"                   | "ü"
+  umlaut       | "ü,Ü,u\u{308},U\u{308}" | "u"
+  acute        | "é,É,e\u{301},E\u{301}" | "è"
+  sharp_s      | "ß,ẞ,SS"                | "s"
+  greek        | "σ,ς,Σ"                 | "s"
+  cyrillic     | "й,Й,и\u{306},И\u{306}" | "и"
+  two_words    | "a b,A B,a B"           | "ab"
+  one_space    | "c d,C D"               | "c  d"
+}
+
+type Syllables = List<Syllable> where 1 <= it.size <= 4
+
+// Writes a name in any of its ways, with a lookalike in place of the syllable at `wrong_at`.
+fn spell(name: [Syllable], edit rng: random.Rng, wrong_at: Int? = none) -> Text {
+  margins = ["", "", " ", " \t", "\r\n", "\u{a0}", "\u{3000}"]
+  var text = copy margins[rng.below(margins.size)]
+  for at, syllable in name {
+    spellings = syllable.spellings.split(',').list()
+    text += if wrong_at == at { syllable.lookalike } else { spellings[rng.below(spellings.size)] }
+  }
+
+  text + margins[rng.below(margins.size)]
+}
+
+test "a gift gets a regional match just when it names the region, however either is spelled" (
+  name: Syllables,
+  seed: u64,
+) {
+  with_appeal(() => {
+    var rng = random.new(seed)
+    offers = "[\{\"regions\":[\"Elsewhere\",{json.quote(spell(name, edit rng))}]}]"
+    write_file("sponsors.json", `[{"name":"Acme","cap_cents":100,"offers":` + offers + "}]")
+    var feed = cleared_gift_from("same", 1, spell(name, edit rng))
+    var expected: List<(Text, Int)> = [("same", 1)]
+    for at in 0..name.size {
+      feed += cleared_gift_from("other{at}", 1, spell(name, edit rng, wrong_at: at))
+      expected.push(("other{at}", 0))
+    }
+
+    expect run_command(run_appeal, input: feed).exit_code == 0
+    expect Peers.told() == expected.sorted()
+    expect report_rows() == expected.map(((id, cents)) => "{id},1,cleared,final,sent,{cents}")
+  })
+}
+
+// Writes the files that the program left when it ignored only the case of A to Z. In that appeal
+// Acme offered 1500 for München, and a and b each gave 1000 and were thanked.
+fn write_earlier_appeal() {
+  written = codec.from_hex(
+    "0a323138343231333439362031200a0a313132303237373533312031352081abed61c110a1a103df3041"
+      + "3a32ab4441636d6519dc05a10677016612b8158c3ba38ffa9b61484dc3bc6e6368656ee0e0001864e00a"
+      + "0a323437353432373131382038342081abed62c120fd864318e92be058d85d646367fd1e0004083ea168"
+      + "064d61406578616d706c652e6f726700416119e803484dc39c4e4348454ec120fd864318e92be058d85d"
+      + "646367fd1e0004083ea168064d62406578616d706c652e6f726700416219e803484dc3bc6e6368656e0a"
+      + "0a32373333363535333435203231302081abed61c2c66700c01af40a0a32393236343731333520323338"
+      + "2081abed61c2476800c01ecd0a0a363334393037323237203236352081abed61c2c66701c01af40a0a37"
+      + "3535313032323530203239322081abed61c2476801c01ecd0a0a31313831373633373638203d3331390a"
+  ) else panic("that's hex")
+  write_file("appeal/journal.0", written + List.filled(69_632 - written.size, u8(0)))
+  write_file("appeal/journal.1", "\n{"-".repeat(62)}\n")
+}
+
+test "an appeal compares regions to its end as it did when it began" {
+  is_earlier = each(true, false)
+  with_appeal(() => {
+    write_file(
+      "sponsors.json",
+      `[{"name":"Acme","cap_cents":1500,"offers":[{"regions":["München"]}]}]`,
+    )
+    if is_earlier { write_earlier_appeal() }
+
+    var feed = cleared_gift_from("a", 1000, "MÜNCHEN") + cleared_gift_from("b", 1000, "München")
+    for next in [cleared_gift_from("c", 400, "MÜNCHEN"), cleared_gift_from("d", 800, "München")] {
+      feed += next
+      expect run_command(run_appeal, input: feed).exit_code == 0
+    }
+
+    matches = report_rows().map(row => copy row.cut_last(',').1 else "")
+    if is_earlier {
+      expect matches == ["0", "1000", "0", "500"] and Peers.told() == [("c", 0), ("d", 500)]
+    } else {
+      expect matches == ["1000", "500", "0", "0"]
+      expect Peers.told() == [("a", 1000), ("b", 500), ("c", 0), ("d", 0)]
+    }
   })
 }
 
