@@ -8,8 +8,6 @@ TICKET.md answers these, and each goes once the program follows it.
   would mean sending one at a time, and counting the pace from each answer.
 - **Is a message that the service keeps refusing ever given up on?** Only after a 422. One that
   always gets a 400, or a 409 as a repeat, is sent again for as long as the worker runs.
-- **How closely does a region have to match?** Exactly, but for the case of A to Z. `MÜNCHEN` isn't
-  `München`, and a trailing space counts. Such a gift gets no regional match, with no warning.
 
 ## Rules that must always hold
 1. No sponsor is committed beyond their cap, to the cent.
@@ -21,6 +19,7 @@ TICKET.md answers these, and each goes once the program follows it.
 5. Money that the studio is told is certain is never taken back.
 6. Each gift is counted once, and each cleared gift is thanked once, even after a crash.
 7. Thank-you messages are never started faster than the pace that was set.
+8. An appeal that's already begun keeps every match under a newer program.
 
 ## Other rules
 - The order of arrival is the order of the feed's lines. `given_at` only decides an offer's hour.
@@ -35,6 +34,8 @@ TICKET.md answers these, and each goes once the program follows it.
   that could get its money, and the run never ends.
 - If several of one sponsor's offers cover a gift, only the most generous applies.
 - A gift with no region meets no regional offer.
+- A region's spelling is kept as it was written. So a replayed gift, or the sponsors' file at a
+  restart, has to spell it just as before.
 - A gift is 1 cent to 100 million, and a cap is at most 10 billion, all in one currency.
 - A cleared gift gets one message, even if it has no match. That waits until all of its matches are
   final, and no longer. A failed gift gets none.

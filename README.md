@@ -55,6 +55,15 @@ every gift one for one.
 | `first_time_only` | Only gifts that are marked `first_time` |
 | `from`, `until` | Only gifts whose `given_at` is at or after `from`, and before `until` |
 
+**Regions** are the same if they differ only in the case of any letter, in white space at either
+end, or in whether an accented letter is written as one character or two. So `MÜNCHEN` is `München`,
+and `GIESSEN` is `Gießen`. Accents, inner spaces and invisible characters, such as a zero-width
+space, still count. Case follows Unicode's default rules, which pair `I` with `i`, and don't pair
+Turkish `İ` with `i` or `I` with `ı`. So have an offer list `İzmir`, `İZMİR` and `izmir`.
+
+An appeal that was begun by a program from before that rule keeps the old one to its end, for its
+later gifts too: it ignores only the case of A to Z. Such a program can't open a newer appeal.
+
 **Donations** are JSON, one to a line, as in example/donations.jsonl. Each has an `id` of up to 200
 letters, digits, hyphens or underscores, a `donor`, `cents` and an RFC 3339 `given_at`. It may have
 a `region` and `first_time`, and a null there is the same as leaving the field out.

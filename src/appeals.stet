@@ -2,7 +2,8 @@
 // ports, so the same donations and outcomes always give the same appeal.
 import ./donations { Cents, Donation }
 import ./pools { Outcome, Payment, Pool, Request }
-import ./sponsors { Sponsor }
+import ./regions { Comparison }
+import ./sponsors { Sponsor, Terms, region_key_of }
 
 pub data Gift {
   donation: Donation,
@@ -11,14 +12,14 @@ pub data Gift {
   final_shares: Size = 0,  // Its shares of this many funds, from the first, are known to be final.
 }
 
-pub data Fund { sponsor: Sponsor, pool: Pool }
+pub data Fund { terms: Terms, pool: Pool }
 
 // Whether a fund has its sponsor's cap, and queues each gift for what the sponsor promised it.
 pub spec fn Fund.queues(self, gifts: [Gift]) -> Bool {
-  @pool.cap == @sponsor.cap_cents
+  @pool.cap == @terms.sponsor.cap_cents
     and @pool.requests.size == gifts.size
     and every at, gift in gifts {
-      @pool.requests[at].cents == @sponsor.promise(gift.donation)
+      @terms.promises(@pool.requests[at].cents, gift.donation)
         and @pool.requests[at].payment == gift.payment
     }
 }
@@ -62,12 +63,14 @@ pub spec fn Tally.counts(self, all_gifts: [Gift], payment: Payment) -> Bool {
 }
 
 pub type Appeal {
+  pub readonly comparison: Comparison,
   pub readonly funds: List<Fund>,
   pub readonly gifts: List<Gift> = [],
   pub readonly cleared: Tally = Tally {},
   pub readonly pending: Tally = Tally {},
   positions: Map<Text, Size> = Map(),
 }
+  claim every fund in @funds { fund.terms.comparison == @comparison }
   claim every fund in @funds { fund.queues(@gifts) }
   claim every at, gift in @gifts { gift.is_final == is_final(@funds, @gifts, at) }
   claim every at, gift in @gifts { has_final_shares(@funds, gift.final_shares, at) }
@@ -84,17 +87,23 @@ pub type Appeal {
 pub spec fn Appeal.could_become(self, later: Appeal) -> Bool {
   @funds.size == later.funds.size
     and @gifts.size <= later.gifts.size
-    and (every index, fund in @funds { later.funds[index].sponsor == fund.sponsor })
+    and (every index, fund in @funds { later.funds[index].terms == fund.terms })
     and every at, gift in @gifts {
       later.gifts[at].donation == gift.donation
         and (gift.payment is :pending or later.gifts[at].payment == gift.payment)
     }
 }
 
-pub fn Appeal.new(backers: [Sponsor]) -> Appeal {
-  claim result.gifts.is_empty() and result.funds.map(fund => fund.sponsor) == backers
+pub fn Appeal.new(backers: [Sponsor], comparison: Comparison) -> Appeal {
+  claim result.gifts.is_empty() and result.funds.map(fund => fund.terms.sponsor) == backers
+  claim result.comparison == comparison
 
-  Appeal { funds: backers.map(sponsor => Fund { sponsor, pool: Pool.new(sponsor.cap_cents) }) }
+  funds = backers.map(sponsor => Fund {
+    terms: Terms.new(sponsor, comparison),
+    pool: Pool.new(sponsor.cap_cents),
+  })
+
+  Appeal { comparison, funds }
 }
 
 pub type Arrival =
@@ -119,7 +128,8 @@ pub fn Appeal.add(edit self, donation: Donation) -> Arrival {
   }
 
   at = @gifts.size
-  for edit fund in @funds { fund.pool.add(fund.sponsor.promise(donation)) }
+  region_key = region_key_of(donation, @comparison)
+  for edit fund in @funds { fund.pool.add(fund.terms.promise(donation, region_key)) }
   @positions[donation.id] = at
   @gifts.push(Gift { donation })
   @pending.add(donation.cents)
@@ -229,7 +239,7 @@ fn count_final_shares(funds: [Fund], at: Size, known: Size) -> Size {
 
 spec fn Fund.has_settled(self, before: Fund, at: Int, outcome: Outcome, affected: [Size]) -> Bool {
   (now, earlier) = (@pool.requests, before.pool.requests)
-  @sponsor == before.sponsor
+  @terms == before.terms
     and @pool.cap == before.pool.cap
     and 0 <= at < earlier.size
     and now == earlier.with_item_at(at, Request { cents: earlier[at].cents, payment: outcome })
@@ -246,7 +256,7 @@ spec fn Fund.has_settled(self, before: Fund, at: Int, outcome: Outcome, affected
 // lemmas in pools.stet say what such a change can't undo.
 pub spec fn moves_on(funds: [Fund], later: [Fund]) -> Bool {
   funds.size == later.size and every index, fund in funds {
-    later[index].sponsor == fund.sponsor
+    later[index].terms == fund.terms
       and pools.could_become(fund.pool.requests, later[index].pool.requests)
   }
 }
@@ -261,7 +271,7 @@ pub proof fn only_outcomes_matter(first: Appeal, second: Appeal, index: Size, at
   }
 
   require index < first.funds.size and index < second.funds.size
-  require first.funds[index].sponsor == second.funds[index].sponsor
+  require first.funds[index].terms == second.funds[index].terms
   claim first.funds[index].pool.share(at) == second.funds[index].pool.share(at)
 }
 
@@ -270,9 +280,10 @@ pub proof fn shares_keep_to_terms(appeal: Appeal, index: Size, at: Size) {
   require index < appeal.funds.size and at < appeal.gifts.size
 
   spec fund = appeal.funds[index]
-  claim fund.sponsor.has_agreed_to(fund.pool.share(at), appeal.gifts[at].donation)
+  claim fund.terms.has_agreed_to(fund.pool.share(at), appeal.gifts[at].donation)
   claim if appeal.gifts[at].payment is :failed { fund.pool.share(at) == 0 }
-  claim range_list(0, appeal.gifts.size).sum(each => fund.share_of(each)) <= fund.sponsor.cap_cents
+  claim range_list(0, appeal.gifts.size).sum(each => fund.share_of(each))
+    <= fund.terms.sponsor.cap_cents
 
   pools.shares_add_up(fund.pool.cap, fund.pool.requests, appeal.gifts.size)
 }

@@ -9,10 +9,13 @@ fn donation(id: donations.GiftId, cents: donations.GiftCents, region: Str = "Sou
 // Acme matches everything, and Borealis doubles gifts from the North.
 fn appeal_with(acme_cap: sponsors.Cap, borealis_cap: sponsors.Cap) -> Appeal {
   northern = Offer { percent: 200, regions: ["North"] }
-  Appeal.new([
-    Sponsor { name: "Acme", cap_cents: acme_cap, offers: [Offer {}] },
-    Sponsor { name: "Borealis", cap_cents: borealis_cap, offers: [northern] },
-  ])
+  Appeal.new(
+    [
+      Sponsor { name: "Acme", cap_cents: acme_cap, offers: [Offer {}] },
+      Sponsor { name: "Borealis", cap_cents: borealis_cap, offers: [northern] },
+    ],
+    :any_spelling,
+  )
 }
 
 fn Appeal.shares(self, at: Size) -> List<Int> { @funds.map(fund => Int(fund.pool.share(at))) }
@@ -36,7 +39,7 @@ test "a gift is final only when it is with every sponsor" {
 }
 
 test "with no sponsors, a gift is final as soon as it clears" {
-  var appeal = Appeal.new([])
+  var appeal = Appeal.new([], :any_spelling)
   _ = appeal.add(donation("a", 40))
   _ = appeal.add(donation("b", 40))
   expect appeal.settle(1, :cleared) == [1] and appeal.settle(0, :failed) == []
@@ -79,7 +82,7 @@ fn possible_endings(pledges: [Pledge], is_settled: [Bool]) -> List<List<Bool>> {
 }
 
 fn expect_agreement(appeal: Appeal, pledges: [Pledge], is_settled: [Bool], announced: [Size]) {
-  caps = appeal.funds.map(fund => Int(fund.sponsor.cap_cents))
+  caps = appeal.funds.map(fund => Int(fund.terms.sponsor.cap_cents))
   futures =
     possible_endings(pledges, is_settled).map(ending => model_matches(caps, pledges, ending))
   for at, pledge in pledges {
@@ -131,11 +134,14 @@ test "in any order of events, it agrees with the model after each one" (
 test "a slow payment doesn't make the work grow with the square of the number of sponsors" {
   finals = tasks.isolated(limits: tasks.Limits { cpu: :total(100ms) }, () => {
     // Only the last sponsor's money depends on the first gift, which stays pending.
-    var appeal = Appeal.new(List.filled_by(1000, n => Sponsor {
-      name: "s{n}",
-      cap_cents: if n < 999 { 1_000_000 } else { 1000 },
-      offers: [Offer {}],
-    }))
+    var appeal = Appeal.new(
+      List.filled_by(1000, n => Sponsor {
+        name: "s{n}",
+        cap_cents: if n < 999 { 1_000_000 } else { 1000 },
+        offers: [Offer {}],
+      }),
+      :any_spelling,
+    )
 
     _ = appeal.add(donation("slow", 1000))
     for n in 1..=50 { _ = appeal.add(donation("g{n}", 1)) }
@@ -170,8 +176,11 @@ test "each gift costs a few steps for each sponsor, however the caps and the pay
   tasks.isolated(limits: tasks.Limits { cpu: :total(2us * sponsor_count * gift_count) }, () => {
     // The caps run out all along the queue.
     var rng = random.new(seed)
-    var appeal = Appeal.new(cap_order.positions(sponsor_count, edit rng)
-      .map(rank => Sponsor { name: "s{rank}", cap_cents: rank * gift_count, offers: [Offer {}] }))
+    var appeal = Appeal.new(
+      cap_order.positions(sponsor_count, edit rng)
+        .map(rank => Sponsor { name: "s{rank}", cap_cents: rank * gift_count, offers: [Offer {}] }),
+      :any_spelling,
+    )
 
     for n in 0..gift_count { _ = appeal.add(donation("g{n}", 1000)) }
     var finals = 0

@@ -7,14 +7,17 @@ import server/wal
 import ./appeals { Appeal }
 import ./donations { Donation }
 import ./pools { Outcome }
+import ./regions { Comparison }
 import ./sponsors { Sponsor }
 import ./thanks { Delivery }
 
 const log_name = "journal"
+const comparison_for_new_appeals = Comparison.any_spelling
 
 // `at` is a gift's position in the order of arrival.
 pub type Entry =
-  | opened(List<Sponsor>)
+  | opened(List<Sponsor>)  // Only earlier programs wrote this, and they compared by `:ascii_case`.
+  | began(List<Sponsor>, Comparison)
   | arrived(Donation)
   | settled(at: Size, Outcome)
   | thanked(at: Size, Delivery)
@@ -44,15 +47,23 @@ pub OtherSponsors is Shown {
 pub fn open(folder: Path, sponsors: [Sponsor]) -> (Journal, History) {
   var history: History? = none
   var log = wal.open_blocking(folder, log_name, record => replay(edit history, record))
-  if history is some(past) and past.appeal.funds.map(fund => fund.sponsor) != sponsors {
+  if history is some(past) and past.appeal.funds.map(fund => fund.terms.sponsor) != sponsors {
     fail OtherSponsors {}
   }
 
   // Even an empty batch is saved, since that makes sure of what a killed run may have left
   // unsynced.
-  entries: List<Entry> = if history is none { [:opened(sponsors)] } else { [] }
+  entries: List<Entry> = if history is none {
+    [:began(sponsors, comparison_for_new_appeals)]
+  } else {
+    []
+  }
+
   log.append(bytes.encode(Batch { entries }))
-  (Journal { log }, history else History { appeal: Appeal.new(sponsors) })
+  (
+    Journal { log },
+    history else History { appeal: Appeal.new(sponsors, comparison_for_new_appeals) },
+  )
 }
 
 // Returns what has happened so far. It writes nothing, so it may be called while a worker runs.
@@ -91,8 +102,13 @@ fn replay(edit history: History?, record: [u8]) -> Bool {
     if edit history is some(past) {
       if not past.apply(entry) { return false }
     } else {
-      :opened(sponsors) = entry else return false
-      history = History { appeal: Appeal.new(sponsors) }
+      appeal = match entry {
+        :opened(sponsors) => Appeal.new(sponsors, :ascii_case)
+        :began(sponsors, comparison) => Appeal.new(sponsors, comparison)
+        else => return false
+      }
+
+      history = History { appeal }
     }
   }
 
@@ -101,7 +117,7 @@ fn replay(edit history: History?, record: [u8]) -> Bool {
 
 fn History.apply(edit self, entry: Entry) -> Bool {
   match entry {
-    :opened(_) => return false
+    :opened(_) | :began(_, _) => return false
     :arrived(donation) => if @appeal.add(donation) is not :added(_) { return false }
     :settled(at, outcome) => {
       if @appeal.gifts.get(at)?.payment != :pending { return false }

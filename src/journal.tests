@@ -4,7 +4,7 @@ fn replays(take entries: List<Entry>) -> Bool {
 }
 
 test "entries that couldn't have happened are refused" {
-  opened = Entry.opened([])
+  opened = each(Entry.opened([]), Entry.began([], :any_spelling))
   arrived = Entry.arrived(Donation { id: "a", donor: "ann", cents: 5, given_at: Moment.epoch() })
   (cleared, thanked) = (Entry.settled(0, :cleared), Entry.thanked(0, :sent))
   expect replays([opened, arrived, cleared, thanked])

@@ -11,7 +11,7 @@ pub fn write<E>(history: History, add: fn([u8]) fails E) {
   funds = history.appeal.funds
   var writer = csv.Writer.for_people(',', line_ending: :lf)
   writer.write_row(
-    ["gift", "cents", "payment", "match", "thanks"] + funds.map(fund => fund.sponsor.name)
+    ["gift", "cents", "payment", "match", "thanks"] + funds.map(fund => fund.terms.sponsor.name)
   )
 
   for at, gift in history.appeal.gifts {

@@ -9,7 +9,8 @@ fn gift() -> Donation {
 }
 
 fn promised(take offers: Offers, donation: Donation) -> Int {
-  Sponsor { name: "Acme", cap_cents: 1, offers }.promise(donation)
+  terms = Terms.new(Sponsor { name: "Acme", cap_cents: 1, offers }, :any_spelling)
+  terms.promise(donation, region_key_of(donation, terms.comparison))
 }
 
 test "an offer's rate is rounded down, and limited for each gift" {
@@ -61,6 +62,12 @@ test "a sponsor can't be given two caps" {
 test "a condition that's misspelled or can't be met is refused" {
   mistake = each(`"region":["North"]`, `"regions":[]`, `"until":"2027-03-01T20:00:00Z"`)
   expect parse("[{acme.replace(`"from"`, mistake + `,"from"`)}]") fails json.Error { .. }
+}
+
+test "a region can't be blank" {
+  blank = each("", "  ", "\u{a0}")
+  source = `[{"name":"Acme","cap_cents":1,"offers":[{"regions":["North","` + blank + `"]}]}]`
+  expect parse(source) fails json.Error { path: "[0].offers[0].regions[1]", .. }
 }
 
 test "a null isn't taken for false among the sponsors" {

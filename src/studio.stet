@@ -42,7 +42,7 @@ fn money(given: Tally, matched_cents: Int) -> Money {
 }
 
 fn sponsor_total(fund: Fund) -> SponsorTotal {
-  claim result.name == fund.sponsor.name and result.cap_cents == fund.pool.cap
+  claim result.name == fund.terms.sponsor.name and result.cap_cents == fund.pool.cap
   claim result.certain_cents == pools.certain_total(fund.pool.cap, fund.pool.requests)
   claim result.certain_cents + result.pending_cents
     == pools.total_of_shares(fund.pool.cap, fund.pool.requests)
@@ -52,7 +52,7 @@ fn sponsor_total(fund: Fund) -> SponsorTotal {
   claim result.certain_cents + result.pending_cents <= fund.pool.cap
 
   SponsorTotal {
-    name: fund.sponsor.name,
+    name: fund.terms.sponsor.name,
     cap_cents: fund.pool.cap,
     certain_cents: fund.pool.certain(),
     pending_cents: fund.pool.committed() - fund.pool.certain(),

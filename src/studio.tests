@@ -2,10 +2,13 @@ import ./donations { Donation }
 import ./sponsors { Offer, Sponsor }
 
 fn appeal_with(gifts: [donations.GiftCents]) -> Appeal {
-  var appeal = Appeal.new([
-    Sponsor { name: "Acme", cap_cents: 100, offers: [Offer {}] },
-    Sponsor { name: "Borealis", cap_cents: 1000, offers: [Offer { percent: 50 }] },
-  ])
+  var appeal = Appeal.new(
+    [
+      Sponsor { name: "Acme", cap_cents: 100, offers: [Offer {}] },
+      Sponsor { name: "Borealis", cap_cents: 1000, offers: [Offer { percent: 50 }] },
+    ],
+    :any_spelling,
+  )
   for at, cents in gifts {
     _ = appeal.add(Donation { id: "g{at}", donor: "ann", cents, given_at: Moment.epoch() })
   }

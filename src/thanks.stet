@@ -30,10 +30,10 @@ pub fn write(appeal: Appeal, at: Size) -> ThankYou {
 
 fn match_from(fund: Fund, at: Size) -> Match {
   require at < fund.pool.requests.size
-  claim result.sponsor == fund.sponsor.name
+  claim result.sponsor == fund.terms.sponsor.name
   claim result.cents == fair_share(fund.pool.cap, fund.pool.requests, at)
 
-  Match { sponsor: fund.sponsor.name, cents: fund.pool.share(at) }
+  Match { sponsor: fund.terms.sponsor.name, cents: fund.pool.share(at) }
 }
 
 // No later payment or gift changes a word of a thank-you.
