@@ -18,7 +18,7 @@ with scenarios
 data FakePayment { outcome: Text, ends_at: Moment }
 
 // A call that reached a service, whatever its answer was.
-data Call { service: Text, gift: Text, at: Moment, answered_at: Moment }
+data Call { service: Text, gift: Text, key: Text?, at: Moment, answered_at: Moment, status: Int }
 
 shared type Services {
   payments: Map<Text, FakePayment> = Map(),
@@ -27,6 +27,7 @@ shared type Services {
   message_times: List<Moment> = [],
   calls: List<Call> = [],
   scripts: Map<Text, List<FakeResponse?>> = Map(),
+  answers_by_gift: Map<Text, List<FakeResponse>> = Map(),  // The last of each is given for ever.
 }
 
 Services is Peers {
@@ -35,12 +36,23 @@ Services is Peers {
     scripted = @next_in_script(request.peer)
     (gift, response) = match request.route {
       ["GET", "payments", id] => (copy id, scripted else @payment_status(id, request.at))
-      ["POST", "messages"] => (request.text_at("gift"), scripted else @deliver(request))
+      ["POST", "messages"] => {
+        id = request.text_at("gift")
+        (id, scripted else @next_answer_for(id) else @deliver(request))
+      }
       else => return FakeResponse { status: 404 }
     }
 
     answered_at = request.at + Duration.from_ms(response.delay_ms)
-    @calls.push(Call { service: request.peer, gift, at: request.at, answered_at })
+    @calls.push(Call {
+      service: request.peer,
+      gift,
+      key: request.header("idempotency-key"),
+      at: request.at,
+      answered_at,
+      status: response.status,
+    })
+
     response
   }
 }
@@ -53,6 +65,11 @@ fn Services.script(edit self, service: Str, take answers: List<FakeResponse?>) {
 fn Services.next_in_script(edit self, service: Str) -> FakeResponse? {
   edit answers = @scripts.get(service) else return none
   if answers.is_empty() { none } else { answers.remove(0) }
+}
+
+fn Services.next_answer_for(edit self, gift_id: Str) -> FakeResponse? {
+  edit answers = @answers_by_gift.get(gift_id) else return none
+  if answers.size > 1 { answers.remove(0) } else { answers[0] }
 }
 
 fn Services.calls_to(self, service: Str) -> List<Call> {
@@ -355,6 +372,33 @@ test "a restart sends nothing again to a donor who was thanked or can't be reach
     }
 
     expect Peers.calls.map(call => call.gift).sorted() == ["b", "b", "moved", "moved"]
+  })
+}
+
+// ## Thank-yous that are refused
+
+test "a run ends with 4 when only refused thank-yous are left, and the next one sends them" {
+  with_appeal(() => {
+    write_file("sponsors.json", `[{"name":"Acme","cap_cents":10000,"offers":[{}]}]`)
+    for id in ["a", "b", "c"] { Peers.end_payment(id, "cleared") }
+    Peers.answers_by_gift["a"] = [FakeResponse { status: 400 }]
+    Peers.answers_by_gift["b"] = [FakeResponse { status: 409 }]
+    process = start_on(gift("a", 10) + gift("b", 10) + gift("c", 10) + "not JSON\n")
+    expect process.wait_for_exit(10m) == 4 and on_screen(process.stdout()) == [30, 30, 0, 0]
+    expect process.stderr().contains("matchgift: 2 thank-yous are left")
+    expect Peers.calls_to("messages").map(call => call.gift).sorted()
+      == ["a", "a", "a", "b", "b", "b", "c"]
+    expect report_rows() == [
+      "a,10,cleared,final,waiting,10",
+      "b,10,cleared,final,waiting,10",
+      "c,10,cleared,final,sent,10",
+    ]
+
+    Peers.answers_by_gift.clear()
+    expect run_command(run_appeal).exit_code == 0
+    calls = Peers.calls_to("messages")
+    expect calls[7..].map(call => call.gift) == ["a", "b"]
+    expect calls.all(call => call.key == "thanks-{call.gift}")
   })
 }
 
