@@ -402,6 +402,114 @@ test "a run ends with 4 when only refused thank-yous are left, and the next one 
   })
 }
 
+// A call that takes 10 s has timed out, whatever the answer would have been.
+table Reaction    | status: Int | delay_ms: Int {
+  bad_request     | 400         | 0
+  conflict        | 409         | 300
+  slow_refusal    | 400         | 8000
+  accepted        | 200         | 50
+  slow_acceptance | 200         | 8000
+  unreachable     | 422         | 0
+  forbidden       | 403         | 0
+  slow_error      | 500         | 8000
+  hung_up         | 0           | 0
+  too_late        | 400         | 12_000
+}
+
+type Reactions = List<Reaction> where it.size <= 5
+type LastingReaction = Reaction where it is not :forbidden | :slow_error | :hung_up | :too_late
+type Refusals = Int where 0 <= it <= 4
+
+// How the service answers one gift's thank-you: with some refusals, then in any ways, and then in
+// one way for ever.
+type Reception { refusals: Refusals, then: Reactions, at_last: LastingReaction }
+type Receptions = List<Reception> where 1 <= it.size <= 4
+
+fn feed_with(receptions: [Reception]) -> Text {
+  for n, reception in receptions {
+    reactions =
+      List.filled(reception.refusals, Reaction.conflict) + reception.then + [reception.at_last]
+    Peers.answers_by_gift["g{n}"] =
+      reactions.map(each => FakeResponse { status: each.status, delay_ms: each.delay_ms })
+  }
+
+  cleared_gifts(receptions.size)
+}
+
+fn Call.ended_at(self) -> Moment { min(@answered_at, @at + 10s) }
+
+// Returns what has become of a thank-you, from the tries that had ended by then.
+fn standing_of(gift_id: Str, by: Moment) -> Str {
+  statuses = Peers.calls_to("messages")
+    .filter(call => call.gift == gift_id and call.ended_at() <= by)
+    .map(call => if call.answered_at == call.ended_at() { call.status } else { 0 })
+  match statuses {
+    [.., 200] => "sent"
+    [.., 422] => "undeliverable"
+    [.., 400 | 409, 400 | 409, 400 | 409] => "waiting"
+    else => "unfinished"
+  }
+}
+
+test "a run ends just when each thank-you is dealt with or was refused three times running" (
+  receptions: Receptions,
+  is_slow: Bool,
+  max_calls: CallCount,
+) {
+  set_time_limit(120s)
+  with_appeal(() => {
+    ids = List.filled_by(receptions.size, n => "g{n}")
+    options = "--pace {if is_slow { 45s } else { 100ms }} --max-calls {max_calls}"
+    exit_code = start_on(feed_with(receptions), options).wait_for_exit(1h)
+    exited_at = Clock.now()
+
+    standings = ids.map(id => standing_of(id, by: exited_at))
+    expect not standings.has("unfinished")
+    expect exit_code == if standings.has("waiting") { 4 } else { 0 }
+    expect report_rows() == List.filled_by(ids.size, n => "g{n},1,cleared,final,{standings[n]},1")
+
+    // It hears the answer to every try, and waits for nothing else.
+    calls = Peers.calls_to("messages")
+    expect calls.map(call => call.ended_at()).max() is some(last) and last <= exited_at <= last + 2s
+
+    // No try starts once the end has come. A call or its answer takes a moment to arrive.
+    for call in calls {
+      expect ids.any(id => [call.at - 20ms, call.at].any(by => standing_of(id, by) == "unfinished"))
+    }
+  })
+}
+
+test "a refused thank-you is tried for as long as any other work remains" {
+  other_work = each("input", "payment", "message")
+  with_appeal(() => {
+    Peers.answers_by_gift["g0"] = [FakeResponse { status: 400 }]
+    if other_work == "message" { Peers.answers_by_gift["b"] = [FakeResponse { status: 500 }] }
+    Peers.end_payment("b", "cleared", after: if other_work == "payment" { 5m } else { 0s })
+    process = start_command(run_appeal)
+    process.type_text(cleared_gifts(1) + gift("b", 1))
+    if other_work != "input" { process.close_input() }
+
+    expect process.wait_for_exit(5m) is none
+    expect rests_between(Peers.calls_to("messages").filter(call => call.gift == "g0"))
+      == [1, 2, 4, 8, 16] + List.filled(8, 30)
+
+    if other_work == "input" { process.close_input() }
+    Peers.answers_by_gift["b"] = [FakeResponse { status: 200 }]
+    expect process.wait_for_exit(1m) == 4
+    expect process.stderr().contains("matchgift: 1 thank-you is left")
+  })
+}
+
+test "each run gives a refused thank-you three tries, and doesn't sit out a pause after them" {
+  with_appeal(() => {
+    Peers.answers_by_gift["g0"] = [FakeResponse { status: 409, headers: [("retry-after", "120")] }]
+    for runs in 1..=2 {
+      expect start_on(cleared_gifts(1)).wait_for_exit(245s) == 4
+      expect Peers.calls_to("messages").size == 3 * runs
+    }
+  })
+}
+
 // ## Limits on the calls
 
 test "the pace is 100 ms unless another is given" {
