@@ -6,8 +6,6 @@ TICKET.md answers these, and each goes once the program follows it.
 - **Does the pace hold for when messages arrive?** No, for when they're started. If the service is
   slow to accept connections, up to `--max-calls` of them arrive together. Spacing their arrivals
   would mean sending one at a time, and counting the pace from each answer.
-- **Is a message that the service keeps refusing ever given up on?** Only after a 422. One that
-  always gets a 400, or a 409 as a repeat, is sent again for as long as the worker runs.
 
 ## Rules that must always hold
 1. No sponsor is committed beyond their cap, to the cent.
@@ -20,6 +18,7 @@ TICKET.md answers these, and each goes once the program follows it.
 6. Each gift is counted once, and each cleared gift is thanked once, even after a crash.
 7. Thank-you messages are never started faster than the pace that was set.
 8. An appeal that's already begun keeps every match under a newer program.
+9. A run never exits with 0 or 1 while a cleared gift's thank-you is still waiting.
 
 ## Other rules
 - The order of arrival is the order of the feed's lines. `given_at` only decides an offer's hour.
@@ -45,9 +44,11 @@ TICKET.md answers these, and each goes once the program follows it.
   lines and a donation's unknown fields are ignored, but an unknown field among the sponsors is
   refused, and so is a name that's listed twice.
 - A call that takes over 10 s has gone wrong, so a service that's always that slow settles nothing.
-- A pending payment, or a call that goes wrong, is tried again after 1 s, doubling up to 30 s, with
-  no end. An error or a 404 never fails a payment. At most five such errors a minute are logged:
-  three for payments, and two for messages.
+- A pending payment, or a call that goes wrong, is tried again after 1 s, doubling up to 30 s, for
+  as long as the run lasts. An error or a 404 never fails a payment. At most five such errors a
+  minute are logged: three for payments, and two for messages.
+- Once only refused thank-yous are left, no new try starts, but the run waits for any that's under
+  way. If that's accepted it counts as sent, and after another kind of error the run goes on.
 - A Retry-After header on an error that's tried again pauses all calls to that service, for up to
   five minutes. A restart may forget the pause.
 - The limits on the studio's totals and on logged errors count within one run.

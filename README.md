@@ -27,6 +27,12 @@ The second gift fails, so the money that it held goes to the three after it:
 ## Commands
 `run SPONSORS FOLDER` reads donations from standard input, and prints the studio's totals. It ends
 when the input has ended, every payment has settled and every thank-you has been dealt with.
+
+It also ends if each thank-you that's left has had a 400 or a 409 at each of its last three tries in
+this run. It then says on standard error how many are left. Those gifts keep their matches and stay
+`waiting` in the report, and the next run tries them again. Any other error, but for a 422, starts
+the count again and is retried without end.
+
 `--pace 100ms` is the least time between the starts of two messages, and `--max-calls 16` is how
 many calls each service may have at once. If the message service is slow to accept connections, that
 many messages can reach it together.
@@ -40,7 +46,8 @@ the worker has stopped on a disk error, run it again before you rely on a report
 last entries that never reached the disk. Nor can it tell if a copy of the journal was cut short.
 
 The exit code is 0 for success, 1 if some donations were refused and the rest were handled, 2 if it
-couldn't start, and 3 if it had to stop because the journal, the input or the output failed.
+couldn't start, 3 if it had to stop because the journal, the input or the output failed, and 4 if
+thank-yous are left, whether or not donations were refused too.
 
 ## Formats
 **Sponsors** are a JSON list, as in example/sponsors.json. Each has a `name`, a `cap_cents` and
@@ -105,6 +112,9 @@ These are proved, for any sponsors, gifts and order of events:
 - The worker plans one payment check when a gift arrives, and one thank-you when it becomes final.
   When it starts, it plans one check for each pending gift, and one thank-you for each final gift
   whose message isn't recorded as dealt with.
+- The worker counts a thank-you as left from when its gift is final until it's reported as dealt
+  with. It finishes only once the input has ended, every gift has failed or is final, and it has
+  counted three refusals in a row for each thank-you that's left.
 - Every change to the worker's appeal is followed by a save of the journal, before another call is
   queued or another total is posted. A saved batch of entries decodes to the same entries.
 - Every try of a message, first or later, waits for a turn of its own.
@@ -114,6 +124,7 @@ only tested:
 - Reading the input and the services' answers, and writing the JSON and the report.
 - That what's planned is carried out, so that every payment is checked until it settles, every
   cleared gift's thank-you is sent, and the studio gets the totals in order.
+- Which answers count as refusals, that the run does end then, and that its exit code says so.
 - That the turns come at the pace, also across a restart, and that the HTTP client doesn't send a
   message again by itself when the service hangs up.
 - The other limits: `--max-calls` for each service, a total at most once a second, the delays

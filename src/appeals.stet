@@ -288,6 +288,20 @@ pub proof fn shares_keep_to_terms(appeal: Appeal, index: Size, at: Size) {
   pools.shares_add_up(fund.pool.cap, fund.pool.requests, appeal.gifts.size)
 }
 
+// Once no payment is pending, every gift that has cleared is final, and so has a thank-you.
+pub proof fn settled_gifts_are_final(appeal: Appeal) {
+  require appeal.pending.gifts == 0
+  claim every gift in appeal.gifts { gift.payment is :failed or gift.is_final }
+
+  prove every gift in appeal.gifts { gift.payment is not :pending }
+  prove every fund in appeal.funds {
+    every at in 0..appeal.gifts.size {
+      fund.pool.requests[..at].sum(pools.unless_failed)
+        == fund.pool.requests[..at].sum(pools.if_cleared)
+    }
+  }
+}
+
 // What holds after one change holds after any number of them.
 pub proof fn changes_chain(first: Appeal, second: Appeal, third: Appeal) {
   require first.could_become(second) and second.could_become(third)

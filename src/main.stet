@@ -59,9 +59,28 @@ fn run(sponsors_file: cli.File, folder: cli.File, options: RunOptions) -> u8 {
 
   // The worker logs failed calls itself.
   with Http = client.new_pool(quiet: true) {
-    refused_lines = worker.run(record, history, services) catch e { fail Failure.stopped("{e}") }
-    if refused_lines > 0 { 1 } else { 0 }
+    ending = worker.run(record, history, services) catch e { fail Failure.stopped("{e}") }
+    report_ending(ending)
   }
+}
+
+fn report_ending(ending: worker.Ending) -> u8 {
+  claim (result == 4) == (ending.thanks_left > 0)
+
+  if ending.thanks_left == 0 {
+    return if ending.refused_lines > 0 { 1 } else { 0 }
+  }
+
+  are_left: LogLine = if ending.thanks_left == 1 {
+    "thank-you is left"
+  } else {
+    "thank-yous are left"
+  }
+
+  io.report(
+    4,
+    "matchgift: {ending.thanks_left} {are_left}, which the message service keeps refusing",
+  )
 }
 
 fn print_report(folder: cli.File) -> u8 {

@@ -461,7 +461,10 @@ test "a run ends just when each thank-you is dealt with or was refused three tim
     ids = List.filled_by(receptions.size, n => "g{n}")
     options = "--pace {if is_slow { 45s } else { 100ms }} --max-calls {max_calls}"
     exit_code = start_on(feed_with(receptions), options).wait_for_exit(1h)
-    exited_at = Clock.now()
+
+    // The fake counts delays in whole milliseconds, so it may answer up to one before
+    // `answered_at`.
+    exited_at = Clock.now() + 1ms
 
     standings = ids.map(id => standing_of(id, by: exited_at))
     expect not standings.has("unfinished")

@@ -67,3 +67,6 @@ pub fn Service.send(self, thank_you: ThankYou) -> Delivery fails Trouble {
   _ = trouble.require_success(sent)
   :sent
 }
+
+// Whether the service turned down the message itself, so that it may well do so every time.
+pub fn is_refusal(problem: Trouble) -> Bool { problem.status is some(400 | 409) }

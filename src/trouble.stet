@@ -6,6 +6,7 @@ const longest_pause = 5m
 
 pub data Trouble {
   reason: Text,
+  status: u16? = none,   // This is none unless the service answered with an error.
   pause: Duration = 0s,  // This is how long the service asked to be left alone.
 }
 
@@ -14,6 +15,7 @@ pub fn require_success(take sent: web.SendResult) -> web.Response {
     :response(response) if response.ok() => response
     :response(response) => fail Trouble {
       reason: "status {response.status}",
+      status: response.status,
       pause: response.retry_after(Clock.now(), longest_pause) else 0s,
     }
     other => fail Trouble { reason: other.describe() }

@@ -13,6 +13,7 @@ import rate_limit
 import system
 import tasks
 import ./appeals { Appeal, Gift }
+import ./backlog { Backlog }
 import ./donations { Donation }
 import ./journal { History, Journal }
 import ./payments
@@ -43,6 +44,8 @@ pub data Services {
 // The least time between two messages.
 pub type Pace = Duration where 1ms <= it <= 1h
 
+pub data Ending { refused_lines: Int, thanks_left: Size }
+
 // A call to make about the gift at this position, and how often it has been tried.
 data Job<T> { at: Size, subject: T, tries: Size = 0 }
 
@@ -68,6 +71,24 @@ shared port Totals = queue.Queue<Total> { handle }
 shared port CheckTurns = rate_limit.Limiter
 shared port MessageTurns = rate_limit.Limiter
 
+// The coordinator shuts this once the run may end. No more tries of messages start then, and it
+// waits to hear of those that are under way, since their answers may mean that there's more to do.
+shared port MessageGate = Gate { set_shut, try_enter, leave, is_empty }
+
+type Gate { is_shut: Bool = false, inside: Size = 0 }
+
+fn Gate.set_shut(edit self, is_shut: Bool) { @is_shut = is_shut }
+
+fn Gate.try_enter(edit self) -> Bool {
+  if @is_shut { return false }
+  @inside += 1
+  true
+}
+
+fn Gate.leave(edit self) { @inside -= 1 }
+
+fn Gate.is_empty(self) -> Bool { @inside == 0 }
+
 fn inbox(take request: queue.Request<Event>) -> queue.Response<Event> { Inbox.handle(request) }
 
 fn checks(take request: queue.Request<Job<Text>>) -> queue.Response<Job<Text>> {
@@ -80,27 +101,30 @@ fn outbox(take request: queue.Request<Job<ThankYou>>) -> queue.Response<Job<Than
 
 fn totals(take request: queue.Request<Total>) -> queue.Response<Total> { Totals.handle(request) }
 
-// Works until the feed has ended, every payment has settled and every donor has been thanked.
-// Returns the number of the feed's lines that were refused.
-pub fn run(take record: Journal, take history: History, services: Services) -> Int {
+// Works until the feed has ended, every payment has settled and every donor has been thanked, apart
+// from those whose messages the service keeps refusing.
+pub fn run(take record: Journal, take history: History, services: Services) -> Ending {
   var coordinator = Coordinator.resume(record, history)
   with Inbox = queue.Queue<Event>.new(inbox_size),
       Checks = queue.Queue<Job<Text>>.new(system.no_limit),
       Outbox = queue.Queue<Job<ThankYou>>.new(system.no_limit),
       Totals = queue.Queue<Total>.new(1),
       CheckTurns = rate_limit.Limiter.new(unpaced),
-      MessageTurns = rate_limit.Limiter.new(rate_limit.WindowLimit { n: 1, per: services.pace }) {
+      MessageTurns = rate_limit.Limiter.new(rate_limit.WindowLimit { n: 1, per: services.pace }),
+      MessageGate = Gate {} {
     MessageTurns.pause(services.pace)  // An earlier run may have sent a message just now.
     _ = tasks.all(
-      () => coordinator.run(),
+      () => tasks.cancel_when(() => coordinator.run(), () => run_senders(services)),
       read_feed,
       () => tasks.each_index(services.max_calls, _ => check_payments(services.payments)),
-      () => tasks.each_index(services.max_calls, _ => send_thanks(services.messages)),
       feed_studio,
     )
   }
 
-  coordinator.refused_lines
+  Ending {
+    refused_lines: coordinator.refused_lines,
+    thanks_left: coordinator.unthanked.refusals.size,
+  }
 }
 
 // ## The tasks that wait on the outside
@@ -140,10 +164,21 @@ fn check_payments(service: payments.Service) {
   }
 }
 
+// The senders go on until they're canceled, which is also the only way that they fail. So the end
+// of a run doesn't wait for the turn of a try that will never be made.
+fn run_senders(services: Services) {
+  tasks.each_index(services.max_calls, _ => send_thanks(services.messages)) catch _ {}
+}
+
+// A turn that comes while the gate is shut is passed up, since one that was kept for later could
+// break the pace.
 fn wait_for_message_turn() {
   claim if succeeds { rate_limit.wait_for_turn returned _ }
 
-  rate_limit.wait_for_turn(MessageTurns)
+  loop {
+    rate_limit.wait_for_turn(MessageTurns)
+    if MessageGate.try_enter() { return }
+  }
 }
 
 fn send_thanks(service: thanks.Service) {
@@ -185,7 +220,7 @@ type Coordinator {
   retries: Timetable<Work> = Timetable.new(),
   check_warnings: rate_limit.Window = rate_limit.Window.new(),
   message_warnings: rate_limit.Window = rate_limit.Window.new(),
-  unthanked: Size = 0,
+  unthanked: Backlog = Backlog.new(),
   has_feed_ended: Bool = false,
   refused_lines: Int = 0,
 }
@@ -212,6 +247,11 @@ fn Coordinator.resume(take record: Journal, take history: History) -> Coordinato
       == if gift.is_final and not (old history.deliveries).has(at) { 1 } else { 0 }
   }
 
+  claim every at, gift in result.appeal.gifts {
+    result.unthanked.refusals.get(at)
+      == if gift.is_final and not (old history.deliveries).has(at) { 0 } else { none }
+  }
+
   History { appeal, deliveries } = take history
   var coordinator = Coordinator { appeal, journal: record }
   for at in 0..coordinator.appeal.gifts.size {
@@ -225,6 +265,11 @@ fn Coordinator.resume(take record: Journal, take history: History) -> Coordinato
         == if other < at and gift.is_final and not deliveries.has(other) { 1 } else { 0 }
     }
 
+    invariant every other, gift in coordinator.appeal.gifts {
+      coordinator.unthanked.refusals.get(other)
+        == if other < at and gift.is_final and not deliveries.has(other) { 0 } else { none }
+    }
+
     if coordinator.appeal.gifts[at].payment is :pending {
       coordinator.plan_check(at)
     } else if coordinator.appeal.gifts[at].is_final and not deliveries.has(at) {
@@ -236,20 +281,30 @@ fn Coordinator.resume(take record: Journal, take history: History) -> Coordinato
 }
 
 fn Coordinator.run(edit self) {
+  // It ends only when all that's left is thank-yous that were refused three times running.
+  claim if succeeds {
+    @has_feed_ended
+      and @journal.is_saved()
+      and (every gift in @appeal.gifts { gift.payment is :failed or gift.is_final })
+      and every _, count in @unthanked.refusals { count >= 3 }
+  }
+
   loop {
     // This comes first, so that nobody is told anything that a crash could undo.
     @journal.save()
 
     for work in take replace(edit @new_work, []) { @start(work) }
     @post_total()
-    if @has_feed_ended and @appeal.pending.gifts == 0 and @unthanked == 0 { break }
+    may_end = @has_feed_ended and @appeal.pending.gifts == 0 and @unthanked.has_only_stuck()
+    MessageGate.set_shut(may_end)
+    if may_end and MessageGate.is_empty() { break }
 
     while @retries.take_due(Clock.monotonic()) is some(work) { @start(work) }
     for event in take next_events(@retries.time_until_due(Clock.monotonic())) { @handle(event) }
   }
 
+  proof appeals.settled_gifts_are_final(@appeal)
   queue.close(checks)
-  queue.close(outbox)
   queue.close(totals)
 }
 
@@ -290,6 +345,15 @@ fn Coordinator.handle(edit self, take event: Event) {
       == if gift.is_final and not was_final { 1 } else { 0 }
   }
 
+  // A thank-you counts as left from when its gift becomes final until it has been dealt with.
+  claim every at, gift in @appeal.gifts {
+    was_final = (old @appeal.gifts).get(at)?.is_final == true
+    is_dealt_with = old event is :thanked(position, _) and position == at
+    @unthanked.refusals.has(at)
+      == (((old @unthanked.refusals).has(at) and not is_dealt_with)
+        or (gift.is_final and not was_final))
+  }
+
   match take event {
     :donated(line_number, donation) => match @appeal.add(donation) {
       :added(at) => {
@@ -310,12 +374,18 @@ fn Coordinator.handle(edit self, take event: Event) {
             == thanks_for(other, old @new_work) + finals[..done].count_of(other)
         }
 
+        invariant every other in 0..@appeal.gifts.size {
+          @unthanked.refusals.has(other)
+            == ((old @unthanked.refusals).has(other) or finals[..done].has(other))
+        }
+
         @plan_thanks(final)
       }
     }
     :thanked(at, delivery) => {
       @journal.note(:thanked(at, delivery))
-      @unthanked -= 1
+      MessageGate.leave()
+      @unthanked.remove(at)
       if delivery is :undeliverable {
         Log.line("matchgift: the thank-you for {@appeal.gifts[at].donation.id} can't be delivered")
       }
@@ -339,7 +409,7 @@ fn Coordinator.plan_thanks(edit self, at: Size) {
     and job.at == at
     and job.subject.letter == thanks.write(@appeal, at).letter
 
-  @unthanked += 1
+  @unthanked.add(at)
   @new_work.push(:thank(Job { at, subject: thanks.write(@appeal, at) }))
 }
 
@@ -357,6 +427,11 @@ fn Coordinator.start(self, take work: Work) {
 // Schedules another try, which comes later the more tries there have been.
 fn Coordinator.put_off(edit self, take work: Work, problem: Trouble?) {
   if problem is some(cause) { @warn(work, cause) }
+  if work is :thank(job) {
+    MessageGate.leave()
+    @unthanked.note_failed_try(job.at, problem is some(cause) and thanks.is_refusal(cause))
+  }
+
   tries = match edit work {
     :check(job) => job.count_try()
     :thank(job) => job.count_try()
