@@ -542,6 +542,26 @@ test "each service has as many calls at once as --max-calls allows, and no more"
   })
 }
 
+test "a strict pace holds when the service takes no connections at first, and payments don't wait" {
+  with_appeal(() => {
+    set_peer("messages", :down)
+    for n in 0..20 {
+      Peers.answers_by_gift["g{n}"] = [FakeResponse { delay_ms: 50 }]
+    }
+
+    process = start_on(cleared_gifts(20), "--pace 100ms --strict-pace")
+    wait(3s)
+    expect on_screen(process.stdout()) == [20, 20, 0, 0]
+    expect most_at_once(Peers.calls_to("payments")) == 16
+
+    set_peer("messages", :ok)
+    expect process.wait_for_exit(1m) == 0
+    calls = Peers.calls_to("messages")
+    expect calls.size == 20
+    for n in 1..calls.size { expect calls[n].at - calls[n - 1].answered_at >= 100ms }
+  })
+}
+
 // Returns the whole seconds from each answer to the next call.
 fn rests_between(calls: [Call]) -> List<Int> {
   List.filled_by(max(calls.size - 1, 0), n => (calls[n + 1].at - calls[n].answered_at).seconds())
