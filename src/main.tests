@@ -439,7 +439,7 @@ fn feed_with(receptions: [Reception]) -> Text {
 fn Call.ended_at(self) -> Moment { min(@answered_at, @at + 10s) }
 
 // Returns what has become of a thank-you, from the tries that had ended by then.
-fn standing_of(gift_id: Str, by: Moment) -> Str {
+fn standing_of(gift_id: Str, by: Moment) -> Text {
   statuses = Peers.calls_to("messages")
     .filter(call => call.gift == gift_id and call.ended_at() <= by)
     .map(call => if call.answered_at == call.ended_at() { call.status } else { 0 })
@@ -559,6 +559,48 @@ test "a strict pace holds when the service takes no connections at first, and pa
     calls = Peers.calls_to("messages")
     expect calls.size == 20
     for n in 1..calls.size { expect calls[n].at - calls[n - 1].answered_at >= 100ms }
+  })
+}
+
+test "with a strict pace, a try starts a whole pace after the last one ended, however that was" (
+  receptions: Receptions,
+  max_calls: CallCount,
+  is_slow: Bool,
+) {
+  set_time_limit(120s)
+  with_appeal(() => {
+    pace = if is_slow { 45s } else { 700ms }
+    options = "--pace {pace} --max-calls {max_calls} --strict-pace"
+    exit_code = start_on(feed_with(receptions), options).wait_for_exit(2h)
+
+    standings = List.filled_by(receptions.size, n => standing_of("g{n}", by: Clock.now() + 1ms))
+    expect not standings.has("unfinished")
+    expect exit_code == if standings.has("waiting") { 4 } else { 0 }
+    calls = Peers.calls_to("messages")
+    for n in 1..calls.size { expect calls[n].at - calls[n - 1].ended_at() >= pace }
+  })
+}
+
+test "a strict pace waits for the longer of the pace and a pause" {
+  (retry_after, seconds) = each(("2", 5), ("60", 60))
+  with_appeal(() => {
+    pause = FakeResponse { status: 429, headers: [("retry-after", retry_after)], delay_ms: 3000 }
+    Peers.script("messages", [pause])
+    expect start_on(cleared_gifts(2), "--pace 5s --strict-pace").wait_for_exit(2m) == 0
+    expect rests_between(Peers.calls_to("messages")) == [seconds, 5]
+  })
+}
+
+test "a strict pace holds from the last run's messages, and may be dropped in the next run" {
+  with_appeal(() => {
+    for (count, option) in [(2, ""), (4, "--strict-pace"), (6, "")] {
+      run = run_command("{run_appeal} --pace 200ms {option}", input: cleared_gifts(count))
+      expect run.exit_code == 0
+    }
+
+    calls = Peers.calls_to("messages")
+    expect calls.size == 6 and most_at_once(calls[..2]) == 2 and most_at_once(calls[4..]) == 2
+    for n in [2, 3] { expect calls[n].at - calls[n - 1].answered_at >= 200ms }
   })
 }
 
@@ -1164,6 +1206,17 @@ test "it doesn't start without valid sponsors and settings" {
     write_file("sponsors.json", `[{"name":"Acme","cap_cents":-1,"offers":[{}]}]`)
     run = run_command(run_appeal)
     expect run.exit_code == 2 and run.stderr.contains("cap_cents")
+  })
+}
+
+test "a strict pace doesn't excuse a pace of 0, or a sponsor who's listed twice" {
+  with_appeal(() => {
+    no_pace = run_command("{run_appeal} --strict-pace --pace 0ms")
+    expect no_pace.exit_code == 2 and no_pace.stdout == "" and no_pace.stderr.contains("--pace")
+
+    write_file("sponsors.json", two_sponsors(1, 1).replace("Borealis", "Acme"))
+    twice = run_command("{run_appeal} --strict-pace")
+    expect twice.exit_code == 2 and twice.stdout == "" and twice.stderr.contains("twice")
   })
 }
 
