@@ -1,11 +1,7 @@
 # Notes
 
 ## Open questions about the spec
-TICKET.md answers these, and each goes once the program follows it.
-
-- **Does the pace hold for when messages arrive?** No, for when they're started. If the service is
-  slow to accept connections, up to `--max-calls` of them arrive together. Spacing their arrivals
-  would mean sending one at a time, and counting the pace from each answer.
+None.
 
 ## Rules that must always hold
 1. No sponsor is committed beyond their cap, to the cent.
@@ -16,7 +12,9 @@ TICKET.md answers these, and each goes once the program follows it.
    change the match.
 5. Money that the studio is told is certain is never taken back.
 6. Each gift is counted once, and each cleared gift is thanked once, even after a crash.
-7. Thank-you messages are never started faster than the pace that was set.
+7. Thank-you messages are never started faster than the pace that was set. With `--strict-pace`,
+   they never go out faster either: none starts while another is under way, or less than a pace
+   after it ended.
 8. An appeal that's already begun keeps every match under a newer program.
 9. A run never exits with 0 or 1 while a cleared gift's thank-you is still waiting.
 
@@ -49,6 +47,8 @@ TICKET.md answers these, and each goes once the program follows it.
   minute are logged: three for payments, and two for messages.
 - Once only refused thank-yous are left, no new try starts, but the run waits for any that's under
   way. If that's accepted it counts as sent, and after another kind of error the run goes on.
+- A try ends when the worker stops waiting for it, even if the service is still at work on it after
+  a timeout or a kill. Every run waits one pace before its first message.
 - A Retry-After header on an error that's tried again pauses all calls to that service, for up to
   five minutes. A restart may forget the pause.
 - The limits on the studio's totals and on logged errors count within one run.

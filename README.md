@@ -35,7 +35,9 @@ the count again and is retried without end.
 
 `--pace 100ms` is the least time between the starts of two messages, and `--max-calls 16` is how
 many calls each service may have at once. If the message service is slow to accept connections, that
-many messages can reach it together.
+many messages can reach it together. `--strict-pace` prevents that: only one message is under way at
+a time, and each try starts at least a whole pace after the one before it ended, in an answer, an
+error or a timeout. It doesn't slow the payment checks, and may differ from one run to the next.
 
 FOLDER holds the appeal's journal. Stop the worker in any way, and it carries on from there when
 it's run again. Replay the feed then, from its start or from before the stop, since the last lines
@@ -117,16 +119,20 @@ These are proved, for any sponsors, gifts and order of events:
   counted three refusals in a row for each thank-you that's left.
 - Every change to the worker's appeal is followed by a save of the journal, before another call is
   queued or another total is posted. A saved batch of entries decodes to the same entries.
-- Every try of a message, first or later, waits for a turn of its own.
+- Every try of a message, first or later, waits for a turn of its own. After each try,
+  however it ended, its sender pauses the turns for the rest that it was given.
 
 The proofs stop at one run of the worker, and at its queues, the disk and the network. These are
 only tested:
 - Reading the input and the services' answers, and writing the JSON and the report.
+- Which spellings name the same region, and that an earlier appeal keeps its comparison and its
+  matches. The proofs take Unicode's rules for case and accents from the library.
 - That what's planned is carried out, so that every payment is checked until it settles, every
   cleared gift's thank-you is sent, and the studio gets the totals in order.
 - Which answers count as refusals, that the run does end then, and that its exit code says so.
 - That the turns come at the pace, also across a restart, and that the HTTP client doesn't send a
   message again by itself when the service hangs up.
+- That `--strict-pace` runs just one sender, whose rest is a whole pace.
 - The other limits: `--max-calls` for each service, a total at most once a second, the delays
   between tries, the pauses that a service asks for, and how many errors are logged.
 - That the work for each gift grows only in proportion to the number of sponsors.

@@ -25,6 +25,7 @@ type Command =
 
 data RunOptions {
   pace: worker.Pace = 100ms,  // leave at least this long between thank-you messages
+  strict_pace: Bool,          // send one message at a time, and count the pace from the end of each
   max_calls: CallCount = 16,  // make at most N calls at once to each service
 }
 
@@ -47,6 +48,7 @@ fn find_services(options: RunOptions) -> worker.Services {
     messages: thanks.from_env(),
     max_calls: options.max_calls,
     pace: options.pace,
+    is_pace_strict: options.strict_pace,
   }
 }
 

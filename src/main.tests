@@ -20,6 +20,9 @@ data FakePayment { outcome: Text, ends_at: Moment }
 // A call that reached a service, whatever its answer was.
 data Call { service: Text, gift: Text, key: Text?, at: Moment, answered_at: Moment, status: Int }
 
+// A fake counts its delays in whole milliseconds, so it may answer this long before `answered_at`.
+const timing_error = 1ms
+
 shared type Services {
   payments: Map<Text, FakePayment> = Map(),
   checks: Int = 0,
@@ -462,9 +465,7 @@ test "a run ends just when each thank-you is dealt with or was refused three tim
     options = "--pace {if is_slow { 45s } else { 100ms }} --max-calls {max_calls}"
     exit_code = start_on(feed_with(receptions), options).wait_for_exit(1h)
 
-    // The fake counts delays in whole milliseconds, so it may answer up to one before
-    // `answered_at`.
-    exited_at = Clock.now() + 1ms
+    exited_at = Clock.now() + timing_error
 
     standings = ids.map(id => standing_of(id, by: exited_at))
     expect not standings.has("unfinished")
@@ -558,7 +559,9 @@ test "a strict pace holds when the service takes no connections at first, and pa
     expect process.wait_for_exit(1m) == 0
     calls = Peers.calls_to("messages")
     expect calls.size == 20
-    for n in 1..calls.size { expect calls[n].at - calls[n - 1].answered_at >= 100ms }
+    for n in 1..calls.size {
+      expect calls[n].at - calls[n - 1].answered_at > 100ms - timing_error
+    }
   })
 }
 
@@ -573,7 +576,8 @@ test "with a strict pace, a try starts a whole pace after the last one ended, ho
     options = "--pace {pace} --max-calls {max_calls} --strict-pace"
     exit_code = start_on(feed_with(receptions), options).wait_for_exit(2h)
 
-    standings = List.filled_by(receptions.size, n => standing_of("g{n}", by: Clock.now() + 1ms))
+    standings =
+      List.filled_by(receptions.size, n => standing_of("g{n}", by: Clock.now() + timing_error))
     expect not standings.has("unfinished")
     expect exit_code == if standings.has("waiting") { 4 } else { 0 }
     calls = Peers.calls_to("messages")

@@ -39,6 +39,7 @@ pub data Services {
   messages: thanks.Service,
   max_calls: Size,  // This is how many calls each service may have at once.
   pace: Pace,
+  is_pace_strict: Bool,  // Messages go one at a time, and the pace counts from the end of each.
 }
 
 // The least time between two messages.
@@ -167,7 +168,9 @@ fn check_payments(service: payments.Service) {
 // The senders go on until they're canceled, which is also the only way that they fail. So the end
 // of a run doesn't wait for the turn of a try that will never be made.
 fn run_senders(services: Services) {
-  tasks.each_index(services.max_calls, _ => send_thanks(services.messages)) catch _ {}
+  senders = if services.is_pace_strict { 1 } else { services.max_calls }
+  rest = if services.is_pace_strict { services.pace } else { 0s }
+  tasks.each_index(senders, _ => send_thanks(services.messages, rest)) catch _ {}
 }
 
 // A turn that comes while the gate is shut is passed up, since one that was kept for later could
@@ -181,7 +184,7 @@ fn wait_for_message_turn() {
   }
 }
 
-fn send_thanks(service: thanks.Service) {
+fn send_thanks(service: thanks.Service, rest: Duration) {
   // Every try has a turn of its own, which comes after the try before it has ended.
   claim before thanks.Service.send(_, _) {
     wait_for_message_turn returned _
@@ -189,16 +192,27 @@ fn send_thanks(service: thanks.Service) {
       and after thanks.Service.send(_, _) failed _ { wait_for_message_turn returned _ }
   }
 
+  // However a try ends, the turns are paused for a whole rest before it waits for the next.
+  claim before wait_for_message_turn {
+    after thanks.Service.send(_, _) returned _ { has_paused_messages_for(rest) }
+      and after thanks.Service.send(_, _) failed _ { has_paused_messages_for(rest) }
+  }
+
   while take queue.pop(outbox) is :ok(job) {
     wait_for_message_turn()
     delivery = service.send(job.subject) catch problem {
-      MessageTurns.pause(problem.pause)
+      MessageTurns.pause(max(problem.pause, rest))
       tell_coordinator(:put_off(:thank(job), problem))
       continue
     }
 
+    MessageTurns.pause(rest)
     tell_coordinator(:thanked(job.at, delivery))
   }
+}
+
+spec fn has_paused_messages_for(rest: Duration) -> Bool {
+  any MessageTurns.pause(duration) returned _ { duration >= rest }
 }
 
 fn feed_studio() {
