@@ -439,7 +439,8 @@ fn feed_with(receptions: [Reception]) -> Text {
   cleared_gifts(receptions.size)
 }
 
-fn Call.ended_at(self) -> Moment { min(@answered_at, @at + 10s) }
+// A call's 10 s began before it reached the service, by the time that the fake takes to connect.
+fn Call.ended_at(self) -> Moment { min(@answered_at, @at + 10s - 1010us) }
 
 // Returns what has become of a thank-you, from the tries that had ended by then.
 fn standing_of(gift_id: Str, by: Moment) -> Text {
@@ -1210,6 +1211,16 @@ test "it doesn't start without valid sponsors and settings" {
     write_file("sponsors.json", `[{"name":"Acme","cap_cents":-1,"offers":[{}]}]`)
     run = run_command(run_appeal)
     expect run.exit_code == 2 and run.stderr.contains("cap_cents")
+  })
+}
+
+test "it names what's wrong with an offer that has a null or a blank region" {
+  (offer, complaint) =
+    each((`{"first_time_only":null}`, "first_time_only"), (`{"regions":["North","  "]}`, "blank"))
+  with_appeal(() => {
+    write_file("sponsors.json", `[{"name":"Acme","cap_cents":10000,"offers":[` + offer + "]}]")
+    run = run_command(run_appeal)
+    expect run.exit_code == 2 and run.stdout == "" and run.stderr.contains(complaint)
   })
 }
 
