@@ -119,8 +119,8 @@ These are proved, for any sponsors, gifts and order of events:
   counted three refusals in a row for each thank-you that's left.
 - Every change to the worker's appeal is followed by a save of the journal, before another call is
   queued or another total is posted. A saved batch of entries decodes to the same entries.
-- Every try of a message, first or later, waits for a turn of its own. After each try,
-  however it ended, its sender pauses the turns for the rest that it was given.
+- Every try of a message, first or later, waits for a turn of its own. A sender that
+  has to rest between tries asks for that pause after each one, however it ended.
 
 The proofs stop at one run of the worker, and at its queues, the disk and the network. These are
 only tested:
@@ -132,7 +132,7 @@ only tested:
 - Which answers count as refusals, that the run does end then, and that its exit code says so.
 - That the turns come at the pace, also across a restart, and that the HTTP client doesn't send a
   message again by itself when the service hangs up.
-- That `--strict-pace` runs just one sender, whose rest is a whole pace.
+- That with `--strict-pace` only one message is under way, and the rest after it is a whole pace.
 - The other limits: `--max-calls` for each service, a total at most once a second, the delays
   between tries, the pauses that a service asks for, and how many errors are logged.
 - That the work for each gift grows only in proportion to the number of sponsors.

@@ -423,6 +423,10 @@ fn Coordinator.plan_thanks(edit self, at: Size) {
     and job.at == at
     and job.subject.letter == thanks.write(@appeal, at).letter
 
+  claim every other: Size {
+    @unthanked.refusals.has(other) == (other == at or (old @unthanked.refusals).has(other))
+  }
+
   @unthanked.add(at)
   @new_work.push(:thank(Job { at, subject: thanks.write(@appeal, at) }))
 }
