@@ -1,12 +1,14 @@
 # Notes
 
 ## Open questions about the spec
-None.
+- Is a line with a `pledge` and `"id": null` a pledge? For now it has an `id`, so it's refused as a
+  bad donation, and commits no sponsor's money.
 
 ## Rules that must always hold
-1. No sponsor is committed beyond their cap, to the cent.
+1. No sponsor is committed beyond their cap, to the cent. Their matches for the gifts up to any
+   point never exceed their cap at that point, whichever payments clear first.
 2. Nobody jumps the queue: matching money goes to eligible gifts in the order that they arrived,
-   and what a failed gift releases goes to the next ones.
+   and what a failed gift releases goes to the next ones, on either side of a pledge.
 3. The final matches are the same whichever payments clear first.
 4. A donor is told of a match only once their own payment has cleared, and no pending payment can
    change the match.
@@ -17,13 +19,24 @@ None.
    after it ended.
 8. An appeal that's already begun keeps every match under a newer program.
 9. A run never exits with 0 or 1 while a cleared gift's thank-you is still waiting.
+10. A pledge never changes what an earlier gift gets, however the payments end.
+11. Each pledge counts once, in its place, even after a crash and a replay. One that was refused
+    stays refused.
 
 ## Other rules
 - The order of arrival is the order of the feed's lines. `given_at` only decides an offer's hour.
 - A gift gets a match from every sponsor whose conditions it meets. If a cap runs out partway
   through a gift, that gift gets what's left, to the cent.
-- Sponsors can't join or change their terms during an appeal, since that could change a match that
-  a donor has been told of.
+- Sponsors join, add money or change their offers only by a pledge in the feed. A cap never goes
+  down, and the sponsors' file stays the one that the appeal began with.
+- Two pledges are the same if they say the same, however the JSON is laid out. A null is a field
+  left out, and an offer's default is the same as writing it, but the order of offers and the
+  spelling of regions count.
+- A pledge that was refused for want of money or offers needs a new id to be sent again unchanged.
+- A pledge names a sponsor exactly. A near miss is refused in an earlier appeal too, and the names
+  in the sponsors' file may still be as alike as they please.
+- A pledge that an earlier program refused as a bad donation left no trace, so in a replay it's
+  taken as new, behind the gifts that the appeal already has.
 - The feed decides that a gift is a first one. If it marks two from one donor, both count.
 - The first `cleared` or `failed` stands, so there are no refunds or chargebacks.
 - A slow payment is never given up on, since a deadline would make the matches depend on timing. So
