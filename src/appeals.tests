@@ -49,16 +49,16 @@ test "with no sponsors, a gift is final as soon as it clears" {
 
 type SmallCents = Int where 1 <= it <= 6
 type SmallCap = Int where 0 <= it <= 15
-type Pledge { cents: SmallCents, is_northern: Bool, clears: Bool, delay: u8 }
-type Pledges = List<Pledge> where it.size <= 6
+type DrawnGift { cents: SmallCents, is_northern: Bool, clears: Bool, delay: u8 }
+type DrawnGifts = List<DrawnGift> where it.size <= 6
 
 // Returns each gift's matches from Acme and Borealis, if just these payments clear.
-fn model_matches(caps: [Int], pledges: [Pledge], clears: [Bool]) -> List<List<Int>> {
+fn model_matches(caps: [Int], gifts: [DrawnGift], clears: [Bool]) -> List<List<Int>> {
   var acme_left = caps[0], borealis_left = caps[1], matches = List<List<Int>>()
-  for at, pledge in pledges {
-    acme = if clears[at] { min(pledge.cents, acme_left) } else { 0 }
-    borealis = if clears[at] and pledge.is_northern {
-      min(2 * pledge.cents, borealis_left)
+  for at, drawn in gifts {
+    acme = if clears[at] { min(drawn.cents, acme_left) } else { 0 }
+    borealis = if clears[at] and drawn.is_northern {
+      min(2 * drawn.cents, borealis_left)
     } else {
       0
     }
@@ -71,26 +71,25 @@ fn model_matches(caps: [Int], pledges: [Pledge], clears: [Bool]) -> List<List<In
   matches
 }
 
-fn possible_endings(pledges: [Pledge], is_settled: [Bool]) -> List<List<Bool>> {
+fn possible_endings(gifts: [DrawnGift], is_settled: [Bool]) -> List<List<Bool>> {
   var endings: List<List<Bool>> = [[]]
-  for at, pledge in pledges {
-    choices: List<Bool> = if is_settled[at] { [pledge.clears] } else { [true, false] }
+  for at, drawn in gifts {
+    choices: List<Bool> = if is_settled[at] { [drawn.clears] } else { [true, false] }
     endings = endings.flat_map(ending => choices.map(choice => ending + [choice]))
   }
 
   endings
 }
 
-fn expect_agreement(appeal: Appeal, pledges: [Pledge], is_settled: [Bool], announced: [Size]) {
+fn expect_agreement(appeal: Appeal, gifts: [DrawnGift], is_settled: [Bool], announced: [Size]) {
   caps = appeal.funds.map(fund => Int(fund.terms.sponsor.cap_cents))
-  futures =
-    possible_endings(pledges, is_settled).map(ending => model_matches(caps, pledges, ending))
-  for at, pledge in pledges {
+  futures = possible_endings(gifts, is_settled).map(ending => model_matches(caps, gifts, ending))
+  for at, drawn in gifts {
     // In the first future, every pending payment clears.
     expect appeal.shares(at) == futures[0][at]
     is_beyond_change = futures.all(future => future[at] == futures[0][at])
     expect announced.count(each => each == at)
-      == if is_settled[at] and pledge.clears and is_beyond_change { 1 } else { 0 }
+      == if is_settled[at] and drawn.clears and is_beyond_change { 1 } else { 0 }
   }
 
   for index, fund in appeal.funds {
@@ -102,30 +101,30 @@ fn expect_agreement(appeal: Appeal, pledges: [Pledge], is_settled: [Bool], annou
 test "in any order of events, it agrees with the model after each one" (
   acme_cap: SmallCap,
   borealis_cap: SmallCap,
-  pledges: Pledges,
+  gifts: DrawnGifts,
 ) {
   // Each event is its time, whether it's a payment's end, and the gift's position.
   var events = List<(Int, Bool, Size)>()
-  for at, pledge in pledges {
+  for at, drawn in gifts {
     events.push((at, false, at))
-    events.push((at + Int(pledge.delay) % 8, true, at))
+    events.push((at + Int(drawn.delay) % 8, true, at))
   }
 
   var appeal = appeal_with(acme_cap, borealis_cap)
   var is_settled = List<Bool>(), announced = List<Size>()
   for (_, is_end, at) in events.sorted() {
-    pledge = pledges[at]
+    drawn = gifts[at]
     if is_end {
-      announced.append(appeal.settle(at, if pledge.clears { :cleared } else { :failed }))
+      announced.append(appeal.settle(at, if drawn.clears { :cleared } else { :failed }))
       is_settled[at] = true
     } else {
       _ = appeal.add(
-        donation("g{at}", pledge.cents, if pledge.is_northern { "North" } else { "South" })
+        donation("g{at}", drawn.cents, if drawn.is_northern { "North" } else { "South" })
       )
       is_settled.push(false)
     }
 
-    expect_agreement(appeal, pledges[..is_settled.size], is_settled, announced)
+    expect_agreement(appeal, gifts[..is_settled.size], is_settled, announced)
   }
 }
 

@@ -1022,8 +1022,8 @@ test "an appeal compares regions to its end as it did when it began" {
 type SmallCents = Int where 1 <= it <= 9
 type SmallCap = Int where 0 <= it <= 25
 type Tenths = Int where 0 <= it <= 40
-type Pledge { cents: SmallCents, is_first: Bool, clears: Bool, delay: Tenths }
-type Pledges = List<Pledge> where it.size <= 6
+type DrawnGift { cents: SmallCents, is_first: Bool, clears: Bool, delay: Tenths }
+type DrawnGifts = List<DrawnGift> where it.size <= 6
 type Stop { after: Tenths, is_power_cut: Bool }
 type Stops = List<Stop> where it.size <= 3
 
@@ -1035,25 +1035,25 @@ fn two_sponsors(acme_cap: Int, borealis_cap: Int) -> Text {
 }
 
 // Returns the letters that should be sent, and the rows that the report should end with.
-fn plain_pass(acme_cap: Int, borealis_cap: Int, pledges: [Pledge]) -> (List<Letter>, List<Text>) {
+fn plain_pass(acme_cap: Int, borealis_cap: Int, gifts: [DrawnGift]) -> (List<Letter>, List<Text>) {
   var acme_left = acme_cap, borealis_left = borealis_cap
   var letters = List<Letter>(), rows: List<Text> = ["gift,cents,payment,match,thanks,Acme,Borealis"]
-  for n, pledge in pledges {
-    if not pledge.clears {
-      rows.push("g{n},{pledge.cents},failed,final,none,0,0")
+  for n, drawn in gifts {
+    if not drawn.clears {
+      rows.push("g{n},{drawn.cents},failed,final,none,0,0")
       continue
     }
 
-    acme = min(pledge.cents, acme_left)
-    borealis = if pledge.is_first { min(pledge.cents / 2, borealis_left) } else { 0 }
+    acme = min(drawn.cents, acme_left)
+    borealis = if drawn.is_first { min(drawn.cents / 2, borealis_left) } else { 0 }
     acme_left -= acme
     borealis_left -= borealis
     matches = [
       Match { sponsor: "Acme", cents: acme },
       Match { sponsor: "Borealis", cents: borealis },
     ].filter(each => each.cents > 0)
-    letters.push(Letter { gift: "g{n}", donor: "g{n}@example.org", cents: pledge.cents, matches })
-    rows.push("g{n},{pledge.cents},cleared,final,sent,{acme},{borealis}")
+    letters.push(Letter { gift: "g{n}", donor: "g{n}@example.org", cents: drawn.cents, matches })
+    rows.push("g{n},{drawn.cents},cleared,final,sent,{acme},{borealis}")
   }
 
   (letters, rows)
@@ -1062,20 +1062,20 @@ fn plain_pass(acme_cap: Int, borealis_cap: Int, pledges: [Pledge]) -> (List<Lett
 test "however it's stopped, the donors, the studio and the report agree with a plain pass" (
   acme_cap: SmallCap,
   borealis_cap: SmallCap,
-  pledges: Pledges,
+  gifts: DrawnGifts,
   stops: Stops,
 ) {
   set_time_limit(120s)
   with_appeal(() => {
     write_file("sponsors.json", two_sponsors(acme_cap, borealis_cap))
     var feed = "", shown = ""
-    for n, pledge in pledges {
+    for n, drawn in gifts {
       Peers.end_payment(
         "g{n}",
-        if pledge.clears { "cleared" } else { "failed" },
-        after: 100ms * pledge.delay,
+        if drawn.clears { "cleared" } else { "failed" },
+        after: 100ms * drawn.delay,
       )
-      feed += gift("g{n}", pledge.cents, pledge.is_first)
+      feed += gift("g{n}", drawn.cents, drawn.is_first)
     }
 
     for stop in stops {
@@ -1088,7 +1088,7 @@ test "however it's stopped, the donors, the studio and the report agree with a p
     }
 
     last_run = run_command(run_appeal, input: feed)
-    (letters, rows) = plain_pass(acme_cap, borealis_cap, pledges)
+    (letters, rows) = plain_pass(acme_cap, borealis_cap, gifts)
     expect last_run.exit_code == 0
     expect Peers.letters.values().sorted_by(letter => letter.gift[..]) == letters
     expect run_command("report appeal").stdout == rows.join("\n") + "\n"
