@@ -21,28 +21,26 @@ pub spec fn Fund.queues(self, gifts: [Gift]) -> Bool {
     and every at, gift in gifts {
       @terms.promises(@pool.requests[at].cents, gift.donation)
         and @pool.requests[at].payment == gift.payment
+        and @pool.requests[at].cap == @pool.cap
     }
 }
 
 pub spec fn Fund.share_of(self, at: Int) -> Int {
   require 0 <= at < @pool.requests.size
 
-  pools.fair_share(@pool.cap, @pool.requests, at)
+  pools.fair_share(@pool.requests, at)
 }
 
 pub spec fn is_final(funds: [Fund], gifts: [Gift], at: Int) -> Bool {
   require 0 <= at < gifts.size, every fund in funds { at < fund.pool.requests.size }
 
-  gifts[at].payment is :cleared
-    and every fund in funds { pools.is_final(fund.pool.cap, fund.pool.requests, at) }
+  gifts[at].payment is :cleared and every fund in funds { pools.is_final(fund.pool.requests, at) }
 }
 
 spec fn has_final_shares(funds: [Fund], count: Int, at: Int) -> Bool {
   require 0 <= at, every fund in funds { at < fund.pool.requests.size }
 
-  count <= funds.size and every index in 0..count {
-    pools.is_final(funds[index].pool.cap, funds[index].pool.requests, at)
-  }
+  count <= funds.size and every index in 0..count { pools.is_final(funds[index].pool.requests, at) }
 }
 
 // A number of gifts, and what their donors gave.
@@ -242,12 +240,12 @@ spec fn Fund.has_settled(self, before: Fund, at: Int, outcome: Outcome, affected
   @terms == before.terms
     and @pool.cap == before.pool.cap
     and 0 <= at < earlier.size
-    and now == earlier.with_item_at(at, Request { cents: earlier[at].cents, payment: outcome })
+    and now == earlier.with_item_at(at, Request { ..earlier[at], payment: outcome })
     and every position in 0..now.size {
-      if pools.is_final(@pool.cap, earlier, position) {
-        pools.is_final(@pool.cap, now, position)
+      if pools.is_final(earlier, position) {
+        pools.is_final(now, position)
       } else {
-        affected.has(position) or not pools.is_final(@pool.cap, now, position)
+        position == at or affected.has(position) or not pools.is_final(now, position)
       }
     }
 }
@@ -285,7 +283,7 @@ pub proof fn shares_keep_to_terms(appeal: Appeal, index: Size, at: Size) {
   claim range_list(0, appeal.gifts.size).sum(each => fund.share_of(each))
     <= fund.terms.sponsor.cap_cents
 
-  pools.shares_add_up(fund.pool.cap, fund.pool.requests, appeal.gifts.size)
+  pools.shares_keep_to_caps(fund.pool, appeal.gifts.size - 1)
 }
 
 // Once no payment is pending, every gift that has cleared is final, and so has a thank-you.
@@ -296,8 +294,7 @@ pub proof fn settled_gifts_are_final(appeal: Appeal) {
   prove every gift in appeal.gifts { gift.payment is not :pending }
   prove every fund in appeal.funds {
     every at in 0..appeal.gifts.size {
-      fund.pool.requests[..at].sum(pools.unless_failed)
-        == fund.pool.requests[..at].sum(pools.if_cleared)
+      pools.spent(fund.pool.requests, at, :cleared) == pools.spent(fund.pool.requests, at, :failed)
     }
   }
 }
@@ -316,13 +313,8 @@ pub proof fn final_gift_stands(appeal: Appeal, later: Appeal, at: Size) {
 
   prove every index, fund in appeal.funds {
     later.funds[index].share_of(at) == fund.share_of(at)
-      and pools.is_final(fund.pool.cap, later.funds[index].pool.requests, at)
+      and pools.is_final(later.funds[index].pool.requests, at)
   } by {
-    pools.final_share_stands(
-      fund.pool.cap,
-      fund.pool.requests,
-      later.funds[index].pool.requests,
-      at,
-    )
+    pools.final_share_stands(fund.pool.requests, later.funds[index].pool.requests, at)
   }
 }

@@ -1,284 +1,254 @@
 // One sponsor's money, shared among gifts in the order that they arrived.
 //
-// A gift's share depends on every gift before it, but a pool doesn't go over them again when a
-// payment settles. It keeps two marks in the queue, and each passes a gift at most once each way:
-//
-//     | met in full | waiting for freed money | out of reach, whatever fails |
-//                   ^ covered                 ^ reach
-//
-// A failed payment moves `covered` to the right, and a cleared one moves `reach` to the left.
+// Each rise in the cap begins a new tranche of the queue. That has the new money, and whatever the
+// tranche before it leaves. So money flows forward only, and a payment that settles is passed on
+// from one tranche to the next for as long as it makes a difference.
 import ./donations { Cents }
+import ./tranches { Room, Tranche }
 
 pub type Payment = pending | cleared | failed
 pub type Outcome = Payment where it is not :pending
 
-// What one gift would take from the pool if there were no cap.
-pub data Request { cents: Cents, payment: Payment }
+// ## The rule of the appeal
 
-pub spec fn unless_failed(request: Request) -> Int {
-  match request.payment {
-    :pending | :cleared => request.cents
-    :failed => 0
-  }
+// What one gift would take from the pool if there were no cap, and the cap when it arrived.
+pub data Request { cents: Cents, payment: Payment, cap: Cents }
+
+// An `ending` is how all of the pending payments are supposed to end.
+pub spec fn Request.wants(self, ending: Outcome) -> Int {
+  if @payment is :cleared or (@payment is :pending and ending is :cleared) { @cents } else { 0 }
 }
 
-pub spec fn if_cleared(request: Request) -> Int {
-  match request.payment {
-    :cleared => request.cents
-    :pending | :failed => 0
-  }
+// A gift that hasn't failed gets what it asks for, as far as the cap at its arrival allows, after
+// the matches of the earlier gifts.
+pub spec fn Request.gets(self, ending: Outcome, earlier_matches: Int) -> Int {
+  min(@wants(ending), max(@cap - earlier_matches, 0))
 }
 
-// The rule of the appeal: a gift that hasn't failed gets what it asks for, as far as the earlier
-// gifts that haven't failed leave enough.
-pub spec fn fair_share(cap: Int, requests: [Request], at: Int) -> Int {
+// The matches of this many gifts from the front of the queue.
+pub spec fn spent(requests: [Request], count: Int, ending: Outcome) -> Int {
+  require 0 <= count <= requests.size
+  claim result >= 0
+
+  if count == 0 { return 0 }
+  earlier = spent(requests, count - 1, ending)
+  earlier + requests[count - 1].gets(ending, earlier)
+}
+
+pub spec fn share_if(requests: [Request], at: Int, ending: Outcome) -> Int {
   require 0 <= at < requests.size
 
-  min(unless_failed(requests[at]), max(cap - requests[..at].sum(unless_failed), 0))
+  requests[at].gets(ending, spent(requests, at, ending))
+}
+
+// Money is set aside for a gift as if every pending payment will clear.
+pub spec fn fair_share(requests: [Request], at: Int) -> Int {
+  require 0 <= at < requests.size
+
+  share_if(requests, at, :cleared)
 }
 
 // A cleared gift's share is final if it would be no larger even if every pending payment failed.
-pub spec fn is_final(cap: Int, requests: [Request], at: Int) -> Bool {
+pub spec fn is_final(requests: [Request], at: Int) -> Bool {
   require 0 <= at < requests.size
 
-  best_share = min(requests[at].cents, max(cap - requests[..at].sum(if_cleared), 0))
-  requests[at].payment is :cleared and fair_share(cap, requests, at) == best_share
+  requests[at].payment is :cleared and fair_share(requests, at) == share_if(requests, at, :failed)
 }
+
+pub spec fn total_of_shares(requests: [Request], count: Int) -> Int {
+  require 0 <= count <= requests.size
+
+  range_list(0, count).sum(at => fair_share(requests, at))
+}
+
+pub spec fn certain_total(requests: [Request]) -> Int { spent(requests, requests.size, :failed) }
 
 // Whether a queue could come to look like `later`, as payments settle and more gifts arrive.
 pub spec fn could_become(requests: [Request], later: [Request]) -> Bool {
   requests.size <= later.size and every at, request in requests {
     later[at].cents == request.cents
+      and later[at].cap == request.cap
       and (request.payment is :pending or later[at].payment == request.payment)
   }
 }
 
-fn live_cents(request: Request) -> Cents {
-  claim result == unless_failed(request)
-
-  if request.payment is :failed { 0 } else { request.cents }
-}
-
-fn cleared_cents(request: Request) -> Cents {
-  claim result == if_cleared(request)
-
-  if request.payment is :cleared { request.cents } else { 0 }
-}
-
-// A number of requests from the front of the queue, and their totals.
-data Mark { size: Size = 0, live: Cents = 0, cleared: Cents = 0 }
-
-spec fn Mark.is_true_of(self, requests: [Request]) -> Bool {
-  @size <= requests.size
-    and @live == requests[..@size].sum(unless_failed)
-    and @cleared == requests[..@size].sum(if_cleared)
-}
-
-fn Mark.step_forward(edit self, request: Request) {
-  @size += 1
-  @live += live_cents(request)
-  @cleared += cleared_cents(request)
-}
-
-fn Mark.step_back(edit self, request: Request) {
-  @size -= 1
-  @live -= live_cents(request)
-  @cleared -= cleared_cents(request)
-}
-
-fn Mark.note_settled(edit self, at: Size, cents: Cents, outcome: Outcome) {
-  if at >= @size { return }
-  if outcome is :cleared { @cleared += cents } else { @live -= cents }
-}
+// ## The pool
 
 pub type Pool {
   pub readonly cap: Cents,
-  pub readonly requests: List<Request> = [],
-  covered: Mark = Mark {},
-  reach: Mark = Mark {},
+  pub readonly requests: ProofOnly<List<Request>> = proof_only([]),
+  tranches: List<Tranche>,
 }
-  claim @covered.is_true_of(@requests) and @reach.is_true_of(@requests)
+  claim @tranches.size > 0 and @tranches[0].first == 0
+  claim @tranches[0].room.least == @tranches[0].cap and @tranches[0].room.most == @tranches[0].cap
+  claim every index in 1..@tranches.size { follows(@tranches[index - 1], @tranches[index]) }
+  claim @tranches[@tranches.size - 1].cap == @cap
+  claim @tranches[@tranches.size - 1].end() == @requests.size
+  claim every tranche in @tranches { is_part_of(tranche, @requests) }
 
-  // `covered` is as far on as the cap allows.
-  claim @covered.live <= @cap
-  claim @covered.size == @requests.size
-    or @covered.live + live_cents(@requests[@covered.size]) > @cap
+spec fn follows(earlier: Tranche, tranche: Tranche) -> Bool {
+  added = tranche.cap - earlier.cap
+  tranche.first == earlier.first + earlier.asks.size
+    and added >= 0
+    and tranche.room.least == earlier.least_left(earlier.asks.size) + added
+    and tranche.room.most == earlier.most_left(earlier.asks.size) + added
+}
 
-  // `reach` is the first place where cleared gifts have used up the cap, or else the end.
-  claim @reach.size == @requests.size or @reach.cleared >= @cap
-  claim @reach.size == 0 or @reach.cleared - cleared_cents(@requests[@reach.size - 1]) < @cap
+spec fn is_part_of(tranche: Tranche, requests: [Request]) -> Bool {
+  tranche.first + tranche.asks.size <= requests.size
+    and every at in tranche.first..tranche.first + tranche.asks.size {
+      ask = tranche.asks[at - tranche.first]
+      requests[at] == Request { cents: ask.cents, payment: ask.payment, cap: tranche.cap }
+    }
+}
 
 pub fn Pool.new(cap: Cents) -> Pool {
   claim result.cap == cap and result.requests.is_empty()
 
-  Pool { cap }
+  Pool { cap, tranches: [Tranche.new(0, cap, Room { least: cap, most: cap })] }
 }
 
 // Puts a new gift at the back of the queue.
 pub fn Pool.add(edit self, cents: Cents) {
   claim @cap == old @cap
-  claim @requests == old @requests + [Request { cents, payment: :pending }]
+  claim @requests == old @requests + [Request { cents, payment: :pending, cap: @cap }]
 
-  request = Request { cents, payment: :pending }
-  @requests.push(request)
-  if @reach.cleared < @cap { @reach.step_forward(request) }
-  cover_more(edit @covered, @requests, @cap)
+  @tranches[@tranches.size - 1].add(cents)
+  @requests = proof_only(@requests + [Request { cents, payment: :pending, cap: @cap }])
 }
 
-// Returns the positions of the gifts whose shares this may have made final.
+// Sets the cap for the gifts that arrive from now on.
+pub fn Pool.raise(edit self, cap: Cents) {
+  require cap >= @cap
+  claim @cap == cap and @requests == old @requests
+
+  if cap == @cap { return }
+  last = @tranches[@tranches.size - 1]
+  @tranches.push(Tranche.new(last.end(), cap, room_after(last, cap)))
+  @cap = cap
+}
+
+fn room_after(earlier: Tranche, cap: Cents) -> Room {
+  (left, added) = (earlier.left(), cap - earlier.cap)
+  Room { least: left.least + added, most: left.most + added }
+}
+
+fn Pool.tranche_of(self, at: Size) -> Size {
+  proved require at < @requests.size
+  claim result < @tranches.size and @tranches[result].first <= at < @tranches[result].end()
+
+  @tranches.partition_point(tranche => tranche.first <= at) - 1
+}
+
+// Returns the positions of the other gifts whose shares this may have made final.
 pub fn Pool.settle(edit self, at: Size, outcome: Outcome) -> List<Size> {
-  require at < @requests.size and @requests[at].payment is :pending
+  proved require at < @requests.size and @requests[at].payment is :pending
   claim @cap == old @cap
-  claim @requests == (old @requests).with_item_at(at, Request {
-    cents: old @requests[at].cents,
-    payment: outcome,
-  })
+  claim @requests
+    == (old @requests).with_item_at(at, Request { ..(old @requests)[at], payment: outcome })
 
   claim every position in result { position < @requests.size }
   claim every position in 0..@requests.size {
-    if is_final(@cap, old @requests, position) {
-      is_final(@cap, @requests, position)
+    if is_final(old @requests, position) {
+      is_final(@requests, position)
     } else {
-      result.has(position) or not is_final(@cap, @requests, position)
+      position == at or result.has(position) or not is_final(@requests, position)
     }
   }
 
-  proof marks_show_finality(self)
-  (covered_before, reach_before) = (@covered.size, @reach.size)
-  @requests[at].payment = outcome
-  @covered.note_settled(at, @requests[at].cents, outcome)
-  @reach.note_settled(at, @requests[at].cents, outcome)
-  cover_more(edit @covered, @requests, @cap)
-  shorten_reach(edit @reach, @requests, @cap)
-  proof marks_show_finality(self)
-
-  [at]
-    + positions(covered_before, min(@covered.size + 1, @requests.size))
-    + positions(@reach.size, reach_before)
-}
-
-fn positions(from: Size, to: Size) -> List<Size> {
-  proved require from <= to
-  claim every position in result { from <= position < to }
-  claim every position in from..to { result.has(position) }
-
-  List.filled_by(to - from, offset => from + offset)
-}
-
-// Gives the money that's free to the next requests, for as long as it meets them in full.
-fn cover_more(edit covered: Mark, requests: [Request], cap: Cents) {
-  proved require covered.is_true_of(requests) and covered.live <= cap
-  claim covered.is_true_of(requests) and covered.live <= cap and covered.size >= old covered.size
-  claim covered.size == requests.size or covered.live + live_cents(requests[covered.size]) > cap
-
-  while requests.get(covered.size) is some(next) and live_cents(next) <= cap - covered.live {
-    covered.step_forward(next)
+  index = @tranche_of(at)
+  var affected = @tranches[index].settle(at, outcome)
+  for next in index + 1..@tranches.size {
+    room = room_after(@tranches[next - 1], @tranches[next].cap)
+    if room == @tranches[next].room { break }
+    affected.append(@tranches[next].narrow(room))
   }
-}
 
-// Leaves out the last requests, for as long as the cleared gifts before them use up the cap.
-fn shorten_reach(edit reach: Mark, requests: [Request], cap: Cents) {
-  proved require reach.is_true_of(requests)
-  claim reach.is_true_of(requests) and reach.size <= old reach.size
-  claim reach == old reach or reach.cleared >= cap
-  claim reach.size == 0 or reach.cleared - cleared_cents(requests[reach.size - 1]) < cap
-
-  while requests.get(reach.size - 1) is some(last) and reach.cleared - cleared_cents(last) >= cap {
-    reach.step_back(last)
-  }
+  @requests = proof_only(@requests.with_item_at(at, Request { ..@requests[at], payment: outcome }))
+  affected
 }
 
 // Returns the money that's set aside for a gift. It grows if an earlier payment fails.
 pub fn Pool.share(self, at: Size) -> Cents {
-  require at < @requests.size
-  claim result == fair_share(@cap, @requests, at)
+  proved require at < @requests.size
+  claim result == fair_share(@requests, at)
 
-  if at < @covered.size { return live_cents(@requests[at]) }
-  if at == @covered.size { @cap - @covered.live } else { 0 }
+  @tranches[@tranche_of(at)].share(at)
 }
 
 // Returns true if a gift has cleared, and no pending payment can change its share.
 pub fn Pool.has_final_share(self, at: Size) -> Bool {
-  require at < @requests.size
-  claim result == is_final(@cap, @requests, at)
+  proved require at < @requests.size
+  claim result == is_final(@requests, at)
 
-  request = @requests[at]
-  if request.payment is not :cleared { return false }
-  if request.cents == 0 or at < @covered.size or at >= @reach.size { return true }
-
-  // The gift that takes the last of the money gets more if anything before it can still fail.
-  at == @covered.size and @covered.live == @covered.cleared
+  @tranches[@tranche_of(at)].has_final_share(at)
 }
 
 // Returns what the sponsor pays even if every pending payment fails. That can be more than the
 // final shares come to, since it may not be known yet which gifts the money will go to.
 pub fn Pool.certain(self) -> Cents {
-  claim result == certain_total(@cap, @requests)
+  claim result == certain_total(@requests)
 
-  min(@reach.cleared, @cap)
+  @cap - @tranches[@tranches.size - 1].left().most
 }
 
 // Returns all the money that's set aside, which is what the sponsor pays if nothing else fails.
 pub fn Pool.committed(self) -> Cents {
-  claim result == total_of_shares(@cap, @requests)
-  claim result <= @cap
+  claim result == total_of_shares(@requests, @requests.size)
+  claim @certain() <= result <= @cap
 
-  proof shares_add_up(@cap, @requests, @requests.size)
-  if @covered.size == @requests.size { @covered.live } else { @cap }
+  proof shares_add_up(@requests, @requests.size)
+  @cap - @tranches[@tranches.size - 1].left().least
 }
 
-pub spec fn total_of_shares(cap: Int, requests: [Request]) -> Int {
-  range_list(0, requests.size).sum(at => fair_share(cap, requests, at))
+// ## What follows from the rule
+
+pub proof fn shares_add_up(requests: [Request], count: Int) {
+  require 0 <= count <= requests.size
+  claim total_of_shares(requests, count) == spent(requests, count, :cleared)
+
+  if count > 0 { shares_add_up(requests, count - 1) }
 }
 
-pub spec fn certain_total(cap: Int, requests: [Request]) -> Int {
-  min(cap, requests.sum(if_cleared))
-}
+// The shares up to any gift never come to more than the cap at its arrival, and none of that cap is
+// held back if the gift goes short.
+pub proof fn shares_keep_to_caps(pool: Pool, at: Int) {
+  require 0 <= at < pool.requests.size
 
-// The shares never come to more than the cap, and none of it is held back while a gift goes short.
-pub proof fn shares_add_up(cap: Int, requests: [Request], count: Int) {
-  require cap >= 0 and 0 <= count <= requests.size
-  claim range_list(0, count).sum(at => fair_share(cap, requests, at))
-    == min(cap, requests[..count].sum(unless_failed))
+  spec request = pool.requests[at]
+  claim total_of_shares(pool.requests, at + 1) <= request.cap <= pool.cap
+  claim if request.payment is not :failed and fair_share(pool.requests, at) < request.cents {
+    total_of_shares(pool.requests, at + 1) == request.cap
+  }
 
-  if count > 0 { shares_add_up(cap, requests, count - 1) }
+  shares_add_up(pool.requests, at + 1)
 }
 
 // A share that's final stays just as it is, however the pending payments turn out.
-pub proof fn final_share_stands(cap: Int, requests: [Request], later: [Request], at: Int) {
-  require 0 <= at < requests.size and is_final(cap, requests, at) and could_become(requests, later)
-  claim fair_share(cap, later, at) == fair_share(cap, requests, at)
-  claim is_final(cap, later, at)
+pub proof fn final_share_stands(requests: [Request], later: [Request], at: Int) {
+  require 0 <= at < requests.size and is_final(requests, at) and could_become(requests, later)
+  claim fair_share(later, at) == fair_share(requests, at)
+  claim is_final(later, at)
 
   totals_close_in(requests, later, at)
 }
 
 // Certain money is paid however the pending payments turn out, and its total never goes down.
-pub proof fn certain_money_stands(cap: Int, requests: [Request], later: [Request]) {
-  require cap >= 0 and could_become(requests, later)
-  claim certain_total(cap, requests) <= certain_total(cap, later) <= total_of_shares(cap, later)
+pub proof fn certain_money_stands(requests: [Request], later: [Request]) {
+  require could_become(requests, later)
+  claim certain_total(requests) <= certain_total(later) <= total_of_shares(later, later.size)
 
   totals_close_in(requests, later, requests.size)
-  shares_add_up(cap, later, later.size)
+  totals_close_in(later, later, later.size)
+  shares_add_up(later, later.size)
 }
 
 proof fn totals_close_in(requests: [Request], later: [Request], count: Int) {
   require 0 <= count <= requests.size and could_become(requests, later)
-  claim requests[..count].sum(if_cleared)
-    <= later[..count].sum(if_cleared)
-    <= later[..count].sum(unless_failed)
-    <= requests[..count].sum(unless_failed)
+  claim spent(requests, count, :failed)
+    <= spent(later, count, :failed)
+    <= spent(later, count, :cleared)
+    <= spent(requests, count, :cleared)
 
   if count > 0 { totals_close_in(requests, later, count - 1) }
-}
-
-proof fn marks_show_finality(pool: Pool) {
-  claim every at, request in pool.requests {
-    is_final(pool.cap, pool.requests, at)
-      == (request.payment is :cleared
-        and (request.cents == 0
-          or at < pool.covered.size
-          or at >= pool.reach.size
-          or (at == pool.covered.size and pool.covered.live == pool.covered.cleared)))
-  }
 }

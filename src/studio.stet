@@ -43,9 +43,9 @@ fn money(given: Tally, matched_cents: Int) -> Money {
 
 fn sponsor_total(fund: Fund) -> SponsorTotal {
   claim result.name == fund.terms.sponsor.name and result.cap_cents == fund.pool.cap
-  claim result.certain_cents == pools.certain_total(fund.pool.cap, fund.pool.requests)
+  claim result.certain_cents == pools.certain_total(fund.pool.requests)
   claim result.certain_cents + result.pending_cents
-    == pools.total_of_shares(fund.pool.cap, fund.pool.requests)
+    == pools.total_of_shares(fund.pool.requests, fund.pool.requests.size)
 
   // The studio is never shown a debt, or more than the sponsor's cap.
   claim result.certain_cents >= 0 and result.pending_cents >= 0
@@ -74,10 +74,9 @@ pub proof fn certain_total_stands(appeal: Appeal, later: Appeal) {
 
   cleared_gifts_stand(appeal, later, appeal.gifts.size)
   prove every index, fund in appeal.funds {
-    pools.certain_total(fund.pool.cap, fund.pool.requests)
-      <= pools.certain_total(later.funds[index].pool.cap, later.funds[index].pool.requests)
+    pools.certain_total(fund.pool.requests) <= pools.certain_total(later.funds[index].pool.requests)
   } by {
-    pools.certain_money_stands(fund.pool.cap, fund.pool.requests, later.funds[index].pool.requests)
+    pools.certain_money_stands(fund.pool.requests, later.funds[index].pool.requests)
   }
 }
 

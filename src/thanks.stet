@@ -29,9 +29,9 @@ pub fn write(appeal: Appeal, at: Size) -> ThankYou {
 }
 
 fn match_from(fund: Fund, at: Size) -> Match {
-  require at < fund.pool.requests.size
+  proved require at < fund.pool.requests.size
   claim result.sponsor == fund.terms.sponsor.name
-  claim result.cents == fair_share(fund.pool.cap, fund.pool.requests, at)
+  claim result.cents == fair_share(fund.pool.requests, at)
 
   Match { sponsor: fund.terms.sponsor.name, cents: fund.pool.share(at) }
 }
