@@ -1,6 +1,7 @@
 // The state of an appeal: its gifts in arrival order, and what each sponsor matches. It uses no
-// ports, so the same donations and outcomes always give the same appeal.
+// ports, so the same donations, pledges and outcomes always give the same appeal.
 import ./donations { Cents, Donation }
+import ./pledges { Pledge, Refusal }
 import ./pools { Outcome, Payment, Pool, Request }
 import ./regions { Comparison }
 import ./sponsors { Sponsor, Terms, region_key_of }
@@ -12,17 +13,40 @@ pub data Gift {
   final_shares: Size = 0,  // Its shares of this many funds, from the first, are known to be final.
 }
 
-pub data Fund { terms: Terms, pool: Pool }
+pub data Fund {
+  terms: Terms,  // These are the terms as they now stand.
+  pool: Pool,
 
-// Whether a fund has its sponsor's cap, and queues each gift for what the sponsor promised it.
+  // The terms when each gift arrived, which are none if the sponsor hadn't joined yet.
+  terms_on_arrival: ProofOnly<List<Terms?>>,
+}
+
+// Begins a sponsor's fund, behind the gifts that have already arrived.
+fn Fund.new(sponsor: Sponsor, comparison: Comparison, earlier: [Gift]) -> Fund {
+  claim result.terms.sponsor == sponsor and result.terms.comparison == comparison
+  claim result.queues(earlier) and every terms in result.terms_on_arrival { terms is none }
+
+  Fund {
+    terms: Terms.new(sponsor, comparison),
+    pool: Pool.new(sponsor.cap_cents, earlier),
+    terms_on_arrival: proof_only(earlier.map(_ => none)),
+  }
+}
+
+// Whether a fund has its sponsor's cap, and queues each gift by the terms at its arrival.
 pub spec fn Fund.queues(self, gifts: [Gift]) -> Bool {
   @pool.cap == @terms.sponsor.cap_cents
     and @pool.requests.size == gifts.size
+    and @terms_on_arrival.size == gifts.size
     and every at, gift in gifts {
-      @terms.promises(@pool.requests[at].cents, gift.donation)
+      is_request_for(@pool.requests[at], gift.donation, @terms_on_arrival[at])
         and @pool.requests[at].payment == gift.payment
-        and @pool.requests[at].cap == @pool.cap
     }
+}
+
+pub spec fn is_request_for(request: Request, donation: Donation, on_arrival: Terms?) -> Bool {
+  terms = on_arrival else return request.cents == 0 and request.cap == 0
+  terms.promises(request.cents, donation) and request.cap == terms.sponsor.cap_cents
 }
 
 pub spec fn Fund.share_of(self, at: Int) -> Int {
@@ -60,12 +84,17 @@ pub spec fn Tally.counts(self, all_gifts: [Gift], payment: Payment) -> Bool {
   @gifts == all_gifts.count(gift => gift.payment == payment) and @cents == given(all_gifts, payment)
 }
 
+// A pledge that was accepted, when it took effect, and its sponsor's cap just after it.
+pub data Accepted { pledge: Pledge, gifts_before: Size, cap_cents: Cents }
+
 pub type Appeal {
   pub readonly comparison: Comparison,
   pub readonly funds: List<Fund>,
   pub readonly gifts: List<Gift> = [],
   pub readonly cleared: Tally = Tally {},
   pub readonly pending: Tally = Tally {},
+  pub readonly accepted: Map<Text, Accepted> = Map(),  // These are by their ids, in order.
+  pub readonly refused: Map<Pledge, Refusal> = Map(),
   positions: Map<Text, Size> = Map(),
 }
   claim every fund in @funds { fund.terms.comparison == @comparison }
@@ -81,27 +110,35 @@ pub type Appeal {
   // This goes for any method that's added later too, so the lemmas below cover it.
   claim every method { (old self).could_become(self) }
 
-// Whether an appeal could come to look like `later`, as payments settle and more gifts arrive.
+// Whether an appeal could come to look like `later`, as payments settle, and more gifts and pledges
+// arrive. Nothing changes the terms that a gift arrived under.
 pub spec fn Appeal.could_become(self, later: Appeal) -> Bool {
-  @funds.size == later.funds.size
+  @funds.size <= later.funds.size
     and @gifts.size <= later.gifts.size
-    and (every index, fund in @funds { later.funds[index].terms == fund.terms })
+    and (every index, fund in @funds {
+      later.funds[index].terms.sponsor.name == fund.terms.sponsor.name
+    })
+    and (every index, fund in later.funds {
+      every at in 0..@gifts.size { fund.terms_on_arrival[at] == @terms_for(index, at) }
+    })
     and every at, gift in @gifts {
       later.gifts[at].donation == gift.donation
         and (gift.payment is :pending or later.gifts[at].payment == gift.payment)
     }
 }
 
+// The terms of the sponsor at this index when a gift arrived, even if they have yet to join.
+pub spec fn Appeal.terms_for(self, index: Int, at: Int) -> Terms? {
+  require 0 <= index and 0 <= at < @gifts.size
+
+  if index < @funds.size { @funds[index].terms_on_arrival[at] } else { none }
+}
+
 pub fn Appeal.new(backers: [Sponsor], comparison: Comparison) -> Appeal {
   claim result.gifts.is_empty() and result.funds.map(fund => fund.terms.sponsor) == backers
   claim result.comparison == comparison
 
-  funds = backers.map(sponsor => Fund {
-    terms: Terms.new(sponsor, comparison),
-    pool: Pool.new(sponsor.cap_cents),
-  })
-
-  Appeal { comparison, funds }
+  Appeal { comparison, funds: backers.map(sponsor => Fund.new(sponsor, comparison, [])) }
 }
 
 pub type Arrival =
@@ -120,6 +157,9 @@ pub fn Appeal.add(edit self, donation: Donation) -> Arrival {
   }
 
   claim moves_on(old @funds, @funds)
+  claim if result is :added(at) {
+    every fund in @funds { fund.terms_on_arrival[at] == fund.terms }
+  }
 
   if @positions.get(donation.id) is some(earlier) {
     return if @gifts[earlier].donation == donation { :repeated } else { :conflicting }
@@ -127,11 +167,63 @@ pub fn Appeal.add(edit self, donation: Donation) -> Arrival {
 
   at = @gifts.size
   region_key = region_key_of(donation, @comparison)
-  for edit fund in @funds { fund.pool.add(fund.terms.promise(donation, region_key)) }
+  for edit fund in @funds {
+    fund.pool.add(fund.terms.promise(donation, region_key))
+    fund.terms_on_arrival = proof_only(fund.terms_on_arrival + [some(fund.terms)])
+  }
+
   @positions[donation.id] = at
   @gifts.push(Gift { donation })
   @pending.add(donation.cents)
   :added(at)
+}
+
+pub type Verdict =
+  | accepted
+  | repeated  // The same pledge has been accepted before.
+  | refused(Refusal)
+  | refused_again(Refusal)
+
+// Changes a sponsor's terms for the gifts that arrive from now on, or lets a new sponsor join.
+pub fn Appeal.pledge(edit self, pledge: Pledge) -> Verdict {
+  if @accepted.get(pledge.id)?.pledge == pledge { return :repeated }
+  if @refused.get(pledge) is some(reason) { return :refused_again(reason) }
+
+  index = @funds.find_where(fund => fund.terms.sponsor.name == pledge.sponsor)
+  sponsor = @sponsor_after(pledge, index) catch reason {
+    @refused[pledge] = reason
+    return :refused(reason)
+  }
+
+  if index is some(known) {
+    @funds[known].terms = Terms.new(sponsor, @comparison)
+    @funds[known].pool.raise(sponsor.cap_cents)
+  } else {
+    @funds.push(Fund.new(sponsor, @comparison, @gifts))
+  }
+
+  @accepted[pledge.id] = Accepted {
+    pledge,
+    gifts_before: @gifts.size,
+    cap_cents: sponsor.cap_cents,
+  }
+
+  :accepted
+}
+
+// Returns the terms that a new pledge would give its sponsor, whose index is none if they're new.
+fn Appeal.sponsor_after(self, pledge: Pledge, index: Size?) -> Sponsor fails Refusal {
+  if @accepted.has(pledge.id) { fail Refusal.id_taken }
+  if index is some(known) { return pledge.amend(@funds[known].terms.sponsor) }
+
+  // Names are compared in this way even in an appeal that compares its regions in another.
+  key = Comparison.any_spelling.key(pledge.sponsor)
+  for fund in @funds {
+    name = fund.terms.sponsor.name
+    if Comparison.any_spelling.key(name) == key { fail Refusal.misspelled(name) }
+  }
+
+  pledge.newcomer()
 }
 
 // Records how a payment ended, and returns the positions of the gifts that this made final.
@@ -238,6 +330,7 @@ fn count_final_shares(funds: [Fund], at: Size, known: Size) -> Size {
 spec fn Fund.has_settled(self, before: Fund, at: Int, outcome: Outcome, affected: [Size]) -> Bool {
   (now, earlier) = (@pool.requests, before.pool.requests)
   @terms == before.terms
+    and @terms_on_arrival == before.terms_on_arrival
     and @pool.cap == before.pool.cap
     and 0 <= at < earlier.size
     and now == earlier.with_item_at(at, Request { ..earlier[at], payment: outcome })

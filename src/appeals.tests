@@ -45,6 +45,84 @@ test "with no sponsors, a gift is final as soon as it clears" {
   expect appeal.settle(1, :cleared) == [1] and appeal.settle(0, :failed) == []
 }
 
+// ## Pledges
+
+fn top_up(id: donations.GiftId, sponsor: donations.Name, cents: pledges.AddedCents) -> Pledge {
+  Pledge { id, sponsor, add_cents: cents }
+}
+
+fn joining(id: donations.GiftId, sponsor: donations.Name, cents: pledges.AddedCents) -> Pledge {
+  Pledge { id, sponsor, add_cents: cents, offers: [Offer {}] }
+}
+
+fn Appeal.sponsors(self) -> List<Sponsor> { @funds.map(fund => fund.terms.sponsor) }
+
+test "new offers replace the old ones, but only for later gifts" {
+  var appeal = appeal_with(100, 100)
+  _ = appeal.add(donation("a", 10, "North"))
+  southern = Offer { percent: 50, regions: ["south"] }
+  expect appeal.pledge(Pledge { id: "a", sponsor: "Borealis", offers: [southern] }) == :accepted
+  _ = appeal.add(donation("b", 10, "North"))
+  _ = appeal.add(donation("c", 10, "South"))
+  expect [0, 1, 2].map(at => appeal.shares(at)) == [[10, 20], [10, 0], [10, 5]]
+}
+
+test "a sponsor who joins matches no earlier gift, and no earlier payment holds their money up" {
+  var appeal = Appeal.new([], :any_spelling)
+  for id in ["a", "b"] { _ = appeal.add(donation(id, 10)) }
+  expect appeal.pledge(joining("p1", "Zed", 5)) == :accepted
+  _ = appeal.add(donation("c", 10))
+  expect appeal.settle(2, :cleared) == [2] and appeal.settle(1, :cleared) == [1]
+  expect appeal.settle(0, :failed) == []
+  expect [0, 1, 2].map(at => appeal.shares(at)) == [[0], [0], [5]]
+}
+
+test "a pledge counts once, and its id can't be used for another" {
+  var appeal = appeal_with(100, 100)
+  expect appeal.pledge(top_up("p1", "Acme", 5)) == :accepted
+  _ = appeal.add(donation("a", 500))
+  expect appeal.pledge(top_up("p1", "Acme", 5)) == :repeated
+  expect appeal.pledge(top_up("p1", "Acme", 6)) == :refused(:id_taken)
+  expect appeal.pledge(top_up("p1", "Borealis", 5)) == :refused(:id_taken)
+  expect appeal.sponsors() == appeal_with(105, 100).sponsors()
+  expect appeal.accepted.values()
+    == [Accepted { pledge: top_up("p1", "Acme", 5), gifts_before: 0, cap_cents: 105 }]
+}
+
+test "a cap may rise to its limit, and a pledge that would pass it changes no offers either" {
+  var appeal = appeal_with(100, 100)
+  expect appeal.pledge(joining("p1", "Borealis", 999_999_999_901)) == :refused(:cap_too_high)
+  expect appeal.sponsors() == appeal_with(100, 100).sponsors()
+  expect appeal.pledge(top_up("p1", "Borealis", 999_999_999_900)) == :accepted
+  expect appeal.sponsors() == appeal_with(100, 1_000_000_000_000).sponsors()
+}
+
+test "a new sponsor needs money and offers, and the refusal stands once they have joined" {
+  incomplete = each(top_up("p1", "Zed", 5), Pledge { id: "p1", sponsor: "Zed", offers: [Offer {}] })
+  var appeal = appeal_with(100, 100)
+  expect appeal.pledge(incomplete) == :refused(:incomplete_newcomer)
+  expect appeal.pledge(joining(each("p1", "p2"), "Zed", 30)) == :accepted
+  expect appeal.pledge(incomplete) == :refused_again(:incomplete_newcomer)
+  expect appeal.funds.map(fund => Int(fund.pool.cap)) == [100, 100, 30]
+}
+
+test "a new name that's only another spelling is refused, however the appeal compares regions" {
+  var appeal = Appeal.new([], each(Comparison.all))
+  expect appeal.pledge(joining("p1", "Müller", 5)) == :accepted
+  slip = each("müller", "MÜLLER", "Müller\u{a0}", " Müller", "Mu\u{308}ller")
+  expect appeal.pledge(joining("p2", slip, 5)) == :refused(:misspelled("Müller"))
+  expect appeal.pledge(joining("p2", "Muller", 5)) == :accepted
+}
+
+test "a pledge goes to the sponsor that it names exactly, even if the file has a lookalike" {
+  var appeal = Appeal.new(
+    ["ACME", "Acme"].map(name => Sponsor { name, cap_cents: 1, offers: [Offer {}] }),
+    :any_spelling,
+  )
+  expect appeal.pledge(top_up("p1", "Acme", 5)) == :accepted
+  expect appeal.funds.map(fund => Int(fund.pool.cap)) == [1, 6]
+}
+
 // ## A slow model, which tries every way that the pending payments could end
 
 type SmallCents = Int where 1 <= it <= 6

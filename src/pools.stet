@@ -3,6 +3,7 @@
 // Each rise in the cap begins a new tranche of the queue. That has the new money, and whatever the
 // tranche before it leaves. So money flows forward only, and a payment that settles is passed on
 // from one tranche to the next for as long as it makes a difference.
+import ./appeals { Gift }
 import ./donations { Cents }
 import ./tranches { Room, Tranche }
 
@@ -79,12 +80,17 @@ pub type Pool {
   pub readonly requests: ProofOnly<List<Request>> = proof_only([]),
   tranches: List<Tranche>,
 }
-  claim @tranches.size > 0 and @tranches[0].first == 0
+  claim @tranches.size > 0
   claim @tranches[0].room.least == @tranches[0].cap and @tranches[0].room.most == @tranches[0].cap
   claim every index in 1..@tranches.size { follows(@tranches[index - 1], @tranches[index]) }
   claim @tranches[@tranches.size - 1].cap == @cap
   claim @tranches[@tranches.size - 1].end() == @requests.size
   claim every tranche in @tranches { is_part_of(tranche, @requests) }
+
+  // The gifts from before the sponsor joined are in no tranche, and take up no memory.
+  claim every at, request in @requests {
+    at >= @tranches[0].first or (request.cents == 0 and request.cap == 0)
+  }
 
 spec fn follows(earlier: Tranche, tranche: Tranche) -> Bool {
   added = tranche.cap - earlier.cap
@@ -102,10 +108,16 @@ spec fn is_part_of(tranche: Tranche, requests: [Request]) -> Bool {
     }
 }
 
-pub fn Pool.new(cap: Cents) -> Pool {
-  claim result.cap == cap and result.requests.is_empty()
+// Begins a pool behind the gifts that have already arrived, which get nothing from it.
+pub fn Pool.new(cap: Cents, earlier: [Gift] = []) -> Pool {
+  claim result.cap == cap
+  claim result.requests == earlier.map(gift => Request { cents: 0, payment: gift.payment, cap: 0 })
 
-  Pool { cap, tranches: [Tranche.new(0, cap, Room { least: cap, most: cap })] }
+  Pool {
+    cap,
+    requests: proof_only(earlier.map(gift => Request { cents: 0, payment: gift.payment, cap: 0 })),
+    tranches: [Tranche.new(earlier.size, cap, Room { least: cap, most: cap })],
+  }
 }
 
 // Puts a new gift at the back of the queue.
@@ -133,11 +145,16 @@ fn room_after(earlier: Tranche, cap: Cents) -> Room {
   Room { least: left.least + added, most: left.most + added }
 }
 
-fn Pool.tranche_of(self, at: Size) -> Size {
+// Returns none for a gift from before the sponsor joined.
+fn Pool.tranche_of(self, at: Size) -> Size? {
   proved require at < @requests.size
-  claim result < @tranches.size and @tranches[result].first <= at < @tranches[result].end()
+  claim if result is some(index) {
+    index < @tranches.size and @tranches[index].first <= at < @tranches[index].end()
+  } else {
+    at < @tranches[0].first
+  }
 
-  @tranches.partition_point(tranche => tranche.first <= at) - 1
+  Size.of(@tranches.partition_point(tranche => tranche.first <= at) - 1)
 }
 
 // Returns the positions of the other gifts whose shares this may have made final.
@@ -156,7 +173,9 @@ pub fn Pool.settle(edit self, at: Size, outcome: Outcome) -> List<Size> {
     }
   }
 
-  index = @tranche_of(at)
+  found = @tranche_of(at)
+  @requests = proof_only(@requests.with_item_at(at, Request { ..@requests[at], payment: outcome }))
+  index = found else return []
   var affected = @tranches[index].settle(at, outcome)
   for next in index + 1..@tranches.size {
     room = room_after(@tranches[next - 1], @tranches[next].cap)
@@ -164,7 +183,6 @@ pub fn Pool.settle(edit self, at: Size, outcome: Outcome) -> List<Size> {
     affected.append(@tranches[next].narrow(room))
   }
 
-  @requests = proof_only(@requests.with_item_at(at, Request { ..@requests[at], payment: outcome }))
   affected
 }
 
@@ -173,15 +191,17 @@ pub fn Pool.share(self, at: Size) -> Cents {
   proved require at < @requests.size
   claim result == fair_share(@requests, at)
 
-  @tranches[@tranche_of(at)].share(at)
+  index = @tranche_of(at) else return 0
+  @tranches[index].share(at)
 }
 
-// Returns true if a gift has cleared, and no pending payment can change its share.
+// Returns true if no pending payment can change a cleared gift's share.
 pub fn Pool.has_final_share(self, at: Size) -> Bool {
   proved require at < @requests.size
-  claim result == is_final(@requests, at)
+  claim if @requests[at].payment is :cleared { result == is_final(@requests, at) }
 
-  @tranches[@tranche_of(at)].has_final_share(at)
+  index = @tranche_of(at) else return true
+  @tranches[index].has_final_share(at)
 }
 
 // Returns what the sponsor pays even if every pending payment fails. That can be more than the
