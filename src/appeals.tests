@@ -127,23 +127,53 @@ test "a pledge goes to the sponsor that it names exactly, even if the file has a
 
 type SmallCents = Int where 1 <= it <= 6
 type SmallCap = Int where 0 <= it <= 15
-type DrawnGift { cents: SmallCents, is_northern: Bool, clears: Bool, delay: u8 }
+type SmallRate = Int where 1 <= it <= 3
+type Backer = acme | borealis | newcomer
+
+// A pledge of money, of an offer of so many cents for each one that's given, or of both.
+type DrawnPledge { backer: Backer, cents: SmallCents?, rate: SmallRate?, is_prompt: Bool }
+  where cents is not none or rate is not none
+
+// A gift, and any pledge that comes between it and the next one.
+type DrawnGift { cents: SmallCents, is_northern: Bool, clears: Bool, delay: u8, then: DrawnPledge? }
 type DrawnGifts = List<DrawnGift> where it.size <= 6
 
-// Returns each gift's matches from Acme and Borealis, if just these payments clear.
+fn DrawnPledge.written(self, at: Size) -> Pledge {
+  Pledge {
+    id: "p{at}",
+    sponsor: ["Acme", "Borealis", "Newco"][Int(@backer)],
+    add_cents: if @cents is some(cents) { cents } else { none },
+    offers: if @rate is some(rate) { [Offer { percent: 100 * rate }] } else { none },
+  }
+}
+
+data ModelSponsor { cap: Int, matched: Int = 0, north_rate: Int, south_rate: Int }
+
+// Returns each gift's matches from the three backers, if just these payments clear.
 fn model_matches(caps: [Int], gifts: [DrawnGift], clears: [Bool]) -> List<List<Int>> {
-  var acme_left = caps[0], borealis_left = caps[1], matches = List<List<Int>>()
+  var backers: List<ModelSponsor> = [
+    ModelSponsor { cap: caps[0], north_rate: 1, south_rate: 1 },
+    ModelSponsor { cap: caps[1], north_rate: 2, south_rate: 0 },
+    ModelSponsor { cap: 0, north_rate: 0, south_rate: 0 },
+  ]
+  var matches = List<List<Int>>()
   for at, drawn in gifts {
-    acme = if clears[at] { min(drawn.cents, acme_left) } else { 0 }
-    borealis = if clears[at] and drawn.is_northern {
-      min(2 * drawn.cents, borealis_left)
-    } else {
-      0
+    matches.push([])
+    for edit backer in backers {
+      promised = drawn.cents * if drawn.is_northern { backer.north_rate } else { backer.south_rate }
+      cents = if clears[at] { min(promised, backer.cap - backer.matched) } else { 0 }
+      backer.matched += cents
+      matches[at].push(cents)
     }
 
-    acme_left -= acme
-    borealis_left -= borealis
-    matches.push([acme, borealis])
+    pledge = drawn.then else continue
+    edit backer = backers[Int(pledge.backer)]
+    is_new = pledge.backer is :newcomer and backer.cap == 0
+    if is_new and (pledge.cents is none or pledge.rate is none) { continue }
+    backer.cap += pledge.cents else 0
+    if pledge.rate is some(rate) {
+      backer = ModelSponsor { ..backer, north_rate: rate, south_rate: rate }
+    }
   }
 
   matches
@@ -159,12 +189,17 @@ fn possible_endings(gifts: [DrawnGift], is_settled: [Bool]) -> List<List<Bool>> 
   endings
 }
 
-fn expect_agreement(appeal: Appeal, gifts: [DrawnGift], is_settled: [Bool], announced: [Size]) {
-  caps = appeal.funds.map(fund => Int(fund.terms.sponsor.cap_cents))
+fn expect_agreement(
+  appeal: Appeal,
+  caps: [Int],
+  gifts: [DrawnGift],
+  is_settled: [Bool],
+  announced: [Size],
+) {
   futures = possible_endings(gifts, is_settled).map(ending => model_matches(caps, gifts, ending))
   for at, drawn in gifts {
     // In the first future, every pending payment clears.
-    expect appeal.shares(at) == futures[0][at]
+    expect (appeal.shares(at) + [0])[..3] == futures[0][at]
     is_beyond_change = futures.all(future => future[at] == futures[0][at])
     expect announced.count(each => each == at)
       == if is_settled[at] and drawn.clears and is_beyond_change { 1 } else { 0 }
@@ -176,34 +211,68 @@ fn expect_agreement(appeal: Appeal, gifts: [DrawnGift], is_settled: [Bool], anno
   }
 }
 
+type Step = arrival | prompt_pledge | payment | late_pledge
+
+fn expect_agreement_throughout(acme_cap: SmallCap, borealis_cap: SmallCap, gifts: [DrawnGift]) {
+  // Each event is its time, its kind, and the gift's position.
+  var events = List<(Int, Step, Size)>()
+  for at, drawn in gifts {
+    events.push((at, :arrival, at))
+    events.push((at + Int(drawn.delay) % 8, :payment, at))
+    if drawn.then is some(pledge) {
+      events.push((at, if pledge.is_prompt { :prompt_pledge } else { :late_pledge }, at))
+    }
+  }
+
+  var appeal = appeal_with(acme_cap, borealis_cap)
+  var is_settled = List<Bool>(), announced = List<Size>()
+  for (_, step, at) in events.sorted_by(((time, step, _)) => (time, Int(step))) {
+    drawn = gifts[at]
+    match step {
+      :arrival => {
+        region = if drawn.is_northern { "North" } else { "South" }
+        _ = appeal.add(donation("g{at}", drawn.cents, region))
+        is_settled.push(false)
+      }
+      :payment => {
+        announced.append(appeal.settle(at, if drawn.clears { :cleared } else { :failed }))
+        is_settled[at] = true
+      }
+      :prompt_pledge | :late_pledge => if drawn.then is some(pledge) {
+        _ = appeal.pledge(pledge.written(at))
+      }
+    }
+
+    caps: [Int] = [acme_cap, borealis_cap]
+    expect_agreement(appeal, caps, gifts[..is_settled.size], is_settled, announced)
+  }
+}
+
 test "in any order of events, it agrees with the model after each one" (
   acme_cap: SmallCap,
   borealis_cap: SmallCap,
   gifts: DrawnGifts,
 ) {
-  // Each event is its time, whether it's a payment's end, and the gift's position.
-  var events = List<(Int, Bool, Size)>()
-  for at, drawn in gifts {
-    events.push((at, false, at))
-    events.push((at + Int(drawn.delay) % 8, true, at))
-  }
+  expect_agreement_throughout(acme_cap, borealis_cap, gifts)
+  without_pledges = gifts.map(drawn => DrawnGift { ..drawn, then: none })
+  expect_agreement_throughout(acme_cap, borealis_cap, without_pledges)
+}
 
-  var appeal = appeal_with(acme_cap, borealis_cap)
-  var is_settled = List<Bool>(), announced = List<Size>()
-  for (_, is_end, at) in events.sorted() {
-    drawn = gifts[at]
-    if is_end {
-      announced.append(appeal.settle(at, if drawn.clears { :cleared } else { :failed }))
-      is_settled[at] = true
+test "it agrees with the model when one sponsor keeps adding a little money" (seed: u64) {
+  var rng = random.new(seed)
+  gifts = List.filled_by(7, _ => DrawnGift {
+    cents: 1 + rng.below(6),
+    is_northern: rng.below(4) > 0,
+    clears: rng.below(3) > 0,
+    delay: u8(rng.below(8)),
+    then: if rng.below(2) == 0 {
+      DrawnPledge { backer: :borealis, cents: 1 + rng.below(6), rate: none, is_prompt: true }
     } else {
-      _ = appeal.add(
-        donation("g{at}", drawn.cents, if drawn.is_northern { "North" } else { "South" })
-      )
-      is_settled.push(false)
-    }
+      none
+    },
+  })
 
-    expect_agreement(appeal, gifts[..is_settled.size], is_settled, announced)
-  }
+  expect_agreement_throughout(15, rng.below(16), gifts)
 }
 
 // ## The work that many sponsors make
