@@ -1,11 +1,13 @@
-// The appeal's record on disk. It holds the order of arrival and each payment's outcome, from which
-// every match follows, so a run that's started again stands by all that the last one announced.
+// The appeal's record on disk. It holds the gifts and pledges in their order of arrival, and each
+// payment's outcome. Every match follows from those, so a run that's started again stands by all
+// that the last one announced.
 import bytes { Bytes }
 import error
 import io
 import server/wal
 import ./appeals { Appeal }
 import ./donations { Donation }
+import ./pledges { Pledge }
 import ./pools { Outcome }
 import ./regions { Comparison }
 import ./sponsors { Sponsor }
@@ -21,6 +23,8 @@ pub type Entry =
   | arrived(Donation)
   | settled(at: Size, Outcome)
   | thanked(at: Size, Delivery)
+  | accepted(Pledge)
+  | refused(Pledge)  // A replay might find that its sponsor has joined since.
 
 // Entries that are saved together, with one sync.
 data Batch { entries: List<Entry> = [] }
@@ -30,7 +34,15 @@ Batch is Bytes { is_saved = true }
 // A restart reads back just what was saved.
 claim every batch: Batch { bytes.try_decode<Batch>(bytes.encode(batch)) == batch }
 
-pub data History { appeal: Appeal, deliveries: Map<Size, Delivery> = Map() }
+pub data History {
+  first_sponsors: List<Sponsor>,  // These are as they were before any pledge.
+  appeal: Appeal,
+  deliveries: Map<Size, Delivery> = Map(),
+}
+
+fn History.new(sponsors: [Sponsor], comparison: Comparison) -> History {
+  History { first_sponsors: sponsors, appeal: Appeal.new(sponsors, comparison) }
+}
 
 pub type Journal { log: wal.BlockingLog, unsaved: Batch = Batch {} }
 
@@ -47,9 +59,7 @@ pub OtherSponsors is Shown {
 pub fn open(folder: Path, sponsors: [Sponsor]) -> (Journal, History) {
   var history: History? = none
   var log = wal.open_blocking(folder, log_name, record => replay(edit history, record))
-  if history is some(past) and past.appeal.funds.map(fund => fund.terms.sponsor) != sponsors {
-    fail OtherSponsors {}
-  }
+  if history is some(past) and past.first_sponsors != sponsors { fail OtherSponsors {} }
 
   // Even an empty batch is saved, since that makes sure of what a killed run may have left
   // unsynced.
@@ -60,10 +70,7 @@ pub fn open(folder: Path, sponsors: [Sponsor]) -> (Journal, History) {
   }
 
   log.append(bytes.encode(Batch { entries }))
-  (
-    Journal { log },
-    history else History { appeal: Appeal.new(sponsors, comparison_for_new_appeals) },
-  )
+  (Journal { log }, history else History.new(sponsors, comparison_for_new_appeals))
 }
 
 // Returns what has happened so far. It writes nothing, so it may be called while a worker runs.
@@ -102,13 +109,11 @@ fn replay(edit history: History?, record: [u8]) -> Bool {
     if edit history is some(past) {
       if not past.apply(entry) { return false }
     } else {
-      appeal = match entry {
-        :opened(sponsors) => Appeal.new(sponsors, :ascii_case)
-        :began(sponsors, comparison) => Appeal.new(sponsors, comparison)
+      history = match entry {
+        :opened(sponsors) => History.new(sponsors, :ascii_case)
+        :began(sponsors, comparison) => History.new(sponsors, comparison)
         else => return false
       }
-
-      history = History { appeal }
     }
   }
 
@@ -127,6 +132,8 @@ fn History.apply(edit self, entry: Entry) -> Bool {
       if @appeal.gifts.get(at)?.is_final != true or @deliveries.has(at) { return false }
       @deliveries[at] = delivery
     }
+    :accepted(pledge) => if @appeal.pledge(pledge) is not :accepted { return false }
+    :refused(pledge) => if @appeal.pledge(pledge) is not :refused(_) { return false }
   }
 
   true

@@ -18,6 +18,18 @@ test "entries that couldn't have happened are refused" {
   expect not replays([opened, arrived, cleared, thanked, thanked])
 }
 
+test "a pledge has to be decided as it was the first time, and only once" {
+  began = Entry.began([], :any_spelling)
+  incomplete = Pledge { id: "p1", sponsor: "Zed", add_cents: 5 }
+  complete = Pledge { ..incomplete, offers: [sponsors.Offer {}] }
+  expect replays([began, :refused(incomplete), :accepted(complete)])
+
+  expect not replays([began, :accepted(incomplete)])
+  expect not replays([began, :refused(complete)])
+  expect not replays([began, :accepted(complete), :accepted(complete)])
+  expect not replays([began, :refused(incomplete), :refused(incomplete)])
+}
+
 test "a record that isn't a batch is refused, and not passed over" {
   var history: History? = none
   expect not replay(edit history, "not a batch")

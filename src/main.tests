@@ -7,7 +7,7 @@ import server/scenarios {
   Peers, peer_address, power_loss, set_disk_fault, run_command, set_peer, start_command, wait,
   write_file,
 }
-import ./studio { Total }
+import ./studio { SponsorTotal, Total }
 import ./thanks { Letter, Match }
 
 with scenarios
@@ -978,7 +978,7 @@ test "a gift gets a regional match just when it names the region, however either
 // Writes the files that the program left when it ignored only the case of A to Z. In that appeal
 // Acme offered 1500 for München, and a and b each gave 1000 and were thanked.
 fn write_earlier_appeal() {
-  written = codec.from_hex(
+  write_journal(
     "0a323138343231333439362031200a0a313132303237373533312031352081abed61c110a1a103df3041"
       + "3a32ab4441636d6519dc05a10677016612b8158c3ba38ffa9b61484dc3bc6e6368656ee0e0001864e00a"
       + "0a323437353432373131382038342081abed62c120fd864318e92be058d85d646367fd1e0004083ea168"
@@ -987,7 +987,11 @@ fn write_earlier_appeal() {
       + "0a32373333363535333435203231302081abed61c2c66700c01af40a0a32393236343731333520323338"
       + "2081abed61c2476800c01ecd0a0a363334393037323237203236352081abed61c2c66701c01af40a0a37"
       + "3535313032323530203239322081abed61c2476801c01ecd0a0a31313831373633373638203d3331390a"
-  ) else panic("that's hex")
+  )
+}
+
+fn write_journal(hex: Str) {
+  written = codec.from_hex(hex) else panic("that's hex")
   write_file("appeal/journal.0", written + List.filled(69_632 - written.size, u8(0)))
   write_file("appeal/journal.1", "\n{"-".repeat(62)}\n")
 }
@@ -1014,6 +1018,195 @@ test "an appeal compares regions to its end as it did when it began" {
       expect matches == ["1000", "500", "0", "0"]
       expect Peers.told() == [("a", 1000), ("b", 500), ("c", 0), ("d", 0)]
     }
+  })
+}
+
+// ## Pledges
+
+fn write_acme(cap_cents: Int) {
+  write_file("sponsors.json", `[{"name":"Acme","offers":[{}],"cap_cents":` + "{cap_cents}}]")
+}
+
+fn cleared_gift(id: Str, cents: Int) -> Text {
+  Peers.end_payment(id, "cleared")
+  gift(id, cents)
+}
+
+fn top_up(cents: Int) -> Text {
+  `{"pledge":"p1","sponsor":"Acme","add_cents":` + "{cents}}\n"
+}
+
+// Returns each gift's columns of matches, from the report.
+fn reported_matches() -> List<Text> {
+  report_rows().map(row => row.split(',').list()[5..].join(","))
+}
+
+// Returns the sponsors in the last total.
+fn sponsors_on_screen(output: Str) -> List<SponsorTotal> {
+  totals_in(output).last()?.sponsors else []
+}
+
+fn topped_up_feed() -> Text {
+  cleared_gift("a", 600)
+    + cleared_gift("b", 600)
+    + top_up(500)
+    + cleared_gift("c", 400)
+    + cleared_gift("d", 400)
+}
+
+test "added money goes only to later gifts, and freed money to the earliest that can take it" {
+  (failing, matches) =
+    each(("no gift", "600 400 400 100"), ("a", "0 600 400 400"), ("c", "600 400 0 400"))
+  with_appeal(() => {
+    write_acme(1000)
+    feed = topped_up_feed()
+    Peers.end_payment(failing, "failed", after: each(0s, 1m))
+    expect start_on(feed).wait_for_exit(5m) == 0 and reported_matches().join(" ") == matches
+  })
+}
+
+test "a payment from before a pledge holds up just the thank-yous that it could change" {
+  with_appeal(() => {
+    write_acme(1000)
+    feed = topped_up_feed()
+    Peers.end_payment("a", "cleared", after: 10m)
+    process = start_on(feed)
+    wait(9m)
+    expect Peers.told() == [("c", 400)]
+    expect sponsors_on_screen(process.stdout())
+      == [SponsorTotal { name: "Acme", cap_cents: 1500, certain_cents: 1400, pending_cents: 100 }]
+
+    expect process.wait_for_exit(2m) == 0
+    expect Peers.told() == [("a", 600), ("b", 400), ("c", 400), ("d", 100)]
+  })
+}
+
+test "a sponsor joins and another changes their offers, for the gifts that arrive afterwards" {
+  with_appeal(() => {
+    write_acme(10_000)
+    feed = cleared_gift_from("a", 1000, "North")
+      + `{"pledge":"p1","sponsor":"Borealis","add_cents":700,`
+      + `"offers":[{"regions":["north"],"percent":50}]}`
+      + "\n"
+      + cleared_gift_from("b", 1000, "North").replace("09:00:00Z", "08:00:00Z")
+      + `{"pledge":"a","sponsor":"Acme","offers":[{"first_time_only":true,"percent":200}]}`
+      + "\n"
+      + cleared_gift_from("c", 1000, "North").replace(`"region"`, `"first_time":true,"region"`)
+      + cleared_gift_from("d", 1000, "North")
+    run = run_command(run_appeal, input: feed)
+    expect run.exit_code == 0 and reported_matches() == ["1000,0", "1000,500", "2000,200", "0,0"]
+    expect run_command("report appeal").stdout.lines()[0].ends_with(",Acme,Borealis")
+    expect sponsors_on_screen(run.stdout).map(each => each.name) == ["Acme", "Borealis"]
+    expect Peers.letters["thanks-c"].matches
+      == [Match { sponsor: "Acme", cents: 2000 }, Match { sponsor: "Borealis", cents: 200 }]
+  })
+}
+
+const troubled_pledges: [Str] = [
+  `{"pledge":"p1","sponsor":"Zed","add_cents":50}`,
+  `{"pledge":"p2","sponsor":"Zed","add_cents":30,"offers":[{}]}`,
+  `{"pledge":"p2","sponsor":"Zed","add_cents":30,"offers":[{}]}`,
+  `{"pledge":"p2","sponsor":"Zed","add_cents":31,"offers":[{}]}`,
+  `{"pledge":"p3","sponsor":"acme ","add_cents":5,"offers":[{}]}`,
+  `{"pledge":"p4","sponsor":"Acme","add_cents":999999999901}`,
+  `{"pledge":"p5","sponsor":"Acme","add_cents":5,"offer":[{}]}`,
+]
+
+test "bad pledges are refused with their reasons, and again after a restart" {
+  with_appeal(() => {
+    feed = troubled_pledges.join("\n")
+      + "\n"
+      + cleared_gift("a", 200).replace(`"id"`, `"pledge":"p9","id"`)
+    for more in ["", cleared_gift("b", 200)] {
+      run = run_command(run_appeal, input: feed + more)
+      expect run.exit_code == 1
+      expect run.stderr.lines().filter(line => line != new_journal) == [
+        "matchgift: line 1 was refused: a new sponsor needs both add_cents and offers",
+        "matchgift: line 4 was refused: a different pledge was accepted with its id",
+        "matchgift: line 5 was refused: its sponsor's name looks like a slip for Acme",
+        "matchgift: line 6 was refused: it would take the sponsor's cap over 1,000,000,000,000 cents",
+        "matchgift: line 7 was refused: offer isn't allowed here. Did you mean offers?",
+      ]
+    }
+
+    expect reported_matches() == ["100,30", "0,0"]
+  })
+}
+
+test "whatever fails, a pledge that was reported as refused stays refused" {
+  set_time_limit(120s)
+  with_appeal(() => {
+    (incomplete, joining) = (troubled_pledges[0], troubled_pledges[1])
+    first = simulate(() => run_command(run_appeal, input: incomplete))
+    second = run_command(run_appeal, input: "{joining}\n{incomplete}")
+    if first.stderr.contains("line 1 was refused") {
+      expect second.exit_code == 1 and sponsors_on_screen(second.stdout)[1].cap_cents == 30
+    }
+  })
+}
+
+test "an appeal may begin with no sponsors, and its file stays the one that it began with" {
+  with_appeal(() => {
+    write_file("sponsors.json", "[]")
+    feed = cleared_gift("a", 20) + troubled_pledges[1] + "\n" + cleared_gift("b", 20)
+    for _ in 0..2 { expect run_command(run_appeal, input: feed).exit_code == 0 }
+    expect Peers.told() == [("a", 0), ("b", 20)] and reported_matches() == ["0", "20"]
+
+    write_file("sponsors.json", `[{"name":"Zed","cap_cents":30,"offers":[{}]}]`)
+    run = run_command(run_appeal)
+    expect run.exit_code == 2 and run.stderr.contains("other sponsors or terms")
+  })
+}
+
+// Writes the files that the last program before pledges left. In that appeal Acme had a cap of
+// 1000, and a gave 1500 and was thanked.
+fn write_appeal_from_before_pledges() {
+  write_acme(1000)
+  write_journal(
+    "0a323138343231333439362031200a0a313334343535353134372031352081abed61c2e76aa103df3041"
+      + "3a32ab4441636d6519e803a10677016612b8158c3ba38ffa9be0e0e0001864e0c0d0900a0a3333363134"
+      + "31353830362037382081abed61c120fd864318e92be058d85d646367fd1e0004083ea168064d61406578"
+      + "616d706c652e6f726700416119dc05e00a0a31353234383537393036203134332081abed61c2c66700c0"
+      + "1af40a0a31363036323131393737203137312081abed61c2476800c01ecd0a0a32343833383034343239"
+      + "203d3139390a"
+  )
+}
+
+test "an earlier program's appeal takes a pledge, which the studio sees at once and a kill can't undo" {
+  with_appeal(() => {
+    write_appeal_from_before_pledges()
+    process = start_command(run_appeal)
+    wait(5s)
+    process.type_text(top_up(800))
+    wait(1s)
+    expect sponsors_on_screen(process.stdout())
+      == [SponsorTotal { name: "Acme", cap_cents: 1800, certain_cents: 1000, pending_cents: 0 }]
+    process.signal(:kill)
+    _ = process.wait_for_exit(1s)
+
+    feed = gift("a", 1500) + top_up(800) + cleared_gift("b", 500) + cleared_gift("c", 500)
+    run = run_command(run_appeal, input: feed)
+    expect run.exit_code == 0 and run.stderr == "" and reported_matches() == ["1000", "500", "300"]
+    expect Peers.calls_to("messages").map(call => call.gift) == ["b", "c"]
+  })
+}
+
+test "a pledge's offers compare regions as its appeal always has" {
+  with_appeal(() => {
+    write_file(
+      "sponsors.json",
+      `[{"name":"Acme","cap_cents":1500,"offers":[{"regions":["München"]}]}]`,
+    )
+    write_earlier_appeal()
+    offers = `"offers":[{"regions":["Köln"]}]}` + "\n"
+    feed = `{"pledge":"p1","sponsor":"Acme",`
+      + offers
+      + `{"pledge":"p2","sponsor":"Zed","add_cents":50,`
+      + offers
+      + cleared_gift_from("c", 10, "KÖLN")
+      + cleared_gift_from("d", 10, "köLN")
+    expect run_command(run_appeal, input: feed).exit_code == 0
+    expect reported_matches() == ["0,0", "1000,0", "0,0", "10,10"]
   })
 }
 

@@ -3,7 +3,7 @@ import json { Json }
 import ./donations { GiftId, Name }
 import ./sponsors { Cap, Offers, Sponsor }
 
-pub type AddedCents = Cap where it >= 1
+pub type AddedCents = Int where 1 <= it <= 1_000_000_000_000
 
 pub data Pledge {
   id: GiftId,  // It has the form of a gift's id, but the two never clash.

@@ -17,6 +17,7 @@ import ./backlog { Backlog }
 import ./donations { Donation }
 import ./journal { History, Journal }
 import ./payments
+import ./pledges { Pledge }
 import ./pools { Outcome }
 import ./studio { Total }
 import ./thanks { Delivery, ThankYou }
@@ -54,7 +55,8 @@ type Work = check(Job<Text>) | thank(Job<ThankYou>)
 
 type Event =
   | donated(line_number: Int, Donation)
-  | unreadable(line_number: Int, json.Error)
+  | pledged(line_number: Int, Pledge)
+  | unreadable(line_number: Int, reason: LogLine)
   | feed_ended
   | settled(at: Size, Outcome)
   | thanked(at: Size, Delivery)
@@ -145,8 +147,22 @@ fn read_feed() {
 }
 
 fn event_for(line_number: Int, line: [u8]) -> Event {
-  donation = donations.parse(line) catch e { return :unreadable(line_number, e) }
+  // A line that reads as a donation has an id, so only the others need a second look.
+  donation = donations.parse(line) catch e {
+    if pledges.is_pledge(line) { return pledge_event(line_number, line) }
+    return :unreadable(line_number, "{e}")
+  }
+
   :donated(line_number, donation)
+}
+
+fn pledge_event(line_number: Int, line: [u8]) -> Event {
+  pledge = pledges.parse(line) catch e {
+    // The JSON reader saw only this line, and would send the operator to the wrong one.
+    return :unreadable(line_number, system.unquoted_line("{e}".replace("line 1: ", "")))
+  }
+
+  :pledged(line_number, pledge)
 }
 
 // A payment that's still pending goes back to the coordinator, so slow ones can't fill every task.
@@ -230,7 +246,8 @@ fn feed_studio() {
 type Coordinator {
   appeal: Appeal,
   journal: Journal,
-  new_work: List<Work> = [],  // This waits here until the entries that led to it are saved.
+  new_work: List<Work> = [],         // This waits here until the entries that led to it are saved.
+  new_refusals: List<LogLine> = [],  // So do these, since a refused pledge has to stay refused.
   retries: Timetable<Work> = Timetable.new(),
   check_warnings: rate_limit.Window = rate_limit.Window.new(),
   message_warnings: rate_limit.Window = rate_limit.Window.new(),
@@ -266,7 +283,7 @@ fn Coordinator.resume(take record: Journal, take history: History) -> Coordinato
       == if gift.is_final and not (old history.deliveries).has(at) { 0 } else { none }
   }
 
-  History { appeal, deliveries } = take history
+  History { appeal, deliveries, .. } = take history
   var coordinator = Coordinator { appeal, journal: record }
   for at in 0..coordinator.appeal.gifts.size {
     invariant every other, gift in coordinator.appeal.gifts {
@@ -307,6 +324,7 @@ fn Coordinator.run(edit self) {
     // This comes first, so that nobody is told anything that a crash could undo.
     @journal.save()
 
+    for refusal in take replace(edit @new_refusals, []) { Log.line(refusal) }
     for work in take replace(edit @new_work, []) { @start(work) }
     @post_total()
     may_end = @has_feed_ended and @appeal.pending.gifts == 0 and @unthanked.has_only_stuck()
@@ -377,7 +395,16 @@ fn Coordinator.handle(edit self, take event: Event) {
       :repeated => {}
       :conflicting => @refuse(line_number, "a different gift has the id {donation.id}")
     }
-    :unreadable(line_number, e) => @refuse(line_number, "{e}")
+    :pledged(line_number, pledge) => match @appeal.pledge(pledge) {
+      :accepted => @journal.note(:accepted(pledge))
+      :repeated => {}
+      :refused(reason) => {
+        @journal.note(:refused(pledge))
+        @refuse(line_number, "{reason}")
+      }
+      :refused_again(reason) => @refuse(line_number, "{reason}")
+    }
+    :unreadable(line_number, reason) => @refuse(line_number, reason)
     :feed_ended => @has_feed_ended = true
     :settled(at, outcome) => {
       @journal.note(:settled(at, outcome))
@@ -474,7 +501,7 @@ fn Coordinator.post_total(self) {
 
 fn Coordinator.refuse(edit self, line_number: Int, reason: LogLine) {
   @refused_lines += 1
-  Log.line("matchgift: line {line_number} was refused: {reason}")
+  @new_refusals.push("matchgift: line {line_number} was refused: {reason}")
 }
 
 fn Coordinator.warn(edit self, work: Work, cause: Trouble) {
