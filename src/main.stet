@@ -1,5 +1,6 @@
-// matchgift run SPONSORS FOLDER < donations
+// matchgift run SPONSORS FOLDER < feed
 // matchgift report FOLDER
+// matchgift pledges FOLDER
 //
 // Reads the command line and the settings, and turns each failure into a message and an exit code.
 import cli
@@ -22,6 +23,7 @@ claim never uses thanks.write except [worker.Coordinator.plan_thanks]
 type Command =
   | run(sponsors: cli.File, folder: cli.File, RunOptions)  // match the donations on standard input
   | report(folder: cli.File)  // print every gift and its matches, as CSV
+  | pledges(folder: cli.File)  // print every pledge that was accepted, as CSV
 
 data RunOptions {
   pace: worker.Pace = 100ms,  // leave at least this long between thank-you messages
@@ -85,13 +87,21 @@ fn report_ending(ending: worker.Ending) -> u8 {
   )
 }
 
-fn print_report(folder: cli.File) -> u8 {
+type Table = gifts | pledges
+
+fn print_table(table: Table, folder: cli.File) -> u8 {
   history = journal.read(folder.path()) catch e {
     fail Failure.cannot_start("can't read the appeal: {e}")
   }
 
   // With `io.with_stdout`, the runtime would choose the exit code if the output failed.
-  report.write(history, piece => io.write_stdout(piece)) catch e { fail Failure.stopped("{e}") }
+  match table {
+    :gifts => report.write_gifts(history, piece => io.write_stdout(piece))
+    :pledges => report.write_pledges(history, piece => io.write_stdout(piece))
+  } catch e {
+    fail Failure.stopped("{e}")
+  }
+
   0
 }
 
@@ -99,7 +109,8 @@ fn main() -> u8 {
   command = cli.read<Command>("matchgift") catch e { return cli.report(e) }
   match command {
     :run(sponsors_file, folder, options) => run(sponsors_file, folder, options)
-    :report(folder) => print_report(folder)
+    :report(folder) => print_table(:gifts, folder)
+    :pledges(folder) => print_table(:pledges, folder)
   } catch failure {
     match failure {
       :cannot_start(reason) => io.report(2, "matchgift: {reason}")

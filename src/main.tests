@@ -1041,6 +1041,13 @@ fn reported_matches() -> List<Text> {
   report_rows().map(row => row.split(',').list()[5..].join(","))
 }
 
+fn pledge_rows() -> List<Text> {
+  run = run_command("pledges appeal")
+  lines = run.stdout.lines()
+  expect run.exit_code == 0 and lines[0] == "pledge,sponsor,gifts_before,add_cents,cap_cents"
+  lines[1..].map(row => copy row)
+}
+
 // Returns the sponsors in the last total.
 fn sponsors_on_screen(output: Str) -> List<SponsorTotal> {
   totals_in(output).last()?.sponsors else []
@@ -1099,6 +1106,7 @@ test "a sponsor joins and another changes their offers, for the gifts that arriv
     expect sponsors_on_screen(run.stdout).map(each => each.name) == ["Acme", "Borealis"]
     expect Peers.letters["thanks-c"].matches
       == [Match { sponsor: "Acme", cents: 2000 }, Match { sponsor: "Borealis", cents: 200 }]
+    expect pledge_rows() == ["p1,Borealis,1,700,700", "a,Acme,2,0,10000"]
   })
 }
 
@@ -1129,7 +1137,7 @@ test "bad pledges are refused with their reasons, and again after a restart" {
       ]
     }
 
-    expect reported_matches() == ["100,30", "0,0"]
+    expect reported_matches() == ["100,30", "0,0"] and pledge_rows() == ["p2,Zed,0,30,30"]
   })
 }
 
@@ -1188,6 +1196,7 @@ test "an earlier program's appeal takes a pledge, which the studio sees at once 
     run = run_command(run_appeal, input: feed)
     expect run.exit_code == 0 and run.stderr == "" and reported_matches() == ["1000", "500", "300"]
     expect Peers.calls_to("messages").map(call => call.gift) == ["b", "c"]
+    expect pledge_rows() == ["p1,Acme,1,800,1800"]
   })
 }
 
@@ -1342,7 +1351,7 @@ test "a power cut doesn't undo a report on what a killed worker hadn't synced" {
 test "a report that can't be written out isn't taken for a success" {
   with_appeal(() => {
     expect run_command(run_appeal, input: cleared_gifts(1)).exit_code == 0
-    process = start_command("report appeal")
+    process = start_command(each("report appeal", "pledges appeal"))
     process.close_output()
     expect process.wait_for_exit(5s) == 3
   })
@@ -1352,6 +1361,51 @@ test "there's no report on an appeal that isn't there" {
   with_appeal(() => {
     run = run_command("report appeal")
     expect run.exit_code == 2 and run.stdout == "" and run.stderr.contains("can't read the appeal")
+  })
+}
+
+test "the record of pledges can be read while the worker runs, and counts failed gifts" {
+  with_appeal(() => {
+    Peers.end_payment("a", "failed")
+    process = start_command(run_appeal)
+    process.type_text(gift("a", 10) + gift("unknown", 10) + gift("a", 10) + gift("bad", 0))
+    wait(5s)
+    expect pledge_rows() == []
+
+    process.type_text(top_up(5) + top_up(7).replace("p1", "p0"))
+    wait(1s)
+    expect pledge_rows() == ["p1,Acme,2,5,105", "p0,Acme,2,7,112"]
+    process.signal(:kill)
+  })
+}
+
+test "a pledge can't put a formula or a column into a spreadsheet" {
+  with_appeal(() => {
+    line = `{"pledge":"-p","sponsor":"=SUM(A1,A2)","add_cents":5,"offers":[{}]}`
+    expect run_command(run_appeal, input: line).exit_code == 0
+
+    // The CSV writer quotes every cell of a row that has such a sign.
+    expect pledge_rows() == [`"'-p","'=SUM(A1,A2)","0","5","5"`]
+    expect run_command("report appeal").stdout.ends_with(`,"Acme","'=SUM(A1,A2)"` + "\n")
+  })
+}
+
+test "a pledge makes up for nothing in the sponsors' file, and leaves no record then" {
+  (sponsor, complaint) = each(
+    (`{"name":"Acme","cap_cents":1000,"add_cents":500,"offers":[{}]}`, "allowed"),
+    (`{"name":"Acme","cap_cents":1000,"offers":[]}`, "offer"),
+  )
+  with_appeal(() => {
+    write_file("sponsors.json", "[{sponsor}]\n")
+    line = `{"pledge":"p1","sponsor":"Acme","add_cents":500,"offers":[{}]}`
+    run = run_command(run_appeal, input: line)
+    expect run.exit_code == 2 and run.stdout == "" and run.stderr.contains(complaint)
+
+    for folder in ["appeal", "nowhere"] {
+      record = run_command("pledges {folder}")
+      expect record.exit_code == 2 and record.stdout == ""
+      expect record.stderr.contains("can't read the appeal")
+    }
   })
 }
 

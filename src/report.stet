@@ -1,13 +1,13 @@
-// A table of every gift and its matches, for billing the sponsors.
+// Tables for the sponsors: every gift and its matches, and when each pledge took effect.
 import csv
-import ./appeals { Gift }
+import ./appeals { Accepted, Gift }
 import ./journal { History }
 import ./thanks { Delivery }
 
 const piece_bytes = 64 * 1024
 
 // Writes a row for each gift, in the order of arrival, with a column of cents for each sponsor.
-pub fn write<E>(history: History, add: fn([u8]) fails E) {
+pub fn write_gifts<E>(history: History, add: fn([u8]) fails E) {
   funds = history.appeal.funds
   var writer = csv.Writer.for_people(',', line_ending: :lf)
   writer.write_row(
@@ -33,4 +33,21 @@ pub fn write<E>(history: History, add: fn([u8]) fails E) {
 fn thanks_status(gift: Gift, delivery: Delivery?) -> Str {
   if delivery is some(done) { return done.name }
   if gift.payment is :failed { "none" } else { "waiting" }
+}
+
+// Writes a row for each pledge that was accepted, in the order of arrival.
+pub fn write_pledges<E>(history: History, add: fn([u8]) fails E) {
+  var writer = csv.Writer.for_people(',', line_ending: :lf)
+  writer.write_row(["pledge", "sponsor", "gifts_before", "add_cents", "cap_cents"])
+  for _, accepted in history.appeal.accepted {
+    Accepted { pledge, gifts_before, cap_cents } = accepted
+    writer.write_cell(pledge.id)
+    writer.write_cell(pledge.sponsor)
+    writer.write_cell("{gifts_before}")
+    writer.write_cell("{pledge.add_cents else 0}")
+    writer.write_cell("{cap_cents}")
+    writer.end_row()
+  }
+
+  add(writer.take_text())
 }
