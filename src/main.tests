@@ -1153,6 +1153,27 @@ test "whatever fails, a pledge that was reported as refused stays refused" {
   })
 }
 
+test "whatever fails, a pledge counts once, in its place" {
+  set_time_limit(120s)
+  with_appeal(() => {
+    feed = cleared_gift("a", 120) + top_up(50) + cleared_gift("b", 70)
+    first = simulate(() => run_command(run_appeal, input: feed))
+
+    // If the first run lost a pledge that the studio had seen, the late gift would come before it.
+    second = run_command(run_appeal, input: cleared_gift("late", 1) + feed)
+    place = report_rows().find_where(row => row.starts_with("late,")) else panic("it has a row")
+    rows = pledge_rows()
+    expect second.exit_code == 0
+    if rows == ["p1,Acme,1,50,150"] {
+      expect reported_matches() == if place == 1 { ["100", "1", "49"] } else { ["100", "50", "0"] }
+    } else {
+      expect rows == ["p1,Acme,2,50,150"]
+      expect totals_in(first.stdout).all(total => total.sponsors[0].cap_cents == 100)
+      expect reported_matches() == if place == 0 { ["1", "99", "50"] } else { ["100", "0", "50"] }
+    }
+  })
+}
+
 test "an appeal may begin with no sponsors, and its file stays the one that it began with" {
   with_appeal(() => {
     write_file("sponsors.json", "[]")
@@ -1224,7 +1245,17 @@ test "a pledge's offers compare regions as its appeal always has" {
 type SmallCents = Int where 1 <= it <= 9
 type SmallCap = Int where 0 <= it <= 25
 type Tenths = Int where 0 <= it <= 40
-type DrawnGift { cents: SmallCents, is_first: Bool, clears: Bool, delay: Tenths }
+
+// A gift, and what Acme and Newco pledge just before it. Newco joins with its first pledge.
+type DrawnGift {
+  cents: SmallCents,
+  is_first: Bool,
+  clears: Bool,
+  delay: Tenths,
+  acme_adds: SmallCents?,
+  newco_adds: SmallCents?,
+}
+
 type DrawnGifts = List<DrawnGift> where it.size <= 6
 type Stop { after: Tenths, is_power_cut: Bool }
 type Stops = List<Stop> where it.size <= 3
@@ -1236,29 +1267,55 @@ fn two_sponsors(acme_cap: Int, borealis_cap: Int) -> Text {
   "[{acme}{acme_cap}},{borealis}{borealis_cap}}]"
 }
 
-// Returns the letters that should be sent, and the rows that the report should end with.
-fn plain_pass(acme_cap: Int, borealis_cap: Int, gifts: [DrawnGift]) -> (List<Letter>, List<Text>) {
-  var acme_left = acme_cap, borealis_left = borealis_cap
-  var letters = List<Letter>(), rows: List<Text> = ["gift,cents,payment,match,thanks,Acme,Borealis"]
+fn drawn_pledges(n: Int, drawn: DrawnGift) -> Text {
+  var lines = ""
+  if drawn.acme_adds is some(cents) { lines += top_up(cents).replace("p1", "a{n}") }
+  if drawn.newco_adds is some(cents) {
+    lines += top_up(cents).replace("p1", "n{n}").replace(`"Acme"`, `"Newco","offers":[{}]`)
+  }
+
+  lines
+}
+
+// The letters that should be sent, and what `report` and `pledges` should end with.
+data Expected { letters: List<Letter> = [], rows: List<Text>, pledge_rows: List<Text> = [] }
+
+fn plain_pass(acme_cap: Int, borealis_cap: Int, gifts: [DrawnGift]) -> Expected {
+  count = if gifts.any(drawn => drawn.newco_adds is not none) { 3 } else { 2 }
+  names: List<Text> = ["Acme", "Borealis", "Newco"]
+  var caps = [acme_cap, borealis_cap, 0], matched = [0, 0, 0]
+  var expected = Expected { rows: ["gift,cents,payment,match,thanks,{names[..count].join(",")}"] }
   for n, drawn in gifts {
+    for (index, id, added) in [(0, "a", drawn.acme_adds), (2, "n", drawn.newco_adds)] {
+      cents = added else continue
+      caps[index] += cents
+      expected.pledge_rows.push("{id}{n},{names[index]},{n},{cents},{caps[index]}")
+    }
+
     if not drawn.clears {
-      rows.push("g{n},{drawn.cents},failed,final,none,0,0")
+      expected.rows.push("g{n},{drawn.cents},failed,final,none{",0".repeat(count)}")
       continue
     }
 
-    acme = min(drawn.cents, acme_left)
-    borealis = if drawn.is_first { min(drawn.cents / 2, borealis_left) } else { 0 }
-    acme_left -= acme
-    borealis_left -= borealis
-    matches = [
-      Match { sponsor: "Acme", cents: acme },
-      Match { sponsor: "Borealis", cents: borealis },
-    ].filter(each => each.cents > 0)
-    letters.push(Letter { gift: "g{n}", donor: "g{n}@example.org", cents: drawn.cents, matches })
-    rows.push("g{n},{drawn.cents},cleared,final,sent,{acme},{borealis}")
+    promised: [Int] = [drawn.cents, if drawn.is_first { drawn.cents / 2 } else { 0 }, drawn.cents]
+    var row = "g{n},{drawn.cents},cleared,final,sent", matches = List<Match>()
+    for index in 0..count {
+      cents = min(promised[index], caps[index] - matched[index])
+      matched[index] += cents
+      row += ",{cents}"
+      if cents > 0 { matches.push(Match { sponsor: names[index], cents }) }
+    }
+
+    expected.rows.push(row)
+    expected.letters.push(Letter {
+      gift: "g{n}",
+      donor: "g{n}@example.org",
+      cents: drawn.cents,
+      matches,
+    })
   }
 
-  (letters, rows)
+  expected
 }
 
 test "however it's stopped, the donors, the studio and the report agree with a plain pass" (
@@ -1277,7 +1334,7 @@ test "however it's stopped, the donors, the studio and the report agree with a p
         if drawn.clears { "cleared" } else { "failed" },
         after: 100ms * drawn.delay,
       )
-      feed += gift("g{n}", drawn.cents, drawn.is_first)
+      feed += drawn_pledges(n, drawn) + gift("g{n}", drawn.cents, drawn.is_first)
     }
 
     for stop in stops {
@@ -1290,10 +1347,11 @@ test "however it's stopped, the donors, the studio and the report agree with a p
     }
 
     last_run = run_command(run_appeal, input: feed)
-    (letters, rows) = plain_pass(acme_cap, borealis_cap, gifts)
+    Expected { letters, rows, pledge_rows: recorded } = plain_pass(acme_cap, borealis_cap, gifts)
     expect last_run.exit_code == 0
     expect Peers.letters.values().sorted_by(letter => letter.gift[..]) == letters
     expect run_command("report appeal").stdout == rows.join("\n") + "\n"
+    expect pledge_rows() == recorded
     expect gaps_between(Peers.calls_to("messages")).all(gap => gap >= 100ms)
 
     expect on_screen(last_run.stdout) == [
@@ -1303,10 +1361,17 @@ test "however it's stopped, the donors, the studio and the report agree with a p
       0,
     ]
     totals = totals_in(shown + last_run.stdout)
-    for index, cap in [acme_cap, borealis_cap] {
-      sponsor = totals.map(total => total.sponsors[index])
+    last_caps: [Int] = [
+      acme_cap + gifts.sum(drawn => drawn.acme_adds else 0),
+      borealis_cap,
+      gifts.sum(drawn => drawn.newco_adds else 0),
+    ]
+    for index, cap in last_caps {
+      sponsor = totals.filter_map(total => total.sponsors.get(index))
       expect sponsor.map(each => each.certain_cents).is_sorted()
-      expect sponsor.all(each => each.certain_cents + each.pending_cents <= cap)
+      expect sponsor.map(each => each.cap_cents).is_sorted()
+      expect sponsor.all(each => each.certain_cents + each.pending_cents <= each.cap_cents)
+      expect (sponsor.last()?.cap_cents else 0) == cap
     }
   })
 }
