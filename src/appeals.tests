@@ -337,3 +337,42 @@ test "each gift costs a few steps for each sponsor, however the caps and the pay
     expect finals == appeal.cleared.gifts
   })
 }
+
+// ## The work that many pledges make
+
+test "each gift costs a few steps for each pledge, however the caps and the payments fall" (
+  is_ample: Bool,
+  payment_order: Order,
+  failing: Percentage,
+  seed: u64,
+) {
+  (pledge_count, gift_count) = (300, 6000)
+  tasks.isolated(limits: tasks.Limits { cpu: :total(1us * pledge_count * gift_count / 10) }, () => {
+    var rng = random.new(seed)
+    var appeal = appeal_with(if is_ample { 1_000_000_000 } else { 0 }, 0)
+    for n in 0..gift_count {
+      if n % 20 == 0 {
+        _ = appeal.pledge(top_up("p{n}", "Acme", 1 + rng.below(20_000)))
+      }
+
+      _ = appeal.add(donation("g{n}", 1000))
+    }
+
+    var finals = 0
+    for at in payment_order.positions(gift_count, edit rng) {
+      finals += appeal.settle(at, if rng.below(100) < failing { :failed } else { :cleared }).size
+    }
+
+    expect finals == appeal.cleared.gifts and appeal.accepted.size == pledge_count
+  })
+}
+
+test "a pledge doesn't go over the gifts that came before it, even if its sponsor is new" {
+  tasks.isolated(limits: tasks.Limits { cpu: :total(12ms) }, () => {
+    var appeal = appeal_with(100, 100)
+    for n in 0..10_000 { _ = appeal.add(donation("g{n}", 1000)) }
+    for n in 0..300 {
+      expect appeal.pledge(joining("p{n}", "s{n % 30}", 5)) == :accepted
+    }
+  })
+}

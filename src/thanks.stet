@@ -22,7 +22,11 @@ pub fn write(appeal: Appeal, at: Size) -> ThankYou {
     == appeal.funds.map(fund => match_from(fund, at)).filter(each => each.cents > 0)
 
   donation = appeal.gifts[at].donation
-  matches = appeal.funds.map(fund => match_from(fund, at)).filter(each => each.cents > 0)
+  var matches = List<Match>()
+  for fund in appeal.funds {
+    if fund.pool.share(at) > 0 { matches.push(match_from(fund, at)) }
+  }
+
   ThankYou {
     letter: Letter { gift: donation.id, donor: donation.donor, cents: donation.cents, matches },
   }

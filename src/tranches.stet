@@ -161,14 +161,14 @@ pub fn Tranche.settle(edit self, at: Size, outcome: Outcome) -> List<Size> {
   claim @lists_new_finals(old self, result, but: at)
 
   proof marks_show_finality(self)
-  (offset, covered_before, reach_before) = (at - @first, @covered.size, @reach.size)
+  (offset, decided_before, reach_before) = (at - @first, @decided(), @reach.size)
   @asks[offset].payment = outcome
   @covered.note_settled(offset, @asks[offset].cents, outcome)
   @reach.note_settled(offset, @asks[offset].cents, outcome)
   cover_more(edit @covered, @asks, @room.least)
   shorten_reach(edit @reach, @asks, @room.most)
   proof marks_show_finality(self)
-  @passed_since(covered_before, reach_before)
+  @passed_since(decided_before, reach_before)
 }
 
 // Takes in that an earlier tranche's payment has settled, and returns the positions of the gifts
@@ -181,35 +181,31 @@ pub fn Tranche.narrow(edit self, room: Room) -> List<Size> {
   claim @lists_new_finals(old self, result, but: -1)
 
   proof marks_show_finality(self)
-  (covered_before, reach_before) = (@covered.size, @reach.size)
+  (decided_before, reach_before) = (@decided(), @reach.size)
   @room = room
   cover_more(edit @covered, @asks, @room.least)
   shorten_reach(edit @reach, @asks, @room.most)
   proof marks_show_finality(self)
-  @passed_since(covered_before, reach_before)
+  @passed_since(decided_before, reach_before)
 }
 
-// Returns the gifts that the marks have passed, and the one at `covered` if its share is exact.
-fn Tranche.passed_since(self, covered_before: Size, reach_before: Size) -> List<Size> {
-  proved require covered_before <= @covered.size and @reach.size <= reach_before <= @asks.size
+// Returns how many gifts from the front have all that they could get. That includes the one that
+// takes the last of the money, unless a failure before it would leave more.
+fn Tranche.decided(self) -> Size {
+  is_exact = @room.least - @covered.live == @room.most - @covered.cleared
+  if is_exact and @covered.size < @asks.size { @covered.size + 1 } else { @covered.size }
+}
+
+// Returns the gifts that have come to be decided, or out of reach. Most payments leave none.
+inline fn Tranche.passed_since(self, decided_before: Size, reach_before: Size) -> List<Size> {
+  proved require decided_before <= @decided() and @reach.size <= reach_before <= @asks.size
   claim every position in result { position < @end() }
-  claim every at in @first..@first + @asks.size {
-    offset = at - @first
-    if covered_before <= offset < @covered.size
-        or @reach.size <= offset < reach_before
-        or (offset == @covered.size and @is_exact_at_covered()) {
-      result.has(at)
-    }
-  }
+  claim every at in @first + decided_before..@first + @decided() { result.has(at) }
+  claim every at in @first + @reach.size..@first + reach_before { result.has(at) }
 
-  decided = if @is_exact_at_covered() { min(@covered.size + 1, @asks.size) } else { @covered.size }
-  positions(@first + covered_before, @first + decided)
+  if @decided() == decided_before and @reach.size == reach_before { return [] }
+  positions(@first + decided_before, @first + @decided())
     + positions(@first + @reach.size, @first + reach_before)
-}
-
-// The gift that takes the last of the money gets more if anything before it can still fail.
-fn Tranche.is_exact_at_covered(self) -> Bool {
-  @room.least - @covered.live == @room.most - @covered.cleared
 }
 
 fn positions(from: Size, to: Size) -> List<Size> {
@@ -259,9 +255,7 @@ pub fn Tranche.has_final_share(self, at: Size) -> Bool {
 
   offset = at - @first
   ask = @asks[offset]
-  if ask.payment is not :cleared { return false }
-  if ask.cents == 0 or offset < @covered.size or offset >= @reach.size { return true }
-  offset == @covered.size and @is_exact_at_covered()
+  ask.payment is :cleared and (ask.cents == 0 or offset < @decided() or offset >= @reach.size)
 }
 
 // Returns what its gifts leave of the cap.
@@ -280,8 +274,7 @@ proof fn marks_show_finality(tranche: Tranche) {
     tranche.is_final(at)
       == (tranche.asks[offset].payment is :cleared
         and (tranche.asks[offset].cents == 0
-          or offset < tranche.covered.size
-          or offset >= tranche.reach.size
-          or (offset == tranche.covered.size and tranche.is_exact_at_covered())))
+          or offset < tranche.decided()
+          or offset >= tranche.reach.size))
   }
 }

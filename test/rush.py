@@ -2,7 +2,7 @@
 """Runs a rush of donations through the built program, over real HTTP, and kills it partway.
 
 What the donors, the studio and the report are told has to agree with a plain pass over the gifts.
-The number of donations may be given as an argument.
+The number of donations may be given as an argument. Some 300 pledges come between them.
 """
 import csv
 import json
@@ -55,14 +55,31 @@ terms = {
     ),
 }
 
+# The pledge that comes just before a gift. Each has about as much as the gifts up to its sponsor's
+# next one ask for, so some of its money is often carried forward, and often none is.
+pledges = {
+    n: {
+        "pledge": f"p{n}",
+        "sponsor": rng.choice(["Late", "Later"]),
+        "add_cents": rng.randint(1, COUNT * 70),
+        "offers": [{"percent": rng.choice([50, 100])}],
+    }
+    for n in rng.sample(range(COUNT), 300)
+}
+
 
 def expected_matches():
     left = {name: cap for name, (cap, _, _) in terms.items()}
+    promises = {name: promise for name, (_, _, promise) in terms.items()}
     matches = {}
-    for gift in gifts:
+    for n, gift in enumerate(gifts):
+        if pledge := pledges.get(n):
+            name, percent = pledge["sponsor"], pledge["offers"][0]["percent"]
+            left[name] = left.get(name, 0) + pledge["add_cents"]
+            promises[name] = lambda gift, percent=percent: gift["cents"] * percent // 100
         if not gift["id"].endswith("declined"):
-            shares = {name: min(promise(gift), left[name]) for name, (_, _, promise) in terms.items()}
-            left = {name: left[name] - shares[name] for name in terms}
+            shares = {name: min(promise(gift), left[name]) for name, promise in promises.items()}
+            left = {name: left[name] - shares[name] for name in promises}
             matches[gift["id"]] = {name: cents for name, cents in shares.items() if cents > 0}
     assert [name for name in terms if left[name] > 0] == ["Newcomers"]
     return matches
@@ -76,7 +93,8 @@ def start_worker():
 
 sponsors = [{"name": name, "cap_cents": cap, "offers": [offer]} for name, (cap, offer, _) in terms.items()]
 Path("sponsors.json").write_text(json.dumps(sponsors))
-Path("feed").write_text("".join(json.dumps(gift) + "\n" for gift in gifts))
+lines = [line for n, gift in enumerate(gifts) for line in [pledges.get(n), gift] if line]
+Path("feed").write_text("".join(json.dumps(line) + "\n" for line in lines))
 
 letters = []
 Services(int(os.environ["PORT"]), lambda key, letter: letters.append((key, letter)))
@@ -114,5 +132,9 @@ report = subprocess.run([PROGRAM, "report", "appeal"], check=True, capture_outpu
 rows = list(csv.DictReader(report.stdout.splitlines()))
 assert [row["gift"] for row in rows] == [gift["id"] for gift in gifts]
 for row in rows:
-    shares = {name: int(row[name]) for name in terms if row[name] != "0"}
+    shares = {name: int(row[name]) for name in [*terms, "Late", "Later"] if row[name] != "0"}
     assert row["match"] == "final" and shares == expected.get(row["gift"], {})
+
+record = subprocess.run([PROGRAM, "pledges", "appeal"], check=True, capture_output=True, text=True)
+places = [(row["pledge"], int(row["gifts_before"])) for row in csv.DictReader(record.stdout.splitlines())]
+assert places == [(f"p{n}", n) for n in sorted(pledges)]
