@@ -49,6 +49,26 @@ pub spec fn is_request_for(request: Request, donation: Donation, on_arrival: Ter
   terms.promises(request.cents, donation) and request.cap == terms.sponsor.cap_cents
 }
 
+// Puts a gift at the back of the queue, under the terms as they now stand.
+fn Fund.add(edit self, donation: Donation, region_key: Text?) {
+  proved require sponsors.is_region_key(region_key, donation, @terms.comparison)
+  claim @terms == old @terms and @pool.cap == old @pool.cap
+  claim @terms_on_arrival == old @terms_on_arrival + [some(@terms)]
+  claim @pool.requests.size == old @pool.requests.size + 1
+  claim every at, request in old @pool.requests {
+    @pool.requests[at] == request
+      and pools.is_final(@pool.requests, at) == pools.is_final(old @pool.requests, at)
+  }
+
+  claim @pool.requests.last() is some(request)
+    and @terms.promises(request.cents, donation)
+    and request.payment is :pending
+    and request.cap == @pool.cap
+
+  @pool.add(@terms.promise(donation, region_key))
+  @terms_on_arrival = proof_only(@terms_on_arrival + [some(@terms)])
+}
+
 pub spec fn Fund.share_of(self, at: Int) -> Int {
   require 0 <= at < @pool.requests.size
 
@@ -110,6 +130,12 @@ pub type Appeal {
   // This goes for any method that's added later too, so the lemmas below cover it.
   claim every method { (old self).could_become(self) }
 
+  // No pledge is ever forgotten or decided anew.
+  claim every method {
+    (every id, entry in old @accepted { @accepted.get(id) == entry })
+      and every pledge, _ in old @refused { @refused.has(pledge) }
+  }
+
 // Whether an appeal could come to look like `later`, as payments settle, and more gifts and pledges
 // arrive. Nothing changes the terms that a gift arrived under.
 pub spec fn Appeal.could_become(self, later: Appeal) -> Bool {
@@ -132,6 +158,13 @@ pub spec fn Appeal.terms_for(self, index: Int, at: Int) -> Terms? {
   require 0 <= index and 0 <= at < @gifts.size
 
   if index < @funds.size { @funds[index].terms_on_arrival[at] } else { none }
+}
+
+// What that sponsor sets aside for the gift.
+pub spec fn Appeal.match_for(self, index: Int, at: Int) -> Int {
+  require 0 <= index and 0 <= at < @gifts.size
+
+  if index < @funds.size { @funds[index].share_of(at) } else { 0 }
 }
 
 pub fn Appeal.new(backers: [Sponsor], comparison: Comparison) -> Appeal {
@@ -167,11 +200,7 @@ pub fn Appeal.add(edit self, donation: Donation) -> Arrival {
 
   at = @gifts.size
   region_key = region_key_of(donation, @comparison)
-  for edit fund in @funds {
-    fund.pool.add(fund.terms.promise(donation, region_key))
-    fund.terms_on_arrival = proof_only(fund.terms_on_arrival + [some(fund.terms)])
-  }
-
+  for edit fund in @funds { fund.add(donation, region_key) }
   @positions[donation.id] = at
   @gifts.push(Gift { donation })
   @pending.add(donation.cents)
@@ -186,10 +215,21 @@ pub type Verdict =
 
 // Changes a sponsor's terms for the gifts that arrive from now on, or lets a new sponsor join.
 pub fn Appeal.pledge(edit self, pledge: Pledge) -> Verdict {
+  claim (result is :accepted) == (old self).can_accept(pledge)
+  claim (result is :repeated) == ((old @accepted).get(pledge.id)?.pledge == pledge)
+  claim if result is :refused(_) | :refused_again(_) { @refused.has(pledge) }
+  claim if result is :repeated | :refused_again(_) { identical(self, old self) }
+  claim @gifts == old @gifts
+  claim if result is :accepted {
+    @has_taken_in(pledge, old self)
+  } else {
+    identical(@funds, old @funds) and identical(@accepted, old @accepted)
+  }
+
   if @accepted.get(pledge.id)?.pledge == pledge { return :repeated }
   if @refused.get(pledge) is some(reason) { return :refused_again(reason) }
 
-  index = @funds.find_where(fund => fund.terms.sponsor.name == pledge.sponsor)
+  index = @index_of(pledge.sponsor)
   sponsor = @sponsor_after(pledge, index) catch reason {
     @refused[pledge] = reason
     return :refused(reason)
@@ -211,8 +251,63 @@ pub fn Appeal.pledge(edit self, pledge: Pledge) -> Verdict {
   :accepted
 }
 
+// When a pledge that's well written is accepted, as README.md has it.
+pub spec fn Appeal.can_accept(self, pledge: Pledge) -> Bool {
+  not @refused.has(pledge) and @has_room_for(pledge)
+}
+
+spec fn Appeal.has_room_for(self, pledge: Pledge) -> Bool {
+  not @accepted.has(pledge.id)
+    and if @index_of(pledge.sponsor) is some(index) {
+      @funds[index].terms.sponsor.cap_cents + (pledge.add_cents else 0) <= 1_000_000_000_000
+    } else {
+      pledge.add_cents is not none and pledge.offers is not none and every fund in @funds {
+        not Comparison.any_spelling.is_same(fund.terms.sponsor.name, pledge.sponsor)
+      }
+    }
+}
+
+// Whether a pledge is recorded in its place, and has changed just its own sponsor's terms.
+pub spec fn Appeal.has_taken_in(self, pledge: Pledge, before: Appeal) -> Bool {
+  index = before.index_of(pledge.sponsor) else before.funds.size
+  if @funds.size != max(before.funds.size, index + 1) { return false }
+
+  sponsor = @funds[index].terms.sponsor
+  (if index < before.funds.size {
+    pledge.leads_to(sponsor, before.funds[index].terms.sponsor)
+  } else {
+    pledge.introduces(sponsor)
+  })
+    and (every other, fund in before.funds { other == index or @funds[other].terms == fund.terms })
+    and @accepted.size == before.accepted.size + 1
+    and @accepted.get(pledge.id) is some(entry)
+    and entry.pledge == pledge
+    and entry.gifts_before == before.gifts.size
+    and entry.cap_cents == sponsor.cap_cents
+}
+
+fn Appeal.index_of(self, name: Str) -> Size? {
+  claim if result is some(index) {
+    index < @funds.size and @funds[index].terms.sponsor.name == name
+  } else {
+    every fund in @funds { fund.terms.sponsor.name != name }
+  }
+
+  @funds.find_where(fund => fund.terms.sponsor.name == name)
+}
+
 // Returns the terms that a new pledge would give its sponsor, whose index is none if they're new.
 fn Appeal.sponsor_after(self, pledge: Pledge, index: Size?) -> Sponsor fails Refusal {
+  proved require index == @index_of(pledge.sponsor)
+  claim succeeds == @has_room_for(pledge)
+  claim if succeeds {
+    if index is some(known) {
+      pledge.leads_to(result, @funds[known].terms.sponsor)
+    } else {
+      pledge.introduces(result)
+    }
+  }
+
   if @accepted.has(pledge.id) { fail Refusal.id_taken }
   if index is some(known) { return pledge.amend(@funds[known].terms.sponsor) }
 
@@ -286,6 +381,10 @@ fn settle_in_each(edit funds: List<Fund>, at: Size, outcome: Outcome) -> List<Si
 // Marks those of the candidates that have become final, and returns them.
 fn mark_final(edit gifts: List<Gift>, funds: [Fund], candidates: [Size]) -> List<Size> {
   proved require every fund in funds { fund.pool.requests.size == gifts.size }
+  proved require every fund in funds {
+    every at, gift in gifts { fund.pool.requests[at].payment == gift.payment }
+  }
+
   proved require every at in candidates { at < gifts.size }
   proved require every at, gift in gifts { has_final_shares(funds, gift.final_shares, at) }
   claim gifts.size == old gifts.size and every at in result { at < gifts.size }
@@ -320,6 +419,7 @@ fn mark_final(edit gifts: List<Gift>, funds: [Fund], candidates: [Size]) -> List
 fn count_final_shares(funds: [Fund], at: Size, known: Size) -> Size {
   proved require every fund in funds { at < fund.pool.requests.size }
   proved require has_final_shares(funds, known, at)
+  proved require every fund in funds { fund.pool.requests[at].payment is :cleared }
   claim has_final_shares(funds, result, at) and not has_final_shares(funds, result + 1, at)
 
   var count = known
@@ -334,13 +434,7 @@ spec fn Fund.has_settled(self, before: Fund, at: Int, outcome: Outcome, affected
     and @pool.cap == before.pool.cap
     and 0 <= at < earlier.size
     and now == earlier.with_item_at(at, Request { ..earlier[at], payment: outcome })
-    and every position in 0..now.size {
-      if pools.is_final(earlier, position) {
-        pools.is_final(now, position)
-      } else {
-        position == at or affected.has(position) or not pools.is_final(now, position)
-      }
-    }
+    and every position: Size { pools.is_listed_if_new(earlier, now, affected, at, position) }
 }
 
 // Whether the sponsors are the same, and their queues have only grown or had payments settle. The
@@ -352,31 +446,77 @@ pub spec fn moves_on(funds: [Fund], later: [Fund]) -> Bool {
   }
 }
 
-// Two appeals that have the same gifts, with the same outcomes, match them alike. So it doesn't
-// matter in which order their payments settled.
+// Two appeals that have the same gifts up to some point, under the same terms and with the same
+// outcomes, match them alike. So it doesn't matter in which order their payments settled.
 pub proof fn only_outcomes_matter(first: Appeal, second: Appeal, index: Size, at: Size) {
-  require first.gifts.size == second.gifts.size and at < first.gifts.size
-  require every position, gift in first.gifts {
-    gift.donation == second.gifts[position].donation
-      and gift.payment == second.gifts[position].payment
+  require at < first.gifts.size and at < second.gifts.size
+  require every position in 0..at + 1 {
+    first.gifts[position].donation == second.gifts[position].donation
+      and first.gifts[position].payment == second.gifts[position].payment
+      and first.terms_for(index, position) == second.terms_for(index, position)
   }
 
-  require index < first.funds.size and index < second.funds.size
-  require first.funds[index].terms == second.funds[index].terms
-  claim first.funds[index].pool.share(at) == second.funds[index].pool.share(at)
+  claim first.match_for(index, at) == second.match_for(index, at)
+
+  if index < first.funds.size and index < second.funds.size {
+    spec (one, other) = (first.funds[index], second.funds[index])
+    prove every position in 0..at + 1 {
+      one.pool.requests[position] == other.pool.requests[position]
+    } by {
+      same_terms_ask_alike(
+        one.pool.requests[position],
+        other.pool.requests[position],
+        first.gifts[position].donation,
+        one.terms_on_arrival[position],
+      )
+    }
+
+    pools.same_requests_spend_alike(one.pool.requests, other.pool.requests, at)
+  }
 }
 
-// What's set aside for a gift is within its sponsor's terms, and a failed gift holds nothing.
+proof fn same_terms_ask_alike(one: Request, other: Request, donation: Donation, terms: Terms?) {
+  require is_request_for(one, donation, terms) and is_request_for(other, donation, terms)
+  claim one.cents == other.cents and one.cap == other.cap
+}
+
+// Take an appeal two ways, with any pledges and gifts on either. If the payments of the gifts that
+// it already has end alike, then so do their matches, from old sponsors and new.
+pub proof fn pledges_change_no_earlier_gift(
+  appeal: Appeal,
+  first: Appeal,
+  second: Appeal,
+  index: Size,
+  at: Size,
+) {
+  require appeal.could_become(first) and appeal.could_become(second) and at < appeal.gifts.size
+  require every position in 0..at + 1 {
+    first.gifts[position].payment == second.gifts[position].payment
+  }
+
+  claim first.match_for(index, at) == second.match_for(index, at)
+
+  only_outcomes_matter(first, second, index, at)
+}
+
+// What's set aside for a gift is within its sponsor's terms at its arrival, and a failed gift holds
+// nothing. The shares up to it are within the cap at its arrival.
 pub proof fn shares_keep_to_terms(appeal: Appeal, index: Size, at: Size) {
   require index < appeal.funds.size and at < appeal.gifts.size
 
   spec fund = appeal.funds[index]
-  claim fund.terms.has_agreed_to(fund.pool.share(at), appeal.gifts[at].donation)
-  claim if appeal.gifts[at].payment is :failed { fund.pool.share(at) == 0 }
-  claim range_list(0, appeal.gifts.size).sum(each => fund.share_of(each))
-    <= fund.terms.sponsor.cap_cents
+  claim if fund.terms_on_arrival[at] is some(terms) {
+    terms.has_agreed_to(fund.share_of(at), appeal.gifts[at].donation)
+      and pools.total_of_shares(fund.pool.requests, at + 1) <= terms.sponsor.cap_cents
+  } else {
+    pools.total_of_shares(fund.pool.requests, at + 1) == 0
+  }
 
-  pools.shares_keep_to_caps(fund.pool, appeal.gifts.size - 1)
+  claim if appeal.gifts[at].payment is :failed { fund.pool.share(at) == 0 }
+  claim pools.total_of_shares(fund.pool.requests, at + 1) <= fund.terms.sponsor.cap_cents
+
+  pools.shares_keep_to_caps(fund.pool, at)
+  pools.shares_add_up(fund.pool.requests, at + 1)
 }
 
 // Once no payment is pending, every gift that has cleared is final, and so has a thank-you.
@@ -389,6 +529,8 @@ pub proof fn settled_gifts_are_final(appeal: Appeal) {
     every at in 0..appeal.gifts.size {
       pools.spent(fund.pool.requests, at, :cleared) == pools.spent(fund.pool.requests, at, :failed)
     }
+  } by {
+    pools.settled_requests_spend_alike(fund.pool.requests, appeal.gifts.size)
   }
 }
 
@@ -402,12 +544,32 @@ pub proof fn changes_chain(first: Appeal, second: Appeal, third: Appeal) {
 pub proof fn final_gift_stands(appeal: Appeal, later: Appeal, at: Size) {
   require appeal.could_become(later) and at < appeal.gifts.size and appeal.gifts[at].is_final
   claim later.gifts[at].is_final
-  claim every index, fund in appeal.funds { later.funds[index].share_of(at) == fund.share_of(at) }
+  claim every index, fund in later.funds { fund.share_of(at) == appeal.match_for(index, at) }
 
-  prove every index, fund in appeal.funds {
-    later.funds[index].share_of(at) == fund.share_of(at)
-      and pools.is_final(later.funds[index].pool.requests, at)
+  prove every index, fund in later.funds {
+    fund.share_of(at) == appeal.match_for(index, at) and pools.is_final(fund.pool.requests, at)
   } by {
-    pools.final_share_stands(fund.pool.requests, later.funds[index].pool.requests, at)
+    if index < appeal.funds.size {
+      queues_move_on(appeal, later, index)
+      pools.final_share_stands(appeal.funds[index].pool.requests, fund.pool.requests, at)
+    }
+  }
+}
+
+pub proof fn queues_move_on(appeal: Appeal, later: Appeal, index: Int) {
+  require appeal.could_become(later) and 0 <= index < appeal.funds.size
+
+  spec (before, after) = (appeal.funds[index], later.funds[index])
+  claim pools.could_become(before.pool.requests, after.pool.requests)
+
+  prove every at, request in before.pool.requests {
+    after.pool.requests[at].cents == request.cents and after.pool.requests[at].cap == request.cap
+  } by {
+    same_terms_ask_alike(
+      request,
+      after.pool.requests[at],
+      appeal.gifts[at].donation,
+      before.terms_on_arrival[at],
+    )
   }
 }

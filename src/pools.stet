@@ -124,9 +124,15 @@ pub fn Pool.new(cap: Cents, earlier: [Gift] = []) -> Pool {
 pub fn Pool.add(edit self, cents: Cents) {
   claim @cap == old @cap
   claim @requests == old @requests + [Request { cents, payment: :pending, cap: @cap }]
+  claim every at in 0..old @requests.size { is_final(@requests, at) == is_final(old @requests, at) }
 
   @tranches[@tranches.size - 1].add(cents)
   @requests = proof_only(@requests + [Request { cents, payment: :pending, cap: @cap }])
+  prove every at in 0..old @requests.size {
+    is_final(@requests, at) == is_final(old @requests, at)
+  } by {
+    same_requests_spend_alike(@requests, old @requests, at)
+  }
 }
 
 // Sets the cap for the gifts that arrive from now on.
@@ -165,25 +171,75 @@ pub fn Pool.settle(edit self, at: Size, outcome: Outcome) -> List<Size> {
     == (old @requests).with_item_at(at, Request { ..(old @requests)[at], payment: outcome })
 
   claim every position in result { position < @requests.size }
-  claim every position in 0..@requests.size {
-    if is_final(old @requests, position) {
-      is_final(@requests, position)
-    } else {
-      position == at or result.has(position) or not is_final(@requests, position)
-    }
+  claim every position: Size {
+    is_listed_if_new(old @requests, @requests, result, at, position)
   }
 
   found = @tranche_of(at)
+  prove every other, tranche in @tranches {
+    found == other or not (tranche.first <= at < tranche.first + tranche.asks.size)
+  } by {
+    if found is some(index) {
+      if other != index {
+        tranches_are_in_order(self, min(index, other), max(index, other))
+      }
+    } else if other > 0 {
+      tranches_are_in_order(self, 0, other)
+    }
+  }
+
   @requests = proof_only(@requests.with_item_at(at, Request { ..@requests[at], payment: outcome }))
   index = found else return []
   var affected = @tranches[index].settle(at, outcome)
   for next in index + 1..@tranches.size {
+    invariant @tranches.size == old @tranches.size
+    invariant every other in 0..index { @tranches[other] == (old @tranches)[other] }
+    invariant every other in next..@tranches.size { @tranches[other] == (old @tranches)[other] }
+    invariant every other, tranche in @tranches {
+      is_part_of(tranche, @requests) and has_moved_on(tranche, (old @tranches)[other], affected, at)
+    }
+
+    invariant every other in 1..next { follows(@tranches[other - 1], @tranches[other]) }
+    invariant @tranches[0].room == (old @tranches)[0].room
+    invariant @tranches[next - 1].left().is_within((old @tranches)[next - 1].left())
+    invariant every position in affected { position < @requests.size }
+
     room = room_after(@tranches[next - 1], @tranches[next].cap)
     if room == @tranches[next].room { break }
     affected.append(@tranches[next].narrow(room))
   }
 
+  prove every position: Size {
+    is_listed_if_new(old @requests, @requests, affected, at, position)
+  } by {
+    if position < @requests.size { finality_moves_on(old self, self, affected, at, position) }
+  }
+
   affected
+}
+
+// Whether a share that was final still is, and one that has become so is listed or has just
+// settled.
+pub spec fn is_listed_if_new(
+  before: [Request],
+  requests: [Request],
+  listed: [Size],
+  settled: Int,
+  at: Size,
+) -> Bool {
+  if at >= before.size or at >= requests.size { return true }
+  if is_final(before, at) {
+    is_final(requests, at)
+  } else {
+    at == settled or listed.has(at) or not is_final(requests, at)
+  }
+}
+
+spec fn has_moved_on(tranche: Tranche, before: Tranche, affected: [Size], settled: Int) -> Bool {
+  tranche.first == before.first
+    and tranche.cap == before.cap
+    and tranche.asks.size == before.asks.size
+    and tranche.lists_new_finals(before, affected, but: settled)
 }
 
 // Returns the money that's set aside for a gift. It grows if an earlier payment fails.
@@ -191,6 +247,7 @@ pub fn Pool.share(self, at: Size) -> Cents {
   proved require at < @requests.size
   claim result == fair_share(@requests, at)
 
+  proof tranches_follow_rule(self, at)
   index = @tranche_of(at) else return 0
   @tranches[index].share(at)
 }
@@ -200,6 +257,7 @@ pub fn Pool.has_final_share(self, at: Size) -> Bool {
   proved require at < @requests.size
   claim if @requests[at].payment is :cleared { result == is_final(@requests, at) }
 
+  proof tranches_follow_rule(self, at)
   index = @tranche_of(at) else return true
   @tranches[index].has_final_share(at)
 }
@@ -209,6 +267,7 @@ pub fn Pool.has_final_share(self, at: Size) -> Bool {
 pub fn Pool.certain(self) -> Cents {
   claim result == certain_total(@requests)
 
+  proof leaves_what_is_unspent(self, @tranches.size - 1, @requests.size)
   @cap - @tranches[@tranches.size - 1].left().most
 }
 
@@ -218,7 +277,86 @@ pub fn Pool.committed(self) -> Cents {
   claim @certain() <= result <= @cap
 
   proof shares_add_up(@requests, @requests.size)
+  proof leaves_what_is_unspent(self, @tranches.size - 1, @requests.size)
   @cap - @tranches[@tranches.size - 1].left().least
+}
+
+// ## Why the tranches follow the rule
+
+// At each place in a tranche, it has left just what the rule leaves of its cap.
+proof fn leaves_what_is_unspent(pool: Pool, index: Int, count: Int) {
+  require 0 <= index < pool.tranches.size
+
+  spec tranche = pool.tranches[index]
+
+  require tranche.first <= count <= tranche.first + tranche.asks.size
+  decreases index + count
+
+  claim tranche.least_left(count - tranche.first)
+    == tranche.cap - spent(pool.requests, count, :cleared)
+  claim tranche.most_left(count - tranche.first)
+    == tranche.cap - spent(pool.requests, count, :failed)
+
+  if count > tranche.first {
+    leaves_what_is_unspent(pool, index, count - 1)
+  } else if index > 0 {
+    leaves_what_is_unspent(pool, index - 1, count)
+  } else {
+    nothing_is_spent_before_joining(pool, count)
+  }
+}
+
+proof fn nothing_is_spent_before_joining(pool: Pool, count: Int) {
+  require 0 <= count <= pool.tranches[0].first
+  claim spent(pool.requests, count, :cleared) == 0 and spent(pool.requests, count, :failed) == 0
+
+  if count > 0 { nothing_is_spent_before_joining(pool, count - 1) }
+}
+
+proof fn tranches_follow_rule(pool: Pool, at: Size) {
+  require at < pool.requests.size
+  claim every index, tranche in pool.tranches {
+    if tranche.first <= at < tranche.first + tranche.asks.size {
+      is_final(pool.requests, at) == tranche.is_final(at)
+        and fair_share(pool.requests, at)
+          == min(pool.requests[at].wants(:cleared), tranche.least_left(at - tranche.first))
+    }
+  } by {
+    leaves_what_is_unspent(pool, index, at)
+  }
+}
+
+proof fn finality_moves_on(before: Pool, pool: Pool, affected: [Size], settled: Int, at: Size) {
+  require pool.tranches.size == before.tranches.size and at < before.requests.size
+  require every index, tranche in pool.tranches {
+    has_moved_on(tranche, before.tranches[index], affected, settled)
+  }
+
+  require at < pool.requests.size and could_become(before.requests, pool.requests)
+  require at >= pool.tranches[0].first or at == settled or pool.requests[at] == before.requests[at]
+  claim is_listed_if_new(before.requests, pool.requests, affected, settled, at)
+
+  tranches_follow_rule(before, at)
+  tranches_follow_rule(pool, at)
+  if pool.tranche_of(at) is some(index) {
+    prove has_moved_on(pool.tranches[index], before.tranches[index], affected, settled)
+  }
+}
+
+proof fn tranches_are_in_order(pool: Pool, earlier: Int, later: Int) {
+  require 0 <= earlier < later < pool.tranches.size
+  claim pool.tranches[earlier].first + pool.tranches[earlier].asks.size
+    <= pool.tranches[later].first
+
+  if earlier < later - 1 { tranches_are_in_order(pool, earlier, later - 1) }
+}
+
+proof fn caps_only_rise(pool: Pool, index: Int) {
+  require 0 <= index < pool.tranches.size
+  decreases pool.tranches.size - index
+  claim pool.tranches[index].cap <= pool.cap
+
+  if index + 1 < pool.tranches.size { caps_only_rise(pool, index + 1) }
 }
 
 // ## What follows from the rule
@@ -232,8 +370,8 @@ pub proof fn shares_add_up(requests: [Request], count: Int) {
 
 // The shares up to any gift never come to more than the cap at its arrival, and none of that cap is
 // held back if the gift goes short.
-pub proof fn shares_keep_to_caps(pool: Pool, at: Int) {
-  require 0 <= at < pool.requests.size
+pub proof fn shares_keep_to_caps(pool: Pool, at: Size) {
+  require at < pool.requests.size
 
   spec request = pool.requests[at]
   claim total_of_shares(pool.requests, at + 1) <= request.cap <= pool.cap
@@ -242,6 +380,12 @@ pub proof fn shares_keep_to_caps(pool: Pool, at: Int) {
   }
 
   shares_add_up(pool.requests, at + 1)
+  if pool.tranche_of(at) is some(index) {
+    leaves_what_is_unspent(pool, index, at)
+    caps_only_rise(pool, index)
+  } else {
+    nothing_is_spent_before_joining(pool, at)
+  }
 }
 
 // A share that's final stays just as it is, however the pending payments turn out.
@@ -260,6 +404,7 @@ pub proof fn certain_money_stands(requests: [Request], later: [Request]) {
 
   totals_close_in(requests, later, requests.size)
   totals_close_in(later, later, later.size)
+  spending_only_grows(later, requests.size, later.size)
   shares_add_up(later, later.size)
 }
 
@@ -271,4 +416,30 @@ proof fn totals_close_in(requests: [Request], later: [Request], count: Int) {
     <= spent(requests, count, :cleared)
 
   if count > 0 { totals_close_in(requests, later, count - 1) }
+}
+
+proof fn spending_only_grows(requests: [Request], count: Int, more: Int) {
+  require 0 <= count <= more <= requests.size
+  claim spent(requests, count, :failed) <= spent(requests, more, :failed)
+
+  if count < more { spending_only_grows(requests, count, more - 1) }
+}
+
+pub proof fn same_requests_spend_alike(first: [Request], second: [Request], count: Int) {
+  require 0 <= count <= first.size and count <= second.size
+  require every at in 0..count { first[at] == second[at] }
+  claim spent(first, count, :cleared) == spent(second, count, :cleared)
+  claim spent(first, count, :failed) == spent(second, count, :failed)
+
+  if count > 0 { same_requests_spend_alike(first, second, count - 1) }
+}
+
+pub proof fn settled_requests_spend_alike(requests: [Request], count: Int) {
+  require 0 <= count <= requests.size
+    and every request in requests { request.payment is not :pending }
+  claim every at in 0..count + 1 {
+    spent(requests, at, :cleared) == spent(requests, at, :failed)
+  }
+
+  if count > 0 { settled_requests_spend_alike(requests, count - 1) }
 }

@@ -64,7 +64,8 @@ spec fn Offer.has_region_keys(self, keys: [Text], comparison: Comparison) -> Boo
 pub fn Terms.new(sponsor: Sponsor, comparison: Comparison) -> Terms {
   claim result.sponsor == sponsor and result.comparison == comparison
 
-  region_keys = sponsor.offers.map(offer => offer.region_keys(comparison))
+  var region_keys = List<List<Text>>()
+  for offer in sponsor.offers { region_keys.push(offer.region_keys(comparison)) }
   Terms { sponsor, comparison, region_keys }
 }
 
@@ -81,7 +82,7 @@ pub fn region_key_of(donation: Donation, comparison: Comparison) -> Text? {
   comparison.key(try donation.region)
 }
 
-spec fn is_region_key(region_key: Text?, donation: Donation, comparison: Comparison) -> Bool {
+pub spec fn is_region_key(region_key: Text?, donation: Donation, comparison: Comparison) -> Bool {
   region = donation.region else return region_key is none
   region_key is some(key) and comparison.is_key(key, region)
 }

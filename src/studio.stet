@@ -76,8 +76,23 @@ pub proof fn certain_total_stands(appeal: Appeal, later: Appeal) {
   prove every index, fund in appeal.funds {
     pools.certain_total(fund.pool.requests) <= pools.certain_total(later.funds[index].pool.requests)
   } by {
+    appeals.queues_move_on(appeal, later, index)
     pools.certain_money_stands(fund.pool.requests, later.funds[index].pool.requests)
   }
+
+  if total_of(appeal) returns shown and total_of(later) returns next {
+    more_sponsors_add_no_less(shown.sponsors, next.sponsors, next.sponsors.size)
+  }
+}
+
+proof fn more_sponsors_add_no_less(shown: [SponsorTotal], next: [SponsorTotal], count: Int) {
+  require shown.size <= next.size and 0 <= count <= next.size
+  require every index, sponsor in shown { sponsor.certain_cents <= next[index].certain_cents }
+  require every sponsor in next { sponsor.certain_cents >= 0 }
+  claim shown[..min(count, shown.size)].sum(sponsor => sponsor.certain_cents)
+    <= next[..count].sum(sponsor => sponsor.certain_cents)
+
+  if count > 0 { more_sponsors_add_no_less(shown, next, count - 1) }
 }
 
 proof fn cleared_gifts_stand(appeal: Appeal, later: Appeal, count: Int) {

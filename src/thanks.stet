@@ -40,12 +40,27 @@ fn match_from(fund: Fund, at: Size) -> Match {
   Match { sponsor: fund.terms.sponsor.name, cents: fund.pool.share(at) }
 }
 
-// No later payment or gift changes a word of a thank-you.
+// No later payment, gift or pledge changes a word of a thank-you.
 pub proof fn thank_you_stands(appeal: Appeal, later: Appeal, at: Size) {
   require appeal.could_become(later) and at < appeal.gifts.size and appeal.gifts[at].is_final
   claim later.gifts[at].is_final and write(later, at).letter == write(appeal, at).letter
 
   appeals.final_gift_stands(appeal, later, at)
+  newcomers_are_left_out(
+    appeal.funds.map(fund => match_from(fund, at)),
+    later.funds.map(fund => match_from(fund, at)),
+  )
+}
+
+proof fn newcomers_are_left_out(matches: [Match], later: [Match]) {
+  require matches.size <= later.size
+  require every index, each in later {
+    if index < matches.size { each == matches[index] } else { each.cents == 0 }
+  }
+
+  claim later.filter(each => each.cents > 0) == matches.filter(each => each.cents > 0)
+
+  if later.size > matches.size { newcomers_are_left_out(matches, later[..later.size - 1]) }
 }
 
 pub type Service { api: web.Client }

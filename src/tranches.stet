@@ -127,7 +127,7 @@ pub spec fn Tranche.is_final(self, at: Int) -> Bool {
 
 // Whether a change left final shares final, and listed any that it made so, apart from one gift's.
 pub spec fn Tranche.lists_new_finals(self, before: Tranche, listed: [Size], but: Int) -> Bool {
-  every at in @first..@first + @asks.size {
+  every at: Size {
     if before.is_final(at) {
       @is_final(at)
     } else {
@@ -200,8 +200,12 @@ fn Tranche.decided(self) -> Size {
 inline fn Tranche.passed_since(self, decided_before: Size, reach_before: Size) -> List<Size> {
   proved require decided_before <= @decided() and @reach.size <= reach_before <= @asks.size
   claim every position in result { position < @end() }
-  claim every at in @first + decided_before..@first + @decided() { result.has(at) }
-  claim every at in @first + @reach.size..@first + reach_before { result.has(at) }
+  claim every at: Size {
+    offset = at - @first
+    if decided_before <= offset < @decided() or @reach.size <= offset < reach_before {
+      result.has(at)
+    }
+  }
 
   if @decided() == decided_before and @reach.size == reach_before { return [] }
   positions(@first + decided_before, @first + @decided())
@@ -269,10 +273,11 @@ pub fn Tranche.left(self) -> Room {
 }
 
 proof fn marks_show_finality(tranche: Tranche) {
-  claim every at in tranche.first..tranche.first + tranche.asks.size {
+  claim every at: Size {
     offset = at - tranche.first
     tranche.is_final(at)
-      == (tranche.asks[offset].payment is :cleared
+      == (0 <= offset < tranche.asks.size
+        and tranche.asks[offset].payment is :cleared
         and (tranche.asks[offset].cents == 0
           or offset < tranche.decided()
           or offset >= tranche.reach.size))

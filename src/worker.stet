@@ -321,10 +321,12 @@ fn Coordinator.run(edit self) {
   }
 
   loop {
+    invariant (old @appeal).could_become(@appeal)
+
     // This comes first, so that nobody is told anything that a crash could undo.
     @journal.save()
 
-    for refusal in take replace(edit @new_refusals, []) { Log.line(refusal) }
+    @log_refusals()
     for work in take replace(edit @new_work, []) { @start(work) }
     @post_total()
     may_end = @has_feed_ended and @appeal.pending.gifts == 0 and @unthanked.has_only_stuck()
@@ -332,7 +334,13 @@ fn Coordinator.run(edit self) {
     if may_end and MessageGate.is_empty() { break }
 
     while @retries.take_due(Clock.monotonic()) is some(work) { @start(work) }
-    for event in take next_events(@retries.time_until_due(Clock.monotonic())) { @handle(event) }
+    for event in take next_events(@retries.time_until_due(Clock.monotonic())) {
+      invariant (old @appeal).could_become(@appeal)
+
+      spec before = @appeal
+      @handle(event)
+      proof appeals.changes_chain(old @appeal, before, @appeal)
+    }
   }
 
   proof appeals.settled_gifts_are_final(@appeal)
@@ -363,6 +371,14 @@ fn Coordinator.handle(edit self, take event: Event) {
       } else {
         gift.payment
       }
+  }
+
+  // A pledge takes effect at once if it can, and nothing else changes any sponsor's terms.
+  claim if old event is :pledged(_, pledge) and (old @appeal).can_accept(pledge) {
+    @appeal.has_taken_in(pledge, old @appeal)
+  } else {
+    @appeal.funds.size == old @appeal.funds.size
+      and every index, fund in old @appeal.funds { @appeal.funds[index].terms == fund.terms }
   }
 
   // A gift gets one check when it arrives, and one thank-you when it becomes final.
@@ -502,6 +518,13 @@ fn Coordinator.post_total(self) {
 fn Coordinator.refuse(edit self, line_number: Int, reason: LogLine) {
   @refused_lines += 1
   @new_refusals.push("matchgift: line {line_number} was refused: {reason}")
+}
+
+fn Coordinator.log_refusals(edit self) {
+  proved require @journal.is_saved()
+
+  for refusal in @new_refusals { Log.line(refusal) }
+  @new_refusals.clear()
 }
 
 fn Coordinator.warn(edit self, work: Work, cause: Trouble) {
