@@ -470,8 +470,6 @@ pub proof fn only_outcomes_matter(first: Appeal, second: Appeal, index: Size, at
         one.terms_on_arrival[position],
       )
     }
-
-    pools.same_requests_spend_alike(one.pool.requests, other.pool.requests, at)
   }
 }
 
@@ -529,8 +527,6 @@ pub proof fn settled_gifts_are_final(appeal: Appeal) {
     every at in 0..appeal.gifts.size {
       pools.spent(fund.pool.requests, at, :cleared) == pools.spent(fund.pool.requests, at, :failed)
     }
-  } by {
-    pools.settled_requests_spend_alike(fund.pool.requests, appeal.gifts.size)
   }
 }
 

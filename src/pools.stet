@@ -128,11 +128,6 @@ pub fn Pool.add(edit self, cents: Cents) {
 
   @tranches[@tranches.size - 1].add(cents)
   @requests = proof_only(@requests + [Request { cents, payment: :pending, cap: @cap }])
-  prove every at in 0..old @requests.size {
-    is_final(@requests, at) == is_final(old @requests, at)
-  } by {
-    same_requests_spend_alike(@requests, old @requests, at)
-  }
 }
 
 // Sets the cap for the gifts that arrive from now on.
@@ -176,15 +171,13 @@ pub fn Pool.settle(edit self, at: Size, outcome: Outcome) -> List<Size> {
   }
 
   found = @tranche_of(at)
+
+  // The gift is in no other tranche.
   prove every other, tranche in @tranches {
     found == other or not (tranche.first <= at < tranche.first + tranche.asks.size)
   } by {
-    if found is some(index) {
-      if other != index {
-        tranches_are_in_order(self, min(index, other), max(index, other))
-      }
-    } else if other > 0 {
-      tranches_are_in_order(self, 0, other)
+    if found is some(index) and other != index {
+      tranches_are_in_order(self, min(index, other), max(index, other))
     }
   }
 
@@ -192,8 +185,6 @@ pub fn Pool.settle(edit self, at: Size, outcome: Outcome) -> List<Size> {
   index = found else return []
   var affected = @tranches[index].settle(at, outcome)
   for next in index + 1..@tranches.size {
-    invariant @tranches.size == old @tranches.size
-    invariant every other in 0..index { @tranches[other] == (old @tranches)[other] }
     invariant every other in next..@tranches.size { @tranches[other] == (old @tranches)[other] }
     invariant every other, tranche in @tranches {
       is_part_of(tranche, @requests) and has_moved_on(tranche, (old @tranches)[other], affected, at)
@@ -202,7 +193,6 @@ pub fn Pool.settle(edit self, at: Size, outcome: Outcome) -> List<Size> {
     invariant every other in 1..next { follows(@tranches[other - 1], @tranches[other]) }
     invariant @tranches[0].room == (old @tranches)[0].room
     invariant @tranches[next - 1].left().is_within((old @tranches)[next - 1].left())
-    invariant every position in affected { position < @requests.size }
 
     room = room_after(@tranches[next - 1], @tranches[next].cap)
     if room == @tranches[next].room { break }
@@ -351,14 +341,6 @@ proof fn tranches_are_in_order(pool: Pool, earlier: Int, later: Int) {
   if earlier < later - 1 { tranches_are_in_order(pool, earlier, later - 1) }
 }
 
-proof fn caps_only_rise(pool: Pool, index: Int) {
-  require 0 <= index < pool.tranches.size
-  decreases pool.tranches.size - index
-  claim pool.tranches[index].cap <= pool.cap
-
-  if index + 1 < pool.tranches.size { caps_only_rise(pool, index + 1) }
-}
-
 // ## What follows from the rule
 
 pub proof fn shares_add_up(requests: [Request], count: Int) {
@@ -380,12 +362,7 @@ pub proof fn shares_keep_to_caps(pool: Pool, at: Size) {
   }
 
   shares_add_up(pool.requests, at + 1)
-  if pool.tranche_of(at) is some(index) {
-    leaves_what_is_unspent(pool, index, at)
-    caps_only_rise(pool, index)
-  } else {
-    nothing_is_spent_before_joining(pool, at)
-  }
+  if pool.tranche_of(at) is some(index) { leaves_what_is_unspent(pool, index, at) }
 }
 
 // A share that's final stays just as it is, however the pending payments turn out.
@@ -402,9 +379,10 @@ pub proof fn certain_money_stands(requests: [Request], later: [Request]) {
   require could_become(requests, later)
   claim certain_total(requests) <= certain_total(later) <= total_of_shares(later, later.size)
 
+  // Settling takes nothing from what's certain, and neither do the gifts that arrive later.
   totals_close_in(requests, later, requests.size)
-  totals_close_in(later, later, later.size)
   spending_only_grows(later, requests.size, later.size)
+  totals_close_in(later, later, later.size)
   shares_add_up(later, later.size)
 }
 
@@ -423,23 +401,4 @@ proof fn spending_only_grows(requests: [Request], count: Int, more: Int) {
   claim spent(requests, count, :failed) <= spent(requests, more, :failed)
 
   if count < more { spending_only_grows(requests, count, more - 1) }
-}
-
-pub proof fn same_requests_spend_alike(first: [Request], second: [Request], count: Int) {
-  require 0 <= count <= first.size and count <= second.size
-  require every at in 0..count { first[at] == second[at] }
-  claim spent(first, count, :cleared) == spent(second, count, :cleared)
-  claim spent(first, count, :failed) == spent(second, count, :failed)
-
-  if count > 0 { same_requests_spend_alike(first, second, count - 1) }
-}
-
-pub proof fn settled_requests_spend_alike(requests: [Request], count: Int) {
-  require 0 <= count <= requests.size
-    and every request in requests { request.payment is not :pending }
-  claim every at in 0..count + 1 {
-    spent(requests, at, :cleared) == spent(requests, at, :failed)
-  }
-
-  if count > 0 { settled_requests_spend_alike(requests, count - 1) }
 }

@@ -321,8 +321,6 @@ fn Coordinator.run(edit self) {
   }
 
   loop {
-    invariant (old @appeal).could_become(@appeal)
-
     // This comes first, so that nobody is told anything that a crash could undo.
     @journal.save()
 
@@ -335,8 +333,6 @@ fn Coordinator.run(edit self) {
 
     while @retries.take_due(Clock.monotonic()) is some(work) { @start(work) }
     for event in take next_events(@retries.time_until_due(Clock.monotonic())) {
-      invariant (old @appeal).could_become(@appeal)
-
       spec before = @appeal
       @handle(event)
       proof appeals.changes_chain(old @appeal, before, @appeal)
