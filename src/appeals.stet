@@ -218,6 +218,7 @@ pub fn Appeal.pledge(edit self, pledge: Pledge) -> Verdict {
   claim (result is :accepted) == (old self).can_accept(pledge)
   claim (result is :repeated) == ((old @accepted).get(pledge.id)?.pledge == pledge)
   claim if result is :refused(_) | :refused_again(_) { @refused.has(pledge) }
+  claim every other, _ in @refused { other == pledge or (old @refused).has(other) }
   claim if result is :repeated | :refused_again(_) { identical(self, old self) }
   claim @gifts == old @gifts
   claim if result is :accepted {
