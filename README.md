@@ -3,7 +3,8 @@
 Applies sponsors' capped matching offers to the donations of a televised appeal. It sets matching
 money aside in the order that gifts arrive, confirms their payments concurrently, and passes what a
 failed gift releases to the next eligible ones. Meanwhile it sends paced thank-you messages, and
-feeds the studio a total that keeps certain money apart from pending money.
+feeds the studio a total that keeps certain money apart from pending money. Sponsors can join, add
+money and change their offers during the show.
 
 ## Try it
 `stet build` writes the program to tmp/main. This rehearses a small appeal against stand-in services:
@@ -25,8 +26,9 @@ The second gift fails, so the money that it held goes to the three after it:
     g5,1000,cleared,final,sent,0,0
 
 ## Commands
-`run SPONSORS FOLDER` reads donations from standard input, and prints the studio's totals. It ends
-when the input has ended, every payment has settled and every thank-you has been dealt with.
+`run SPONSORS FOLDER` reads donations and pledges from standard input, and prints the studio's
+totals. It ends when the input has ended, every payment has settled and every thank-you has been
+dealt with.
 
 It also ends if each thank-you that's left has had a 400 or a 409 at each of its last three tries in
 this run. It then says on standard error how many are left. Those gifts keep their matches and stay
@@ -41,20 +43,25 @@ error or a timeout. It doesn't slow the payment checks, and may differ from one 
 
 FOLDER holds the appeal's journal. Stop the worker in any way, and it carries on from there when
 it's run again. Replay the feed then, from its start or from before the stop, since the last lines
-may not have been saved. A gift that it already has is counted once.
+may not have been saved. A gift or a pledge that it already has is counted once. The sponsors' file
+has to be the one that the appeal began with, whatever has been pledged since.
 
 `report FOLDER` prints each gift and its matches in cents, as CSV, even while the worker runs. If
 the worker has stopped on a disk error, run it again before you rely on a report, which may show
 last entries that never reached the disk. Nor can it tell if a copy of the journal was cut short.
 
-The exit code is 0 for success, 1 if some donations were refused and the rest were handled, 2 if it
+`pledges FOLDER` prints each pledge that was accepted, in order, as CSV, and is otherwise like
+`report`. Its columns are `pledge`, `sponsor`, `gifts_before` (the gifts that had arrived, failed
+ones included), `add_cents` (0 if none was added) and `cap_cents` (the cap just after it).
+
+The exit code is 0 for success, 1 if some lines were refused and the rest were handled, 2 if it
 couldn't start, 3 if it had to stop because the journal, the input or the output failed, and 4 if
-thank-yous are left, whether or not donations were refused too.
+thank-yous are left, whether or not lines were refused too.
 
 ## Formats
 **Sponsors** are a JSON list, as in example/sponsors.json. Each has a `name`, a `cap_cents` and
 `offers`, which share that cap. A gift has to meet all of an offer's conditions, and `{}` matches
-every gift one for one.
+every gift one for one. The list may be empty.
 
 | An offer's field | Meaning |
 |-|-|
@@ -77,10 +84,38 @@ later gifts too: it ignores only the case of A to Z. Such a program can't open a
 letters, digits, hyphens or underscores, a `donor`, `cents` and an RFC 3339 `given_at`. It may have
 a `region` and `first_time`, and a null there is the same as leaving the field out.
 
+**Pledges** are lines of the same feed that have a `pledge` and no `id`:
+
+    {"pledge":"p1","sponsor":"Acme","add_cents":5000000,"offers":[{"percent":200}]}
+
+`pledge` has the form of a gift's id, but the two never clash. `add_cents`, at least 1, raises the
+sponsor's cap, and `offers` replaces all their offers. Either may be left out or null, but not both.
+A new name joins as a sponsor, and needs both. Sponsors who joined are listed after the others, in
+the order of joining, and have 0 in the report for earlier gifts.
+
+A pledge applies only to the gifts that arrive after it, whatever their `given_at`. Each gift is
+promised what the offers at its arrival give. It gets that as far as the cap at its arrival allows,
+after the matches of all earlier gifts that haven't failed. So unspent money carries forward, and a
+gift that went short before a pledge gets none of the new money.
+
+A pledge is refused, with its line number and the reason, if:
+- it's malformed, or has an unknown field;
+- it would take a cap over 1,000,000,000,000 cents;
+- its sponsor is new, and it lacks money or offers;
+- its sponsor is new, but the name differs from another sponsor's only in ways that regions ignore
+  in a new appeal;
+- a different pledge was accepted with its id.
+
+A refused pledge changes no terms, and a corrected one may reuse its id. It stays refused when it
+comes again, also after a restart, and even if its sponsor has joined since.
+
+An appeal that an earlier program began takes pledges too. But once its journal has a pledge, even
+a refused one, a program from before pledges can't open it.
+
 **The studio's total** is a line of JSON, printed when it changes and at most once a second.
 `certain` is raised even if every pending payment fails, and `pending` is added if they all clear.
 Each has `gifts`, `given_cents`, `matched_cents` and `total_cents`. `sponsors` has each one's
-`name`, `cap_cents`, `certain_cents` and `pending_cents`.
+`name`, `cap_cents` as it now stands, `certain_cents` and `pending_cents`.
 
 **The payment service** at PAYMENTS_URL gets `GET /payments/ID`, and answers `{"status":"pending"}`,
 `"cleared"` or `"failed"`.
@@ -93,18 +128,23 @@ service has to drop the repeat. It answers 422 for a donor who can't be reached.
 Each service is sent its own token, PAYMENTS_TOKEN or MESSAGES_TOKEN, as a bearer token.
 
 ## What's proved, and what's tested
-These are proved, for any sponsors, gifts and order of events:
-- A sponsor promises a gift what their most generous offer that it meets is worth, rounded down.
-  They pay nothing for a gift outside their conditions or one that has failed, and never more than
-  that offer's rate or its limit for one gift.
-- A sponsor's matches never come to more than their cap, and none of it is held back while an
-  eligible gift goes short.
+These are proved, for any sponsors, gifts, pledges and order of events:
+- A sponsor promises a gift what their most generous offer that it meets is worth, rounded down, by
+  their offers at its arrival. They pay nothing for a gift outside those conditions, one that has
+  failed or one from before they joined, and never more than that offer's rate or its limit for one
+  gift.
+- A sponsor's matches up to any gift never come to more than their cap at its arrival, and none of
+  that cap is held back while the gift goes short.
 - A gift that hasn't failed gets what it was promised, as far as the earlier gifts that haven't
-  failed leave enough. So the same gifts with the same outcomes get the same matches, whichever
-  payments settle first.
+  failed leave enough of that cap. So the same gifts, under the same terms and with the same
+  outcomes, get the same matches, whichever payments settle first.
+- A pledge never changes what an earlier gift gets, however the payments end.
+- Once a pledge has been read, the worker accepts it just when the rules above allow. It's then
+  recorded with its place and its cap, and changes only its own sponsor's terms, just as it says.
+  Nothing else changes any terms. No id is accepted twice, and a refused pledge stays refused.
 - A thank-you is only written for a gift that has cleared and whose matches are final in the
-  worker's own appeal, and it lists exactly those matches. No later payment or gift changes what it
-  says.
+  worker's own appeal, and it lists exactly those matches. No later payment, gift or pledge changes
+  what it says.
 - No part of the studio's certain total goes down as the appeal goes on, and each sponsor's certain
   money is paid however the pending payments end. The totals are the sums of the gifts and the
   matches.
@@ -118,15 +158,17 @@ These are proved, for any sponsors, gifts and order of events:
   with. It finishes only once the input has ended, every gift has failed or is final, and it has
   counted three refusals in a row for each thank-you that's left.
 - Every change to the worker's appeal is followed by a save of the journal, before another call is
-  queued or another total is posted. A saved batch of entries decodes to the same entries.
+  queued, another total is posted or a refusal is logged. A saved batch of entries decodes to the
+  same entries.
 - Every try of a message, first or later, waits for a turn of its own. A sender that
   has to rest between tries asks for that pause after each one, however it ended.
 
 The proofs stop at one run of the worker, and at its queues, the disk and the network. These are
 only tested:
-- Reading the input and the services' answers, and writing the JSON and the report.
-- Which spellings name the same region, and that an earlier appeal keeps its comparison and its
-  matches. The proofs take Unicode's rules for case and accents from the library.
+- Reading the input and the services' answers, telling a pledge from a donation, the reason that's
+  given for a refusal, and writing the JSON, the report and the record of pledges.
+- Which spellings name the same region or sponsor, and that an earlier appeal keeps its comparison
+  and its matches. The proofs take Unicode's rules for case and accents from the library.
 - That what's planned is carried out, so that every payment is checked until it settles, every
   cleared gift's thank-you is sent, and the studio gets the totals in order.
 - Which answers count as refusals, that the run does end then, and that its exit code says so.
@@ -135,13 +177,17 @@ only tested:
 - That with `--strict-pace` only one message is under way, and the rest after it is a whole pace.
 - The other limits: `--max-calls` for each service, a total at most once a second, the delays
   between tries, the pauses that a service asks for, and how many errors are logged.
-- That the work for each gift grows only in proportion to the number of sponsors.
-- That the journal gets the right entries, and a restart stands by all that was announced. This is
-  tried with simulated kills, power cuts and failing disks and networks, against a plain pass over
-  generated appeals, and by killing the real program in a rush of 10,000 gifts.
+- That the work for each gift grows only in proportion to the number of sponsors and pledges.
+- That the journal gets the right entries, and a restart stands by all that was announced, so that
+  each pledge keeps its place or its refusal. This is tried with simulated kills, power cuts and
+  failing disks and networks, against a plain pass over generated appeals, and by killing the real
+  program in a rush of 10,000 gifts and 300 pledges.
 
 That a payment is settled only once is checked at run time. Dropping a message that's sent again is
 left to the message service.
 
-The appeal is kept in memory. A million gifts with 20 sponsors took about 700 MB, and under half a
-minute to confirm against a local service that answered at once.
+The appeal is kept in memory. Against a local service that answered at once, a million gifts with 20
+sponsors took under half a minute to confirm, and 1.3 GB while nearly all of their thank-yous were
+waiting. With one sponsor they took 24 s, and 27 s with 500 pledges of money among them. A sponsor
+who joins costs about as much from then on as one in the file, so with 300 of those they took 41 s
+and 1.8 GB.
