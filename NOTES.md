@@ -1,8 +1,11 @@
 # Notes
 
 ## Open questions about the spec
-- Is a line with a `pledge` and `"id": null` a pledge? For now it has an `id`, so it's refused as a
-  bad donation, and commits no sponsor's money.
+- Should an early thank-you (`--thank-within`) list a sponsor's match that could still grow? Say that
+  Acme's cap is 1000, a's 700 is pending and b's 600 has cleared. Then 300 is set aside for b, and
+  that becomes 600 if a fails. The ticket asks for what's matched "so far", but rule 4 forbids telling
+  a match that a pending payment can change, and the ticket doesn't lift it. So for now the message
+  goes out on time and leaves Acme out. Listing the 300 would never overstate b's match.
 
 ## Rules that must always hold
 1. No sponsor is committed beyond their cap, to the cent. Their matches for the gifts up to any
@@ -11,9 +14,10 @@
    and what a failed gift releases goes to the next ones, on either side of a pledge.
 3. The final matches are the same whichever payments clear first.
 4. A donor is told of a match only once their own payment has cleared, and no pending payment can
-   change the match.
+   change the match. That goes for each sponsor's match in an early thank-you too.
 5. Money that the studio is told is certain is never taken back.
-6. Each gift is counted once, and each cleared gift is thanked once, even after a crash.
+6. Each gift is counted once, and each cleared gift is thanked once, even after a crash. Every try
+   of its thank-you says the same.
 7. Thank-you messages are never started faster than the pace that was set. With `--strict-pace`,
    they never go out faster either: none starts while another is under way, or less than a pace
    after it ended.
@@ -22,6 +26,7 @@
 10. A pledge never changes what an earlier gift gets, however the payments end.
 11. Each pledge counts once, in its place, even after a crash and a replay. One that was refused
     stays refused.
+12. `--thank-within` changes no gift's matches, and none of the studio's figures.
 
 ## Other rules
 - The order of arrival is the order of the feed's lines. `given_at` only decides an offer's hour.
@@ -32,6 +37,7 @@
 - Two pledges are the same if they say the same, however the JSON is laid out. A null is a field
   left out, and an offer's default is the same as writing it, but the order of offers and the
   spelling of regions count.
+- A line with a `pledge` and `"id": null` is refused as a bad donation.
 - A pledge that was refused for want of money or offers needs a new id to be sent again unchanged.
 - A pledge names a sponsor exactly. A near miss is refused in an earlier appeal too, and the names
   in the sponsors' file may still be as alike as they please.
@@ -41,14 +47,19 @@
 - The first `cleared` or `failed` stands, so there are no refunds or chargebacks.
 - A slow payment is never given up on, since a deadline would make the matches depend on timing. So
   one large gift that the payment service never hears of holds up the thank-you of every later gift
-  that could get its money, and the run never ends.
+  that could get its money, unless `--thank-within` is given, and the run never ends.
 - If several of one sponsor's offers cover a gift, only the most generous applies.
 - A gift with no region meets no regional offer.
 - A region's spelling is kept as it was written. So a replayed gift, or the sponsors' file at a
   restart, has to spell it just as before.
 - A gift is 1 cent to 100 million, and a cap is at most 10 billion, all in one currency.
 - A cleared gift gets one message, even if it has no match. That waits until all of its matches are
-  final, and no longer. A failed gift gets none.
+  final, or until it has been cleared for the time in `--thank-within`, and no longer. A failed gift
+  gets none.
+- An early thank-you is worded when its time is up, and then waits for its turn behind the messages
+  that were ready before it. Money that the gift gains meanwhile isn't added to it.
+- An early thank-you that a run left unsent is tried again by the next run with no new wait, whatever
+  that run's options are, since the service may already have it.
 - Certain money can include a match that no donor has been told of yet, when the sponsor pays it
   either way and only the gift that gets it is in doubt.
 - A line that's invalid, or that uses an id for a different gift, is logged and passed over. Blank
