@@ -1,6 +1,7 @@
 import random
 import tasks
 import ./sponsors { Offer }
+import ./thanks { Match }
 
 fn donation(id: donations.GiftId, cents: donations.GiftCents, region: Str = "South") -> Donation {
   Donation { id, donor: "ann", cents, given_at: Moment.epoch(), region }
@@ -36,6 +37,18 @@ test "a gift is final only when it is with every sponsor" {
   expect appeal.settle(1, :cleared) == [] and appeal.shares(1) == [30, 20]
   expect appeal.settle(2, :cleared) == [2] and appeal.shares(2) == [30, 0]
   expect appeal.settle(0, :failed) == [1] and appeal.shares(1) == [30, 60]
+}
+
+test "a thank-you that's written early leaves out a match that could still grow" {
+  var appeal = appeal_with(1000, 100)
+  _ = appeal.add(donation("a", 40, "North"))
+  _ = appeal.add(donation("b", 30, "North"))
+  _ = appeal.settle(1, :cleared)
+  acme = Match { sponsor: "Acme", cents: 30 }
+  expect appeal.shares(1) == [30, 20] and thanks.write(appeal, 1).letter.matches == [acme]
+
+  _ = appeal.settle(0, :cleared)
+  expect thanks.write(appeal, 1).letter.matches == [acme, Match { sponsor: "Borealis", cents: 20 }]
 }
 
 test "with no sponsors, a gift is final as soon as it clears" {
@@ -203,6 +216,17 @@ fn expect_agreement(
     is_beyond_change = futures.all(future => future[at] == futures[0][at])
     expect announced.count(each => each == at)
       == if is_settled[at] and drawn.clears and is_beyond_change { 1 } else { 0 }
+
+    // A thank-you that's written now lists just the matches that are the same in every future.
+    if appeal.gifts[at].payment is not :cleared { continue }
+    var sure = List<Match>()
+    for index, cents in futures[0][at] {
+      if cents > 0 and futures.all(future => future[at][index] == cents) {
+        sure.push(Match { sponsor: ["Acme", "Borealis", "Newco"][index], cents })
+      }
+    }
+
+    expect thanks.write(appeal, at).letter.matches == sure
   }
 
   for index, fund in appeal.funds {

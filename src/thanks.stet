@@ -10,21 +10,23 @@ pub data Letter { gift: Text, donor: Text, cents: Int, matches: List<Match> }
 
 pub Letter is Json
 
-// A letter that may be sent. Only `write` makes one, and only for a gift that's final.
+// A letter that may be sent. Only `write` makes one, and only for a gift that has cleared.
 pub type ThankYou { pub readonly letter: Letter }
 
+// Lists the gift's matches that no pending payment can change, which is all of them once it's
+// final.
 pub fn write(appeal: Appeal, at: Size) -> ThankYou {
-  proved require at < appeal.gifts.size and appeal.gifts[at].is_final
+  proved require at < appeal.gifts.size and appeal.gifts[at].payment is :cleared
   claim result.letter.gift == appeal.gifts[at].donation.id
   claim result.letter.donor == appeal.gifts[at].donation.donor
   claim result.letter.cents == appeal.gifts[at].donation.cents
   claim result.letter.matches
-    == appeal.funds.map(fund => match_from(fund, at)).filter(each => each.cents > 0)
+    == appeal.funds.map(fund => final_match_from(fund, at)).filter(each => each.cents > 0)
 
   donation = appeal.gifts[at].donation
   var matches = List<Match>()
   for fund in appeal.funds {
-    if fund.pool.share(at) > 0 { matches.push(match_from(fund, at)) }
+    if final_cents(fund, at) > 0 { matches.push(final_match_from(fund, at)) }
   }
 
   ThankYou {
@@ -32,23 +34,31 @@ pub fn write(appeal: Appeal, at: Size) -> ThankYou {
   }
 }
 
-fn match_from(fund: Fund, at: Size) -> Match {
-  proved require at < fund.pool.requests.size
-  claim result.sponsor == fund.terms.sponsor.name
-  claim result.cents == fair_share(fund.pool.requests, at)
+fn final_match_from(fund: Fund, at: Size) -> Match {
+  proved require at < fund.pool.requests.size and fund.pool.requests[at].payment is :cleared
+  claim result.sponsor == fund.terms.sponsor.name and result.cents == final_cents(fund, at)
 
-  Match { sponsor: fund.terms.sponsor.name, cents: fund.pool.share(at) }
+  Match { sponsor: fund.terms.sponsor.name, cents: final_cents(fund, at) }
 }
 
-// No later payment, gift or pledge changes a word of a thank-you.
+// Money that's set aside counts for nothing here while a failed payment could still add to it.
+fn final_cents(fund: Fund, at: Size) -> Int {
+  proved require at < fund.pool.requests.size and fund.pool.requests[at].payment is :cleared
+  claim result
+    == if pools.is_final(fund.pool.requests, at) { fair_share(fund.pool.requests, at) } else { 0 }
+
+  if fund.pool.has_final_share(at) { fund.pool.share(at) } else { 0 }
+}
+
+// No later payment, gift or pledge changes a word of a final gift's thank-you.
 pub proof fn thank_you_stands(appeal: Appeal, later: Appeal, at: Size) {
   require appeal.could_become(later) and at < appeal.gifts.size and appeal.gifts[at].is_final
   claim later.gifts[at].is_final and write(later, at).letter == write(appeal, at).letter
 
   appeals.final_gift_stands(appeal, later, at)
   newcomers_are_left_out(
-    appeal.funds.map(fund => match_from(fund, at)),
-    later.funds.map(fund => match_from(fund, at)),
+    appeal.funds.map(fund => final_match_from(fund, at)),
+    later.funds.map(fund => final_match_from(fund, at)),
   )
 }
 
