@@ -13,6 +13,9 @@ pub data Gift {
   final_shares: Size = 0,  // Its shares of this many funds, from the first, are known to be final.
 }
 
+// Whether it has cleared, but a pending payment could still change one of its matches.
+pub fn Gift.is_held_up(self) -> Bool { @payment is :cleared and not @is_final }
+
 pub data Fund {
   terms: Terms,  // These are the terms as they now stand.
   pool: Pool,

@@ -11,7 +11,7 @@ import ./pledges { Pledge }
 import ./pools { Outcome }
 import ./regions { Comparison }
 import ./sponsors { Sponsor }
-import ./thanks { Delivery }
+import ./thanks { Delivery, ThankYou }
 
 const log_name = "journal"
 const comparison_for_new_appeals = Comparison.any_spelling
@@ -24,7 +24,8 @@ pub type Entry =
   | settled(at: Size, Outcome)
   | thanked(at: Size, Delivery)
   | accepted(Pledge)
-  | refused(Pledge)  // A replay might find that its sponsor has joined since.
+  | refused(Pledge)          // A replay might find that its sponsor has joined since.
+  | written_early(at: Size)  // Its thank-you says what was final here, whenever it's sent.
 
 // Entries that are saved together, with one sync.
 data Batch { entries: List<Entry> = [] }
@@ -38,6 +39,7 @@ pub data History {
   first_sponsors: List<Sponsor>,  // These are as they were before any pledge.
   appeal: Appeal,
   deliveries: Map<Size, Delivery> = Map(),
+  early_thanks: Map<Size, ThankYou> = Map(),  // These were written early, and have no delivery yet.
 }
 
 fn History.new(sponsors: [Sponsor], comparison: Comparison) -> History {
@@ -128,8 +130,15 @@ fn History.apply(edit self, entry: Entry) -> Bool {
       if @appeal.gifts.get(at)?.payment != :pending { return false }
       _ = @appeal.settle(at, outcome)
     }
+    :written_early(at) => {
+      gift = @appeal.gifts.get(at) else return false
+      if not gift.is_held_up() or @early_thanks.has(at) or @deliveries.has(at) { return false }
+      @early_thanks[at] = thanks.write(@appeal, at)
+    }
     :thanked(at, delivery) => {
-      if @appeal.gifts.get(at)?.is_final != true or @deliveries.has(at) { return false }
+      gift = @appeal.gifts.get(at) else return false
+      was_early = @early_thanks.swap_remove(at) is not none
+      if not (gift.is_final or was_early) or @deliveries.has(at) { return false }
       @deliveries[at] = delivery
     }
     :accepted(pledge) => if @appeal.pledge(pledge) is not :accepted { return false }

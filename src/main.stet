@@ -16,8 +16,8 @@ import ./worker
 // There's no way to the message service that goes around the pace.
 claim never uses thanks.Service.send except [worker.send_thanks]
 
-// Every thank-you is written from the worker's own appeal.
-claim never uses thanks.write except [worker.Coordinator.plan_thanks]
+// Every thank-you is written from the worker's own appeal, or from the journal's replay of it.
+claim never uses thanks.write except [worker.Coordinator.plan_thanks, journal.History.apply]
 
 // Applies sponsors' matching offers to the donations of an appeal.
 type Command =
