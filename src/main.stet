@@ -27,8 +27,9 @@ type Command =
 
 data RunOptions {
   pace: worker.Pace = 100ms,  // leave at least this long between thank-you messages
-  strict_pace: Bool,          // send one message at a time, and count the pace from the end of each
+  strict_pace: Bool,  // send one message at a time, and count the pace from the end of each
   max_calls: CallCount = 16,  // make at most N calls at once to each service
+  thank_within: worker.Patience?,  // thank a donor once their gift has been cleared for this long
 }
 
 type CallCount = Int where 1 <= it <= 256
@@ -55,6 +56,7 @@ fn find_services(options: RunOptions) -> worker.Services {
 }
 
 fn run(sponsors_file: cli.File, folder: cli.File, options: RunOptions) -> u8 {
+  started_at = Clock.monotonic()  // A long journal takes a while to read.
   backers = read_sponsors(sponsors_file)
   services = find_services(options) catch e { fail Failure.cannot_start("{e}") }
   (record, history) = journal.open(folder.path(), backers) catch e {
@@ -63,7 +65,10 @@ fn run(sponsors_file: cli.File, folder: cli.File, options: RunOptions) -> u8 {
 
   // The worker logs failed calls itself.
   with Http = client.new_pool(quiet: true) {
-    ending = worker.run(record, history, services) catch e { fail Failure.stopped("{e}") }
+    ending = worker.run(record, history, services, options.thank_within, started_at) catch e {
+      fail Failure.stopped("{e}")
+    }
+
     report_ending(ending)
   }
 }

@@ -1240,6 +1240,115 @@ test "a pledge's offers compare regions as its appeal always has" {
   })
 }
 
+// ## Early thank-yous
+
+// Sets up a gift that stays pending, and holds up Acme's money for one that clears. Returns the
+// two.
+fn held_up_feed(pending_cents: Int = 1000) -> Text {
+  write_file(
+    "sponsors.json",
+    `[{"name":"Acme","cap_cents":1000,"offers":[{}]},`
+      + `{"name":"Borealis","cap_cents":10000,"offers":[{"percent":50}]}]`,
+  )
+  Peers.end_payment("a", "cleared", after: 1000h)
+  gift("a", pending_cents) + cleared_gift("b", 600)
+}
+
+// Returns each try of a message that was answered as usual, by its gift and its matches.
+fn messages_sent() -> List<Text> {
+  Peers.calls_to("messages").filter(call => call.status == 202).map(call => {
+    matches = Peers.letters["thanks-{call.gift}"].matches
+    "{call.gift}:{matches.map(each => " {each.sponsor} {each.cents}").join(",")}"
+  })
+}
+
+// Returns the time from the last answer about a gift's payment to the first try of its thank-you.
+fn wait_for_thanks(gift_id: Str) -> Duration? {
+  check = try Peers.calls_to("payments").last_where(call => call.gift == gift_id)
+  message = try Peers.calls_to("messages").first_where(call => call.gift == gift_id)
+  message.at - check.answered_at
+}
+
+test "--thank-within takes 1s to 24h, and nothing else" {
+  with_appeal(() => {
+    for limit in ["999ms", "25h", "soon", "86400001ms", "0s", "-1s", "5", "forever"] {
+      run = run_command("{run_appeal} --thank-within {limit}")
+      expect run.exit_code == 2 and run.stdout == "" and run.stderr.contains("--thank-within")
+    }
+
+    for limit in ["1s", "1.5s", "24h"] {
+      expect run_command("{run_appeal} --thank-within {limit}").exit_code == 0
+    }
+
+    write_file("sponsors.json", two_sponsors(1000, 500).replace("Borealis", "Acme"))
+    twice = run_command("{run_appeal} --thank-within 24h")
+    expect twice.exit_code == 2 and twice.stdout == "" and twice.stderr.contains("twice")
+  })
+}
+
+test "a thank-you that's held up goes out when its time is up, and its gift can still gain" {
+  (pending_cents, set_aside) = each((1000, 0), (700, 300))
+  with_appeal(() => {
+    feed = held_up_feed(pending_cents)
+
+    // The time counts from the answer that b has cleared, and not from its arrival.
+    Peers.end_payment("b", "cleared", after: each(0s, 20s))
+    process = start_on(feed, "--thank-within 2s")
+    wait(1m)
+    expect wait_for_thanks("b") is some(waited) and 2s - timing_error <= waited <= 2050ms
+
+    // What Acme has set aside could still change, so the donor isn't told of it.
+    expect messages_sent() == ["b: Borealis 300"]
+    expect report_rows() == [
+      "a,{pending_cents},pending,provisional,waiting,{pending_cents},{pending_cents / 2}",
+      "b,600,cleared,provisional,sent,{set_aside},300",
+    ]
+
+    Peers.end_payment("a", "failed")
+    expect process.wait_for_exit(1m) == 0 and messages_sent() == ["b: Borealis 300"]
+    expect report_rows()[1] == "b,600,cleared,final,sent,600,300"
+  })
+}
+
+test "a thank-you that's ready sooner goes sooner, and the run doesn't wait for the time to pass" {
+  with_appeal(() => {
+    feed = held_up_feed()
+    Peers.end_payment("a", "failed", after: 5s)
+    began_at = Clock.now()
+    expect start_on(feed, "--thank-within 1h").wait_for_exit(1m) == 0
+    expect messages_sent() == ["b: Acme 600, Borealis 300"]
+    expect Peers.calls_to("messages") is [call]
+      and call.at >= began_at + 5s
+      and Clock.now() <= call.answered_at + 1s
+  })
+}
+
+test "a gift that was thanked in time, is pending or has failed gets nothing when the time is up" {
+  with_appeal(() => {
+    feed = held_up_feed() + gift("unknown", 10)
+    Peers.end_payment("a", "failed", after: 5s)
+    process = start_on(feed, "--thank-within 20s")
+    expect process.wait_for_exit(5m) is none and messages_sent() == ["b: Acme 600, Borealis 300"]
+    process.signal(:kill)
+  })
+}
+
+test "a donor who was thanked early isn't thanked again by the next run, whatever its option" {
+  with_appeal(() => {
+    feed = held_up_feed()
+    first = start_on(feed, "--thank-within 2s")
+    wait(5s)
+    expect report_rows()[1] == "b,600,cleared,provisional,sent,0,300"
+    first.signal(:kill)
+    _ = first.wait_for_exit(1s)
+
+    Peers.end_payment("a", "cleared", after: 5s)
+    expect start_on(feed, each("", "--thank-within 1s")).wait_for_exit(1m) == 0
+    expect messages_sent() == ["b: Borealis 300", "a: Acme 1000, Borealis 500"]
+    expect report_rows()[1] == "b,600,cleared,final,sent,0,300"
+  })
+}
+
 // ## A whole appeal, against a plain pass over its gifts
 
 type SmallCents = Int where 1 <= it <= 9

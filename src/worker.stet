@@ -46,6 +46,9 @@ pub data Services {
 // The least time between two messages.
 pub type Pace = Duration where 1ms <= it <= 1h
 
+// How long a cleared gift's thank-you may wait for its matches to become final.
+pub type Patience = Duration where 1s <= it <= 24h
+
 pub data Ending { refused_lines: Int, thanks_left: Size }
 
 // A call to make about the gift at this position, and how often it has been tried.
@@ -59,6 +62,7 @@ type Event =
   | unreadable(line_number: Int, reason: LogLine)
   | feed_ended
   | settled(at: Size, Outcome)
+  | overdue(at: Size)  // The gift has been cleared for as long as its thank-you may wait.
   | thanked(at: Size, Delivery)
   | put_off(Work, Trouble?)
 
@@ -106,8 +110,14 @@ fn totals(take request: queue.Request<Total>) -> queue.Response<Total> { Totals.
 
 // Works until the feed has ended, every payment has settled and every donor has been thanked, apart
 // from those whose messages the service keeps refusing.
-pub fn run(take record: Journal, take history: History, services: Services) -> Ending {
-  var coordinator = Coordinator.resume(record, history)
+pub fn run(
+  take record: Journal,
+  take history: History,
+  services: Services,
+  patience: Patience?,
+  started_at: MonotonicTime,
+) -> Ending {
+  var coordinator = Coordinator.resume(record, history, patience, started_at)
   with Inbox = queue.Queue<Event>.new(inbox_size),
       Checks = queue.Queue<Job<Text>>.new(system.no_limit),
       Outbox = queue.Queue<Job<ThankYou>>.new(system.no_limit),
@@ -246,9 +256,12 @@ fn feed_studio() {
 type Coordinator {
   appeal: Appeal,
   journal: Journal,
+  patience: Patience?,
   new_work: List<Work> = [],         // This waits here until the entries that led to it are saved.
   new_refusals: List<LogLine> = [],  // So do these, since a refused pledge has to stay refused.
   retries: Timetable<Work> = Timetable.new(),
+  deadlines: Timetable<Size> = Timetable.new(),
+  written_early: Set<Size> = Set(),  // These gifts get no other thank-you when they become final.
   check_warnings: rate_limit.Window = rate_limit.Window.new(),
   message_warnings: rate_limit.Window = rate_limit.Window.new(),
   unthanked: Backlog = Backlog.new(),
@@ -267,7 +280,12 @@ spec fn thanks_for(at: Int, planned: [Work]) -> Int {
 }
 
 // Takes up whatever an earlier run left unfinished.
-fn Coordinator.resume(take record: Journal, take history: History) -> Coordinator {
+fn Coordinator.resume(
+  take record: Journal,
+  take history: History,
+  patience: Patience?,
+  started_at: MonotonicTime,
+) -> Coordinator {
   claim identical(result.appeal, old history.appeal)
   claim every at, gift in result.appeal.gifts {
     checks_for(at, result.new_work) == if gift.payment is :pending { 1 } else { 0 }
@@ -283,8 +301,8 @@ fn Coordinator.resume(take record: Journal, take history: History) -> Coordinato
       == if gift.is_final and not (old history.deliveries).has(at) { 0 } else { none }
   }
 
-  History { appeal, deliveries, .. } = take history
-  var coordinator = Coordinator { appeal, journal: record }
+  History { appeal, deliveries, early_thanks, .. } = take history
+  var coordinator = Coordinator { appeal, journal: record, patience }
   for at in 0..coordinator.appeal.gifts.size {
     invariant every other, gift in coordinator.appeal.gifts {
       checks_for(other, coordinator.new_work)
@@ -303,8 +321,16 @@ fn Coordinator.resume(take record: Journal, take history: History) -> Coordinato
 
     if coordinator.appeal.gifts[at].payment is :pending {
       coordinator.plan_check(at)
-    } else if coordinator.appeal.gifts[at].is_final and not deliveries.has(at) {
+    } else if deliveries.has(at) {
+      if not coordinator.appeal.gifts[at].is_final { coordinator.written_early.add(at) }
+    } else if early_thanks.get(at) is some(thank_you) {
+      // The service may already have this one, so it isn't written anew.
+      coordinator.written_early.add(at)
+      coordinator.plan_sending(at, thank_you)
+    } else if coordinator.appeal.gifts[at].is_final {
       coordinator.plan_thanks(at)
+    } else {
+      coordinator.set_deadline(at, started_at)
     }
   }
 
@@ -332,7 +358,10 @@ fn Coordinator.run(edit self) {
     if may_end and MessageGate.is_empty() { break }
 
     while @retries.take_due(Clock.monotonic()) is some(work) { @start(work) }
-    for event in take next_events(@retries.time_until_due(Clock.monotonic())) {
+    now = Clock.monotonic()
+    var events = next_events(min(@retries.time_until_due(now), @deadlines.time_until_due(now)))
+    while @deadlines.take_due(Clock.monotonic()) is some(at) { events.push(:overdue(at)) }
+    for event in take events {
       spec before = @appeal
       @handle(event)
       proof appeals.changes_chain(old @appeal, before, @appeal)
@@ -432,8 +461,15 @@ fn Coordinator.handle(edit self, take event: Event) {
             == ((old @unthanked.refusals).has(other) or finals[..done].has(other))
         }
 
-        @plan_thanks(final)
+        if not @written_early.has(final) { @plan_thanks(final) }
       }
+
+      @set_deadline(at, Clock.monotonic())
+    }
+    :overdue(at) => if @appeal.gifts[at].is_held_up() and not @written_early.has(at) {
+      @journal.note(:written_early(at))
+      @written_early.add(at)
+      @plan_thanks(at)
     }
     :thanked(at, delivery) => {
       @journal.note(:thanked(at, delivery))
@@ -455,8 +491,14 @@ fn Coordinator.plan_check(edit self, at: Size) {
   @new_work.push(:check(Job { at, subject: @appeal.gifts[at].donation.id }))
 }
 
+fn Coordinator.set_deadline(edit self, at: Size, since: MonotonicTime) {
+  if @patience is some(limit) and @appeal.gifts[at].is_held_up() {
+    @deadlines.add(at, since + limit)
+  }
+}
+
 fn Coordinator.plan_thanks(edit self, at: Size) {
-  proved require at < @appeal.gifts.size and @appeal.gifts[at].is_final
+  proved require at < @appeal.gifts.size and @appeal.gifts[at].payment is :cleared
   claim @new_work.size == old @new_work.size + 1
     and @new_work.last() is some(:thank(job))
     and job.at == at
@@ -466,8 +508,12 @@ fn Coordinator.plan_thanks(edit self, at: Size) {
     @unthanked.refusals.has(other) == (other == at or (old @unthanked.refusals).has(other))
   }
 
+  @plan_sending(at, thanks.write(@appeal, at))
+}
+
+fn Coordinator.plan_sending(edit self, at: Size, take thank_you: ThankYou) {
   @unthanked.add(at)
-  @new_work.push(:thank(Job { at, subject: thanks.write(@appeal, at) }))
+  @new_work.push(:thank(Job { at, subject: thank_you }))
 }
 
 fn Coordinator.start(self, take work: Work) {
