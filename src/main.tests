@@ -1349,6 +1349,104 @@ test "a donor who was thanked early isn't thanked again by the next run, whateve
   })
 }
 
+// Writes the files that the last program before --thank-within left when it was killed. Acme had a
+// cap of 1000, a's 1000 was pending, and b, c and d had each cleared 200 and not been thanked.
+fn write_appeal_that_is_held_up() {
+  write_acme(1000)
+  write_journal(
+    "0a323138343231333439362031200a0a313334343535353134372031352081abed61c2e76aa103df3041"
+      + "3a32ab4441636d6519e803a10677016612b8158c3ba38ffa9be0e0e0001864e0c0d0900a0a3333323839"
+      + "31383537342037382081abed64c120fd864318e92be058d85d646367fd1e0004083ea168064d61406578"
+      + "616d706c652e6f726700416119e803e0c120fd864318e92be058d85d646367fd1e0004083ea168064d62"
+      + "406578616d706c652e6f726700416218c8e0c120fd864318e92be058d85d646367fd1e0004083ea16806"
+      + "4d63406578616d706c652e6f726700416318c8e0c120fd864318e92be058d85d646367fd1e0004083ea1"
+      + "68064d64406578616d706c652e6f726700416418c8e00a0a31393039353035383231203237352081abed"
+      + "61c2c66701c01af40a0a32313337353536353638203330332081abed61c2c66702c01af40a0a31303635"
+      + "333935313638203333312081abed61c2c66703c01af40a0a313530363132333234203d3335390a"
+  )
+}
+
+test "gifts that cleared in an earlier run wait from the start of this one, and keep to the pace" {
+  with_appeal(() => {
+    write_appeal_that_is_held_up()
+    Peers.end_payment("a", "cleared", after: 1000h)
+    Peers.answers_by_gift["c"] = [FakeResponse { status: 422 }]
+    feed = gift("a", 1000) + ["b", "c", "d"].map(id => cleared_gift(id, 200)).join("")
+    began_at = Clock.now()
+    process = start_on(feed, "--thank-within 3s --pace 500ms {each("", "--strict-pace")}")
+    expect process.wait_for_exit(1m) is none
+
+    calls = Peers.calls_to("messages")
+    expect calls.map(call => call.gift) == ["b", "c", "d"] and messages_sent() == ["b:", "d:"]
+    expect 3s <= calls[0].at - began_at <= 3100ms and gaps_between(calls).all(gap => gap >= 500ms)
+    expect report_rows() == [
+      "a,1000,pending,provisional,waiting,1000",
+      "b,200,cleared,provisional,sent,0",
+      "c,200,cleared,provisional,undeliverable,0",
+      "d,200,cleared,provisional,sent,0",
+    ]
+    process.signal(:kill)
+  })
+}
+
+test "an early thank-you is tried again in the same words, though its gift has gained since" {
+  with_appeal(() => {
+    feed = held_up_feed()
+    Peers.end_payment("a", "failed", after: 5s)
+    Peers.script("messages", List.filled(5, FakeResponse { status: 500 }))
+    expect start_on(feed, "--thank-within 1s").wait_for_exit(5m) == 0
+    expect rests_between(Peers.calls_to("messages")) == [1, 2, 4, 8, 16]
+    expect messages_sent() == ["b: Borealis 300"]
+    expect report_rows()[1] == "b,600,cleared,final,sent,600,300"
+  })
+}
+
+test "an early thank-you that keeps being refused is left for the next run, once all is settled" {
+  with_appeal(() => {
+    feed = held_up_feed()
+    Peers.answers_by_gift["b"] = [FakeResponse { status: 400 }]
+    process = start_on(feed, "--thank-within 1s")
+    expect process.wait_for_exit(1m) is none and Peers.calls_to("messages").size > 3
+    expect report_rows()[1] == "b,600,cleared,provisional,waiting,0,300"
+
+    Peers.end_payment("a", "failed")
+    expect process.wait_for_exit(1m) == 4 and process.stderr().contains("1 thank-you is left")
+
+    Peers.answers_by_gift.clear()
+    expect run_command(run_appeal).exit_code == 0 and messages_sent() == ["b: Borealis 300"]
+  })
+}
+
+test "after a kill, an early thank-you that wasn't answered is sent again at once, and unchanged" {
+  with_appeal(() => {
+    feed = held_up_feed()
+    first = start_on(feed, "--thank-within 1s")
+    expect becomes_true(5s, () => Peers.letters.size == 1)
+    first.signal(:kill)
+    _ = first.wait_for_exit(1s)
+
+    second = start_on(feed, each("", "--thank-within 1s", "--thank-within 1h"))
+    wait(900ms)
+    expect messages_sent() == ["b: Borealis 300", "b: Borealis 300"]
+
+    Peers.end_payment("a", "failed", after: 5s)
+    expect second.wait_for_exit(1m) == 0 and messages_sent().size == 2
+  })
+}
+
+// The fake service objects if a key ever comes with other words.
+test "whatever fails, a donor who is thanked early is told one thing" {
+  set_time_limit(120s)
+  with_appeal(() => {
+    feed = held_up_feed()
+    Peers.end_payment("a", "failed", after: 3s)
+    _ = simulate(() => run_command("{run_appeal} --thank-within 1s", input: feed))
+    expect run_command(run_appeal, input: feed).exit_code == 0
+    expect Peers.told() is [("b", 300 | 900)]
+    expect report_rows() == ["a,1000,failed,final,none,0,0", "b,600,cleared,final,sent,600,300"]
+  })
+}
+
 // ## A whole appeal, against a plain pass over its gifts
 
 type SmallCents = Int where 1 <= it <= 9
@@ -1427,13 +1525,18 @@ fn plain_pass(acme_cap: Int, borealis_cap: Int, gifts: [DrawnGift]) -> Expected 
   expected
 }
 
-test "however it's stopped, the donors, the studio and the report agree with a plain pass" (
-  acme_cap: SmallCap,
-  borealis_cap: SmallCap,
-  gifts: DrawnGifts,
+// Bit n of `impatient_runs` says whether run n has --thank-within.
+fn expect_plain_pass(
+  acme_cap: Int,
+  borealis_cap: Int,
+  gifts: [DrawnGift],
   stops: Stops,
+  impatient_runs: u8,
 ) {
-  set_time_limit(120s)
+  commands = List.filled_by(stops.size + 1, n => {
+    "{run_appeal} {if ((impatient_runs >> n) & 1) == 1 { "--thank-within 1s" } else { "" }}"
+  })
+
   with_appeal(() => {
     write_file("sponsors.json", two_sponsors(acme_cap, borealis_cap))
     var feed = "", shown = ""
@@ -1446,8 +1549,8 @@ test "however it's stopped, the donors, the studio and the report agree with a p
       feed += drawn_pledges(n, drawn) + gift("g{n}", drawn.cents, drawn.is_first)
     }
 
-    for stop in stops {
-      process = start_command(run_appeal)
+    for n, stop in stops {
+      process = start_command(commands[n])
       process.type_text(feed)
       wait(100ms * stop.after)
       if stop.is_power_cut { power_loss() } else { process.signal(:kill) }
@@ -1455,10 +1558,17 @@ test "however it's stopped, the donors, the studio and the report agree with a p
       shown += process.stdout()
     }
 
-    last_run = run_command(run_appeal, input: feed)
+    last_run = run_command(commands[stops.size], input: feed)
     Expected { letters, rows, pledge_rows: recorded } = plain_pass(acme_cap, borealis_cap, gifts)
     expect last_run.exit_code == 0
-    expect Peers.letters.values().sorted_by(letter => letter.gift[..]) == letters
+    sent = Peers.letters.values().sorted_by(letter => letter.gift[..])
+    expect sent.size == letters.size
+    for n, letter in letters {
+      // An early thank-you may leave out a sponsor, but any that it names pays just what it says.
+      told = letter.matches.filter(each => impatient_runs == 0 or sent[n].matches.has(each))
+      expect sent[n] == Letter { ..letter, matches: told }
+    }
+
     expect run_command("report appeal").stdout == rows.join("\n") + "\n"
     expect pledge_rows() == recorded
     expect gaps_between(Peers.calls_to("messages")).all(gap => gap >= 100ms)
@@ -1483,6 +1593,39 @@ test "however it's stopped, the donors, the studio and the report agree with a p
       expect (sponsor.last()?.cap_cents else 0) == cap
     }
   })
+}
+
+test "however it's stopped, the donors, the studio and the report agree with a plain pass" (
+  acme_cap: SmallCap,
+  borealis_cap: SmallCap,
+  gifts: DrawnGifts,
+  stops: Stops,
+) {
+  set_time_limit(120s)
+  expect_plain_pass(acme_cap, borealis_cap, gifts, stops, impatient_runs: 0)
+}
+
+test "they agree with it too if some of the runs thank early" (
+  acme_cap: SmallCap,
+  borealis_cap: SmallCap,
+  gifts: DrawnGifts,
+  stops: Stops,
+  patient_runs: u8,
+  clears: Bool,
+) {
+  set_time_limit(120s)
+
+  // A slow first gift holds up many of the others.
+  slow = DrawnGift {
+    cents: 9,
+    is_first: true,
+    clears,
+    delay: 40,
+    acme_adds: none,
+    newco_adds: none,
+  }
+
+  expect_plain_pass(acme_cap, borealis_cap, [slow] + gifts, stops, impatient_runs: ~patient_runs)
 }
 
 // ## The report
@@ -1596,6 +1739,13 @@ test "a repeated line is counted once, and a bad one is reported and passed over
       "matchgift: line 3 was refused: a different gift has the id a",
       `matchgift: line 5 was refused: "cents": must be 1 to 10000000000`,
     ]
+  })
+}
+
+test "a line with a pledge and a null id is refused as a bad donation" {
+  with_appeal(() => {
+    run = run_command(run_appeal, input: top_up(5).replace(`"sponsor"`, `"id":null,"sponsor"`))
+    expect run.exit_code == 1 and run.stderr.contains("line 1 was refused") and pledge_rows() == []
   })
 }
 
