@@ -301,7 +301,8 @@ fn Coordinator.resume(
       == if gift.is_final and not (old history.deliveries).has(at) { 0 } else { none }
   }
 
-  History { appeal, deliveries, early_thanks, .. } = take history
+  History { appeal, deliveries, early_thanks: unsent, .. } = take history
+  var early_thanks = unsent
   var coordinator = Coordinator { appeal, journal: record, patience }
   for at in 0..coordinator.appeal.gifts.size {
     invariant every other, gift in coordinator.appeal.gifts {
@@ -323,7 +324,7 @@ fn Coordinator.resume(
       coordinator.plan_check(at)
     } else if deliveries.has(at) {
       if not coordinator.appeal.gifts[at].is_final { coordinator.written_early.add(at) }
-    } else if early_thanks.get(at) is some(thank_you) {
+    } else if take early_thanks.swap_remove(at) is some(thank_you) {
       // The service may already have this one, so it isn't written anew.
       coordinator.written_early.add(at)
       coordinator.plan_sending(at, thank_you)
