@@ -23,6 +23,13 @@ pub fn write(appeal: Appeal, at: Size) -> ThankYou {
   claim result.letter.matches
     == appeal.funds.map(fund => final_match_from(fund, at)).filter(each => each.cents > 0)
 
+  claim if appeal.gifts[at].is_final {
+    result.letter.matches
+      == appeal.funds
+        .map(fund => Match { sponsor: fund.terms.sponsor.name, cents: fund.pool.share(at) })
+        .filter(each => each.cents > 0)
+  }
+
   donation = appeal.gifts[at].donation
   var matches = List<Match>()
   for fund in appeal.funds {
@@ -48,6 +55,28 @@ fn final_cents(fund: Fund, at: Size) -> Int {
     == if pools.is_final(fund.pool.requests, at) { fair_share(fund.pool.requests, at) } else { 0 }
 
   if fund.pool.has_final_share(at) { fund.pool.share(at) } else { 0 }
+}
+
+// However early a donor is thanked, each sponsor who's named pays just what the donor was told.
+pub proof fn told_matches_stand(appeal: Appeal, later: Appeal, at: Size) {
+  require appeal.could_become(later)
+  require at < appeal.gifts.size and appeal.gifts[at].payment is :cleared
+  claim every told in write(appeal, at).letter.matches {
+    any fund in later.funds {
+      fund.terms.sponsor.name == told.sponsor and fund.share_of(at) == told.cents
+    }
+  }
+
+  prove every index, fund in appeal.funds {
+    if pools.is_final(fund.pool.requests, at) {
+      later.funds[index].share_of(at) == fund.share_of(at)
+    }
+  } by {
+    appeals.queues_move_on(appeal, later, index)
+    if pools.is_final(fund.pool.requests, at) {
+      pools.final_share_stands(fund.pool.requests, later.funds[index].pool.requests, at)
+    }
+  }
 }
 
 // No later payment, gift or pledge changes a word of a final gift's thank-you.

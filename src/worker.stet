@@ -279,6 +279,15 @@ spec fn thanks_for(at: Int, planned: [Work]) -> Int {
   planned.count(work => work is :thank(job) and job.at == at)
 }
 
+// Whether an earlier run had a thank-you to send for a gift, and didn't deal with it.
+spec fn is_left_over(history: History, at: Size) -> Bool {
+  require at < history.appeal.gifts.size
+
+  gift = history.appeal.gifts[at]
+  (gift.is_final or (gift.payment is not :pending and history.early_thanks.has(at)))
+    and not history.deliveries.has(at)
+}
+
 // Takes up whatever an earlier run left unfinished.
 fn Coordinator.resume(
   take record: Journal,
@@ -291,14 +300,21 @@ fn Coordinator.resume(
     checks_for(at, result.new_work) == if gift.payment is :pending { 1 } else { 0 }
   }
 
-  claim every at, gift in result.appeal.gifts {
-    thanks_for(at, result.new_work)
-      == if gift.is_final and not (old history.deliveries).has(at) { 1 } else { 0 }
+  claim every at in 0..result.appeal.gifts.size {
+    thanks_for(at, result.new_work) == if is_left_over(old history, at) { 1 } else { 0 }
   }
 
+  claim every at in 0..result.appeal.gifts.size {
+    result.unthanked.refusals.get(at) == if is_left_over(old history, at) { 0 } else { none }
+  }
+
+  // A gift that's still held up counts as thanked early just if it was.
   claim every at, gift in result.appeal.gifts {
-    result.unthanked.refusals.get(at)
-      == if gift.is_final and not (old history.deliveries).has(at) { 0 } else { none }
+    if not gift.is_final {
+      result.written_early.has(at)
+        == (gift.payment is not :pending
+          and ((old history.deliveries).has(at) or (old history.early_thanks).has(at)))
+    }
   }
 
   History { appeal, deliveries, early_thanks: unsent, .. } = take history
@@ -310,14 +326,27 @@ fn Coordinator.resume(
         == if other < at and gift.payment is :pending { 1 } else { 0 }
     }
 
-    invariant every other, gift in coordinator.appeal.gifts {
+    invariant every other in 0..coordinator.appeal.gifts.size {
       thanks_for(other, coordinator.new_work)
-        == if other < at and gift.is_final and not deliveries.has(other) { 1 } else { 0 }
+        == if other < at and is_left_over(old history, other) { 1 } else { 0 }
+    }
+
+    invariant every other in 0..coordinator.appeal.gifts.size {
+      coordinator.unthanked.refusals.get(other)
+        == if other < at and is_left_over(old history, other) { 0 } else { none }
     }
 
     invariant every other, gift in coordinator.appeal.gifts {
-      coordinator.unthanked.refusals.get(other)
-        == if other < at and gift.is_final and not deliveries.has(other) { 0 } else { none }
+      if not gift.is_final {
+        coordinator.written_early.has(other)
+          == (other < at
+            and gift.payment is not :pending
+            and (deliveries.has(other) or (old history.early_thanks).has(other)))
+      }
+    }
+
+    invariant every other in at..coordinator.appeal.gifts.size {
+      early_thanks.has(other) == (old history.early_thanks).has(other)
     }
 
     if coordinator.appeal.gifts[at].payment is :pending {
@@ -380,9 +409,29 @@ fn next_events(time_limit: Duration) -> List<Event> {
   if take next is :ok(events) { events } else { [] }
 }
 
+// Whether a gift's thank-you has been written, in this run or an earlier one.
+spec fn Coordinator.has_written(self, at: Size) -> Bool {
+  @appeal.gifts.get(at)?.is_final == true or @written_early.has(at)
+}
+
 fn Coordinator.handle(edit self, take event: Event) {
   // Whatever changes the appeal has to be saved before any more is announced.
   claim identical(@appeal, old @appeal) or not @journal.is_saved()
+
+  // So does an early thank-you. There's one just when a gift that's held up is overdue, and that
+  // changes no match and no total.
+  claim every at in 0..@appeal.gifts.size {
+    @written_early.has(at) == (old @written_early).has(at) or not @journal.is_saved()
+  }
+
+  claim every at, gift in @appeal.gifts {
+    is_overdue = old event is :overdue(position) and position == at
+    @written_early.has(at)
+      == ((old @written_early).has(at)
+        or (is_overdue and gift.payment is :cleared and not gift.is_final))
+  }
+
+  claim if old event is :overdue(_) { identical(@appeal, old @appeal) }
 
   // A gift with a new id joins the queue, and a payment ends just as it was reported to.
   claim if old event is :donated(_, donation)
@@ -407,25 +456,24 @@ fn Coordinator.handle(edit self, take event: Event) {
       and every index, fund in old @appeal.funds { @appeal.funds[index].terms == fund.terms }
   }
 
-  // A gift gets one check when it arrives, and one thank-you when it becomes final.
+  // A gift gets one check when it arrives, and one thank-you when it becomes final or is thanked
+  // early, whichever comes first.
   claim every at in 0..@appeal.gifts.size {
     checks_for(at, @new_work) - checks_for(at, old @new_work)
       == if at >= old @appeal.gifts.size { 1 } else { 0 }
   }
 
-  claim every at, gift in @appeal.gifts {
-    was_final = (old @appeal.gifts).get(at)?.is_final == true
+  claim every at in 0..@appeal.gifts.size {
     thanks_for(at, @new_work) - thanks_for(at, old @new_work)
-      == if gift.is_final and not was_final { 1 } else { 0 }
+      == if @has_written(at) and not (old self).has_written(at) { 1 } else { 0 }
   }
 
-  // A thank-you counts as left from when its gift becomes final until it has been dealt with.
-  claim every at, gift in @appeal.gifts {
-    was_final = (old @appeal.gifts).get(at)?.is_final == true
+  // A thank-you counts as left from then until it has been dealt with.
+  claim every at in 0..@appeal.gifts.size {
     is_dealt_with = old event is :thanked(position, _) and position == at
     @unthanked.refusals.has(at)
       == (((old @unthanked.refusals).has(at) and not is_dealt_with)
-        or (gift.is_final and not was_final))
+        or (@has_written(at) and not (old self).has_written(at)))
   }
 
   match take event {
@@ -454,12 +502,14 @@ fn Coordinator.handle(edit self, take event: Event) {
       for done, final in finals {
         invariant every other in 0..@appeal.gifts.size {
           thanks_for(other, @new_work)
-            == thanks_for(other, old @new_work) + finals[..done].count_of(other)
+            == thanks_for(other, old @new_work)
+              + if @written_early.has(other) { 0 } else { finals[..done].count_of(other) }
         }
 
         invariant every other in 0..@appeal.gifts.size {
           @unthanked.refusals.has(other)
-            == ((old @unthanked.refusals).has(other) or finals[..done].has(other))
+            == ((old @unthanked.refusals).has(other)
+              or (finals[..done].has(other) and not @written_early.has(other)))
         }
 
         if not @written_early.has(final) { @plan_thanks(final) }
