@@ -7,7 +7,8 @@ feeds the studio a total that keeps certain money apart from pending money. Spon
 money and change their offers during the show.
 
 ## Try it
-`stet build` writes the program to tmp/main. This rehearses a small appeal against stand-in services:
+`stet build` writes the program to tmp/main. This rehearses a small appeal against stand-in
+  services:
 
     python3 example/services.py 8400 & sleep 1
     export PAYMENTS_URL=http://127.0.0.1:8400 PAYMENTS_TOKEN=placeholder
@@ -40,6 +41,19 @@ many calls each service may have at once. If the message service is slow to acce
 many messages can reach it together. `--strict-pace` prevents that: only one message is under way at
 a time, and each try starts at least a whole pace after the one before it ended, in an answer, an
 error or a timeout. It doesn't slow the payment checks, and may differ from one run to the next.
+
+A thank-you waits until no pending payment can change any of its gift's matches, so one payment that
+never ends can hold up many. `--thank-within 10m`, from 1s to 24h, sends it anyway once the gift has
+been cleared for that long. The time counts from when the worker learned of that, or from the start
+of this run if the gift cleared in an earlier one. The option may differ from one run to the next.
+- Such an early thank-you lists the matches that are final by then, which may be none. It leaves out
+  a sponsor whose match could still grow, even if part of that is set aside already.
+- It has the usual form and key, keeps to the pace, and is retried like any other. Every try says
+  the same, also after a restart with or without the option.
+- The gift keeps its place and may still gain matching money, but gets no second message. The report
+  shows it as `sent` or `undeliverable` even while its match is `provisional`.
+- The run still waits for every payment, but never just for this time to pass.
+- Once a journal has an early thank-you, a program from before this option can't open it.
 
 FOLDER holds the appeal's journal. Stop the worker in any way, and it carries on from there when
 it's run again. Replay the feed then, from its start or from before the stop, since the last lines
@@ -142,24 +156,26 @@ These are proved, for any sponsors, gifts, pledges and order of events:
 - Once a pledge has been read, the worker accepts it just when the rules above allow. It's then
   recorded with its place and its cap, and changes only its own sponsor's terms, just as it says.
   Nothing else changes any terms. No id is accepted twice, and a refused pledge stays refused.
-- A thank-you is only written for a gift that has cleared and whose matches are final in the
-  worker's own appeal, and it lists exactly those matches. No later payment, gift or pledge changes
-  what it says.
+- A thank-you is only written for a gift that has cleared, and it lists exactly those of its matches
+  that are final, which for a final gift is all of them. No later payment, gift or pledge changes a
+  match that it lists, or adds one to a final gift's.
 - No part of the studio's certain total goes down as the appeal goes on, and each sponsor's certain
   money is paid however the pending payments end. The totals are the sums of the gifts and the
   matches.
 - No two gifts in an appeal have the same id, and only the very same donation counts as a repeat.
 - The worker puts each gift with a new id at the back of the queue, and changes a payment only to
   the outcome that its check reported.
-- The worker plans one payment check when a gift arrives, and one thank-you when it becomes final.
-  When it starts, it plans one check for each pending gift, and one thank-you for each final gift
-  whose message isn't recorded as dealt with.
-- The worker counts a thank-you as left from when its gift is final until it's reported as dealt
-  with. It finishes only once the input has ended, every gift has failed or is final, and it has
-  counted three refusals in a row for each thank-you that's left.
-- Every change to the worker's appeal is followed by a save of the journal, before another call is
-  queued, another total is posted or a refusal is logged. A saved batch of entries decodes to the
-  same entries.
+- The worker plans one payment check when a gift arrives, and one thank-you when it becomes final
+  or, having cleared, is found overdue, whichever comes first. Being overdue changes nothing in the
+  appeal, so no match and no total. When it starts, it plans one check for each pending gift, and
+  one thank-you for each gift that's final or had one written early, unless that's recorded as dealt
+  with.
+- The worker counts a thank-you as left from when it's planned until it's reported as dealt with. It
+  finishes only once the input has ended, every gift has failed or is final, and it has counted
+  three refusals in a row for each thank-you that's left.
+- Every change to the worker's appeal, and every early thank-you, is followed by a save of the
+  journal, before another call is queued, another total is posted or a refusal is logged. A saved
+  batch of entries decodes to the same entries.
 - Every try of a message, first or later, waits for a turn of its own. A sender that
   has to rest between tries asks for that pause after each one, however it ended.
 
@@ -171,6 +187,9 @@ only tested:
   and its matches. The proofs take Unicode's rules for case and accents from the library.
 - That what's planned is carried out, so that every payment is checked until it settles, every
   cleared gift's thank-you is sent, and the studio gets the totals in order.
+- That a gift is found overdue just when its time is up, and never without `--thank-within`, and
+  that an early thank-you says the same after a restart. That's also tried by killing the real
+  program in a rush of 10,000 gifts, of which 100 stay pending.
 - Which answers count as refusals, that the run does end then, and that its exit code says so.
 - That the turns come at the pace, also across a restart, and that the HTTP client doesn't send a
   message again by itself when the service hangs up.
@@ -190,4 +209,5 @@ The appeal is kept in memory. Against a local service that answered at once, a m
 sponsors took under half a minute to confirm, and 1.3 GB while nearly all of their thank-yous were
 waiting. With one sponsor they took 24 s, and 27 s with 500 pledges of money among them. A sponsor
 who joins costs about as much from then on as one in the file, so with 300 of those they took 41 s
-and 1.8 GB.
+and 1.8 GB. With 20 sponsors and `--thank-within 1s`, a million gifts that were all held up by one
+payment took 26 s, and 1.9 GB while their thank-yous waited with 19 matches each.
