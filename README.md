@@ -142,56 +142,64 @@ service has to drop the repeat. It answers 422 for a donor who can't be reached.
 Each service is sent its own token, PAYMENTS_TOKEN or MESSAGES_TOKEN, as a bearer token.
 
 ## What's proved, and what's tested
-These are proved, for any sponsors, gifts, pledges and order of events:
-- A sponsor promises a gift what their most generous offer that it meets is worth, rounded down, by
-  their offers at its arrival. They pay nothing for a gift outside those conditions, one that has
-  failed or one from before they joined, and never more than that offer's rate or its limit for one
-  gift.
-- A sponsor's matches up to any gift never come to more than their cap at its arrival, and none of
-  that cap is held back while the gift goes short.
-- A gift that hasn't failed gets what it was promised, as far as the earlier gifts that haven't
-  failed leave enough of that cap. So the same gifts, under the same terms and with the same
-  outcomes, get the same matches, whichever payments settle first.
-- A pledge never changes what an earlier gift gets, however the payments end.
-- Once a pledge has been read, the worker accepts it just when the rules above allow. It's then
-  recorded with its place and its cap, and changes only its own sponsor's terms, just as it says.
-  Nothing else changes any terms. No id is accepted twice, and a refused pledge stays refused.
-- A thank-you is only written for a gift that has cleared, and it lists exactly those of its matches
-  that are final, which for a final gift is all of them. No later payment, gift or pledge changes a
-  match that it lists, or adds one to a final gift's.
-- No part of the studio's certain total goes down as the appeal goes on, and each sponsor's certain
-  money is paid however the pending payments end. The totals are the sums of the gifts and the
-  matches.
-- No two gifts in an appeal have the same id, and only the very same donation counts as a repeat.
-- The worker puts each gift with a new id at the back of the queue, and changes a payment only to
-  the outcome that its check reported.
-- The worker plans one payment check when a gift arrives, and one thank-you when it becomes final
-  or, having cleared, is found overdue, whichever comes first. Being overdue changes nothing in the
-  appeal, so no match and no total. When it starts, it plans one check for each pending gift, and
-  one thank-you for each gift that's final or had one written early, unless that's recorded as dealt
-  with.
-- The worker counts a thank-you as left from when it's planned until it's reported as dealt with. It
-  finishes only once the input has ended, every gift has failed or is final, and it has counted
-  three refusals in a row for each thank-you that's left.
-- Every change to the worker's appeal, and every early thank-you, is followed by a save of the
-  journal, before another call is queued, another total is posted or a refusal is logged. A saved
-  batch of entries decodes to the same entries.
-- Every try of a message, first or later, waits for a turn of its own. A sender that
-  has to rest between tries asks for that pause after each one, however it ended.
+These rules are proved for any sponsors, gifts, pledges and order of events. The proofs cover what
+the worker decides within one run. Reading its input, carrying out what it decides and recovering
+after a restart are only tested, as listed further down.
 
-The proofs stop at one run of the worker, and at its queues, the disk and the network. These are
-only tested:
+**Matches**
+- A sponsor promises a gift their most generous offer that it meets, rounded down to a cent, by the
+  offers that stood when it arrived.
+- They never pay more than that. They pay nothing for a gift that meets none of those offers, has
+  failed or came before they joined.
+- A sponsor's matches up to any gift never come to more than their cap when that gift arrived.
+- A gift that hasn't failed gets what it was promised, or what the earlier gifts leave of that cap
+  if that's less. So the final matches are the same whichever payments settle first.
+- A gift with a new id joins the back of the queue. No two gifts have the same id, and only the very
+  same donation counts as a repeat.
+- A payment changes only to the outcome that its check reported.
+
+**Pledges**
+- A well-formed pledge is accepted just when the rules under Formats allow. No id is accepted twice,
+  and a refused pledge stays refused.
+- An accepted pledge changes only its own sponsor's cap and offers, just as it says, and is recorded
+  with its place and the new cap. Nothing else changes a cap or an offer.
+- A pledge never changes what an earlier gift gets, however the payments end.
+
+**Thank-yous.** A match is *final* once no pending payment can change it.
+- Only a gift that has cleared has a thank-you written. That happens once, as soon as all of its
+  matches are final, or earlier if the worker finds that its `--thank-within` time is up.
+- A thank-you lists just the matches that are final when it's written, and those never change. Only
+  an early one can leave out money that the gift gets.
+- Writing one early changes no match and no total.
+
+**The studio's total**
+- The totals are the sums of the gifts and the matches.
+- No part of the certain total ever goes down, and each sponsor pays their certain money however the
+  pending payments end.
+
+**The worker**
+- It plans one payment check for each new gift. When it starts, it plans one for each pending gift,
+  and plans to send each thank-you that the journal shows as ready but not dealt with.
+- After any change to the appeal, or any early thank-you, it saves the journal before it queues
+  another call, posts another total or logs a refused line. That it saves the right entries is only
+  tested, but they're proved to decode unchanged.
+- Every try of a message waits for its turn, and `--strict-pace`'s rest is asked for after every
+  try, however that ended. How long those waits last is only tested.
+- Unless it fails or is stopped, it ends only when the input has ended, every payment has settled
+  and each thank-you has been dealt with or has been refused three times in a row.
+
+These are only tested:
 - Reading the input and the services' answers, telling a pledge from a donation, the reason that's
   given for a refusal, and writing the JSON, the report and the record of pledges.
 - Which spellings name the same region or sponsor, and that an earlier appeal keeps its comparison
   and its matches. The proofs take Unicode's rules for case and accents from the library.
 - That what's planned is carried out, so that every payment is checked until it settles, every
   cleared gift's thank-you is sent, and the studio gets the totals in order.
-- That a gift is found overdue just when its time is up, and never without `--thank-within`, and
-  that an early thank-you says the same after a restart. That's also tried by killing the real
-  program in a rush of 10,000 gifts, of which 100 stay pending.
+- That an early thank-you is written just when its time is up, and never without `--thank-within`,
+  and that it says the same after a restart. That's also tried by killing the real program in a rush
+  of 10,000 gifts, of which 100 stay pending.
 - Which answers count as refusals, that the run does end then, and that its exit code says so.
-- That the turns come at the pace, also across a restart, and that the HTTP client doesn't send a
+- That messages keep to the pace, also across a restart, and that the HTTP client doesn't send a
   message again by itself when the service hangs up.
 - That with `--strict-pace` only one message is under way, and the rest after it is a whole pace.
 - The other limits: `--max-calls` for each service, a total at most once a second, the delays
@@ -199,7 +207,7 @@ only tested:
 - That the work for each gift grows only in proportion to the number of sponsors and pledges.
 - That the journal gets the right entries, and a restart stands by all that was announced, so that
   each pledge keeps its place or its refusal. This is tried with simulated kills, power cuts and
-  failing disks and networks, against a plain pass over generated appeals, and by killing the real
+  failing disks and networks, against a simple model on generated appeals, and by killing the real
   program in a rush of 10,000 gifts and 300 pledges.
 
 That a payment is settled only once is checked at run time. Dropping a message that's sent again is
