@@ -378,6 +378,32 @@ test "a restart sends nothing again to a donor who was thanked or can't be reach
   })
 }
 
+// ## Keys
+
+const anns_gift =
+  `{"id":"1001","donor":"ann@example.org","cents":100,"given_at":"2027-03-01T09:00:00Z"}`
+
+// Runs a new appeal on a line with this id, and returns the key of its thank-you.
+fn key_in_new_appeal(id: Str, line: Str) -> Text {
+  earlier = Peers.calls_to("messages").size
+  Peers.end_payment(id, "cleared")
+  Peers.answers_by_gift[id] = [FakeResponse {}]
+  expect run_command("run sponsors.json appeal{earlier}", input: line).exit_code == 0
+  [call] = Peers.calls_to("messages")[earlier..] else panic("the gift has one message")
+  call.key else panic("a message has a key")
+}
+
+test "two appeals' gifts with one id have different keys, unless they're the same donation" {
+  with_appeal(() => {
+    key = key_in_new_appeal("1001", anns_gift)
+    expect key_in_new_appeal("1001", anns_gift.replace("ann", "bob")) != key
+
+    reordered = `{"given_at":"2027-03-01T10:00:00+01:00","region":null,"cents":100,"tv":2,`
+      + `"donor":"ann@example.org","id":"1001"}`
+    expect key_in_new_appeal("1001", reordered) == key
+  })
+}
+
 // ## Thank-yous that are refused
 
 test "a run ends with 4 when only refused thank-yous are left, and the next one sends them" {
