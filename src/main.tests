@@ -7,6 +7,7 @@ import server/scenarios {
   Peers, peer_address, power_loss, set_disk_fault, run_command, set_peer, start_command, wait,
   write_file,
 }
+import ./donations { Donation }
 import ./studio { SponsorTotal, Total }
 import ./thanks { Letter, Match }
 
@@ -401,6 +402,47 @@ test "two appeals' gifts with one id have different keys, unless they're the sam
     reordered = `{"given_at":"2027-03-01T10:00:00+01:00","region":null,"cents":100,"tv":2,`
       + `"donor":"ann@example.org","id":"1001"}`
     expect key_in_new_appeal("1001", reordered) == key
+  })
+}
+
+// Returns donations that are as near to this one as they can be.
+fn near_misses(donation: Donation) -> List<Donation> {
+  Donation { id, donor, cents, given_at, region, first_time } = donation
+  [
+    Donation { ..donation, id: if id.size < 200 { id + "1" } else { "1" } },
+    Donation { ..donation, donor: donor + " " },
+    Donation { ..donation, cents: if cents > 1 { cents - 1 } else { 2 } },
+    Donation { ..donation, given_at: given_at + 1us },
+    Donation { ..donation, region: (region else "") + " " },
+    Donation { ..donation, region: if region is none { "" } else { none } },
+    Donation { ..donation, first_time: not first_time },
+    Donation { ..donation, donor: donor + (region else ""), region: "" },
+  ]
+}
+
+fn line_for(donation: Donation) -> Text {
+  json.object()
+    .put("id", donation.id)
+    .put("donor", donation.donor)
+    .put("cents", donation.cents)
+    .put("given_at", "{donation.given_at}")
+    .put("region", donation.region)
+    .put("first_time", donation.first_time)
+    .finish()
+}
+
+test "in new appeals, two thank-yous have one key just if they're for the same donation" (
+  donation: Donation,
+) {
+  set_time_limit(120s)
+  with_appeal(() => {
+    gifts = [donation] + near_misses(donation) + [donation]
+    keys = gifts.map(each => key_in_new_appeal(each.id, line_for(each)))
+    for n, key in keys {
+      expect key.size <= 255
+      expect key.bytes.all(byte => byte.is_letter() or byte.is_digit() or byte is '-' | '_')
+      for other in 0..n { expect (keys[other] == key) == (gifts[other] == gifts[n]) }
+    }
   })
 }
 
