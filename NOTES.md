@@ -17,7 +17,7 @@
    change the match. That goes for each sponsor's match in an early thank-you too.
 5. Money that the studio is told is certain is never taken back.
 6. Each gift is counted once, and each cleared gift is thanked once, even after a crash. Every try
-   of its thank-you says the same.
+   of its thank-you has the same key and words, even under a newer program.
 7. Thank-you messages are never started faster than the pace that was set. With `--strict-pace`,
    they never go out faster either: none starts while another is under way, or less than a pace
    after it ended.
@@ -27,6 +27,7 @@
 11. Each pledge counts once, in its place, even after a crash and a replay. One that was refused
     stays refused.
 12. `--thank-within` changes no gift's matches, and none of the studio's figures.
+13. In new appeals, two thank-yous have the same key just if they're for the very same donation.
 
 ## Other rules
 - The order of arrival is the order of the feed's lines. `given_at` only decides an offer's hour.
@@ -37,6 +38,9 @@
 - Two pledges are the same if they say the same, however the JSON is laid out. A null is a field
   left out, and an offer's default is the same as writing it, but the order of offers and the
   spelling of regions count.
+- Two donations are the same if their six fields are, however the JSON is laid out. `given_at` counts
+  as an instant, to the microsecond. So a rehearsal that feeds the show's very donations to the real
+  message service uses up their keys.
 - A line with a `pledge` and `"id": null` is refused as a bad donation.
 - A pledge that was refused for want of money or offers needs a new id to be sent again unchanged.
 - A pledge names a sponsor exactly. A near miss is refused in an earlier appeal too, and the names

@@ -139,6 +139,11 @@ Each has `gifts`, `given_cents`, `matched_cents` and `total_cents`. `sponsors` h
 After a lost reply or a crash, a message is sent again with the same `Idempotency-Key`, and the
 service has to drop the repeat. It answers 422 for a donor who can't be reached.
 
+The key is `thank-you-` and 64 hex digits, a hash of the whole donation. So two appeals' gifts with
+one id have different keys, but an appeal that's rebuilt from its feed has the same ones, and thanks
+nobody twice. An appeal that a program from before that rule began keeps `thanks-` and the gift's id
+to its end, so don't rebuild one of those. Such a program can't open a newer appeal.
+
 Each service is sent its own token, PAYMENTS_TOKEN or MESSAGES_TOKEN, as a bearer token.
 
 ## What's proved, and what's tested

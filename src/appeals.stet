@@ -1,6 +1,7 @@
 // The state of an appeal: its gifts in arrival order, and what each sponsor matches. It uses no
 // ports, so the same donations, pledges and outcomes always give the same appeal.
 import ./donations { Cents, Donation }
+import ./keys { Keying }
 import ./pledges { Pledge, Refusal }
 import ./pools { Outcome, Payment, Pool, Request }
 import ./regions { Comparison }
@@ -112,6 +113,7 @@ pub data Accepted { pledge: Pledge, gifts_before: Size, cap_cents: Cents }
 
 pub type Appeal {
   pub readonly comparison: Comparison,
+  pub readonly keying: Keying,
   pub readonly funds: List<Fund>,
   pub readonly gifts: List<Gift> = [],
   pub readonly cleared: Tally = Tally {},
@@ -142,7 +144,8 @@ pub type Appeal {
 // Whether an appeal could come to look like `later`, as payments settle, and more gifts and pledges
 // arrive. Nothing changes the terms that a gift arrived under.
 pub spec fn Appeal.could_become(self, later: Appeal) -> Bool {
-  @funds.size <= later.funds.size
+  later.keying == @keying
+    and @funds.size <= later.funds.size
     and @gifts.size <= later.gifts.size
     and (every index, fund in @funds {
       later.funds[index].terms.sponsor.name == fund.terms.sponsor.name
@@ -170,11 +173,15 @@ pub spec fn Appeal.match_for(self, index: Int, at: Int) -> Int {
   if index < @funds.size { @funds[index].share_of(at) } else { 0 }
 }
 
-pub fn Appeal.new(backers: [Sponsor], comparison: Comparison) -> Appeal {
+pub fn Appeal.new(
+  backers: [Sponsor],
+  comparison: Comparison,
+  keying: Keying = :by_donation,
+) -> Appeal {
   claim result.gifts.is_empty() and result.funds.map(fund => fund.terms.sponsor) == backers
-  claim result.comparison == comparison
+  claim result.comparison == comparison and result.keying == keying
 
-  Appeal { comparison, funds: backers.map(sponsor => Fund.new(sponsor, comparison, [])) }
+  Appeal { comparison, keying, funds: backers.map(sponsor => Fund.new(sponsor, comparison, [])) }
 }
 
 pub type Arrival =

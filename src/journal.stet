@@ -7,6 +7,7 @@ import io
 import server/wal
 import ./appeals { Appeal }
 import ./donations { Donation }
+import ./keys { Keying }
 import ./pledges { Pledge }
 import ./pools { Outcome }
 import ./regions { Comparison }
@@ -15,11 +16,13 @@ import ./thanks { Delivery, ThankYou }
 
 const log_name = "journal"
 const comparison_for_new_appeals = Comparison.any_spelling
+const keying_for_new_appeals = Keying.by_donation
 
 // `at` is a gift's position in the order of arrival.
 pub type Entry =
   | opened(List<Sponsor>)  // Only earlier programs wrote this, and they compared by `:ascii_case`.
-  | began(List<Sponsor>, Comparison)
+  | began(List<Sponsor>, Comparison)  // So too with this. Both had their keys `:by_id`.
+  | founded(List<Sponsor>, Comparison, Keying)
   | arrived(Donation)
   | settled(at: Size, Outcome)
   | thanked(at: Size, Delivery)
@@ -42,8 +45,8 @@ pub data History {
   early_thanks: Map<Size, ThankYou> = Map(),  // These were written early, and have no delivery yet.
 }
 
-fn History.new(sponsors: [Sponsor], comparison: Comparison) -> History {
-  History { first_sponsors: sponsors, appeal: Appeal.new(sponsors, comparison) }
+fn History.new(sponsors: [Sponsor], comparison: Comparison, keying: Keying) -> History {
+  History { first_sponsors: sponsors, appeal: Appeal.new(sponsors, comparison, keying) }
 }
 
 pub type Journal { log: wal.BlockingLog, unsaved: Batch = Batch {} }
@@ -66,13 +69,16 @@ pub fn open(folder: Path, sponsors: [Sponsor]) -> (Journal, History) {
   // Even an empty batch is saved, since that makes sure of what a killed run may have left
   // unsynced.
   entries: List<Entry> = if history is none {
-    [:began(sponsors, comparison_for_new_appeals)]
+    [:founded(sponsors, comparison_for_new_appeals, keying_for_new_appeals)]
   } else {
     []
   }
 
   log.append(bytes.encode(Batch { entries }))
-  (Journal { log }, history else History.new(sponsors, comparison_for_new_appeals))
+  (
+    Journal { log },
+    history else History.new(sponsors, comparison_for_new_appeals, keying_for_new_appeals),
+  )
 }
 
 // Returns what has happened so far. It writes nothing, so it may be called while a worker runs.
@@ -112,8 +118,9 @@ fn replay(edit history: History?, record: [u8]) -> Bool {
       if not past.apply(entry) { return false }
     } else {
       history = match entry {
-        :opened(sponsors) => History.new(sponsors, :ascii_case)
-        :began(sponsors, comparison) => History.new(sponsors, comparison)
+        :opened(sponsors) => History.new(sponsors, :ascii_case, :by_id)
+        :began(sponsors, comparison) => History.new(sponsors, comparison, :by_id)
+        :founded(sponsors, comparison, keying) => History.new(sponsors, comparison, keying)
         else => return false
       }
     }
@@ -124,7 +131,7 @@ fn replay(edit history: History?, record: [u8]) -> Bool {
 
 fn History.apply(edit self, entry: Entry) -> Bool {
   match entry {
-    :opened(_) | :began(_, _) => return false
+    :opened(_) | :began(_, _) | :founded(_, _, _) => return false
     :arrived(donation) => if @appeal.add(donation) is not :added(_) { return false }
     :settled(at, outcome) => {
       if @appeal.gifts.get(at)?.payment != :pending { return false }

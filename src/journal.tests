@@ -4,7 +4,11 @@ fn replays(take entries: List<Entry>) -> Bool {
 }
 
 test "entries that couldn't have happened are refused" {
-  opened = each(Entry.opened([]), Entry.began([], :any_spelling))
+  opened = each(
+    Entry.opened([]),
+    Entry.began([], :any_spelling),
+    Entry.founded([], :any_spelling, :by_donation),
+  )
   arrived = Entry.arrived(Donation { id: "a", donor: "ann", cents: 5, given_at: Moment.epoch() })
   (cleared, thanked) = (Entry.settled(0, :cleared), Entry.thanked(0, :sent))
   expect replays([opened, arrived, cleared, thanked])

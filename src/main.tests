@@ -114,6 +114,10 @@ fn Services.told(self) -> List<(Text, Int)> {
   @letters.map((_, letter) => (letter.gift, letter.matches.sum(each => each.cents))).sorted()
 }
 
+fn Services.letter_for(self, gift_id: Str) -> Letter {
+  @letters.values().first_where(letter => letter.gift == gift_id) else panic("it has been thanked")
+}
+
 fn Services.end_payment(edit self, id: Str, outcome: Str, after: Duration = 0s) {
   @payments[id] = FakePayment { outcome, ends_at: Clock.now() + after }
 }
@@ -405,6 +409,33 @@ test "two appeals' gifts with one id have different keys, unless they're the sam
   })
 }
 
+// Writes the files that the last program with keys by id left when it was killed. Acme had a cap of
+// 1000, and ann's gift had cleared. Her thank-you had had a 503.
+fn write_appeal_with_keys_by_id() {
+  write_acme(1000)
+  write_journal(
+    "0a323138343231333439362031200a0a313334343535353134372031352081abed61c2e76aa103df3041"
+      + "3a32ab4441636d6519e803a10677016612b8158c3ba38ffa9be0e0e0001864e0c0d0900a0a3230303534"
+      + "353830322037382081abed61c120fd864318e92be058d85d646367fd1e0004083ea168064f616e6e4065"
+      + "78616d706c652e6f72670044313030311864e00a0a32383433333231373935203134362081abed61c2c6"
+      + "6700c01af40a0a33373537353733393732203d3137340a"
+  )
+}
+
+test "an appeal that an earlier program began keeps its keys, for its later gifts too" {
+  with_appeal(() => {
+    write_appeal_with_keys_by_id()
+    Peers.end_payment("1001", "cleared")
+    var feed = anns_gift + "\n"
+    for id in ["1002", "1003"] {
+      feed += cleared_gift(id, 100)
+      expect run_command(run_appeal, input: feed).exit_code == 0
+    }
+
+    expect Peers.letters.keys() == ["thanks-1001", "thanks-1002", "thanks-1003"]
+  })
+}
+
 // Returns donations that are as near to this one as they can be.
 fn near_misses(donation: Donation) -> List<Donation> {
   Donation { id, donor, cents, given_at, region, first_time } = donation
@@ -469,7 +500,9 @@ test "a run ends with 4 when only refused thank-yous are left, and the next one 
     expect run_command(run_appeal).exit_code == 0
     calls = Peers.calls_to("messages")
     expect calls[7..].map(call => call.gift) == ["a", "b"]
-    expect calls.all(call => call.key == "thanks-{call.gift}")
+    expect calls.all(
+      call => calls.all(other => (other.key == call.key) == (other.gift == call.gift))
+    )
   })
 }
 
@@ -1082,6 +1115,7 @@ test "an appeal compares regions to its end as it did when it began" {
     matches = report_rows().map(row => copy row.cut_last(',').1 else "")
     if is_earlier {
       expect matches == ["0", "1000", "0", "500"] and Peers.told() == [("c", 0), ("d", 500)]
+      expect Peers.letters.keys() == ["thanks-c", "thanks-d"]
     } else {
       expect matches == ["1000", "500", "0", "0"]
       expect Peers.told() == [("a", 1000), ("b", 500), ("c", 0), ("d", 0)]
@@ -1172,7 +1206,7 @@ test "a sponsor joins and another changes their offers, for the gifts that arriv
     expect run.exit_code == 0 and reported_matches() == ["1000,0", "1000,500", "2000,200", "0,0"]
     expect run_command("report appeal").stdout.lines()[0].ends_with(",Acme,Borealis")
     expect sponsors_on_screen(run.stdout).map(each => each.name) == ["Acme", "Borealis"]
-    expect Peers.letters["thanks-c"].matches
+    expect Peers.letter_for("c").matches
       == [Match { sponsor: "Acme", cents: 2000 }, Match { sponsor: "Borealis", cents: 200 }]
     expect pledge_rows() == ["p1,Borealis,1,700,700", "a,Acme,2,0,10000"]
   })
@@ -1325,7 +1359,7 @@ fn held_up_feed(pending_cents: Int = 1000) -> Text {
 // Returns each try of a message that was answered as usual, by its gift and its matches.
 fn messages_sent() -> List<Text> {
   Peers.calls_to("messages").filter(call => call.status == 202).map(call => {
-    matches = Peers.letters["thanks-{call.gift}"].matches
+    matches = Peers.letter_for(call.gift).matches
     "{call.gift}:{matches.map(each => " {each.sponsor} {each.cents}").join(",")}"
   })
 }

@@ -11,12 +11,13 @@ pub data Letter { gift: Text, donor: Text, cents: Int, matches: List<Match> }
 pub Letter is Json
 
 // A letter that may be sent. Only `write` makes one, and only for a gift that has cleared.
-pub type ThankYou { pub readonly letter: Letter }
+pub type ThankYou { pub readonly letter: Letter, pub readonly key: Text }
 
 // Lists the gift's matches that no pending payment can change, which is all of them once it's
 // final.
 pub fn write(appeal: Appeal, at: Size) -> ThankYou {
   proved require at < appeal.gifts.size and appeal.gifts[at].payment is :cleared
+  claim result.key == appeal.keying.key(appeal.gifts[at].donation)
   claim result.letter.gift == appeal.gifts[at].donation.id
   claim result.letter.donor == appeal.gifts[at].donation.donor
   claim result.letter.cents == appeal.gifts[at].donation.cents
@@ -38,6 +39,7 @@ pub fn write(appeal: Appeal, at: Size) -> ThankYou {
 
   ThankYou {
     letter: Letter { gift: donation.id, donor: donation.donor, cents: donation.cents, matches },
+    key: appeal.keying.key(donation),
   }
 }
 
@@ -79,10 +81,10 @@ pub proof fn told_matches_stand(appeal: Appeal, later: Appeal, at: Size) {
   }
 }
 
-// No later payment, gift or pledge changes a word of a final gift's thank-you.
+// No later payment, gift or pledge changes a word of a final gift's thank-you, or its key.
 pub proof fn thank_you_stands(appeal: Appeal, later: Appeal, at: Size) {
   require appeal.could_become(later) and at < appeal.gifts.size and appeal.gifts[at].is_final
-  claim later.gifts[at].is_final and write(later, at).letter == write(appeal, at).letter
+  claim later.gifts[at].is_final and write(later, at) == write(appeal, at)
 
   appeals.final_gift_stands(appeal, later, at)
   newcomers_are_left_out(
@@ -117,9 +119,13 @@ pub fn Service.send(self, thank_you: ThankYou) -> Delivery fails Trouble {
   // The client makes no further try of its own, which wouldn't wait for a turn.
   claim web.Http.send.calls.size <= 1
 
-  key = "thanks-{thank_you.letter.gift}"
   body = json.encode(thank_you.letter)
-  call = web.Request { method: "POST", headers: [("idempotency-key", key)], body: :json(body) }
+  call = web.Request {
+    method: "POST",
+    headers: [("idempotency-key", thank_you.key)],
+    body: :json(body),
+  }
+
   sent = @api.send("/messages", call)
   if sent.status() == 422 { return :undeliverable }
   _ = trouble.require_success(sent)

@@ -553,7 +553,7 @@ fn Coordinator.plan_thanks(edit self, at: Size) {
   claim @new_work.size == old @new_work.size + 1
     and @new_work.last() is some(:thank(job))
     and job.at == at
-    and job.subject.letter == thanks.write(@appeal, at).letter
+    and job.subject == thanks.write(@appeal, at)
 
   claim every other: Size {
     @unthanked.refusals.has(other) == (other == at or (old @unthanked.refusals).has(other))

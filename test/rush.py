@@ -117,8 +117,8 @@ finally:
 
 expected = expected_matches()
 assert {letter["gift"] for _, letter in letters} == set(expected)
-for key, letter in letters:
-    assert key == f"thanks-{letter['gift']}"
+assert len({(key, letter["gift"]) for key, letter in letters}) == len(dict(letters)) == len(expected)
+for _, letter in letters:
     assert {each["sponsor"]: each["cents"] for each in letter["matches"]} == expected[letter["gift"]]
 
 totals = [json.loads(line) for line in Path("totals").read_text().splitlines()]

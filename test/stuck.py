@@ -102,9 +102,10 @@ assert len(letters) == tries
 rows = report()
 assert {gift: {name: int(rows[gift][name]) for name in caps} for gift in cleared} == most
 
+assert len(dict(letters)) == len(cleared)
 first_tries = {}
 for key, letter in letters:
-    assert key == f"thanks-{letter['gift']}" and first_tries.setdefault(key, letter) == letter
+    assert first_tries.setdefault(key, letter) == letter
     gift, told = letter["gift"], {each["sponsor"]: each["cents"] for each in letter["matches"]}
     assert "Ample" in told
     assert all(cents == least[gift][name] == most[gift][name] for name, cents in told.items())
