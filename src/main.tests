@@ -1364,6 +1364,12 @@ fn messages_sent() -> List<Text> {
   })
 }
 
+// Returns when the last answer about a gift's payment was given.
+fn learned_at(gift_id: Str) -> Moment {
+  check = Peers.calls_to("payments").last_where(call => call.gift == gift_id)
+  check?.answered_at else panic("it has been checked")
+}
+
 // Returns the time from the last answer about a gift's payment to the first try of its thank-you.
 fn wait_for_thanks(gift_id: Str) -> Duration? {
   check = try Peers.calls_to("payments").last_where(call => call.gift == gift_id)
@@ -1488,6 +1494,23 @@ test "gifts that cleared in an earlier run wait from the start of this one, and 
       "d,200,cleared,provisional,sent,0",
     ]
     process.signal(:kill)
+  })
+}
+
+test "an early thank-you lists a match that became final while it waited for its turn" {
+  with_appeal(() => {
+    write_acme(100_000)
+    Peers.end_payment("large", "failed", after: 3s)
+    var feed = gift("large", 100_000)
+    for n in 0..300 { feed += cleared_gift("g{n}", 100) }
+    expect start_on(feed, "--thank-within 1s").wait_for_exit(2m) == 0
+
+    failed_at = learned_at("large")
+    later = Peers.calls_to("messages").filter(call => call.at > failed_at + 20ms)
+    expect later.size > 250
+    for call in later {
+      expect Peers.letter_for(call.gift).matches == [Match { sponsor: "Acme", cents: 100 }]
+    }
   })
 }
 
