@@ -1609,6 +1609,25 @@ fn drawn_pledges(n: Int, drawn: DrawnGift) -> Text {
   lines
 }
 
+fn drawn_feed(gifts: [DrawnGift]) -> Text {
+  var feed = ""
+  for n, drawn in gifts {
+    Peers.end_payment(
+      "g{n}",
+      if drawn.clears { "cleared" } else { "failed" },
+      after: 100ms * drawn.delay,
+    )
+    feed += drawn_pledges(n, drawn) + gift("g{n}", drawn.cents, drawn.is_first)
+  }
+
+  feed
+}
+
+// A slow first gift holds up many of the others.
+fn slow_gift(clears: Bool) -> DrawnGift {
+  DrawnGift { cents: 9, is_first: true, clears, delay: 40, acme_adds: none, newco_adds: none }
+}
+
 // The letters that should be sent, and what `report` and `pledges` should end with.
 data Expected { letters: List<Letter> = [], rows: List<Text>, pledge_rows: List<Text> = [] }
 
@@ -1664,16 +1683,8 @@ fn expect_plain_pass(
 
   with_appeal(() => {
     write_file("sponsors.json", two_sponsors(acme_cap, borealis_cap))
-    var feed = "", shown = ""
-    for n, drawn in gifts {
-      Peers.end_payment(
-        "g{n}",
-        if drawn.clears { "cleared" } else { "failed" },
-        after: 100ms * drawn.delay,
-      )
-      feed += drawn_pledges(n, drawn) + gift("g{n}", drawn.cents, drawn.is_first)
-    }
-
+    feed = drawn_feed(gifts)
+    var shown = ""
     for n, stop in stops {
       process = start_command(commands[n])
       process.type_text(feed)
@@ -1739,18 +1750,61 @@ test "they agree with it too if some of the runs thank early" (
   clears: Bool,
 ) {
   set_time_limit(120s)
+  all_gifts = [slow_gift(clears)] + gifts
+  expect_plain_pass(acme_cap, borealis_cap, all_gifts, stops, impatient_runs: ~patient_runs)
+}
 
-  // A slow first gift holds up many of the others.
-  slow = DrawnGift {
-    cents: 9,
-    is_first: true,
-    clears,
-    delay: 40,
-    acme_adds: none,
-    newco_adds: none,
-  }
+// Returns those of a gift's matches that are the same however the payments end that the worker
+// hadn't heard of by then.
+fn final_matches(cap: Int, gifts: [DrawnGift], gift_id: Str, by: Moment) -> List<Match> {
+  [if_failed, if_cleared] = [false, true].map(clears => {
+    supposed = List.filled_by(gifts.size, n => {
+      if learned_at("g{n}") <= by { gifts[n] } else { DrawnGift { ..gifts[n], clears } }
+    })
 
-  expect_plain_pass(acme_cap, borealis_cap, [slow] + gifts, stops, impatient_runs: ~patient_runs)
+    plain_pass(cap, cap, supposed).letters.first_where(each => each.gift == gift_id)?.matches
+      else []
+  }) else panic("there are two")
+
+  if_failed.filter(each => if_cleared.has(each))
+}
+
+test "every thank-you lists just the matches that are final when its first try starts" (
+  cap: SmallCap,
+  gifts: DrawnGifts,
+  clears: Bool,
+  stopped_after: Tenths?,
+  pace: Tenths,
+  is_strict: Bool,
+) {
+  set_time_limit(120s)
+  with_appeal(() => {
+    write_file("sponsors.json", two_sponsors(cap, cap))
+    all_gifts = [slow_gift(clears)] + gifts
+    feed = drawn_feed(all_gifts)
+
+    // No thank-you gets its turn in this run.
+    if stopped_after is some(tenths) {
+      first = start_on(feed, "--thank-within 1s --pace 1h")
+      wait(100ms * tenths)
+      first.signal(:kill)
+      _ = first.wait_for_exit(1s)
+    }
+
+    options =
+      "--thank-within 1s --pace {100ms * pace + 1ms} {if is_strict { "--strict-pace" } else { "" }}"
+    expect start_on(feed, options).wait_for_exit(2m) == 0
+
+    // A call or its answer takes a moment to arrive.
+    for call in Peers.calls_to("messages") {
+      told = Peers.letter_for(call.gift).matches
+      expect final_matches(cap, all_gifts, call.gift, by: call.at - 20ms)
+        .all(each => told.has(each))
+      expect told.all(
+        each => final_matches(cap, all_gifts, call.gift, by: call.at + timing_error).has(each)
+      )
+    }
+  })
 }
 
 // ## The report
