@@ -1,11 +1,7 @@
 # Notes
 
 ## Open questions about the spec
-- Should an early thank-you (`--thank-within`) list a sponsor's match that could still grow? Say
-  that Acme's cap is 1000, a's 700 is pending and b's 600 has cleared. Then 300 is set aside for b,
-  and that becomes 600 if a fails. The ticket asks for what's matched "so far", but rule 4 forbids
-  telling a match that a pending payment can change, and the ticket doesn't lift it. So for now the
-  message goes out on time and leaves Acme out. Listing the 300 would never overstate b's match.
+None.
 
 ## Rules that must always hold
 1. No sponsor is committed beyond their cap, to the cent. Their matches for the gifts up to any
@@ -60,10 +56,11 @@
 - A cleared gift gets one message, even if it has no match. That waits until all of its matches are
   final, or until it has been cleared for the time in `--thank-within`, and no longer. A failed gift
   gets none.
-- An early thank-you is worded when its time is up, and then waits for its turn behind the messages
-  that were ready before it. Money that the gift gains meanwhile isn't added to it.
-- An early thank-you that a run left unsent is tried again by the next run with no new wait,
-  whatever that run's options are, since the service may already have it.
+- An early thank-you joins the other messages when its time is up, and is worded as its first try
+  starts. If the worker stops before that, the next run treats the gift like any that's held up.
+- An early thank-you that a run worded but left unsent is tried again by the next run with no new
+  wait, whatever that run's options are, since the service may already have it. That goes too for
+  one that an earlier program worded as soon as its time was up.
 - Certain money can include a match that no donor has been told of yet, when the sponsor pays it
   either way and only the gift that gets it is in doubt.
 - A line that's invalid, or that uses an id for a different gift, is logged and passed over. Blank

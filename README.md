@@ -46,8 +46,8 @@ A thank-you waits until no pending payment can change any of its gift's matches,
 never ends can hold up many. `--thank-within 10m`, from 1s to 24h, sends it anyway once the gift has
 been cleared for that long. The time counts from when the worker learned of that, or from the start
 of this run if the gift cleared in an earlier one. The option may differ from one run to the next.
-- Such an early thank-you lists the matches that are final by then, which may be none. It leaves out
-  a sponsor whose match could still grow, even if part of that is set aside already.
+- Such an early thank-you lists the matches that are final when its first try starts, which may be
+  none. It leaves out a sponsor whose match could still grow, even if part of that is set aside.
 - It has the usual form and key, keeps to the pace, and is retried like any other. Every try says
   the same, also after a restart with or without the option.
 - The gift keeps its place and may still gain matching money, but gets no second message. The report

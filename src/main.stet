@@ -17,7 +17,11 @@ import ./worker
 claim never uses thanks.Service.send except [worker.send_thanks]
 
 // Every thank-you is written from the worker's own appeal, or from the journal's replay of it.
-claim never uses thanks.write except [worker.Coordinator.plan_thanks, journal.History.apply]
+claim never uses thanks.write except [
+  worker.Coordinator.plan_thanks,
+  worker.Coordinator.write_early,
+  journal.History.apply,
+]
 
 // Applies sponsors' matching offers to the donations of an appeal.
 type Command =

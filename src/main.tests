@@ -1514,6 +1514,84 @@ test "an early thank-you lists a match that became final while it waited for its
   })
 }
 
+test "an early thank-you's words are settled by its first try, and not by another's" {
+  with_appeal(() => {
+    write_acme(1000)
+    Peers.end_payment("a", "failed", after: 6s)
+    Peers.script("messages", [FakeResponse { status: 503 }])
+    feed = gift("a", 1000) + cleared_gift("b", 200) + cleared_gift("c", 200)
+    expect start_on(feed, "--thank-within 1s --pace 5s").wait_for_exit(1m) == 0
+
+    // The two clear at the same moment, so either may be the one that gets the 503.
+    (first, other) = if Peers.calls_to("messages")[0].gift == "b" { ("b", "c") } else { ("c", "b") }
+    expect messages_sent().sorted() == ["{first}:", "{other}: Acme 200"].sorted()
+    expect report_rows()[1..] == ["b,200,cleared,final,sent,200", "c,200,cleared,final,sent,200"]
+  })
+}
+
+test "the time that it takes to save a thank-you's words doesn't come out of the pace" {
+  with_appeal(() => {
+    process = start_on(held_up_feed() + cleared_gifts(5), "--thank-within 1s --pace 2s")
+    wait(1s)
+    for delay in [700ms, 1ms, 3s, 1ms] {
+      set_disk_fault(:slow(delay))
+      wait(4s)
+    }
+
+    set_disk_fault(:ok)
+    expect becomes_true(1m, () => Peers.letters.size == 6)
+    expect gaps_between(Peers.calls_to("messages")).all(gap => gap >= 2s)
+    process.signal(:kill)
+  })
+}
+
+test "an early thank-you that had no try before a stop is held up like any other in the next run" {
+  (option, message) =
+    each(("", "b: Acme 600, Borealis 300"), ("--thank-within 20s", "b: Borealis 300"))
+  with_appeal(() => {
+    feed = held_up_feed()
+    first = start_on(feed, "--thank-within 1s --pace 1m")
+    wait(30s)
+    first.signal(:kill)
+    _ = first.wait_for_exit(1s)
+
+    second = start_on(feed, option)
+    wait(19s)
+    expect messages_sent() == []
+
+    Peers.end_payment("a", "failed", after: 5s)
+    expect second.wait_for_exit(1m) == 0 and messages_sent() == [message]
+  })
+}
+
+// Writes the files that the last program that worded a thank-you before its first try left when it
+// was killed. Acme had a cap of 1000, a's 1000 was pending, and b and c had each cleared 200. Their
+// thank-yous had been worded, and not tried.
+fn write_appeal_with_words() {
+  write_acme(1000)
+  write_journal(
+    "0a323138343231333439362031200a0a313334343535353134372031352081abed61c2e76aa103df3041"
+      + "3a32ab4441636d6519e803a10677016612b8158c3ba38ffa9be0e0e0001864e0c0d0900a0a3431393234"
+      + "30373639392037382081abed63c120fd864318e92be058d85d646367fd1e0004083ea168064d61406578"
+      + "616d706c652e6f726700416119e803e0c120fd864318e92be058d85d646367fd1e0004083ea168064d62"
+      + "406578616d706c652e6f726700416218c8e0c120fd864318e92be058d85d646367fd1e0004083ea16806"
+      + "4d63406578616d706c652e6f726700416318c8e00a0a33383832343530323732203233312081abed61c2"
+      + "c66701c01af40a0a34323234333035333831203235392081abed61c2c66702c01af40a0a333932333435"
+      + "39333735203238372081abed61c1f7d7010a0a343131393933373936203331322081abed61c1f7d7020a"
+      + "0a31303539343732343938203d3333360a"
+  )
+}
+
+test "an early thank-you that an earlier program worded keeps its words" {
+  with_appeal(() => {
+    write_appeal_with_words()
+    Peers.end_payment("a", "failed")
+    feed = cleared_gift("b", 200) + cleared_gift("c", 200)
+    expect start_on(feed, "--pace 5s").wait_for_exit(1m) == 0 and messages_sent() == ["b:", "c:"]
+    expect reported_matches() == ["0", "200", "200"]
+  })
+}
+
 test "an early thank-you is tried again in the same words, though its gift has gained since" {
   with_appeal(() => {
     feed = held_up_feed()

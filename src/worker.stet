@@ -10,6 +10,7 @@ import io
 import json
 import queue
 import rate_limit
+import semaphore
 import system
 import tasks
 import ./appeals { Appeal, Gift }
@@ -43,6 +44,10 @@ pub data Services {
   is_pace_strict: Bool,  // Messages go one at a time, and the pace counts from the end of each.
 }
 
+// The time from one message's turn to the next. One call may take longer than another to reach the
+// service, so there's a margin.
+fn Services.turn_length(self) -> Duration { @pace + min(@pace / 10, 1s) }
+
 // The least time between two messages.
 pub type Pace = Duration where 1ms <= it <= 1h
 
@@ -54,7 +59,8 @@ pub data Ending { refused_lines: Int, thanks_left: Size }
 // A call to make about the gift at this position, and how often it has been tried.
 data Job<T> { at: Size, subject: T, tries: Size = 0 }
 
-type Work = check(Job<Text>) | thank(Job<ThankYou>)
+// An early thank-you has no words until its first try.
+type Work = check(Job<Text>) | thank(Job<ThankYou?>)
 
 type Event =
   | donated(line_number: Int, Donation)
@@ -62,7 +68,8 @@ type Event =
   | unreadable(line_number: Int, reason: LogLine)
   | feed_ended
   | settled(at: Size, Outcome)
-  | overdue(at: Size)  // The gift has been cleared for as long as its thank-you may wait.
+  | overdue(at: Size)    // The gift has been cleared for as long as its thank-you may wait.
+  | first_try(at: Size)  // Its early thank-you has a turn, and is waiting for its words.
   | thanked(at: Size, Delivery)
   | put_off(Work, Trouble?)
 
@@ -70,13 +77,18 @@ type Event =
 // Inbox holds up the feed.
 shared port Inbox = queue.Queue<Event> { handle }
 shared port Checks = queue.Queue<Job<Text>> { handle }
-shared port Outbox = queue.Queue<Job<ThankYou>> { handle }
+shared port Outbox = queue.Queue<Job<ThankYou?>> { handle }
+shared port Words = queue.Queue<ThankYou> { handle }
 shared port Totals = queue.Queue<Total> { handle }
 
 // Each call to a service waits for a turn, so a pause that the service asks for holds back all
 // tasks.
 shared port CheckTurns = rate_limit.Limiter
 shared port MessageTurns = rate_limit.Limiter
+
+// One sender at a time has this, from before its turn until its try starts. So no other turn comes
+// while it waits for a thank-you's words, and the words that come are its own.
+shared port NextSender = semaphore.Semaphore
 
 // The coordinator shuts this once the run may end. No more tries of messages start then, and it
 // waits to hear of those that are under way, since their answers may mean that there's more to do.
@@ -102,8 +114,12 @@ fn checks(take request: queue.Request<Job<Text>>) -> queue.Response<Job<Text>> {
   Checks.handle(request)
 }
 
-fn outbox(take request: queue.Request<Job<ThankYou>>) -> queue.Response<Job<ThankYou>> {
+fn outbox(take request: queue.Request<Job<ThankYou?>>) -> queue.Response<Job<ThankYou?>> {
   Outbox.handle(request)
+}
+
+fn words(take request: queue.Request<ThankYou>) -> queue.Response<ThankYou> {
+  Words.handle(request)
 }
 
 fn totals(take request: queue.Request<Total>) -> queue.Response<Total> { Totals.handle(request) }
@@ -120,10 +136,15 @@ pub fn run(
   var coordinator = Coordinator.resume(record, history, patience, started_at)
   with Inbox = queue.Queue<Event>.new(inbox_size),
       Checks = queue.Queue<Job<Text>>.new(system.no_limit),
-      Outbox = queue.Queue<Job<ThankYou>>.new(system.no_limit),
+      Outbox = queue.Queue<Job<ThankYou?>>.new(system.no_limit),
+      Words = queue.Queue<ThankYou>.new(1),
       Totals = queue.Queue<Total>.new(1),
       CheckTurns = rate_limit.Limiter.new(unpaced),
-      MessageTurns = rate_limit.Limiter.new(rate_limit.WindowLimit { n: 1, per: services.pace }),
+      MessageTurns = rate_limit.Limiter.new(
+        rate_limit.WindowLimit { n: 1, per: services.turn_length() },
+        margin: 0s,
+      ),
+      NextSender = semaphore.Semaphore.new(1),
       MessageGate = Gate {} {
     MessageTurns.pause(services.pace)  // An earlier run may have sent a message just now.
     _ = tasks.all(
@@ -196,7 +217,10 @@ fn check_payments(service: payments.Service) {
 fn run_senders(services: Services) {
   senders = if services.is_pace_strict { 1 } else { services.max_calls }
   rest = if services.is_pace_strict { services.pace } else { 0s }
-  tasks.each_index(senders, _ => send_thanks(services.messages, rest)) catch _ {}
+  tasks.each_index(
+    senders,
+    _ => send_thanks(services.messages, services.turn_length(), rest),
+  ) catch _ {}
 }
 
 // A turn that comes while the gate is shut is passed up, since one that was kept for later could
@@ -210,7 +234,15 @@ fn wait_for_message_turn() {
   }
 }
 
-fn send_thanks(service: thanks.Service, rest: Duration) {
+// Saving the words takes time, so the next turn is counted from when that's done.
+fn ask_for_words(at: Size, turn_length: Duration) -> ThankYou {
+  tell_coordinator(:first_try(at))
+  :ok(thank_you) = take queue.pop(words) else fail NoAnswer {}
+  MessageTurns.pause(turn_length)
+  thank_you
+}
+
+fn send_thanks(service: thanks.Service, turn_length: Duration, rest: Duration) {
   // Every try has a turn of its own, which comes after the try before it has ended.
   claim before thanks.Service.send(_, _) {
     wait_for_message_turn returned _
@@ -225,10 +257,14 @@ fn send_thanks(service: thanks.Service, rest: Duration) {
   }
 
   while take queue.pop(outbox) is :ok(job) {
-    wait_for_message_turn()
-    delivery = service.send(job.subject) catch problem {
+    thank_you = semaphore.with_permit(NextSender, () => {
+      wait_for_message_turn()
+      job.subject else ask_for_words(job.at, turn_length)
+    })
+
+    delivery = service.send(thank_you) catch problem {
       MessageTurns.pause(max(problem.pause, rest))
-      tell_coordinator(:put_off(:thank(job), problem))
+      tell_coordinator(:put_off(:thank(Job { ..job, subject: thank_you }), problem))
       continue
     }
 
@@ -259,9 +295,10 @@ type Coordinator {
   patience: Patience?,
   new_work: List<Work> = [],         // This waits here until the entries that led to it are saved.
   new_refusals: List<LogLine> = [],  // So do these, since a refused pledge has to stay refused.
+  new_words: ThankYou? = none,       // And so do these, since every try has to say the same.
   retries: Timetable<Work> = Timetable.new(),
   deadlines: Timetable<Size> = Timetable.new(),
-  written_early: Set<Size> = Set(),  // These gifts get no other thank-you when they become final.
+  planned_early: Set<Size> = Set(),  // These gifts get no other thank-you when they become final.
   check_warnings: rate_limit.Window = rate_limit.Window.new(),
   message_warnings: rate_limit.Window = rate_limit.Window.new(),
   unthanked: Backlog = Backlog.new(),
@@ -311,7 +348,7 @@ fn Coordinator.resume(
   // A gift that's still held up counts as thanked early just if it was.
   claim every at, gift in result.appeal.gifts {
     if not gift.is_final {
-      result.written_early.has(at)
+      result.planned_early.has(at)
         == (gift.payment is not :pending
           and ((old history.deliveries).has(at) or (old history.early_thanks).has(at)))
     }
@@ -338,7 +375,7 @@ fn Coordinator.resume(
 
     invariant every other, gift in coordinator.appeal.gifts {
       if not gift.is_final {
-        coordinator.written_early.has(other)
+        coordinator.planned_early.has(other)
           == (other < at
             and gift.payment is not :pending
             and (deliveries.has(other) or (old history.early_thanks).has(other)))
@@ -352,10 +389,10 @@ fn Coordinator.resume(
     if coordinator.appeal.gifts[at].payment is :pending {
       coordinator.plan_check(at)
     } else if deliveries.has(at) {
-      if not coordinator.appeal.gifts[at].is_final { coordinator.written_early.add(at) }
+      if not coordinator.appeal.gifts[at].is_final { coordinator.planned_early.add(at) }
     } else if take early_thanks.swap_remove(at) is some(thank_you) {
       // The service may already have this one, so it isn't written anew.
-      coordinator.written_early.add(at)
+      coordinator.planned_early.add(at)
       coordinator.plan_sending(at, thank_you)
     } else if coordinator.appeal.gifts[at].is_final {
       coordinator.plan_thanks(at)
@@ -381,6 +418,7 @@ fn Coordinator.run(edit self) {
     @journal.save()
 
     @log_refusals()
+    @post_words()
     for work in take replace(edit @new_work, []) { @start(work) }
     @post_total()
     may_end = @has_feed_ended and @appeal.pending.gifts == 0 and @unthanked.has_only_stuck()
@@ -409,29 +447,35 @@ fn next_events(time_limit: Duration) -> List<Event> {
   if take next is :ok(events) { events } else { [] }
 }
 
-// Whether a gift's thank-you has been written, in this run or an earlier one.
-spec fn Coordinator.has_written(self, at: Size) -> Bool {
-  @appeal.gifts.get(at)?.is_final == true or @written_early.has(at)
+// Whether a gift's thank-you has been planned, in this run or an earlier one.
+spec fn Coordinator.has_planned(self, at: Size) -> Bool {
+  @appeal.gifts.get(at)?.is_final == true or @planned_early.has(at)
 }
 
 fn Coordinator.handle(edit self, take event: Event) {
   // Whatever changes the appeal has to be saved before any more is announced.
   claim identical(@appeal, old @appeal) or not @journal.is_saved()
 
-  // So does an early thank-you. There's one just when a gift that's held up is overdue, and that
-  // changes no match and no total.
-  claim every at in 0..@appeal.gifts.size {
-    @written_early.has(at) == (old @written_early).has(at) or not @journal.is_saved()
+  // An early thank-you gets its words at its first try. They have to be saved too, unless the gift
+  // is final by then, and so would get the same words in any later run.
+  claim if old event is :first_try(at) {
+    at < @appeal.gifts.size
+      and @appeal.gifts[at].payment is :cleared
+      and @new_words == thanks.write(@appeal, at)
+      and (@appeal.gifts[at].is_final or not @journal.is_saved())
+  } else {
+    @new_words == old @new_words
   }
 
+  // There's one just when a gift that's held up is overdue, and it changes no match and no total.
   claim every at, gift in @appeal.gifts {
     is_overdue = old event is :overdue(position) and position == at
-    @written_early.has(at)
-      == ((old @written_early).has(at)
+    @planned_early.has(at)
+      == ((old @planned_early).has(at)
         or (is_overdue and gift.payment is :cleared and not gift.is_final))
   }
 
-  claim if old event is :overdue(_) { identical(@appeal, old @appeal) }
+  claim if old event is :overdue(_) | :first_try(_) { identical(@appeal, old @appeal) }
 
   // A gift with a new id joins the queue, and a payment ends just as it was reported to.
   claim if old event is :donated(_, donation)
@@ -465,7 +509,7 @@ fn Coordinator.handle(edit self, take event: Event) {
 
   claim every at in 0..@appeal.gifts.size {
     thanks_for(at, @new_work) - thanks_for(at, old @new_work)
-      == if @has_written(at) and not (old self).has_written(at) { 1 } else { 0 }
+      == if @has_planned(at) and not (old self).has_planned(at) { 1 } else { 0 }
   }
 
   // A thank-you counts as left from then until it has been dealt with.
@@ -473,7 +517,7 @@ fn Coordinator.handle(edit self, take event: Event) {
     is_dealt_with = old event is :thanked(position, _) and position == at
     @unthanked.refusals.has(at)
       == (((old @unthanked.refusals).has(at) and not is_dealt_with)
-        or (@has_written(at) and not (old self).has_written(at)))
+        or (@has_planned(at) and not (old self).has_planned(at)))
   }
 
   match take event {
@@ -503,25 +547,25 @@ fn Coordinator.handle(edit self, take event: Event) {
         invariant every other in 0..@appeal.gifts.size {
           thanks_for(other, @new_work)
             == thanks_for(other, old @new_work)
-              + if @written_early.has(other) { 0 } else { finals[..done].count_of(other) }
+              + if @planned_early.has(other) { 0 } else { finals[..done].count_of(other) }
         }
 
         invariant every other in 0..@appeal.gifts.size {
           @unthanked.refusals.has(other)
             == ((old @unthanked.refusals).has(other)
-              or (finals[..done].has(other) and not @written_early.has(other)))
+              or (finals[..done].has(other) and not @planned_early.has(other)))
         }
 
-        if not @written_early.has(final) { @plan_thanks(final) }
+        if not @planned_early.has(final) { @plan_thanks(final) }
       }
 
       @set_deadline(at, Clock.monotonic())
     }
-    :overdue(at) => if @appeal.gifts[at].is_held_up() and not @written_early.has(at) {
-      @journal.note(:written_early(at))
-      @written_early.add(at)
-      @plan_thanks(at)
+    :overdue(at) => if @appeal.gifts[at].is_held_up() and not @planned_early.has(at) {
+      @planned_early.add(at)
+      @plan_sending(at, none)
     }
+    :first_try(at) => @write_early(at)
     :thanked(at, delivery) => {
       @journal.note(:thanked(at, delivery))
       MessageGate.leave()
@@ -549,7 +593,7 @@ fn Coordinator.set_deadline(edit self, at: Size, since: MonotonicTime) {
 }
 
 fn Coordinator.plan_thanks(edit self, at: Size) {
-  proved require at < @appeal.gifts.size and @appeal.gifts[at].payment is :cleared
+  proved require at < @appeal.gifts.size and @appeal.gifts[at].is_final
   claim @new_work.size == old @new_work.size + 1
     and @new_work.last() is some(:thank(job))
     and job.at == at
@@ -562,9 +606,23 @@ fn Coordinator.plan_thanks(edit self, at: Size) {
   @plan_sending(at, thanks.write(@appeal, at))
 }
 
-fn Coordinator.plan_sending(edit self, at: Size, take thank_you: ThankYou) {
+fn Coordinator.plan_sending(edit self, at: Size, take thank_you: ThankYou?) {
   @unthanked.add(at)
   @new_work.push(:thank(Job { at, subject: thank_you }))
+}
+
+fn Coordinator.write_early(edit self, at: Size) {
+  require at < @appeal.gifts.size and @appeal.gifts[at].payment is :cleared
+
+  if @appeal.gifts[at].is_held_up() { @journal.note(:written_early(at)) }
+  @new_words = thanks.write(@appeal, at)
+}
+
+fn Coordinator.post_words(edit self) {
+  proved require @journal.is_saved()
+
+  thank_you = @new_words.take() else return
+  if not queue.try_put(words, thank_you) { panic("only one sender asks at a time") }
 }
 
 fn Coordinator.start(self, take work: Work) {
@@ -629,7 +687,7 @@ fn Coordinator.warn(edit self, work: Work, cause: Trouble) {
   if decision is not :allowed { return }
   action: LogLine = match work {
     :check(job) => "check payment {job.subject}"
-    :thank(job) => "send the thank-you for {job.subject.letter.gift}"
+    :thank(job) => "send the thank-you for {@appeal.gifts[job.at].donation.id}"
   }
 
   Log.line("matchgift: can't {action}, and will try again: {system.unquoted_line(cause.reason)}")
