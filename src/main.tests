@@ -32,6 +32,7 @@ shared type Services {
   calls: List<Call> = [],
   scripts: Map<Text, List<FakeResponse?>> = Map(),
   answers_by_gift: Map<Text, List<FakeResponse>> = Map(),  // The last of each is given for ever.
+  check_answers_by_gift: Map<Text, List<FakeResponse>> = Map(),  // The same, for payments.
 }
 
 Services is Peers {
@@ -39,10 +40,13 @@ Services is Peers {
     expect request.header("authorization") == "Bearer {request.peer}-token"
     scripted = @next_in_script(request.peer)
     (gift, response) = match request.route {
-      ["GET", "payments", id] => (copy id, scripted else @payment_status(id, request.at))
+      ["GET", "payments", id] => {
+        planned = scripted else next_answer(edit @check_answers_by_gift, id)
+        (copy id, planned else @payment_status(id, request.at))
+      }
       ["POST", "messages"] => {
         id = request.text_at("gift")
-        (id, scripted else @next_answer_for(id) else @deliver(request))
+        (id, scripted else next_answer(edit @answers_by_gift, id) else @deliver(request))
       }
       else => return FakeResponse { status: 404 }
     }
@@ -71,8 +75,8 @@ fn Services.next_in_script(edit self, service: Str) -> FakeResponse? {
   if answers.is_empty() { none } else { answers.remove(0) }
 }
 
-fn Services.next_answer_for(edit self, gift_id: Str) -> FakeResponse? {
-  edit answers = @answers_by_gift.get(gift_id) else return none
+fn next_answer(edit answers_by_gift: Map<Text, List<FakeResponse>>, gift_id: Str) -> FakeResponse? {
+  edit answers = answers_by_gift.get(gift_id) else return none
   if answers.size > 1 { answers.remove(0) } else { answers[0] }
 }
 
@@ -764,6 +768,104 @@ test "one service's pause doesn't hold up the other" {
     wait(4m)
     expect rests_between(Peers.calls_to(paused)).has(120)
     expect rests_between(Peers.calls_to(other)).max() == 30
+    process.signal(:kill)
+  })
+}
+
+// ## Calls that keep failing
+
+const too_slow = FakeResponse { delay_ms: 11_000 }
+
+// Returns a gift whose calls to one service get these answers, and the last of them for ever.
+fn gift_answered(id: Str, service: Str, take answers: List<FakeResponse>) -> Text {
+  if service == "payments" {
+    Peers.check_answers_by_gift[id] = answers
+  } else {
+    Peers.answers_by_gift[id] = answers
+  }
+
+  cleared_gift(id, 100)
+}
+
+fn gifts_answered(prefix: Str, count: Int, service: Str, answer: FakeResponse) -> Text {
+  List.filled_by(count, n => gift_answered("{prefix}{n}", service, [answer])).join("")
+}
+
+// Starts the worker on these lines, and leaves its input open.
+fn start_with(feed: Str, options: Str = "") -> HostProcess {
+  write_acme(1_000_000_000)
+  process = start_command("{run_appeal} {options}")
+  process.type_text(feed)
+  process
+}
+
+fn Services.tries_of(self, service: Str, gift_id: Str) -> List<Call> {
+  @calls.filter(call => call.service == service and call.gift == gift_id)
+}
+
+// Feeds a healthy gift, and expects a service to hear of it within a limit.
+fn expect_call_within(limit: Duration, process: HostProcess, service: Str, id: Str) {
+  process.type_text(cleared_gift(id, 100))
+  wait(limit)
+  expect not Peers.tries_of(service, id).is_empty()
+}
+
+test "checks that time out hold up a new gift for one timeout at most" {
+  with_appeal(() => {
+    process = start_with(gifts_answered("h", 300, "payments", too_slow))
+    wait(200s)
+    expect_call_within(10.1s, process, "payments", "new")
+
+    // This one is pending at its first check.
+    answers = ["pending", "cleared"].map(status => FakeResponse {
+      body: json.object().put("status", status).finish(),
+    })
+
+    process.type_text(gift_answered("later", "payments", answers))
+    wait(25s)
+    expect Peers.told() == [("later", 100), ("new", 100)]
+    process.signal(:kill)
+  })
+}
+
+test "messages that keep failing hold up a new donor for one timeout at most" {
+  set_time_limit(120s)
+  (count, answer, options) = each(
+    (20, too_slow, "--strict-pace"),
+    (300, too_slow, ""),
+    (1500, FakeResponse { status: 400 }, ""),
+    (1500, FakeResponse { status: 503 }, ""),
+  )
+  with_appeal(() => {
+    process = start_with(gifts_answered("h", count, "messages", answer), options)
+    wait(220s)
+    for n in 0..3 { expect_call_within(10.4s, process, "messages", "new{n}") }
+    process.signal(:kill)
+  })
+}
+
+test "with a strict pace, a hundred donors are thanked within a minute among messages that time out" {
+  with_appeal(() => {
+    process = start_with(gifts_answered("h", 20, "messages", too_slow), "--strict-pace")
+    wait(each(220s, 230s, 600s))
+    process.type_text(gifts_answered("g", 100, "messages", FakeResponse { delay_ms: 50 }))
+    wait(60s)
+    calls = Peers.calls_to("messages")
+    expect calls.count(call => call.gift.starts_with("g")) == 100
+    for n in 1..calls.size { expect calls[n].at - calls[n - 1].ended_at() >= 100ms }
+    process.signal(:kill)
+  })
+}
+
+test "a retry doesn't wait for a long line of first tries" {
+  with_appeal(() => {
+    Peers.script("messages", [FakeResponse { status: 503 }])
+    process = start_with(cleared_gifts(600))
+    wait(6s)
+    calls = Peers.calls_to("messages")
+    expect Peers.tries_of("messages", calls[0].gift) is [first, second]
+      and second.at - first.at <= 5s
+    expect calls.size < 100
     process.signal(:kill)
   })
 }
