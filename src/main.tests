@@ -870,6 +870,111 @@ test "a retry doesn't wait for a long line of first tries" {
   })
 }
 
+type Slots = Int where 1 <= it <= 4
+type Seconds = Int where 0 <= it <= 9
+
+// A service and the options for it.
+type Setup { is_for_messages: Bool, max_calls: Slots, is_strict: Bool, is_slow: Bool }
+
+fn Setup.service(self) -> Text {
+  if @is_for_messages { "messages" } else { "payments" }
+}
+
+fn Setup.pace(self) -> Duration {
+  if @is_slow { 7s } else { 1s }
+}
+
+fn Setup.options(self) -> Text {
+  "--max-calls {@max_calls} --pace {@pace()} {if @is_strict { "--strict-pace" } else { "" }}"
+}
+
+// Returns how much of the service's time a call takes, if it lasts this long.
+fn Setup.time_for(self, duration: Duration) -> Duration {
+  if not @is_for_messages { return duration / @max_calls }
+  if @is_strict { duration + @pace() } else { max(duration / @max_calls, @pace()) }
+}
+
+// Either service takes this for a good answer.
+fn good_answer(delay: Seconds) -> FakeResponse {
+  FakeResponse { body: `{"status":"cleared"}`, delay_ms: 1000 * delay }
+}
+
+// An error that takes this long, or else a timeout.
+fn bad_answer(delay: Seconds?) -> FakeResponse {
+  FakeResponse { status: 503, delay_ms: 1000 * (delay else 11) }
+}
+
+type BadAnswers = List<Seconds?> where 1 <= it.size <= 6
+type LoneCalls = List<(Tenths, Seconds)> where 1 <= it.size <= 4
+
+test "however many retries there are, a lone other call waits for one timeout and two paces at most" (
+  setup: Setup,
+  failing: BadAnswers,
+  lone_calls: LoneCalls,
+) {
+  set_time_limit(120s)
+  with_appeal(() => {
+    service = setup.service()
+    feed =
+      List.filled_by(failing.size, n => gifts_answered("h{n}-", 4, service, bad_answer(failing[n])))
+    process = start_with(feed.join(""), setup.options())
+    while Set.of(Peers.calls_to(service).map(call => call.gift)).size < 4 * failing.size {
+      wait(10s)
+    }
+
+    wait(10s)
+
+    // A message waits 100 ms for its payment, and a call takes a moment to arrive.
+    limit = 10s + if setup.is_for_messages { setup.pace() * 2 + 150ms } else { 50ms }
+    for n, (rest, delay) in lone_calls {
+      process.type_text(gift_answered("g{n}", service, [good_answer(delay)]))
+      expect becomes_true(limit, () => not Peers.tries_of(service, "g{n}").is_empty())
+      wait(1s * delay + 100ms * rest + 10ms)
+    }
+
+    process.signal(:kill)
+  })
+}
+
+test "while retries and other calls are both due, each get a third of the service's time" (
+  setup: Setup,
+  failure: Seconds?,
+  delay: Seconds,
+  do_others_fail: Bool,
+) {
+  set_time_limit(120s)
+  with_appeal(() => {
+    // A check takes at least a second here, so that few gifts can keep the service busy.
+    (service, least) = (setup.service(), if setup.is_for_messages { 0 } else { 1 })
+    bad = bad_answer(failure.map(seconds => max(seconds, least)))
+    other = if do_others_fail {
+      bad_answer(max(delay, least))
+    } else {
+      good_answer(max(delay, least))
+    }
+
+    count = 40s / setup.time_for(min(1ms * bad.delay_ms, 10s)) + 4
+    process = start_with(gifts_answered("h", count, service, bad), setup.options())
+    while Set.of(Peers.calls_to(service).map(call => call.gift)).size < count { wait(10s) }
+
+    earlier = Peers.calls_to(service).size
+    process.type_text(
+      gifts_answered("g", 2m / setup.time_for(1ms * other.delay_ms) + 4, service, other)
+    )
+    wait(2m)
+
+    calls = Peers.calls_to(service)
+    var seen = Set.of(calls[..earlier].map(call => call.gift)), retries = 0s, others = 0s
+    for call in calls[earlier..] {
+      time = setup.time_for(call.ended_at() - call.at)
+      if seen.add(call.gift) { others += time } else { retries += time }
+    }
+
+    expect retries >= 40s and others >= 40s
+    process.signal(:kill)
+  })
+}
+
 // ## Limits on the output
 
 // Takes a step again and again, and returns the time at which each new line was first seen.
