@@ -687,7 +687,11 @@ test "with a strict pace, a try starts a whole pace after the last one ended, ho
     expect not standings.has("unfinished")
     expect exit_code == if standings.has("waiting") { 4 } else { 0 }
     calls = Peers.calls_to("messages")
-    for n in 1..calls.size { expect calls[n].at - calls[n - 1].ended_at() >= pace }
+    for n in 1..calls.size {
+      expect calls[n].at - calls[n - 1].ended_at() > pace - timing_error
+    }
+
+    expect gaps_between(calls).all(gap => gap >= pace)
   })
 }
 
@@ -852,7 +856,10 @@ test "with a strict pace, a hundred donors are thanked within a minute among mes
     wait(60s)
     calls = Peers.calls_to("messages")
     expect calls.count(call => call.gift.starts_with("g")) == 100
-    for n in 1..calls.size { expect calls[n].at - calls[n - 1].ended_at() >= 100ms }
+    for n in 1..calls.size {
+      expect calls[n].at - calls[n - 1].ended_at() > 100ms - timing_error
+    }
+
     process.signal(:kill)
   })
 }

@@ -17,6 +17,7 @@ import ./appeals { Appeal, Gift }
 import ./backlog { Backlog }
 import ./donations { Donation }
 import ./journal { History, Journal }
+import ./waitlist { Costs, Start, Waitlist }
 import ./payments
 import ./pledges { Pledge }
 import ./pools { Outcome }
@@ -45,8 +46,18 @@ pub data Services {
 }
 
 // The time from one message's turn to the next. One call may take longer than another to reach the
-// service, so there's a margin.
-fn Services.turn_length(self) -> Duration { @pace + min(@pace / 10, 1s) }
+// service, so there's a margin, unless the pace counts from the end of each.
+fn Services.turn_length(self) -> Duration {
+  if @is_pace_strict { @pace } else { @pace + min(@pace / 10, 1s) }
+}
+
+fn Services.senders(self) -> Size {
+  if @is_pace_strict { 1 } else { @max_calls }
+}
+
+fn Services.rest(self) -> Duration {
+  if @is_pace_strict { @pace } else { 0s }
+}
 
 // The least time between two messages.
 pub type Pace = Duration where 1ms <= it <= 1h
@@ -57,7 +68,12 @@ pub type Patience = Duration where 1s <= it <= 24h
 pub data Ending { refused_lines: Int, thanks_left: Size }
 
 // A call to make about the gift at this position, and how often it has been tried.
-data Job<T> { at: Size, subject: T, tries: Size = 0 }
+data Job<T> {
+  at: Size,
+  subject: T,
+  tries: Size = 0,
+  is_retry: Bool = false,  // Its last try went wrong, which a payment that's pending doesn't.
+}
 
 // An early thank-you has no words until its first try.
 type Work = check(Job<Text>) | thank(Job<ThankYou?>)
@@ -76,8 +92,8 @@ type Event =
 // The coordinator never waits for room in a queue, so a slow service holds up nothing else. A full
 // Inbox holds up the feed.
 shared port Inbox = queue.Queue<Event> { handle }
-shared port Checks = queue.Queue<Job<Text>> { handle }
-shared port Outbox = queue.Queue<Job<ThankYou?>> { handle }
+shared port Checks = Waitlist<Job<Text>>
+shared port Outbox = Waitlist<Job<ThankYou?>>
 shared port Words = queue.Queue<ThankYou> { handle }
 shared port Totals = queue.Queue<Total> { handle }
 
@@ -110,14 +126,6 @@ fn Gate.is_empty(self) -> Bool { @inside == 0 }
 
 fn inbox(take request: queue.Request<Event>) -> queue.Response<Event> { Inbox.handle(request) }
 
-fn checks(take request: queue.Request<Job<Text>>) -> queue.Response<Job<Text>> {
-  Checks.handle(request)
-}
-
-fn outbox(take request: queue.Request<Job<ThankYou?>>) -> queue.Response<Job<ThankYou?>> {
-  Outbox.handle(request)
-}
-
 fn words(take request: queue.Request<ThankYou>) -> queue.Response<ThankYou> {
   Words.handle(request)
 }
@@ -134,9 +142,14 @@ pub fn run(
   started_at: MonotonicTime,
 ) -> Ending {
   var coordinator = Coordinator.resume(record, history, patience, started_at)
+  message_costs = Costs {
+    least: services.turn_length() * services.senders(),
+    rest: services.rest(),
+  }
+
   with Inbox = queue.Queue<Event>.new(inbox_size),
-      Checks = queue.Queue<Job<Text>>.new(system.no_limit),
-      Outbox = queue.Queue<Job<ThankYou?>>.new(system.no_limit),
+      Checks = waitlist.new<Job<Text>>(Costs {}),
+      Outbox = waitlist.new<Job<ThankYou?>>(message_costs),
       Words = queue.Queue<ThankYou>.new(1),
       Totals = queue.Queue<Total>.new(1),
       CheckTurns = rate_limit.Limiter.new(unpaced),
@@ -148,9 +161,8 @@ pub fn run(
       MessageGate = Gate {} {
     MessageTurns.pause(services.pace)  // An earlier run may have sent a message just now.
     _ = tasks.all(
-      () => tasks.cancel_when(() => coordinator.run(), () => run_senders(services)),
+      () => tasks.cancel_when(() => coordinator.run(), () => run_callers(services)),
       read_feed,
-      () => tasks.each_index(services.max_calls, _ => check_payments(services.payments)),
       feed_studio,
     )
   }
@@ -196,41 +208,48 @@ fn pledge_event(line_number: Int, line: [u8]) -> Event {
   :pledged(line_number, pledge)
 }
 
+// The callers go on until they're canceled, which is also the only way that they fail. So the end
+// of a run doesn't wait for the turn of a try that will never be made.
+fn run_callers(services: Services) {
+  _ = tasks.all(
+    () => tasks.each_index(services.max_calls, _ => check_payments(services.payments)),
+    () => tasks.each_index(services.senders(), _ => {
+      send_thanks(services.messages, services.turn_length(), services.rest())
+    }),
+  ) catch _ {}
+}
+
 // A payment that's still pending goes back to the coordinator, so slow ones can't fill every task.
 fn check_payments(service: payments.Service) {
-  while take queue.pop(checks) is :ok(job) {
+  loop {
+    waitlist.wait_for_call(Checks)
     rate_limit.wait_for_turn(CheckTurns)
+    (job, start) = Checks.start(Clock.monotonic()) else continue
     status = service.status(job.subject) catch problem {
+      Checks.finish(start, Clock.monotonic())
       CheckTurns.pause(problem.pause)
       tell_coordinator(:put_off(:check(job), problem))
       continue
     }
 
+    Checks.finish(start, Clock.monotonic())
     tell_coordinator(
       if status is :pending { :put_off(:check(job), none) } else { :settled(job.at, status) }
     )
   }
 }
 
-// The senders go on until they're canceled, which is also the only way that they fail. So the end
-// of a run doesn't wait for the turn of a try that will never be made.
-fn run_senders(services: Services) {
-  senders = if services.is_pace_strict { 1 } else { services.max_calls }
-  rest = if services.is_pace_strict { services.pace } else { 0s }
-  tasks.each_index(
-    senders,
-    _ => send_thanks(services.messages, services.turn_length(), rest),
-  ) catch _ {}
-}
-
-// A turn that comes while the gate is shut is passed up, since one that was kept for later could
-// break the pace.
-fn wait_for_message_turn() {
+// The message is chosen only once its turn has come. A turn that comes while the gate is shut is
+// passed up, since one that was kept for later could break the pace.
+fn wait_for_message_turn() -> (Job<ThankYou?>, Start) {
   claim if succeeds { rate_limit.wait_for_turn returned _ }
 
   loop {
+    waitlist.wait_for_call(Outbox)
     rate_limit.wait_for_turn(MessageTurns)
-    if MessageGate.try_enter() { return }
+    if Outbox.has_call() and MessageGate.try_enter() {
+      return Outbox.start(Clock.monotonic()) else panic("it has a call")
+    }
   }
 }
 
@@ -256,18 +275,20 @@ fn send_thanks(service: thanks.Service, turn_length: Duration, rest: Duration) {
       and after thanks.Service.send(_, _) failed _ { has_paused_messages_for(rest) }
   }
 
-  while take queue.pop(outbox) is :ok(job) {
-    thank_you = semaphore.with_permit(NextSender, () => {
-      wait_for_message_turn()
-      job.subject else ask_for_words(job.at, turn_length)
+  loop {
+    (job, start, thank_you) = semaphore.with_permit(NextSender, () => {
+      (next, started) = wait_for_message_turn()
+      (next, started, next.subject else ask_for_words(next.at, turn_length))
     })
 
     delivery = service.send(thank_you) catch problem {
+      Outbox.finish(start, Clock.monotonic())
       MessageTurns.pause(max(problem.pause, rest))
       tell_coordinator(:put_off(:thank(Job { ..job, subject: thank_you }), problem))
       continue
     }
 
+    Outbox.finish(start, Clock.monotonic())
     MessageTurns.pause(rest)
     tell_coordinator(:thanked(job.at, delivery))
   }
@@ -437,7 +458,6 @@ fn Coordinator.run(edit self) {
   }
 
   proof appeals.settled_gifts_are_final(@appeal)
-  queue.close(checks)
   queue.close(totals)
 }
 
@@ -628,12 +648,10 @@ fn Coordinator.post_words(edit self) {
 fn Coordinator.start(self, take work: Work) {
   proved require @journal.is_saved()
 
-  is_queued = match take work {
-    :check(job) => queue.try_put(checks, job)
-    :thank(job) => queue.try_put(outbox, job)
+  match take work {
+    :check(job) => Checks.add(job, job.is_retry)
+    :thank(job) => Outbox.add(job, job.is_retry)
   }
-
-  if not is_queued { panic("these queues have no limit, and are open") }
 }
 
 // Schedules another try, which comes later the more tries there have been.
@@ -645,15 +663,16 @@ fn Coordinator.put_off(edit self, take work: Work, problem: Trouble?) {
   }
 
   tries = match edit work {
-    :check(job) => job.count_try()
-    :thank(job) => job.count_try()
+    :check(job) => job.count_try(problem is not none)
+    :thank(job) => job.count_try(problem is not none)
   }
 
   delay = backoff.delay_after(tries, first_retry_delay, longest_retry_delay)
   @retries.add(work, Clock.monotonic() + delay)
 }
 
-fn Job.count_try(edit self) -> Size {
+fn Job.count_try(edit self, went_wrong: Bool) -> Size {
+  @is_retry = went_wrong
   @tries += 1
   @tries
 }
