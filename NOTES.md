@@ -1,7 +1,10 @@
 # Notes
 
 ## Open questions about the spec
-None.
+- May a new gift's call pass first tries that were waiting before it? The ticket on failing calls
+  gives retries a third of a service's time, and also has a gift that comes 200 s after 300 timeouts
+  wait only 10 s. With that share, their first tries aren't over by then. So for now it may, while
+  those are in doubt, as README.md describes.
 
 ## Rules that must always hold
 1. No sponsor is committed beyond their cap, to the cent. Their matches for the gifts up to any
@@ -24,6 +27,7 @@ None.
     stays refused.
 12. `--thank-within` changes no gift's matches, and none of the studio's figures.
 13. In new appeals, two thank-yous have the same key just if they're for the very same donation.
+14. Gifts whose calls keep failing never starve the others, nor the other way round.
 
 ## Other rules
 - The order of arrival is the order of the feed's lines. `given_at` only decides an offer's hour.
@@ -70,6 +74,10 @@ None.
 - A pending payment, or a call that goes wrong, is tried again after 1 s, doubling up to 30 s, for
   as long as the run lasts. An error or a 404 never fails a payment. At most five such errors a
   minute are logged: three for payments, and two for messages.
+- A service's time is shared by what each call takes of it. That's its length divided by
+  `--max-calls`, but for a message at least one pace. With `--strict-pace` it's its length and a pace.
+- A call is *lone* if no other call but retries is waiting or under way.
+- A run doesn't know what went wrong in an earlier one, so its first try of a call is never a retry.
 - Once only refused thank-yous are left, no new try starts, but the run waits for any that's under
   way. If that's accepted it counts as sent, and after another kind of error the run goes on.
 - A try ends when the worker stops waiting for it, even if the service is still at work on it after

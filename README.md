@@ -42,6 +42,17 @@ many messages can reach it together. `--strict-pace` prevents that: only one mes
 a time, and each try starts at least a whole pace after the one before it ended, in an answer, an
 error or a timeout. It doesn't slow the payment checks, and may differ from one run to the next.
 
+A *retry* is a call whose last try ended in an error or a timeout. A check after a `pending` isn't
+one. While retries and other calls are both due, each kind gets about half of the service's time,
+and at least a third. However many retries there are, a lone other call waits for at most one
+timeout, which is 10 s, and two paces.
+
+Nobody can know that a first try will go wrong, so those can still delay others, and after a restart
+every call is a first try again. They go in order, and once one has gone wrong, those that were
+waiting are in doubt until one of them goes well. Meanwhile, later calls may pass them. So a gift that
+comes after a batch of failing ones waits for about one timeout, but one that's among them waits for
+its place.
+
 A thank-you waits until no pending payment can change any of its gift's matches, so one payment that
 never ends can hold up many. `--thank-within 10m`, from 1s to 24h, sends it anyway once the gift has
 been cleared for that long. The time counts from when the worker learned of that, or from the start

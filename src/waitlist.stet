@@ -1,6 +1,9 @@
 // The calls that are due to one service, and which of them goes next. A retry is a call whose last
 // try went wrong. While both are waiting, retries and other calls each get half of the service's
 // time, so neither kind can starve the other.
+//
+// The other calls go in order, except that once one of them goes wrong, those that are waiting
+// behind it are in doubt. Later ones may pass them, until one of the doubtful goes well.
 import tasks
 
 const call_time_limit = 10s  // This is the HTTP client's.
@@ -13,7 +16,7 @@ pub data Costs {
 
 fn Costs.of(self, duration: Duration) -> Duration { max(duration + @rest, @least) }
 
-pub type Lane = others | retries
+pub type Lane = fresh | doubtful | retries
 
 // A call that's under way.
 pub data Start { lane: Lane, at: MonotonicTime }
@@ -21,21 +24,25 @@ pub data Start { lane: Lane, at: MonotonicTime }
 pub port type Waitlist<T: Owned> {
   costs: Costs,
   added: tasks.Notify,
-  others: Deque<T> = Deque(),
+  fresh: Deque<T> = Deque(),
+  doubtful: Deque<T> = Deque(),
   retries: Deque<T> = Deque(),
   lead: Duration = 0s,  // The other calls that have ended cost this much more than the retries.
   surplus: Int = 0,     // This many more of them are under way.
   was_last_a_retry: Bool = true,
+  right_of_way: Duration = 0s,  // Fresh calls go before any others until they have cost this much.
 }
 
 pub fn new<T: Owned>(costs: Costs) -> Waitlist<T> { Waitlist { costs, added: tasks.Notify.new() } }
 
 pub fn Waitlist.add(edit self, take call: T, is_retry: Bool) {
-  if is_retry { @retries.push_back(call) } else { @others.push_back(call) }
+  if is_retry { @retries.push_back(call) } else { @fresh.push_back(call) }
   @added.wake_all()
 }
 
-pub fn Waitlist.has_call(self) -> Bool { not @others.is_empty() or not @retries.is_empty() }
+pub fn Waitlist.has_call(self) -> Bool { @has_other() or not @retries.is_empty() }
+
+fn Waitlist.has_other(self) -> Bool { not @fresh.is_empty() or not @doubtful.is_empty() }
 
 internal fn Waitlist.notify(self) -> tasks.Notify { @added }
 
@@ -48,31 +55,55 @@ pub fn wait_for_call<T: Owned>(calls: port Waitlist<T>) {
 pub fn Waitlist.start(edit self, now: MonotonicTime) -> (T, Start)? {
   lane = @next_lane()
   call = try match lane {
-    :others => @others.pop_front()
+    :fresh => @fresh.pop_front()
+    :doubtful => @doubtful.pop_front()
     :retries => @retries.pop_front()
   }
 
+  // A doubtful call may use up all the time that's due to its kind, so fresh ones get some on
+  // credit.
+  if lane is :doubtful { @right_of_way = @costs.of(call_time_limit) * 2 }
   @was_last_a_retry = lane is :retries
   @surplus += if lane is :retries { -1 } else { 1 }
   (call, Start { lane, at: now })
 }
 
 fn Waitlist.next_lane(self) -> Lane {
-  if @retries.is_empty() { return :others }
-  if @others.is_empty() { return :retries }
+  if not @fresh.is_empty() and @right_of_way > 0s { return :fresh }
+  if not @has_other() or (not @retries.is_empty() and @is_retry_owed()) { return :retries }
+  if @doubtful.is_empty() { :fresh } else { :doubtful }
+}
 
+fn Waitlist.is_retry_owed(self) -> Bool {
   // Any call that's under way may time out. If they counted for less, one kind could fill every
   // slot before the first of them ended.
   lead = @lead + @costs.of(call_time_limit) * @surplus
-  if lead > 0s or (lead == 0s and not @was_last_a_retry) { :retries } else { :others }
+  lead > 0s or (lead == 0s and not @was_last_a_retry)
 }
 
-pub fn Waitlist.finish(edit self, start: Start, now: MonotonicTime) {
+pub fn Waitlist.finish(edit self, start: Start, went_well: Bool, now: MonotonicTime) {
   cost = @costs.of(now - start.at)
   @lead += if start.lane is :retries { -cost } else { cost }
   @surplus -= if start.lane is :retries { -1 } else { 1 }
+  if start.lane is :fresh { @right_of_way = max(@right_of_way - cost, 0s) }
+
+  if start.lane is :fresh and not went_well { @join_lanes() }
+  if start.lane is :doubtful and went_well {
+    @join_lanes()
+    swap(edit @fresh, edit @doubtful)
+    @right_of_way = 0s
+  }
 
   // A kind with no call waiting saves up no time. Nor is a lone call made to pay for earlier ones.
   if @retries.is_empty() { @lead = min(@lead, 0s) }
-  if @others.is_empty() { @lead = 0s }
+  if not @has_other() {
+    @lead = 0s
+    @right_of_way = 0s
+  }
+}
+
+// Moves the fresh calls to the back of the doubtful ones.
+fn Waitlist.join_lanes(edit self) {
+  if @doubtful.is_empty() { swap(edit @fresh, edit @doubtful) }
+  while take @fresh.pop_front() is some(call) { @doubtful.push_back(call) }
 }

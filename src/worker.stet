@@ -226,13 +226,13 @@ fn check_payments(service: payments.Service) {
     rate_limit.wait_for_turn(CheckTurns)
     (job, start) = Checks.start(Clock.monotonic()) else continue
     status = service.status(job.subject) catch problem {
-      Checks.finish(start, Clock.monotonic())
+      Checks.finish(start, went_well: false, now: Clock.monotonic())
       CheckTurns.pause(problem.pause)
       tell_coordinator(:put_off(:check(job), problem))
       continue
     }
 
-    Checks.finish(start, Clock.monotonic())
+    Checks.finish(start, went_well: true, now: Clock.monotonic())
     tell_coordinator(
       if status is :pending { :put_off(:check(job), none) } else { :settled(job.at, status) }
     )
@@ -282,13 +282,13 @@ fn send_thanks(service: thanks.Service, turn_length: Duration, rest: Duration) {
     })
 
     delivery = service.send(thank_you) catch problem {
-      Outbox.finish(start, Clock.monotonic())
+      Outbox.finish(start, went_well: false, now: Clock.monotonic())
       MessageTurns.pause(max(problem.pause, rest))
       tell_coordinator(:put_off(:thank(Job { ..job, subject: thank_you }), problem))
       continue
     }
 
-    Outbox.finish(start, Clock.monotonic())
+    Outbox.finish(start, went_well: true, now: Clock.monotonic())
     MessageTurns.pause(rest)
     tell_coordinator(:thanked(job.at, delivery))
   }
