@@ -982,6 +982,39 @@ test "while retries and other calls are both due, each get a third of the servic
   })
 }
 
+fn asking_for_pause(status: Int, seconds: Int) -> FakeResponse {
+  FakeResponse { status, headers: [("retry-after", "{seconds}")] }
+}
+
+test "an unknown payment's Retry-After holds up no other gift" {
+  with_appeal(() => {
+    process = start_with(gift_answered("bad", "payments", [asking_for_pause(404, 30)]))
+    wait(2s)
+    expect_call_within(1s, process, "messages", "new")
+
+    wait(1m)
+    expect rests_between(Peers.tries_of("payments", "bad")) == [30, 30]
+    process.signal(:kill)
+  })
+}
+
+test "one message's Retry-After holds up other donors for one pause at most" {
+  (seconds, pause) = each((30, 30s), (3600, 5m))
+  with_appeal(() => {
+    process = start_with(gift_answered("bad", "messages", [asking_for_pause(429, seconds)]))
+    wait(2s)
+    expect_call_within(pause - 1s, process, "messages", "early")
+    expect gaps_between(Peers.calls_to("messages"))[0] >= pause
+
+    wait(9s)
+    expect_call_within(1s, process, "messages", "late")
+
+    wait(pause)
+    expect rests_between(Peers.tries_of("messages", "bad")) == [pause.seconds(), pause.seconds()]
+    process.signal(:kill)
+  })
+}
+
 // ## Limits on the output
 
 // Takes a step again and again, and returns the time at which each new line was first seen.
