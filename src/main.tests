@@ -1015,6 +1015,60 @@ test "one message's Retry-After holds up other donors for one pause at most" {
   })
 }
 
+table Failing | status: Int | is_about_one_call: Bool {
+  bad_request | 400         | true
+  wrong_token | 401         | false
+  unknown     | 404         | true
+  conflict    | 409         | true
+  too_many    | 429         | false
+  broken      | 500         | false
+  unavailable | 503         | false
+}
+
+type LastTry = no_try | pending | error | timeout
+type PauseSeconds = Int where 5 <= it <= 400
+
+test "a Retry-After pauses a service's retries, and its other calls just if it may be meant for all" (
+  is_for_messages: Bool,
+  is_strict: Bool,
+  last_try: LastTry,
+  failing: Failing,
+  seconds: PauseSeconds,
+) {
+  set_time_limit(120s)
+  with_appeal(() => {
+    service = if is_for_messages and last_try is not :pending { "messages" } else { "payments" }
+    earlier: List<FakeResponse> = match last_try {
+      :no_try => []
+      :pending => [FakeResponse { status: 500 }, FakeResponse { body: `{"status":"pending"}` }]
+      :error => [FakeResponse { status: 500 }]
+      :timeout => [too_slow]
+    }
+
+    answers = earlier + [asking_for_pause(failing.status, seconds), good_answer(0)]
+    feed = gift_answered("asker", service, answers)
+    process = start_with(feed, if is_strict { "--strict-pace" } else { "" })
+    while Peers.tries_of(service, "asker").size <= earlier.size { wait(100ms) }
+
+    // The newcomer's first try goes wrong, so its second is a retry.
+    wait(100ms)
+    process.type_text(gift_answered("new", service, [bad_answer(0), good_answer(0)]))
+    process.close_input()
+    expect process.wait_for_exit(10m) == 0
+
+    asked_at = Peers.tries_of(service, "asker")[earlier.size].at
+    resumed_at = asked_at + min(1s * seconds, 5m)
+    [first, retry] = Peers.tries_of(service, "new") else panic("it has two tries")
+    for call in [retry, Peers.tries_of(service, "asker")[earlier.size + 1]] {
+      expect resumed_at <= call.at <= resumed_at + 2s
+    }
+
+    is_for_all = last_try is :no_try | :pending and not failing.is_about_one_call
+    due_at = if is_for_all { resumed_at } else { asked_at }
+    expect due_at <= first.at <= due_at + 1s
+  })
+}
+
 // ## Limits on the output
 
 // Takes a step again and again, and returns the time at which each new line was first seen.
