@@ -82,8 +82,7 @@
   way. If that's accepted it counts as sent, and after another kind of error the run goes on.
 - A try ends when the worker stops waiting for it, even if the service is still at work on it after
   a timeout or a kill. Every run waits one pace before its first message.
-- A Retry-After header on an error that's tried again pauses all calls to that service, for up to
-  five minutes. A restart may forget the pause.
+- Only a Retry-After on an error that's tried again counts, and a restart may forget its pause.
 - The limits on the studio's totals and on logged errors count within one run.
 - A thank-you that gets a 422 is logged and isn't sent again. The gift keeps its matches.
 - Only one worker can use a folder at a time.

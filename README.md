@@ -53,6 +53,11 @@ waiting are in doubt until one of them goes well. Meanwhile, later calls may pas
 comes after a batch of failing ones waits for about one timeout, but one that's among them waits for
 its place.
 
+A Retry-After that answers a retry, or comes with a 400, 404 or 409, pauses only that service's
+retries. Any other pauses all of its calls, since it may be meant for all. So each gift whose first
+try gets a 429 with one, say, can still hold up everybody once in each run. A pause lasts five
+minutes at most.
+
 A thank-you waits until no pending payment can change any of its gift's matches, so one payment that
 never ends can hold up many. `--thank-within 10m`, from 1s to 24h, sends it anyway once the gift has
 been cleared for that long. The time counts from when the worker learned of that, or from the start

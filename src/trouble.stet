@@ -10,6 +10,12 @@ pub data Trouble {
   pause: Duration = 0s,  // This is how long the service asked to be left alone.
 }
 
+// Whether its pause may be meant for every call to the service. If it isn't, only retries wait, or
+// one gift that always asks for a pause would keep all the others waiting.
+pub fn Trouble.may_concern_all(self, was_retry: Bool) -> Bool {
+  not was_retry and @status is not some(400 | 404 | 409)
+}
+
 pub fn require_success(take sent: web.SendResult) -> web.Response {
   match take sent {
     :response(response) if response.ok() => response

@@ -5,6 +5,7 @@
 // The other calls go in order, except that once one of them goes wrong, those that are waiting
 // behind it are in doubt. Later ones may pass them, until one of the doubtful goes well.
 import tasks
+import ./trouble { Trouble }
 
 const call_time_limit = 10s  // This is the HTTP client's.
 
@@ -16,10 +17,10 @@ pub data Costs {
 
 fn Costs.of(self, duration: Duration) -> Duration { max(duration + @rest, @least) }
 
-pub type Lane = fresh | doubtful | retries
+type Lane = fresh | doubtful | retries
 
 // A call that's under way.
-pub data Start { lane: Lane, at: MonotonicTime }
+pub type Start { lane: Lane, at: MonotonicTime }
 
 pub port type Waitlist<T: Owned> {
   costs: Costs,
@@ -27,6 +28,7 @@ pub port type Waitlist<T: Owned> {
   fresh: Deque<T> = Deque(),
   doubtful: Deque<T> = Deque(),
   retries: Deque<T> = Deque(),
+  retries_resume_at: MonotonicTime = MonotonicTime.distant_past(),
   lead: Duration = 0s,  // The other calls that have ended cost this much more than the retries.
   surplus: Int = 0,     // This many more of them are under way.
   was_last_a_retry: Bool = true,
@@ -40,20 +42,32 @@ pub fn Waitlist.add(edit self, take call: T, is_retry: Bool) {
   @added.wake_all()
 }
 
-pub fn Waitlist.has_call(self) -> Bool { @has_other() or not @retries.is_empty() }
+pub fn Waitlist.time_until_call(self, now: MonotonicTime) -> Duration {
+  if @has_other() { return 0s }
+  if @retries.is_empty() { forever } else { max(@retries_resume_at - now, 0s) }
+}
 
 fn Waitlist.has_other(self) -> Bool { not @fresh.is_empty() or not @doubtful.is_empty() }
+
+fn Waitlist.has_retry(self, now: MonotonicTime) -> Bool {
+  not @retries.is_empty() and now >= @retries_resume_at
+}
 
 internal fn Waitlist.notify(self) -> tasks.Notify { @added }
 
 // Another task may take the call first.
 pub fn wait_for_call<T: Owned>(calls: port Waitlist<T>) {
-  if not calls.notify().wait_until(() => calls.has_call()) { fail NoAnswer {} }
+  loop {
+    delay = calls.time_until_call(Clock.monotonic())
+    if delay == 0s { return }
+    _ = calls.notify().wait(delay)
+    if tasks.cancel_reason() is some(reason) { fail reason }
+  }
 }
 
 // Removes the call that should go next. Start it at once, and pass its Start to `finish`.
 pub fn Waitlist.start(edit self, now: MonotonicTime) -> (T, Start)? {
-  lane = @next_lane()
+  lane = @next_lane(now)
   call = try match lane {
     :fresh => @fresh.pop_front()
     :doubtful => @doubtful.pop_front()
@@ -68,9 +82,9 @@ pub fn Waitlist.start(edit self, now: MonotonicTime) -> (T, Start)? {
   (call, Start { lane, at: now })
 }
 
-fn Waitlist.next_lane(self) -> Lane {
+fn Waitlist.next_lane(self, now: MonotonicTime) -> Lane {
   if not @fresh.is_empty() and @right_of_way > 0s { return :fresh }
-  if not @has_other() or (not @retries.is_empty() and @is_retry_owed()) { return :retries }
+  if @has_retry(now) and (not @has_other() or @is_retry_owed()) { return :retries }
   if @doubtful.is_empty() { :fresh } else { :doubtful }
 }
 
@@ -81,21 +95,26 @@ fn Waitlist.is_retry_owed(self) -> Bool {
   lead > 0s or (lead == 0s and not @was_last_a_retry)
 }
 
-pub fn Waitlist.finish(edit self, start: Start, went_well: Bool, now: MonotonicTime) {
+pub fn Waitlist.finish(edit self, start: Start, problem: Trouble?, now: MonotonicTime) {
+  if problem is some(cause) {
+    @retries_resume_at = max(@retries_resume_at, now + cause.pause)
+  }
+
   cost = @costs.of(now - start.at)
   @lead += if start.lane is :retries { -cost } else { cost }
   @surplus -= if start.lane is :retries { -1 } else { 1 }
   if start.lane is :fresh { @right_of_way = max(@right_of_way - cost, 0s) }
 
-  if start.lane is :fresh and not went_well { @join_lanes() }
-  if start.lane is :doubtful and went_well {
+  if start.lane is :fresh and problem is not none { @join_lanes() }
+  if start.lane is :doubtful and problem is none {
     @join_lanes()
     swap(edit @fresh, edit @doubtful)
     @right_of_way = 0s
   }
 
-  // A kind with no call waiting saves up no time. Nor is a lone call made to pay for earlier ones.
-  if @retries.is_empty() { @lead = min(@lead, 0s) }
+  // A kind with no call that may go saves up no time. Nor is a lone call made to pay for earlier
+  // ones.
+  if not @has_retry(now) { @lead = min(@lead, 0s) }
   if not @has_other() {
     @lead = 0s
     @right_of_way = 0s

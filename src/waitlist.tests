@@ -1,10 +1,15 @@
+fn problem_if(went_wrong: Bool) -> Trouble? {
+  if went_wrong { Trouble { reason: "no" } } else { none }
+}
+
 // Makes each waiting call in turn, and returns their names. Those that begin with x go wrong.
 fn make_calls(edit calls: Waitlist<Text>, count: Int) -> Text {
   var names = List<Text>()
   for _ in 0..count {
     now = Clock.monotonic()
     (name, start) = calls.start(now) else break
-    calls.finish(start, went_well: not name.starts_with("x"), now: now + 10s)
+    _ = tasks.sleep(10s)
+    calls.finish(start, problem_if(name.starts_with("x")), now + 10s)
     names.push(name)
   }
 
@@ -43,6 +48,20 @@ test "the time that a fresh call gets on credit is paid back to the retries" {
   expect make_calls(edit calls, 9) == "a b r2 r3 x3 c r4 r5"
 }
 
+test "a shorter pause doesn't end a longer one, and neither holds up the other calls" {
+  var calls = new<Text>(Costs {})
+  now = Clock.monotonic()
+  for pause in [30s, 5s] {
+    add_all(edit calls, "x")
+    (_, start) = calls.start(now) else panic("it has a call")
+    calls.finish(start, Trouble { reason: "busy", pause }, now)
+    add_all(edit calls, "x", is_retry: true)
+  }
+
+  expect calls.time_until_call(now) == 30s and calls.start(now + 29s) is none
+  expect calls.start(now + 30s) is not none
+}
+
 type Step = add(is_retry: Bool) | start | finish(went_well: Bool, tenths: u8)
 
 test "every call is handed out once, however the others end" (steps: List<Step>) {
@@ -62,7 +81,7 @@ test "every call is handed out once, however the others end" (steps: List<Step>)
       }
       :finish(went_well, tenths) => if under_way.pop_front() is some(start) {
         now += 100ms * Int(tenths)
-        calls.finish(start, went_well, now)
+        calls.finish(start, problem_if(not went_well), now)
       }
     }
   }

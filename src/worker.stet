@@ -17,7 +17,6 @@ import ./appeals { Appeal, Gift }
 import ./backlog { Backlog }
 import ./donations { Donation }
 import ./journal { History, Journal }
-import ./waitlist { Costs, Start, Waitlist }
 import ./payments
 import ./pledges { Pledge }
 import ./pools { Outcome }
@@ -25,6 +24,7 @@ import ./studio { Total }
 import ./thanks { Delivery, ThankYou }
 import ./timetable { Timetable }
 import ./trouble { Trouble }
+import ./waitlist { Costs, Start, Waitlist }
 
 const inbox_size = 1024
 const first_retry_delay = 1s
@@ -97,8 +97,8 @@ shared port Outbox = Waitlist<Job<ThankYou?>>
 shared port Words = queue.Queue<ThankYou> { handle }
 shared port Totals = queue.Queue<Total> { handle }
 
-// Each call to a service waits for a turn, so a pause that the service asks for holds back all
-// tasks.
+// Each call to a service waits for a turn, so a pause that may be meant for them all holds back
+// every task.
 shared port CheckTurns = rate_limit.Limiter
 shared port MessageTurns = rate_limit.Limiter
 
@@ -226,13 +226,13 @@ fn check_payments(service: payments.Service) {
     rate_limit.wait_for_turn(CheckTurns)
     (job, start) = Checks.start(Clock.monotonic()) else continue
     status = service.status(job.subject) catch problem {
-      Checks.finish(start, went_well: false, now: Clock.monotonic())
-      CheckTurns.pause(problem.pause)
+      Checks.finish(start, problem, Clock.monotonic())
+      if problem.may_concern_all(job.is_retry) { CheckTurns.pause(problem.pause) }
       tell_coordinator(:put_off(:check(job), problem))
       continue
     }
 
-    Checks.finish(start, went_well: true, now: Clock.monotonic())
+    Checks.finish(start, none, Clock.monotonic())
     tell_coordinator(
       if status is :pending { :put_off(:check(job), none) } else { :settled(job.at, status) }
     )
@@ -247,8 +247,9 @@ fn wait_for_message_turn() -> (Job<ThankYou?>, Start) {
   loop {
     waitlist.wait_for_call(Outbox)
     rate_limit.wait_for_turn(MessageTurns)
-    if Outbox.has_call() and MessageGate.try_enter() {
-      return Outbox.start(Clock.monotonic()) else panic("it has a call")
+    now = Clock.monotonic()
+    if Outbox.time_until_call(now) == 0s and MessageGate.try_enter() {
+      return Outbox.start(now) else panic("it has a call")
     }
   }
 }
@@ -282,13 +283,14 @@ fn send_thanks(service: thanks.Service, turn_length: Duration, rest: Duration) {
     })
 
     delivery = service.send(thank_you) catch problem {
-      Outbox.finish(start, went_well: false, now: Clock.monotonic())
-      MessageTurns.pause(max(problem.pause, rest))
+      Outbox.finish(start, problem, Clock.monotonic())
+      if problem.may_concern_all(job.is_retry) { MessageTurns.pause(problem.pause) }
+      MessageTurns.pause(rest)
       tell_coordinator(:put_off(:thank(Job { ..job, subject: thank_you }), problem))
       continue
     }
 
-    Outbox.finish(start, went_well: true, now: Clock.monotonic())
+    Outbox.finish(start, none, Clock.monotonic())
     MessageTurns.pause(rest)
     tell_coordinator(:thanked(job.at, delivery))
   }
