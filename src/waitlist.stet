@@ -37,7 +37,11 @@ pub port type Waitlist<T: Owned> {
 
 pub fn new<T: Owned>(costs: Costs) -> Waitlist<T> { Waitlist { costs, added: tasks.Notify.new() } }
 
+spec fn Waitlist.size(self) -> Int { @fresh.size + @doubtful.size + @retries.size }
+
 pub fn Waitlist.add(edit self, take call: T, is_retry: Bool) {
+  claim @size() == (old self).size() + 1
+
   if is_retry { @retries.push_back(call) } else { @fresh.push_back(call) }
   @added.wake_all()
 }
@@ -67,6 +71,12 @@ pub fn wait_for_call<T: Owned>(calls: port Waitlist<T>) {
 
 // Removes the call that should go next. Start it at once, and pass its Start to `finish`.
 pub fn Waitlist.start(edit self, now: MonotonicTime) -> (T, Start)? {
+  claim @size() == (old self).size() - if result is none { 0 } else { 1 }
+
+  // A pause holds back every retry, and nothing else.
+  claim (result is none) == ((old self).time_until_call(now) > 0s)
+  claim if now < @retries_resume_at { @retries.size == old @retries.size }
+
   lane = @next_lane(now)
   call = try match lane {
     :fresh => @fresh.pop_front()
@@ -96,6 +106,10 @@ fn Waitlist.is_retry_owed(self) -> Bool {
 }
 
 pub fn Waitlist.finish(edit self, start: Start, problem: Trouble?, now: MonotonicTime) {
+  claim @size() == (old self).size()
+  claim @retries_resume_at >= old @retries_resume_at
+  claim if problem is some(cause) { @retries_resume_at >= now + cause.pause }
+
   if problem is some(cause) {
     @retries_resume_at = max(@retries_resume_at, now + cause.pause)
   }
