@@ -2364,6 +2364,22 @@ test "a strict pace doesn't excuse a pace of 0, or a sponsor who's listed twice"
   })
 }
 
+test "an option that's out of range is named, and no appeal is begun" {
+  (options, name) = each(
+    ("--max-calls 0", "--max-calls"),
+    ("--strict-pace --max-calls 257", "--max-calls"),
+    ("--thank-within 1s --pace 61m", "--pace"),
+  )
+  with_appeal(() => {
+    write_acme(1000)
+    run = run_command("{run_appeal} {options}", input: anns_gift)
+    expect run.exit_code == 2 and run.stdout == "" and run.stderr.contains(name)
+
+    report = run_command("report appeal")
+    expect report.exit_code == 2 and report.stdout == "" and report.stderr.contains("appeal")
+  })
+}
+
 test "it stops if the studio goes away" {
   with_appeal(() => {
     process = start_command(run_appeal)
