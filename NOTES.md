@@ -38,9 +38,9 @@
 - Two pledges are the same if they say the same, however the JSON is laid out. A null is a field
   left out, and an offer's default is the same as writing it, but the order of offers and the
   spelling of regions count.
-- Two donations are the same if their six fields are, however the JSON is laid out. `given_at` counts
-  as an instant, to the microsecond. So a rehearsal that feeds the show's very donations to the real
-  message service uses up their keys.
+- Two donations are the same if their six fields are, however the JSON is laid out. `given_at`
+  counts as an instant, to the microsecond. So a rehearsal that feeds the show's very donations to
+  the real message service uses up their keys.
 - A line with a `pledge` and `"id": null` is refused as a bad donation.
 - A pledge that was refused for want of money or offers needs a new id to be sent again unchanged.
 - A pledge names a sponsor exactly. A near miss is refused in an earlier appeal too, and the names
@@ -75,7 +75,8 @@
   as long as the run lasts. An error or a 404 never fails a payment. At most five such errors a
   minute are logged: three for payments, and two for messages.
 - A service's time is shared by what each call takes of it. That's its length divided by
-  `--max-calls`, but for a message at least one pace. With `--strict-pace` it's its length and a pace.
+  `--max-calls`, but for a message at least one pace. With `--strict-pace` it's its length and a
+  pace.
 - A call is *lone* if no other call but retries is waiting or under way.
 - A run doesn't know what went wrong in an earlier one, so its first try of a call is never a retry.
 - Once only refused thank-yous are left, no new try starts, but the run waits for any that's under

@@ -45,13 +45,13 @@ error or a timeout. It doesn't slow the payment checks, and may differ from one 
 A *retry* is a call whose last try ended in an error or a timeout. A check after a `pending` isn't
 one. While retries and other calls are both due, each kind gets about half of the service's time,
 and at least a third. However many retries there are, a lone other call waits for at most one
-timeout, which is 10 s, and two paces.
+timeout, which is 10 s, and two paces, unless the service has asked for a pause.
 
 Nobody can know that a first try will go wrong, so those can still delay others, and after a restart
 every call is a first try again. They go in order, and once one has gone wrong, those that were
-waiting are in doubt until one of them goes well. Meanwhile, later calls may pass them. So a gift that
-comes after a batch of failing ones waits for about one timeout, but one that's among them waits for
-its place.
+waiting are in doubt until one of them goes well. Meanwhile, later calls may pass them. So a gift
+that comes once a batch of them keeps failing waits for about one timeout, but one that's among them
+waits for its place, while retries take half of the time.
 
 A Retry-After that answers a retry, or comes with a 400, 404 or 409, pauses only that service's
 retries. Any other pauses all of its calls, since it may be meant for all. So each gift whose first
@@ -187,11 +187,13 @@ after a restart are only tested, as listed further down.
 - A pledge never changes what an earlier gift gets, however the payments end.
 
 **Thank-yous.** A match is *final* once no pending payment can change it.
-- Only a gift that has cleared has a thank-you written. That happens once, as soon as all of its
+- Only a gift that has cleared has a thank-you planned. That happens once, as soon as all of its
   matches are final, or earlier if the worker finds that its `--thank-within` time is up.
 - A thank-you lists just the matches that are final when it's written, and those never change. Only
   an early one can leave out money that the gift gets.
-- Writing one early changes no match and no total.
+- Once all of a gift's matches are final, its thank-you has the same key and words whenever it's
+  written.
+- Planning or writing one early changes no match and no total.
 
 **The studio's total**
 - The totals are the sums of the gifts and the matches.
@@ -201,9 +203,11 @@ after a restart are only tested, as listed further down.
 **The worker**
 - It plans one payment check for each new gift. When it starts, it plans one for each pending gift,
   and plans to send each thank-you that the journal shows as ready but not dealt with.
-- After any change to the appeal, or any early thank-you, it saves the journal before it queues
-  another call, posts another total or logs a refused line. That it saves the right entries is only
-  tested, but they're proved to decode unchanged.
+- After any change to the appeal, or writing a thank-you whose gift isn't final, it saves the
+  journal before it queues another call, hands over those words, posts another total or logs a
+  refused line. That it saves the right entries is only tested, but they're proved to decode
+  unchanged.
+- While a service's retries are paused, none is chosen, and that holds back no other call.
 - Every try of a message waits for its turn, and `--strict-pace`'s rest is asked for after every
   try, however that ended. How long those waits last is only tested.
 - Unless it fails or is stopped, it ends only when the input has ended, every payment has settled
@@ -216,15 +220,18 @@ These are only tested:
   and its matches. The proofs take Unicode's rules for case and accents from the library.
 - That what's planned is carried out, so that every payment is checked until it settles, every
   cleared gift's thank-you is sent, and the studio gets the totals in order.
-- That an early thank-you is written just when its time is up, and never without `--thank-within`,
-  and that it says the same after a restart. That's also tried by killing the real program in a rush
-  of 10,000 gifts, of which 100 stay pending.
+- That an early thank-you is planned just when its time is up, and never without `--thank-within`,
+  that it's written as its first try starts, and that it says the same at every try and after a
+  restart. That's also tried by killing the real program in a rush of 10,000 gifts, of which 100
+  stay pending.
+- That different donations have different keys, and that an earlier appeal keeps its keys.
+- How a service's time is shared, how long a lone call waits, and which calls pass the doubtful.
 - Which answers count as refusals, that the run does end then, and that its exit code says so.
 - That messages keep to the pace, also across a restart, and that the HTTP client doesn't send a
   message again by itself when the service hangs up.
 - That with `--strict-pace` only one message is under way, and the rest after it is a whole pace.
 - The other limits: `--max-calls` for each service, a total at most once a second, the delays
-  between tries, the pauses that a service asks for, and how many errors are logged.
+  between tries, which calls a Retry-After pauses and for how long, and how many errors are logged.
 - That the work for each gift grows only in proportion to the number of sponsors and pledges.
 - That the journal gets the right entries, and a restart stands by all that was announced, so that
   each pledge keeps its place or its refusal. This is tried with simulated kills, power cuts and
@@ -235,8 +242,8 @@ That a payment is settled only once is checked at run time. Dropping a message t
 left to the message service.
 
 The appeal is kept in memory. Against a local service that answered at once, a million gifts with 20
-sponsors took under half a minute to confirm, and 1.3 GB while nearly all of their thank-yous were
-waiting. With one sponsor they took 24 s, and 27 s with 500 pledges of money among them. A sponsor
-who joins costs about as much from then on as one in the file, so with 300 of those they took 41 s
-and 1.8 GB. With 20 sponsors and `--thank-within 1s`, a million gifts that were all held up by one
-payment took 26 s, and 1.9 GB while their thank-yous waited with 19 matches each.
+sponsors took under half a minute to confirm, and 2.1 GB while nearly all of their thank-yous were
+waiting with 20 matches each. With one sponsor they took 24 s, and 27 s with 500 pledges of money
+among them. A sponsor who joins costs about as much from then on as one in the file, so with 300 of
+those they took 41 s and 1.8 GB. With 20 sponsors and `--thank-within 1s`, a million gifts that were
+all held up by one payment took 14 s, and 0.7 GB while their thank-yous waited for their words.
