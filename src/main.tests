@@ -4,8 +4,8 @@ import json
 import random
 import server/scenarios {
   Behavior, becomes_true, set_peer_behavior, CommandResult, FakeResponse, HostProcess, PeerRequest,
-  Peers, peer_address, power_loss, set_disk_fault, run_command, set_peer, start_command, wait,
-  write_file,
+  Peers, peer_address, power_loss, read_file_bytes, set_disk_fault, run_command, set_peer,
+  start_command, wait, write_file,
 }
 import ./donations { Donation }
 import ./studio { SponsorTotal, Total }
@@ -1069,6 +1069,16 @@ test "a Retry-After pauses a service's retries, and its other calls just if it m
   })
 }
 
+test "a Retry-After pauses nothing if its message has been dealt with" {
+  (status, thanks) = each((200, "sent"), (422, "undeliverable"))
+  with_appeal(() => {
+    write_acme(1000)
+    feed = ["a", "b"].map(id => gift_answered(id, "messages", [asking_for_pause(status, 60)]))
+    expect start_on(feed.join("")).wait_for_exit(5s) == 0
+    expect report_rows() == ["a,100,cleared,final,{thanks},100", "b,100,cleared,final,{thanks},100"]
+  })
+}
+
 // ## Limits on the output
 
 // Takes a step again and again, and returns the time at which each new line was first seen.
@@ -1216,6 +1226,26 @@ test "a run that saved only the start of the feed keeps those gifts' places" {
     feed = contested_feed()
     start = feed.lines()[..each(1, 2)].join("\n")
     expect_restart_to_stand_by(run_command(run_appeal, input: start), feed)
+  })
+}
+
+test "an old copy of the journal spends no cap twice if the whole feed is replayed in order" {
+  with_appeal(() => {
+    write_acme(1000)
+    expect run_command(run_appeal).exit_code == 0
+    backup = ["appeal/journal.0", "appeal/journal.1"].map(path => {
+      (path, read_file_bytes(path) else panic("the journal has two files"))
+    })
+
+    feed = cleared_gift("b", 1000)
+    expect run_command(run_appeal, input: feed).exit_code == 0 and Peers.told() == [("b", 1000)]
+
+    // The fake service objects if b's message comes with another key or other words.
+    for (path, contents) in backup { write_file(path, contents) }
+    expect run_command(run_appeal, input: feed + cleared_gift("c", 1000)).exit_code == 0
+    expect Peers.tries_of("messages", "b") is [first, second] and first.key == second.key
+    expect Peers.letter_for("c").matches == []
+    expect report_rows() == ["b,1000,cleared,final,sent,1000", "c,1000,cleared,final,sent,0"]
   })
 }
 
@@ -2254,6 +2284,16 @@ test "the record of pledges can be read while the worker runs, and counts failed
   })
 }
 
+test "an id that could run as a formula is marked in the report, and nowhere else" {
+  with_appeal(() => {
+    write_acme(1000)
+    expect run_command(run_appeal, input: cleared_gift("-abc", 100)).exit_code == 0
+    expect Peers.calls.map(call => "{call.service} {call.gift}")
+      == ["payments -abc", "messages -abc"]
+    expect report_rows() == [`"'-abc","100","cleared","final","sent","100"`]
+  })
+}
+
 test "a pledge can't put a formula or a column into a spreadsheet" {
   with_appeal(() => {
     line = `{"pledge":"-p","sponsor":"=SUM(A1,A2)","add_cents":5,"offers":[{}]}`
@@ -2349,6 +2389,25 @@ test "it names what's wrong with an offer that has a null or a blank region" {
   with_appeal(() => {
     write_file("sponsors.json", `[{"name":"Acme","cap_cents":10000,"offers":[` + offer + "]}]")
     run = run_command(run_appeal)
+    expect run.exit_code == 2 and run.stdout == "" and run.stderr.contains(complaint)
+  })
+}
+
+test "it names what's out of range in the sponsors' file, or the file if it's missing" {
+  empty_hour = `{"from":"2027-03-01T20:00:00Z","until":"2027-03-01T21:00:00+01:00"}`
+  (file, cap_cents, offer, complaint) = each(
+    ("sponsors.json", 1000, empty_hour, "until"),
+    ("sponsors.json", 1000, `{"percent":10001}`, "percent"),
+    ("sponsors.json", 1000, `{"regions":[]}`, "region"),
+    ("sponsors.json", 1_000_000_000_001, `{}`, "cap_cents"),
+    ("nowhere.json", 1000, `{}`, "nowhere.json"),
+  )
+  with_appeal(() => {
+    write_file(
+      "sponsors.json",
+      `[{"name":"Acme","cap_cents":` + "{cap_cents},\"offers\":[{offer}]}]\n",
+    )
+    run = run_command("run {file} appeal")
     expect run.exit_code == 2 and run.stdout == "" and run.stderr.contains(complaint)
   })
 }
