@@ -12,6 +12,7 @@ import ./report
 import ./sponsors
 import ./thanks
 import ./worker
+import ./worker/pace { Interval, Pace }
 
 // There's no way to the message service that goes around the pace.
 claim never uses thanks.Service.send except [worker.send_thanks]
@@ -30,7 +31,7 @@ type Command =
   | pledges(folder: cli.File)  // print every pledge that was accepted, as CSV
 
 data RunOptions {
-  pace: worker.Pace = 100ms,  // leave at least this long between thank-you messages
+  pace: Interval = 100ms,  // leave at least this long between thank-you messages
   strict_pace: Bool,  // send one message at a time, and count the pace from the end of each
   max_calls: CallCount = 16,  // make at most N calls at once to each service
   thank_within: worker.Patience?,  // thank a donor once their gift has been cleared for this long
@@ -54,8 +55,7 @@ fn find_services(options: RunOptions) -> worker.Services {
     payments: payments.from_env(),
     messages: thanks.from_env(),
     max_calls: options.max_calls,
-    pace: options.pace,
-    is_pace_strict: options.strict_pace,
+    pace: Pace { interval: options.pace, is_strict: options.strict_pace },
   }
 }
 

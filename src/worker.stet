@@ -6,8 +6,6 @@
 //                    │            └────────> Outbox ──> the message service ──┤
 //                    └────────────────────────────────────────────────────────┘
 import backoff
-import io
-import json
 import queue
 import rate_limit
 import semaphore
@@ -15,21 +13,20 @@ import system
 import tasks
 import ./appeals { Appeal, Gift }
 import ./backlog { Backlog }
-import ./donations { Donation }
 import ./journal { History, Journal }
 import ./payments
-import ./pledges { Pledge }
-import ./pools { Outcome }
-import ./studio { Total }
-import ./thanks { Delivery, ThankYou }
+import ./studio
+import ./thanks { ThankYou }
 import ./timetable { Timetable }
 import ./trouble { Trouble }
 import ./waitlist { Costs, Start, Waitlist }
+import ./worker/feed
+import ./worker/inbox { Event, Inbox, tell_coordinator }
+import ./worker/pace { Pace }
+import ./worker/screen { Totals }
 
-const inbox_size = 1024
 const first_retry_delay = 1s
 const longest_retry_delay = 30s
-const studio_interval = 1s
 const unpaced = rate_limit.WindowLimit { n: 0x7fff_ffff, per: 1s }
 
 // An outage fails every call, so only a sample of the failures is logged. Each service has its own
@@ -42,25 +39,7 @@ pub data Services {
   messages: thanks.Service,
   max_calls: Size,  // This is how many calls each service may have at once.
   pace: Pace,
-  is_pace_strict: Bool,  // Messages go one at a time, and the pace counts from the end of each.
 }
-
-// The time from one message's turn to the next. One call may take longer than another to reach the
-// service, so there's a margin, unless the pace counts from the end of each.
-fn Services.turn_length(self) -> Duration {
-  if @is_pace_strict { @pace } else { @pace + min(@pace / 10, 1s) }
-}
-
-fn Services.senders(self) -> Size {
-  if @is_pace_strict { 1 } else { @max_calls }
-}
-
-fn Services.rest(self) -> Duration {
-  if @is_pace_strict { @pace } else { 0s }
-}
-
-// The least time between two messages.
-pub type Pace = Duration where 1ms <= it <= 1h
 
 // How long a cleared gift's thank-you may wait for its matches to become final.
 pub type Patience = Duration where 1s <= it <= 24h
@@ -68,7 +47,7 @@ pub type Patience = Duration where 1s <= it <= 24h
 pub data Ending { refused_lines: Int, thanks_left: Size }
 
 // A call to make about the gift at this position, and how often it has been tried.
-data Job<T> {
+pub data Job<T> {
   at: Size,
   subject: T,
   tries: Size = 0,
@@ -76,26 +55,12 @@ data Job<T> {
 }
 
 // An early thank-you has no words until its first try.
-type Work = check(Job<Text>) | thank(Job<ThankYou?>)
+pub type Work = check(Job<Text>) | thank(Job<ThankYou?>)
 
-type Event =
-  | donated(line_number: Int, Donation)
-  | pledged(line_number: Int, Pledge)
-  | unreadable(line_number: Int, reason: LogLine)
-  | feed_ended
-  | settled(at: Size, Outcome)
-  | overdue(at: Size)    // The gift has been cleared for as long as its thank-you may wait.
-  | first_try(at: Size)  // Its early thank-you has a turn, and is waiting for its words.
-  | thanked(at: Size, Delivery)
-  | put_off(Work, Trouble?)
-
-// The coordinator never waits for room in a queue, so a slow service holds up nothing else. A full
-// Inbox holds up the feed.
-shared port Inbox = queue.Queue<Event> { handle }
+// The coordinator never waits for room in a queue, so a slow service holds up nothing else.
 shared port Checks = Waitlist<Job<Text>>
 shared port Outbox = Waitlist<Job<ThankYou?>>
 shared port Words = queue.Queue<ThankYou> { handle }
-shared port Totals = queue.Queue<Total> { handle }
 
 // Each call to a service waits for a turn, so a pause that may be meant for them all holds back
 // every task.
@@ -124,13 +89,9 @@ fn Gate.leave(edit self) { @inside -= 1 }
 
 fn Gate.is_empty(self) -> Bool { @inside == 0 }
 
-fn inbox(take request: queue.Request<Event>) -> queue.Response<Event> { Inbox.handle(request) }
-
 fn words(take request: queue.Request<ThankYou>) -> queue.Response<ThankYou> {
   Words.handle(request)
 }
-
-fn totals(take request: queue.Request<Total>) -> queue.Response<Total> { Totals.handle(request) }
 
 // Works until the feed has ended, every payment has settled and every donor has been thanked, apart
 // from those whose messages the service keeps refusing.
@@ -142,28 +103,20 @@ pub fn run(
   started_at: MonotonicTime,
 ) -> Ending {
   var coordinator = Coordinator.resume(record, history, patience, started_at)
-  message_costs = Costs {
-    least: services.turn_length() * services.senders(),
-    rest: services.rest(),
-  }
-
-  with Inbox = queue.Queue<Event>.new(inbox_size),
+  with Inbox = inbox.new(),
       Checks = waitlist.new<Job<Text>>(Costs {}),
-      Outbox = waitlist.new<Job<ThankYou?>>(message_costs),
+      Outbox = waitlist.new<Job<ThankYou?>>(services.pace.costs(services.max_calls)),
       Words = queue.Queue<ThankYou>.new(1),
-      Totals = queue.Queue<Total>.new(1),
+      Totals = screen.new(),
       CheckTurns = rate_limit.Limiter.new(unpaced),
-      MessageTurns = rate_limit.Limiter.new(
-        rate_limit.WindowLimit { n: 1, per: services.turn_length() },
-        margin: 0s,
-      ),
+      MessageTurns = services.pace.limiter(),
       NextSender = semaphore.Semaphore.new(1),
       MessageGate = Gate {} {
-    MessageTurns.pause(services.pace)  // An earlier run may have sent a message just now.
+    MessageTurns.pause(services.pace.interval)  // An earlier run may have sent a message just now.
     _ = tasks.all(
       () => tasks.cancel_when(() => coordinator.run(), () => run_callers(services)),
-      read_feed,
-      feed_studio,
+      feed.run,
+      screen.run,
     )
   }
 
@@ -175,46 +128,13 @@ pub fn run(
 
 // ## The tasks that wait on the outside
 
-fn tell_coordinator(take event: Event) {
-  if not queue.put(inbox, event) { fail NoAnswer {} }
-}
-
-fn read_feed() {
-  var line_number = 0
-  io.each_stdin_line(line => {
-    line_number += 1
-    if not line.trim().is_empty() { tell_coordinator(event_for(line_number, line)) }
-  })
-
-  tell_coordinator(:feed_ended)
-}
-
-fn event_for(line_number: Int, line: [u8]) -> Event {
-  // A line that reads as a donation has an id, so only the others need a second look.
-  donation = donations.parse(line) catch e {
-    if pledges.is_pledge(line) { return pledge_event(line_number, line) }
-    return :unreadable(line_number, "{e}")
-  }
-
-  :donated(line_number, donation)
-}
-
-fn pledge_event(line_number: Int, line: [u8]) -> Event {
-  pledge = pledges.parse(line) catch e {
-    // The JSON reader saw only this line, and would send the operator to the wrong one.
-    return :unreadable(line_number, system.unquoted_line("{e}".replace("line 1: ", "")))
-  }
-
-  :pledged(line_number, pledge)
-}
-
 // The callers go on until they're canceled, which is also the only way that they fail. So the end
 // of a run doesn't wait for the turn of a try that will never be made.
 fn run_callers(services: Services) {
   _ = tasks.all(
     () => tasks.each_index(services.max_calls, _ => check_payments(services.payments)),
-    () => tasks.each_index(services.senders(), _ => {
-      send_thanks(services.messages, services.turn_length(), services.rest())
+    () => tasks.each_index(services.pace.senders(services.max_calls), _ => {
+      send_thanks(services.messages, services.pace.turn_length(), services.pace.rest())
     }),
   ) catch _ {}
 }
@@ -298,16 +218,6 @@ fn send_thanks(service: thanks.Service, turn_length: Duration, rest: Duration) {
 
 spec fn has_paused_messages_for(rest: Duration) -> Bool {
   any MessageTurns.pause(duration) returned _ { duration >= rest }
-}
-
-fn feed_studio() {
-  var shown: Total? = none
-  while take queue.pop(totals) is :ok(total) {
-    if shown == total { continue }
-    io.write_stdout("{json.encode(total)}\n")
-    shown = total
-    _ = tasks.sleep(studio_interval)
-  }
 }
 
 // ## The coordinator
@@ -450,7 +360,8 @@ fn Coordinator.run(edit self) {
 
     while @retries.take_due(Clock.monotonic()) is some(work) { @start(work) }
     now = Clock.monotonic()
-    var events = next_events(min(@retries.time_until_due(now), @deadlines.time_until_due(now)))
+    var events =
+      inbox.next_events(min(@retries.time_until_due(now), @deadlines.time_until_due(now)))
     while @deadlines.take_due(Clock.monotonic()) is some(at) { events.push(:overdue(at)) }
     for event in take events {
       spec before = @appeal
@@ -460,13 +371,7 @@ fn Coordinator.run(edit self) {
   }
 
   proof appeals.settled_gifts_are_final(@appeal)
-  queue.close(totals)
-}
-
-fn next_events(time_limit: Duration) -> List<Event> {
-  next = tasks.limit_waits(time_limit, () => queue.pop_many(inbox, inbox_size))
-  if tasks.cancel_reason() is some(reason) { fail reason }
-  if take next is :ok(events) { events } else { [] }
+  screen.close()
 }
 
 // Whether a gift's thank-you has been planned, in this run or an earlier one.
@@ -679,12 +584,10 @@ fn Job.count_try(edit self, went_wrong: Bool) -> Size {
   @tries
 }
 
-// The studio only wants the latest total, so this replaces any that it hasn't taken.
 fn Coordinator.post_total(self) {
   proved require @journal.is_saved()
 
-  _ = queue.drain(totals)
-  if not queue.try_put(totals, studio.total_of(@appeal)) { panic("the queue is empty, and open") }
+  screen.post(studio.total_of(@appeal))
 }
 
 fn Coordinator.refuse(edit self, line_number: Int, reason: LogLine) {
