@@ -12,15 +12,17 @@ import ./report
 import ./sponsors
 import ./thanks
 import ./worker
+import ./worker/callers
+import ./worker/coordinator { Ending, Patience }
 import ./worker/pace { Interval, Pace }
 
 // There's no way to the message service that goes around the pace.
-claim never uses thanks.Service.send except [worker.send_thanks]
+claim never uses thanks.Service.send except [callers.send_thanks]
 
 // Every thank-you is written from the worker's own appeal, or from the journal's replay of it.
 claim never uses thanks.write except [
-  worker.Coordinator.plan_thanks,
-  worker.Coordinator.write_early,
+  coordinator.Coordinator.plan_thanks,
+  coordinator.Coordinator.write_early,
   journal.History.apply,
 ]
 
@@ -31,10 +33,10 @@ type Command =
   | pledges(folder: cli.File)  // print every pledge that was accepted, as CSV
 
 data RunOptions {
-  pace: Interval = 100ms,  // leave at least this long between thank-you messages
-  strict_pace: Bool,  // send one message at a time, and count the pace from the end of each
+  pace: Interval = 100ms,     // leave at least this long between thank-you messages
+  strict_pace: Bool,          // send one message at a time, and count the pace from the end of each
   max_calls: CallCount = 16,  // make at most N calls at once to each service
-  thank_within: worker.Patience?,  // thank a donor once their gift has been cleared for this long
+  thank_within: Patience?,    // thank a donor once their gift has been cleared for this long
 }
 
 type CallCount = Int where 1 <= it <= 256
@@ -50,8 +52,8 @@ fn read_sponsors(file: cli.File) -> List<sponsors.Sponsor> {
   }
 }
 
-fn find_services(options: RunOptions) -> worker.Services {
-  worker.Services {
+fn find_services(options: RunOptions) -> callers.Services {
+  callers.Services {
     payments: payments.from_env(),
     messages: thanks.from_env(),
     max_calls: options.max_calls,
@@ -77,7 +79,7 @@ fn run(sponsors_file: cli.File, folder: cli.File, options: RunOptions) -> u8 {
   }
 }
 
-fn report_ending(ending: worker.Ending) -> u8 {
+fn report_ending(ending: Ending) -> u8 {
   claim (result == 4) == (ending.thanks_left > 0)
 
   if ending.thanks_left == 0 {

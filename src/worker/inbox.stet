@@ -6,7 +6,7 @@ import ../pledges { Pledge }
 import ../pools { Outcome }
 import ../thanks { Delivery }
 import ../trouble { Trouble }
-import ../worker { Work }
+import ./jobs { Work }
 
 const capacity = 1024
 
