@@ -22,6 +22,8 @@ type Lane = fresh | doubtful | retries
 // A call that's under way.
 pub type Start { lane: Lane, at: MonotonicTime }
 
+pub fn Start.is_retry(self) -> Bool { @lane is :retries }
+
 pub port type Waitlist<T: Owned> {
   costs: Costs,
   added: tasks.Notify,

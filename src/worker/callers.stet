@@ -5,9 +5,10 @@ import semaphore
 import tasks
 import ../payments
 import ../thanks { ThankYou }
+import ../trouble { Trouble }
 import ../waitlist { Start, Waitlist }
 import ./gate { Gate }
-import ./inbox { tell_coordinator }
+import ./inbox { Event, tell_coordinator }
 import ./jobs { Job, Work }
 import ./pace { Pace }
 
@@ -63,23 +64,39 @@ pub fn run(services: Services) {
   ) catch _ {}
 }
 
+// Makes a call that a waitlist has handed out, and tells the waitlist how it ended. That pauses the
+// retries if the service asked for a pause. One that may be meant for all calls pauses the turns
+// too.
+fn make_call<T: Owned, R: Owned>(
+  calls: port Waitlist<T>,
+  turns: port rate_limit.Limiter,
+  start: Start,
+  call: fn() -> R fails Trouble,
+) -> R fails Trouble {
+  answer = call() catch problem {
+    calls.finish(start, problem, Clock.monotonic())
+    if problem.may_concern_all(start.is_retry()) { turns.pause(problem.pause) }
+    fail problem
+  }
+
+  calls.finish(start, none, Clock.monotonic())
+  answer
+}
+
 // A payment that's still pending goes back to the coordinator, so slow ones can't fill every task.
 fn check_payments(service: payments.Service) {
   loop {
     waitlist.wait_for_call(Checks)
     rate_limit.wait_for_turn(CheckTurns)
     (job, start) = Checks.start(Clock.monotonic()) else continue
-    status = service.status(job.subject) catch problem {
-      Checks.finish(start, problem, Clock.monotonic())
-      if problem.may_concern_all(job.is_retry) { CheckTurns.pause(problem.pause) }
-      tell_coordinator(:put_off(:check(job), problem))
-      continue
+    event: Event = match make_call(Checks, CheckTurns, start, () => service.status(job.subject)) {
+      :pending => :put_off(:check(job), none)
+      outcome => :settled(job.at, outcome)
+    } catch problem {
+      :put_off(:check(job), problem)
     }
 
-    Checks.finish(start, none, Clock.monotonic())
-    tell_coordinator(
-      if status is :pending { :put_off(:check(job), none) } else { :settled(job.at, status) }
-    )
+    tell_coordinator(event)
   }
 }
 
@@ -126,17 +143,15 @@ fn send_thanks(service: thanks.Service, turn_length: Duration, rest: Duration) {
       (next, started, next.subject else ask_for_words(next.at, turn_length))
     })
 
-    delivery = service.send(thank_you) catch problem {
-      Outbox.finish(start, problem, Clock.monotonic())
-      if problem.may_concern_all(job.is_retry) { MessageTurns.pause(problem.pause) }
-      MessageTurns.pause(rest)
-      tell_coordinator(:put_off(:thank(Job { ..job, subject: thank_you }), problem))
-      continue
+    event = Event.thanked(
+      job.at,
+      make_call(Outbox, MessageTurns, start, () => service.send(thank_you)),
+    ) catch problem {
+      :put_off(:thank(Job { ..job, subject: thank_you }), problem)
     }
 
-    Outbox.finish(start, none, Clock.monotonic())
     MessageTurns.pause(rest)
-    tell_coordinator(:thanked(job.at, delivery))
+    tell_coordinator(event)
   }
 }
 
