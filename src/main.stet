@@ -22,7 +22,7 @@ claim never uses thanks.Service.send except [callers.send_thanks]
 // Every thank-you is written from the worker's own appeal, or from the journal's replay of it.
 claim never uses thanks.write except [
   coordinator.Coordinator.plan_thanks,
-  coordinator.Coordinator.write_early,
+  coordinator.Coordinator.word_for_first_try,
   journal.History.apply,
 ]
 

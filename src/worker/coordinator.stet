@@ -1,7 +1,4 @@
 // The task that owns the appeal and its journal, and decides what the other tasks do.
-import backoff
-import rate_limit
-import system
 import ../appeals { Appeal, Gift }
 import ../backlog { Backlog }
 import ../journal { History, Journal }
@@ -13,14 +10,7 @@ import ./callers { MessageGate }
 import ./inbox { Event }
 import ./jobs { Job, Work }
 import ./screen
-
-const first_retry_delay = 1s
-const longest_retry_delay = 30s
-
-// An outage fails every call, so only a sample of the failures is logged. Each service has its own
-// allowance, so that one's failures can't hide the other's.
-const check_warning_limit = rate_limit.WindowLimit { n: 3, per: 1m }
-const message_warning_limit = rate_limit.WindowLimit { n: 2, per: 1m }
+import ./warnings { Warnings }
 
 // How long a cleared gift's thank-you may wait for its matches to become final.
 pub type Patience = Duration where 1s <= it <= 24h
@@ -34,11 +24,10 @@ pub type Coordinator {
   new_work: List<Work> = [],         // This waits here until the entries that led to it are saved.
   new_refusals: List<LogLine> = [],  // So do these, since a refused pledge has to stay refused.
   new_words: ThankYou? = none,       // And so do these, since every try has to say the same.
-  retries: Timetable<Work> = Timetable.new(),
+  next_tries: Timetable<Work> = Timetable.new(),
   deadlines: Timetable<Size> = Timetable.new(),
   planned_early: Set<Size> = Set(),  // These gifts get no other thank-you when they become final.
-  check_warnings: rate_limit.Window = rate_limit.Window.new(),
-  message_warnings: rate_limit.Window = rate_limit.Window.new(),
+  warnings: Warnings = Warnings.new(),
   unthanked: Backlog = Backlog.new(),
   has_feed_ended: Bool = false,
   refused_lines: Int = 0,
@@ -163,10 +152,10 @@ pub fn Coordinator.run(edit self) {
     MessageGate.set_shut(may_end)
     if may_end and MessageGate.is_empty() { break }
 
-    while @retries.take_due(Clock.monotonic()) is some(work) { @start(work) }
+    while @next_tries.take_due(Clock.monotonic()) is some(work) { @start(work) }
     now = Clock.monotonic()
     var events =
-      inbox.next_events(min(@retries.time_until_due(now), @deadlines.time_until_due(now)))
+      inbox.next_events(min(@next_tries.time_until_due(now), @deadlines.time_until_due(now)))
     while @deadlines.take_due(Clock.monotonic()) is some(at) { events.push(:overdue(at)) }
     for event in take events {
       spec before = @appeal
@@ -301,7 +290,7 @@ fn Coordinator.handle(edit self, take event: Event) {
       @planned_early.add(at)
       @plan_sending(at, none)
     }
-    :first_try(at) => @write_early(at)
+    :first_try(at) => @word_for_first_try(at)
     :thanked(at, delivery) => {
       @journal.note(:thanked(at, delivery))
       MessageGate.leave()
@@ -347,7 +336,7 @@ fn Coordinator.plan_sending(edit self, at: Size, take thank_you: ThankYou?) {
   @new_work.push(:thank(Job { at, subject: thank_you }))
 }
 
-fn Coordinator.write_early(edit self, at: Size) {
+fn Coordinator.word_for_first_try(edit self, at: Size) {
   require at < @appeal.gifts.size and @appeal.gifts[at].payment is :cleared
 
   if @appeal.gifts[at].is_held_up() { @journal.note(:written_early(at)) }
@@ -366,21 +355,19 @@ fn Coordinator.start(self, take work: Work) {
   callers.add(work)
 }
 
-// Schedules another try, which comes later the more tries there have been.
+// Schedules another try of a call that went wrong, or of a check that found its payment pending.
 fn Coordinator.put_off(edit self, take work: Work, problem: Trouble?) {
-  if problem is some(cause) { @warn(work, cause) }
+  if problem is some(cause) {
+    @warnings.log(work, @appeal.gifts[work.at()].donation.id, cause)
+  }
+
   if work is :thank(job) {
     MessageGate.leave()
     @unthanked.note_failed_try(job.at, problem is some(cause) and thanks.is_refusal(cause))
   }
 
-  tries = match edit work {
-    :check(job) => job.count_try(problem is not none)
-    :thank(job) => job.count_try(problem is not none)
-  }
-
-  delay = backoff.delay_after(tries, first_retry_delay, longest_retry_delay)
-  @retries.add(work, Clock.monotonic() + delay)
+  delay = work.count_try(went_wrong: problem is not none)
+  @next_tries.add(work, Clock.monotonic() + delay)
 }
 
 fn Coordinator.post_total(self) {
@@ -399,19 +386,4 @@ fn Coordinator.log_refusals(edit self) {
 
   for refusal in @new_refusals { Log.line(refusal) }
   @new_refusals.clear()
-}
-
-fn Coordinator.warn(edit self, work: Work, cause: Trouble) {
-  decision = match work {
-    :check(_) => @check_warnings.try_take(check_warning_limit, Clock.monotonic())
-    :thank(_) => @message_warnings.try_take(message_warning_limit, Clock.monotonic())
-  }
-
-  if decision is not :allowed { return }
-  action: LogLine = match work {
-    :check(job) => "check payment {job.subject}"
-    :thank(job) => "send the thank-you for {@appeal.gifts[job.at].donation.id}"
-  }
-
-  Log.line("matchgift: can't {action}, and will try again: {system.unquoted_line(cause.reason)}")
 }
