@@ -23,7 +23,7 @@ import ./worker/coordinator { Coordinator, Ending, Patience }
 import ./worker/feed
 import ./worker/gate { Gate }
 import ./worker/inbox { Inbox }
-import ./worker/jobs { Job }
+import ./worker/jobs { Job, Message }
 import ./worker/screen { Totals }
 
 const unpaced = rate_limit.WindowLimit { n: 0x7fff_ffff, per: 1s }
@@ -40,7 +40,7 @@ pub fn run(
   var state = Coordinator.resume(record, history, patience, started_at)
   with Inbox = inbox.new(),
       Checks = waitlist.new<Job<Text>>(Costs {}),
-      Outbox = waitlist.new<Job<ThankYou?>>(services.pace.costs(services.max_calls)),
+      Outbox = waitlist.new<Job<Message>>(services.pace.costs(services.max_calls)),
       Words = queue.Queue<ThankYou>.new(1),
       Totals = screen.new(),
       CheckTurns = rate_limit.Limiter.new(unpaced),

@@ -9,7 +9,7 @@ import ../trouble { Trouble }
 import ../waitlist { Start, Waitlist }
 import ./gate { Gate }
 import ./inbox { Event, tell_coordinator }
-import ./jobs { Job, Work }
+import ./jobs { Job, Message, Work }
 import ./pace { Pace }
 
 pub data Services {
@@ -21,7 +21,7 @@ pub data Services {
 
 // The coordinator never waits for room in a queue, so a slow service holds up nothing else.
 pub shared port Checks = Waitlist<Job<Text>>
-pub shared port Outbox = Waitlist<Job<ThankYou?>>
+pub shared port Outbox = Waitlist<Job<Message>>
 pub shared port Words = queue.Queue<ThankYou> { handle }
 
 // Each call to a service waits for a turn, so a pause that may be meant for them all holds back
@@ -102,7 +102,7 @@ fn check_payments(service: payments.Service) {
 
 // The message is chosen only once its turn has come. A turn that comes while the gate is shut is
 // passed up, since one that was kept for later could break the pace.
-fn wait_for_message_turn() -> (Job<ThankYou?>, Start) {
+fn wait_for_message_turn() -> (Job<Message>, Start) {
   claim if succeeds { rate_limit.wait_for_turn returned _ }
 
   loop {
@@ -115,10 +115,13 @@ fn wait_for_message_turn() -> (Job<ThankYou?>, Start) {
   }
 }
 
-// Saving the words takes time, so the next turn is counted from when that's done.
-fn ask_for_words(at: Size, turn_length: Duration) -> ThankYou {
-  tell_coordinator(:first_try(at))
+fn words_for(job: Job<Message>, turn_length: Duration) -> ThankYou {
+  if job.subject is :worded(known) { return known }
+
+  tell_coordinator(:first_try(job.at))
   :ok(thank_you) = take queue.pop(words) else fail NoAnswer {}
+
+  // Saving the words takes time, so the next turn is counted from when that's done.
   MessageTurns.pause(turn_length)
   thank_you
 }
@@ -140,14 +143,14 @@ fn send_thanks(service: thanks.Service, turn_length: Duration, rest: Duration) {
   loop {
     (job, start, thank_you) = semaphore.with_permit(NextSender, () => {
       (next, started) = wait_for_message_turn()
-      (next, started, next.subject else ask_for_words(next.at, turn_length))
+      (next, started, words_for(next, turn_length))
     })
 
     event = Event.thanked(
       job.at,
       make_call(Outbox, MessageTurns, start, () => service.send(thank_you)),
     ) catch problem {
-      :put_off(:thank(Job { ..job, subject: thank_you }), problem)
+      :put_off(:thank(Job { ..job, subject: :worded(thank_you) }), problem)
     }
 
     MessageTurns.pause(rest)

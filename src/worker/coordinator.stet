@@ -1,14 +1,14 @@
 // The task that owns the appeal and its journal, and decides what the other tasks do.
 import ../appeals { Appeal, Gift }
-import ../backlog { Backlog }
 import ../journal { History, Journal }
+import ../standings { Standing, Standings }
 import ../studio
 import ../thanks { ThankYou }
 import ../timetable { Timetable }
 import ../trouble { Trouble }
 import ./callers { MessageGate }
 import ./inbox { Event }
-import ./jobs { Job, Work }
+import ./jobs { Job, Message, Work }
 import ./screen
 import ./warnings { Warnings }
 
@@ -21,14 +21,13 @@ pub type Coordinator {
   appeal: Appeal,
   journal: Journal,
   patience: Patience?,
+  standings: Standings = Standings.new(),
   new_work: List<Work> = [],         // This waits here until the entries that led to it are saved.
   new_refusals: List<LogLine> = [],  // So do these, since a refused pledge has to stay refused.
   new_words: ThankYou? = none,       // And so do these, since every try has to say the same.
   next_tries: Timetable<Work> = Timetable.new(),
   deadlines: Timetable<Size> = Timetable.new(),
-  planned_early: Set<Size> = Set(),  // These gifts get no other thank-you when they become final.
   warnings: Warnings = Warnings.new(),
-  unthanked: Backlog = Backlog.new(),
   has_feed_ended: Bool = false,
   refused_lines: Int = 0,
 }
@@ -52,6 +51,20 @@ spec fn is_left_over(history: History, at: Size) -> Bool {
     and not history.deliveries.has(at)
 }
 
+// Where a thank-you stands as a run starts. One that was dealt with isn't planned again, even if
+// its gift is still held up.
+spec fn first_standing(history: History, at: Size) -> Standing {
+  require at < history.appeal.gifts.size
+
+  if is_left_over(history, at) { return :worded(0) }
+  has_settled = history.appeal.gifts[at].payment is not :pending
+  if has_settled and history.deliveries.has(at) { :dealt_with } else { :unplanned }
+}
+
+spec fn Coordinator.has_planned_every_final_gift(self) -> Bool {
+  every at, gift in @appeal.gifts { not gift.is_final or @standings.of(at) is not :unplanned }
+}
+
 // Takes up whatever an earlier run left unfinished.
 pub fn Coordinator.resume(
   take record: Journal,
@@ -69,17 +82,10 @@ pub fn Coordinator.resume(
   }
 
   claim every at in 0..result.appeal.gifts.size {
-    result.unthanked.refusals.get(at) == if is_left_over(old history, at) { 0 } else { none }
+    result.standings.of(at) == first_standing(old history, at)
   }
 
-  // A gift that's still held up counts as thanked early just if it was.
-  claim every at, gift in result.appeal.gifts {
-    if not gift.is_final {
-      result.planned_early.has(at)
-        == (gift.payment is not :pending
-          and ((old history.deliveries).has(at) or (old history.early_thanks).has(at)))
-    }
-  }
+  claim result.has_planned_every_final_gift()
 
   History { appeal, deliveries, early_thanks: unsent, .. } = take history
   var early_thanks = unsent
@@ -96,17 +102,8 @@ pub fn Coordinator.resume(
     }
 
     invariant every other in 0..coordinator.appeal.gifts.size {
-      coordinator.unthanked.refusals.get(other)
-        == if other < at and is_left_over(old history, other) { 0 } else { none }
-    }
-
-    invariant every other, gift in coordinator.appeal.gifts {
-      if not gift.is_final {
-        coordinator.planned_early.has(other)
-          == (other < at
-            and gift.payment is not :pending
-            and (deliveries.has(other) or (old history.early_thanks).has(other)))
-      }
+      coordinator.standings.of(other)
+        == if other < at { first_standing(old history, other) } else { :unplanned }
     }
 
     invariant every other in at..coordinator.appeal.gifts.size {
@@ -116,11 +113,10 @@ pub fn Coordinator.resume(
     if coordinator.appeal.gifts[at].payment is :pending {
       coordinator.plan_check(at)
     } else if deliveries.has(at) {
-      if not coordinator.appeal.gifts[at].is_final { coordinator.planned_early.add(at) }
+      coordinator.standings.begin(at, :dealt_with)
     } else if take early_thanks.swap_remove(at) is some(thank_you) {
       // The service may already have this one, so it isn't written anew.
-      coordinator.planned_early.add(at)
-      coordinator.plan_sending(at, thank_you)
+      coordinator.plan_sending(at, :worded(thank_you))
     } else if coordinator.appeal.gifts[at].is_final {
       coordinator.plan_thanks(at)
     } else {
@@ -132,12 +128,15 @@ pub fn Coordinator.resume(
 }
 
 pub fn Coordinator.run(edit self) {
+  proved require @has_planned_every_final_gift()
+
   // It ends only when all that's left is thank-yous that were refused three times running.
   claim if succeeds {
     @has_feed_ended
       and @journal.is_saved()
       and (every gift in @appeal.gifts { gift.payment is :failed or gift.is_final })
-      and every _, count in @unthanked.refusals { count >= 3 }
+      and @has_planned_every_final_gift()
+      and @standings.are_all_stuck()
   }
 
   loop {
@@ -148,7 +147,7 @@ pub fn Coordinator.run(edit self) {
     @post_words()
     for work in take replace(edit @new_work, []) { @start(work) }
     @post_total()
-    may_end = @has_feed_ended and @appeal.pending.gifts == 0 and @unthanked.has_only_stuck()
+    may_end = @has_feed_ended and @appeal.pending.gifts == 0 and @standings.has_only_stuck()
     MessageGate.set_shut(may_end)
     if may_end and MessageGate.is_empty() { break }
 
@@ -169,15 +168,32 @@ pub fn Coordinator.run(edit self) {
 }
 
 pub fn Coordinator.ending(self) -> Ending {
-  Ending { refused_lines: @refused_lines, thanks_left: @unthanked.refusals.size }
+  Ending { refused_lines: @refused_lines, thanks_left: @standings.count_left() }
 }
 
-// Whether a gift's thank-you has been planned, in this run or an earlier one.
-spec fn Coordinator.has_planned(self, at: Size) -> Bool {
-  @appeal.gifts.get(at)?.is_final == true or @planned_early.has(at)
+// Whether a thank-you has moved on just as an event calls for. `gift` is as the event left it.
+spec fn is_next_standing(
+  before: Standing,
+  after: Standing,
+  event: Event,
+  at: Size,
+  gift: Gift,
+) -> Bool {
+  match before {
+    :unplanned if gift.is_final => after == :worded(0)
+    :unplanned if event is :overdue(position) and position == at and gift.payment is :cleared =>
+      after is :unworded
+    :unworded if event is :first_try(position) and position == at => after == :worded(0)
+    :worded(_) if event is :thanked(position, _) and position == at => after is :dealt_with
+    :worded(_) if event is :put_off(:thank(job), _) and job.at == at => after is :worded(_)
+    else => after == before
+  }
 }
 
 fn Coordinator.handle(edit self, take event: Event) {
+  proved require @has_planned_every_final_gift()
+  claim @has_planned_every_final_gift()
+
   // Whatever changes the appeal has to be saved before any more is announced.
   claim identical(@appeal, old @appeal) or not @journal.is_saved()
 
@@ -192,14 +208,7 @@ fn Coordinator.handle(edit self, take event: Event) {
     @new_words == old @new_words
   }
 
-  // There's one just when a gift that's held up is overdue, and it changes no match and no total.
-  claim every at, gift in @appeal.gifts {
-    is_overdue = old event is :overdue(position) and position == at
-    @planned_early.has(at)
-      == ((old @planned_early).has(at)
-        or (is_overdue and gift.payment is :cleared and not gift.is_final))
-  }
-
+  // Planning or wording one changes no match and no total.
   claim if old event is :overdue(_) | :first_try(_) { identical(@appeal, old @appeal) }
 
   // A gift with a new id joins the queue, and a payment ends just as it was reported to.
@@ -233,16 +242,12 @@ fn Coordinator.handle(edit self, take event: Event) {
   }
 
   claim every at in 0..@appeal.gifts.size {
-    thanks_for(at, @new_work) - thanks_for(at, old @new_work)
-      == if @has_planned(at) and not (old self).has_planned(at) { 1 } else { 0 }
+    is_new = (old @standings).of(at) is :unplanned and @standings.of(at) is not :unplanned
+    thanks_for(at, @new_work) - thanks_for(at, old @new_work) == if is_new { 1 } else { 0 }
   }
 
-  // A thank-you counts as left from then until it has been dealt with.
-  claim every at in 0..@appeal.gifts.size {
-    is_dealt_with = old event is :thanked(position, _) and position == at
-    @unthanked.refusals.has(at)
-      == (((old @unthanked.refusals).has(at) and not is_dealt_with)
-        or (@has_planned(at) and not (old self).has_planned(at)))
+  claim every at, gift in @appeal.gifts {
+    is_next_standing((old @standings).of(at), @standings.of(at), old event, at, gift)
   }
 
   match take event {
@@ -268,33 +273,20 @@ fn Coordinator.handle(edit self, take event: Event) {
     :settled(at, outcome) => {
       @journal.note(:settled(at, outcome))
       finals = @appeal.settle(at, outcome)
-      for done, final in finals {
-        invariant every other in 0..@appeal.gifts.size {
-          thanks_for(other, @new_work)
-            == thanks_for(other, old @new_work)
-              + if @planned_early.has(other) { 0 } else { finals[..done].count_of(other) }
-        }
-
-        invariant every other in 0..@appeal.gifts.size {
-          @unthanked.refusals.has(other)
-            == ((old @unthanked.refusals).has(other)
-              or (finals[..done].has(other) and not @planned_early.has(other)))
-        }
-
-        if not @planned_early.has(final) { @plan_thanks(final) }
+      for final in finals {
+        if @standings.of(final) is :unplanned { @plan_thanks(final) }
       }
 
       @set_deadline(at, Clock.monotonic())
     }
-    :overdue(at) => if @appeal.gifts[at].is_held_up() and not @planned_early.has(at) {
-      @planned_early.add(at)
-      @plan_sending(at, none)
+    :overdue(at) => if @appeal.gifts[at].is_held_up() and @standings.of(at) is :unplanned {
+      @plan_sending(at, :unworded)
     }
     :first_try(at) => @word_for_first_try(at)
     :thanked(at, delivery) => {
       @journal.note(:thanked(at, delivery))
       MessageGate.leave()
-      @unthanked.remove(at)
+      @standings.note_delivery(at)
       if delivery is :undeliverable {
         Log.line("matchgift: the thank-you for {@appeal.gifts[at].donation.id} can't be delivered")
       }
@@ -322,24 +314,23 @@ fn Coordinator.plan_thanks(edit self, at: Size) {
   claim @new_work.size == old @new_work.size + 1
     and @new_work.last() is some(:thank(job))
     and job.at == at
-    and job.subject == thanks.write(@appeal, at)
+    and job.subject == :worded(thanks.write(@appeal, at))
 
-  claim every other: Size {
-    @unthanked.refusals.has(other) == (other == at or (old @unthanked.refusals).has(other))
-  }
+  claim @standings.has_moved(old @standings, at, :worded(0))
 
-  @plan_sending(at, thanks.write(@appeal, at))
+  @plan_sending(at, :worded(thanks.write(@appeal, at)))
 }
 
-fn Coordinator.plan_sending(edit self, at: Size, take thank_you: ThankYou?) {
-  @unthanked.add(at)
-  @new_work.push(:thank(Job { at, subject: thank_you }))
+fn Coordinator.plan_sending(edit self, at: Size, take message: Message) {
+  @standings.begin(at, if message is :unworded { :unworded } else { :worded(0) })
+  @new_work.push(:thank(Job { at, subject: message }))
 }
 
 fn Coordinator.word_for_first_try(edit self, at: Size) {
   require at < @appeal.gifts.size and @appeal.gifts[at].payment is :cleared
 
   if @appeal.gifts[at].is_held_up() { @journal.note(:written_early(at)) }
+  @standings.note_words(at)
   @new_words = thanks.write(@appeal, at)
 }
 
@@ -363,7 +354,7 @@ fn Coordinator.put_off(edit self, take work: Work, problem: Trouble?) {
 
   if work is :thank(job) {
     MessageGate.leave()
-    @unthanked.note_failed_try(job.at, problem is some(cause) and thanks.is_refusal(cause))
+    @standings.note_failed_try(job.at, problem is some(cause) and thanks.is_refusal(cause))
   }
 
   delay = work.count_try(went_wrong: problem is not none)

@@ -15,7 +15,10 @@ pub data Job<T> {
 }
 
 // An early thank-you has no words until its first try.
-pub type Work = check(Job<Text>) | thank(Job<ThankYou?>)
+pub type Message = unworded | worded(ThankYou)
+
+// A check's subject is the gift's id.
+pub type Work = check(Job<Text>) | thank(Job<Message>)
 
 pub fn Work.at(self) -> Size {
   match self {
