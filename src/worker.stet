@@ -8,7 +8,7 @@
 //                └───────────────────────────────────────────────────────────────────┘
 //
 // Words carries the wording of an early thank-you to the caller that's about to try it for the
-// first time. This module joins the tasks together, and each has its own in worker/.
+// first time. This module only joins the tasks together. Their code is in worker/.
 import queue
 import rate_limit
 import semaphore

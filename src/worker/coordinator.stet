@@ -1,9 +1,14 @@
 // The task that owns the appeal and its journal, and decides what the other tasks do.
+part coordinator_spec
+
 import ../appeals { Appeal, Gift }
+import ../donations { Donation }
 import ../journal { History, Journal }
+import ../pledges { Pledge }
+import ../pools { Outcome }
 import ../standings { Standing, Standings }
 import ../studio
-import ../thanks { ThankYou }
+import ../thanks { Delivery, ThankYou }
 import ../timetable { Timetable }
 import ../trouble { Trouble }
 import ./callers { MessageGate }
@@ -17,53 +22,26 @@ pub type Patience = Duration where 1s <= it <= 24h
 
 pub data Ending { refused_lines: Int, thanks_left: Size }
 
+// Something to pass on, which waits until the journal has saved the entries that led to it.
+type Notice =
+  | work(Work)
+  | words(ThankYou)   // Every try has to say the same, even after a crash.
+  | refusal(LogLine)  // A refused pledge has to stay refused.
+
 pub type Coordinator {
   appeal: Appeal,
   journal: Journal,
   patience: Patience?,
   standings: Standings = Standings.new(),
-  new_work: List<Work> = [],         // This waits here until the entries that led to it are saved.
-  new_refusals: List<LogLine> = [],  // So do these, since a refused pledge has to stay refused.
-  new_words: ThankYou? = none,       // And so do these, since every try has to say the same.
-  next_tries: Timetable<Work> = Timetable.new(),
-  deadlines: Timetable<Size> = Timetable.new(),
+  notices: List<Notice> = [],
+  next_tries: Timetable<Work> = Timetable.new(),  // These include checks of pending payments.
+  deadlines: Timetable<Size> = Timetable.new(),   // These say when held-up gifts are overdue.
   warnings: Warnings = Warnings.new(),
   has_feed_ended: Bool = false,
   refused_lines: Int = 0,
 }
   // The worker's appeal only moves on, so a thank-you stays true however late it's sent.
   claim every method { (old @appeal).could_become(@appeal) }
-
-spec fn checks_for(at: Int, planned: [Work]) -> Int {
-  planned.count(work => work is :check(job) and job.at == at)
-}
-
-spec fn thanks_for(at: Int, planned: [Work]) -> Int {
-  planned.count(work => work is :thank(job) and job.at == at)
-}
-
-// Whether an earlier run had a thank-you to send for a gift, and didn't deal with it.
-spec fn is_left_over(history: History, at: Size) -> Bool {
-  require at < history.appeal.gifts.size
-
-  gift = history.appeal.gifts[at]
-  (gift.is_final or (gift.payment is not :pending and history.early_thanks.has(at)))
-    and not history.deliveries.has(at)
-}
-
-// Where a thank-you stands as a run starts. One that was dealt with isn't planned again, even if
-// its gift is still held up.
-spec fn first_standing(history: History, at: Size) -> Standing {
-  require at < history.appeal.gifts.size
-
-  if is_left_over(history, at) { return :worded(0) }
-  has_settled = history.appeal.gifts[at].payment is not :pending
-  if has_settled and history.deliveries.has(at) { :dealt_with } else { :unplanned }
-}
-
-spec fn Coordinator.has_planned_every_final_gift(self) -> Bool {
-  every at, gift in @appeal.gifts { not gift.is_final or @standings.of(at) is not :unplanned }
-}
 
 // Takes up whatever an earlier run left unfinished.
 pub fn Coordinator.resume(
@@ -74,11 +52,11 @@ pub fn Coordinator.resume(
 ) -> Coordinator {
   claim identical(result.appeal, old history.appeal)
   claim every at, gift in result.appeal.gifts {
-    checks_for(at, result.new_work) == if gift.payment is :pending { 1 } else { 0 }
+    checks_for(at, result.notices) == if gift.payment is :pending { 1 } else { 0 }
   }
 
   claim every at in 0..result.appeal.gifts.size {
-    thanks_for(at, result.new_work) == if is_left_over(old history, at) { 1 } else { 0 }
+    thanks_for(at, result.notices) == if is_left_over(old history, at) { 1 } else { 0 }
   }
 
   claim every at in 0..result.appeal.gifts.size {
@@ -92,12 +70,12 @@ pub fn Coordinator.resume(
   var coordinator = Coordinator { appeal, journal: record, patience }
   for at in 0..coordinator.appeal.gifts.size {
     invariant every other, gift in coordinator.appeal.gifts {
-      checks_for(other, coordinator.new_work)
+      checks_for(other, coordinator.notices)
         == if other < at and gift.payment is :pending { 1 } else { 0 }
     }
 
     invariant every other in 0..coordinator.appeal.gifts.size {
-      thanks_for(other, coordinator.new_work)
+      thanks_for(other, coordinator.notices)
         == if other < at and is_left_over(old history, other) { 1 } else { 0 }
     }
 
@@ -143,15 +121,13 @@ pub fn Coordinator.run(edit self) {
     // This comes first, so that nobody is told anything that a crash could undo.
     @journal.save()
 
-    @log_refusals()
-    @post_words()
-    for work in take replace(edit @new_work, []) { @start(work) }
+    for notice in take replace(edit @notices, []) { @pass_on(notice) }
     @post_total()
     may_end = @has_feed_ended and @appeal.pending.gifts == 0 and @standings.has_only_stuck()
     MessageGate.set_shut(may_end)
     if may_end and MessageGate.is_empty() { break }
 
-    while @next_tries.take_due(Clock.monotonic()) is some(work) { @start(work) }
+    while @next_tries.take_due(Clock.monotonic()) is some(work) { @pass_on(:work(work)) }
     now = Clock.monotonic()
     var events =
       inbox.next_events(min(@next_tries.time_until_due(now), @deadlines.time_until_due(now)))
@@ -171,179 +147,131 @@ pub fn Coordinator.ending(self) -> Ending {
   Ending { refused_lines: @refused_lines, thanks_left: @standings.count_left() }
 }
 
-// Whether a thank-you has moved on just as an event calls for. `gift` is as the event left it.
-spec fn is_next_standing(
-  before: Standing,
-  after: Standing,
-  event: Event,
-  at: Size,
-  gift: Gift,
-) -> Bool {
-  match before {
-    :unplanned if gift.is_final => after == :worded(0)
-    :unplanned if event is :overdue(position) and position == at and gift.payment is :cleared =>
-      after is :unworded
-    :unworded if event is :first_try(position) and position == at => after == :worded(0)
-    :worded(_) if event is :thanked(position, _) and position == at => after is :dealt_with
-    :worded(_) if event is :put_off(:thank(job), _) and job.at == at => after is :worded(_)
-    else => after == before
+fn Coordinator.pass_on(self, take notice: Notice) {
+  proved require @journal.is_saved()
+
+  match take notice {
+    :work(work) => callers.add(work)
+    :words(thank_you) => callers.give_words(thank_you)
+    :refusal(line) => Log.line(line)
   }
 }
+
+fn Coordinator.post_total(self) {
+  proved require @journal.is_saved()
+
+  screen.post(studio.total_of(@appeal))
+}
+
+// ## Events
 
 fn Coordinator.handle(edit self, take event: Event) {
   proved require @has_planned_every_final_gift()
   claim @has_planned_every_final_gift()
+  claim gifts_follow(old event, old @appeal, @appeal)
+  claim payments_follow(old event, old @appeal, @appeal)
+  claim terms_follow(old event, old @appeal, @appeal)
+  claim standings_follow(old event, old self, self)
+  claim checks_each_new_gift_once(old self, self)
+  claim sends_each_new_thank_you_once(old self, self)
 
   // Whatever changes the appeal has to be saved before any more is announced.
   claim identical(@appeal, old @appeal) or not @journal.is_saved()
 
-  // An early thank-you gets its words at its first try. They have to be saved too, unless the gift
-  // is final by then, and so would get the same words in any later run.
+  // Planning or wording an early thank-you changes no match and no total.
+  claim if old event is :overdue(_) | :first_try(_) { identical(@appeal, old @appeal) }
+
+  // It gets its words at its first try. They have to be saved too, unless the gift is final by
+  // then, and so would get the same words in any later run.
   claim if old event is :first_try(at) {
     at < @appeal.gifts.size
       and @appeal.gifts[at].payment is :cleared
-      and @new_words == thanks.write(@appeal, at)
+      and words_in(@notices) == words_in(old @notices) + [:words(thanks.write(@appeal, at))]
       and (@appeal.gifts[at].is_final or not @journal.is_saved())
   } else {
-    @new_words == old @new_words
-  }
-
-  // Planning or wording one changes no match and no total.
-  claim if old event is :overdue(_) | :first_try(_) { identical(@appeal, old @appeal) }
-
-  // A gift with a new id joins the queue, and a payment ends just as it was reported to.
-  claim if old event is :donated(_, donation)
-      and not (old @appeal.gifts).any(gift => gift.donation.id == donation.id) {
-    @appeal.gifts == old @appeal.gifts + [Gift { donation }]
-  }
-
-  claim every at, gift in old @appeal.gifts {
-    @appeal.gifts[at].payment
-      == if old event is :settled(position, outcome) and position == at {
-        outcome
-      } else {
-        gift.payment
-      }
-  }
-
-  // A pledge takes effect at once if it can, and nothing else changes any sponsor's terms.
-  claim if old event is :pledged(_, pledge) and (old @appeal).can_accept(pledge) {
-    @appeal.has_taken_in(pledge, old @appeal)
-  } else {
-    @appeal.funds.size == old @appeal.funds.size
-      and every index, fund in old @appeal.funds { @appeal.funds[index].terms == fund.terms }
-  }
-
-  // A gift gets one check when it arrives, and one thank-you when it becomes final or is thanked
-  // early, whichever comes first.
-  claim every at in 0..@appeal.gifts.size {
-    checks_for(at, @new_work) - checks_for(at, old @new_work)
-      == if at >= old @appeal.gifts.size { 1 } else { 0 }
-  }
-
-  claim every at in 0..@appeal.gifts.size {
-    is_new = (old @standings).of(at) is :unplanned and @standings.of(at) is not :unplanned
-    thanks_for(at, @new_work) - thanks_for(at, old @new_work) == if is_new { 1 } else { 0 }
-  }
-
-  claim every at, gift in @appeal.gifts {
-    is_next_standing((old @standings).of(at), @standings.of(at), old event, at, gift)
+    words_in(@notices) == words_in(old @notices)
   }
 
   match take event {
-    :donated(line_number, donation) => match @appeal.add(donation) {
-      :added(at) => {
-        @journal.note(:arrived(donation))
-        @plan_check(at)
-      }
-      :repeated => {}
-      :conflicting => @refuse(line_number, "a different gift has the id {donation.id}")
-    }
-    :pledged(line_number, pledge) => match @appeal.pledge(pledge) {
-      :accepted => @journal.note(:accepted(pledge))
-      :repeated => {}
-      :refused(reason) => {
-        @journal.note(:refused(pledge))
-        @refuse(line_number, "{reason}")
-      }
-      :refused_again(reason) => @refuse(line_number, "{reason}")
-    }
+    :donated(line_number, donation) => @add_gift(line_number, donation)
+    :pledged(line_number, pledge) => @add_pledge(line_number, pledge)
     :unreadable(line_number, reason) => @refuse(line_number, reason)
     :feed_ended => @has_feed_ended = true
-    :settled(at, outcome) => {
-      @journal.note(:settled(at, outcome))
-      finals = @appeal.settle(at, outcome)
-      for final in finals {
-        if @standings.of(final) is :unplanned { @plan_thanks(final) }
-      }
-
-      @set_deadline(at, Clock.monotonic())
-    }
-    :overdue(at) => if @appeal.gifts[at].is_held_up() and @standings.of(at) is :unplanned {
-      @plan_sending(at, :unworded)
-    }
+    :settled(at, outcome) => @settle(at, outcome)
+    :overdue(at) => @plan_early_thanks(at)
     :first_try(at) => @word_for_first_try(at)
-    :thanked(at, delivery) => {
-      @journal.note(:thanked(at, delivery))
-      MessageGate.leave()
-      @standings.note_delivery(at)
-      if delivery is :undeliverable {
-        Log.line("matchgift: the thank-you for {@appeal.gifts[at].donation.id} can't be delivered")
-      }
-    }
+    :thanked(at, delivery) => @note_delivery(at, delivery)
     :put_off(work, problem) => @put_off(work, problem)
   }
 }
 
-fn Coordinator.plan_check(edit self, at: Size) {
-  claim @new_work.last() is some(:check(job))
-    and job.at == at
-    and job.subject == @appeal.gifts[at].donation.id
-
-  @new_work.push(:check(Job { at, subject: @appeal.gifts[at].donation.id }))
-}
-
-fn Coordinator.set_deadline(edit self, at: Size, since: MonotonicTime) {
-  if @patience is some(limit) and @appeal.gifts[at].is_held_up() {
-    @deadlines.add(at, since + limit)
+fn Coordinator.add_gift(edit self, line_number: Int, take donation: Donation) {
+  match @appeal.add(donation) {
+    :added(at) => {
+      @journal.note(:arrived(donation))
+      @plan_check(at)
+    }
+    :repeated => {}
+    :conflicting => @refuse(line_number, "a different gift has the id {donation.id}")
   }
 }
 
-fn Coordinator.plan_thanks(edit self, at: Size) {
-  proved require at < @appeal.gifts.size and @appeal.gifts[at].is_final
-  claim @new_work.size == old @new_work.size + 1
-    and @new_work.last() is some(:thank(job))
-    and job.at == at
-    and job.subject == :worded(thanks.write(@appeal, at))
-
-  claim @standings.has_moved(old @standings, at, :worded(0))
-
-  @plan_sending(at, :worded(thanks.write(@appeal, at)))
+fn Coordinator.add_pledge(edit self, line_number: Int, take pledge: Pledge) {
+  match @appeal.pledge(pledge) {
+    :accepted => @journal.note(:accepted(pledge))
+    :repeated => {}
+    :refused(reason) => {
+      @journal.note(:refused(pledge))
+      @refuse(line_number, "{reason}")
+    }
+    :refused_again(reason) => @refuse(line_number, "{reason}")
+  }
 }
 
-fn Coordinator.plan_sending(edit self, at: Size, take message: Message) {
-  @standings.begin(at, if message is :unworded { :unworded } else { :worded(0) })
-  @new_work.push(:thank(Job { at, subject: message }))
+fn Coordinator.refuse(edit self, line_number: Int, reason: LogLine) {
+  @refused_lines += 1
+  @notices.push(:refusal("matchgift: line {line_number} was refused: {reason}"))
 }
 
+fn Coordinator.settle(edit self, at: Size, outcome: Outcome) {
+  @journal.note(:settled(at, outcome))
+  finals = @appeal.settle(at, outcome)
+  for done, final in finals {
+    invariant every other in 0..@appeal.gifts.size {
+      is_new = finals[..done].has(other) and (old @standings).of(other) is :unplanned
+      @standings.of(other) == (if is_new { :worded(0) } else { (old @standings).of(other) })
+        and thanks_for(other, @notices) - thanks_for(other, old @notices)
+          == if is_new { 1 } else { 0 }
+    }
+
+    if @standings.of(final) is :unplanned { @plan_thanks(final) }
+  }
+
+  @set_deadline(at, Clock.monotonic())
+}
+
+fn Coordinator.plan_early_thanks(edit self, at: Size) {
+  if @appeal.gifts[at].is_held_up() and @standings.of(at) is :unplanned {
+    @plan_sending(at, :unworded)
+  }
+}
+
+// The gift may have become final while its early thank-you waited for a turn.
 fn Coordinator.word_for_first_try(edit self, at: Size) {
   require at < @appeal.gifts.size and @appeal.gifts[at].payment is :cleared
 
   if @appeal.gifts[at].is_held_up() { @journal.note(:written_early(at)) }
   @standings.note_words(at)
-  @new_words = thanks.write(@appeal, at)
+  @notices.push(:words(thanks.write(@appeal, at)))
 }
 
-fn Coordinator.post_words(edit self) {
-  proved require @journal.is_saved()
-
-  if take @new_words.take() is some(thank_you) { callers.give_words(thank_you) }
-}
-
-fn Coordinator.start(self, take work: Work) {
-  proved require @journal.is_saved()
-
-  callers.add(work)
+fn Coordinator.note_delivery(edit self, at: Size, delivery: Delivery) {
+  @journal.note(:thanked(at, delivery))
+  MessageGate.leave()
+  @standings.note_delivery(at)
+  if delivery is :undeliverable {
+    Log.line("matchgift: the thank-you for {@appeal.gifts[at].donation.id} can't be delivered")
+  }
 }
 
 // Schedules another try of a call that went wrong, or of a check that found its payment pending.
@@ -361,20 +289,35 @@ fn Coordinator.put_off(edit self, take work: Work, problem: Trouble?) {
   @next_tries.add(work, Clock.monotonic() + delay)
 }
 
-fn Coordinator.post_total(self) {
-  proved require @journal.is_saved()
+// ## Planning, for a restart or an event
 
-  screen.post(studio.total_of(@appeal))
+fn Coordinator.plan_check(edit self, at: Size) {
+  claim @notices.last() is some(:work(:check(job)))
+    and job.at == at
+    and job.subject == @appeal.gifts[at].donation.id
+
+  @notices.push(:work(:check(Job { at, subject: @appeal.gifts[at].donation.id })))
 }
 
-fn Coordinator.refuse(edit self, line_number: Int, reason: LogLine) {
-  @refused_lines += 1
-  @new_refusals.push("matchgift: line {line_number} was refused: {reason}")
+fn Coordinator.set_deadline(edit self, at: Size, since: MonotonicTime) {
+  if @patience is some(limit) and @appeal.gifts[at].is_held_up() {
+    @deadlines.add(at, since + limit)
+  }
 }
 
-fn Coordinator.log_refusals(edit self) {
-  proved require @journal.is_saved()
+fn Coordinator.plan_thanks(edit self, at: Size) {
+  proved require at < @appeal.gifts.size and @appeal.gifts[at].is_final
+  claim @notices.size == old @notices.size + 1
+    and @notices.last() is some(:work(:thank(job)))
+    and job.at == at
+    and job.subject == :worded(thanks.write(@appeal, at))
 
-  for refusal in @new_refusals { Log.line(refusal) }
-  @new_refusals.clear()
+  claim @standings.has_moved(old @standings, at, :worded(0))
+
+  @plan_sending(at, :worded(thanks.write(@appeal, at)))
+}
+
+fn Coordinator.plan_sending(edit self, at: Size, take message: Message) {
+  @standings.begin(at, if message is :unworded { :unworded } else { :worded(0) })
+  @notices.push(:work(:thank(Job { at, subject: message })))
 }
