@@ -24,29 +24,26 @@ data Call { service: Text, gift: Text, key: Text?, at: Moment, answered_at: Mome
 // A fake counts its delays in whole milliseconds, so it may answer this long before `answered_at`.
 const timing_error = 1ms
 
+// Answers to give in place of the usual ones: these in turn, and `then` for ever after. A none
+// leaves the call to be answered as usual.
+data Script { answers: List<FakeResponse?>, then: FakeResponse? }
+
 shared type Services {
   payments: Map<Text, FakePayment> = Map(),
-  checks: Int = 0,
   letters: Map<Text, Letter> = Map(),  // These are kept by their idempotency keys.
-  message_times: List<Moment> = [],
   calls: List<Call> = [],
-  scripts: Map<Text, List<FakeResponse?>> = Map(),
-  answers_by_gift: Map<Text, List<FakeResponse>> = Map(),  // The last of each is given for ever.
-  check_answers_by_gift: Map<Text, List<FakeResponse>> = Map(),  // The same, for payments.
+  scripts: Map<(Text, Text?), Script> = Map(),  // Each is for a service, and one gift or any.
 }
 
 Services is Peers {
   fn respond(edit self, request: PeerRequest) -> FakeResponse {
     expect request.header("authorization") == "Bearer {request.peer}-token"
-    scripted = @next_in_script(request.peer)
     (gift, response) = match request.route {
-      ["GET", "payments", id] => {
-        planned = scripted else next_answer(edit @check_answers_by_gift, id)
-        (copy id, planned else @payment_status(id, request.at))
-      }
+      ["GET", "payments", id] =>
+        (copy id, @scripted_answer(request.peer, id) else @payment_status(id, request.at))
       ["POST", "messages"] => {
         id = request.text_at("gift")
-        (id, scripted else next_answer(edit @answers_by_gift, id) else @deliver(request))
+        (id, @scripted_answer(request.peer, id) else @deliver(request))
       }
       else => return FakeResponse { status: 404 }
     }
@@ -65,19 +62,20 @@ Services is Peers {
   }
 }
 
-// Has a service give these answers to its next calls. For a none, it answers as usual.
-fn Services.script(edit self, service: Str, take answers: List<FakeResponse?>) {
-  @scripts[service] = answers
+// Replaces the script for a service's calls about one gift, or else the one for all of its calls.
+fn Services.script(
+  edit self,
+  service: Str,
+  take answers: List<FakeResponse?> = [],
+  take then: FakeResponse? = none,
+  take gift: Text? = none,
+) {
+  @scripts[(service, gift)] = Script { answers, then }
 }
 
-fn Services.next_in_script(edit self, service: Str) -> FakeResponse? {
-  edit answers = @scripts.get(service) else return none
-  if answers.is_empty() { none } else { answers.remove(0) }
-}
-
-fn next_answer(edit answers_by_gift: Map<Text, List<FakeResponse>>, gift_id: Str) -> FakeResponse? {
-  edit answers = answers_by_gift.get(gift_id) else return none
-  if answers.size > 1 { answers.remove(0) } else { answers[0] }
+fn Services.scripted_answer(edit self, service: Text, gift: Text) -> FakeResponse? {
+  edit script = @scripts.get((service, gift)) else @scripts.get((service, none)) else return none
+  if script.answers.is_empty() { script.then } else { script.answers.remove(0) }
 }
 
 fn Services.calls_to(self, service: Str) -> List<Call> {
@@ -89,8 +87,7 @@ fn gaps_between(calls: [Call]) -> List<Duration> {
   List.filled_by(max(calls.size - 1, 0), n => calls[n + 1].at - calls[n].at)
 }
 
-fn Services.payment_status(edit self, id: Str, now: Moment) -> FakeResponse {
-  @checks += 1
+fn Services.payment_status(self, id: Str, now: Moment) -> FakeResponse {
   payment = @payments.get(id) else return FakeResponse { status: 404 }
   status = if now < payment.ends_at { "pending" } else { payment.outcome }
   FakeResponse { body: json.object().put("status", status).finish(), delay_ms: 100 }
@@ -99,7 +96,6 @@ fn Services.payment_status(edit self, id: Str, now: Moment) -> FakeResponse {
 fn Services.deliver(edit self, request: PeerRequest) -> FakeResponse {
   letter = json.try_decode<Letter>(request.body) else panic("a message is a letter")
   key = request.header("idempotency-key") else panic("a message has a key")
-  @message_times.push(request.at)
 
   // Nobody is thanked before their payment has cleared, thanked twice, or told two things.
   expect @payments.get(letter.gift) is some(paid)
@@ -124,6 +120,12 @@ fn Services.letter_for(self, gift_id: Str) -> Letter {
 
 fn Services.end_payment(edit self, id: Str, outcome: Str, after: Duration = 0s) {
   @payments[id] = FakePayment { outcome, ends_at: Clock.now() + after }
+}
+
+const still_pending = FakeResponse { body: `{"status":"pending"}` }
+
+fn asking_for_pause(status: Int, retry_after: Str) -> FakeResponse {
+  FakeResponse { status, headers: [("retry-after", retry_after)] }
 }
 
 fn busy_for_a_minute() -> Behavior {
@@ -228,7 +230,7 @@ test "payments are checked several at a time, and slow ones hold up no others" {
 
     // The checks of a slow payment become rarer, and the studio only hears of changes.
     wait(2m)
-    expect Peers.checks <= 20 + 20 * 9 and totals_in(process.stdout()).size == 2
+    expect Peers.calls_to("payments").size <= 20 + 20 * 9 and totals_in(process.stdout()).size == 2
     process.signal(:kill)
   })
 }
@@ -254,7 +256,7 @@ test "every check waits when the service asks for a pause" {
     wait(500ms)
     set_peer("payments", :ok)
     wait(55s)
-    expect Peers.checks == 0
+    expect Peers.calls_to("payments").is_empty()
     expect process.wait_for_exit(10s) == 0 and on_screen(process.stdout()) == [3, 3, 0, 0]
   })
 }
@@ -290,9 +292,8 @@ test "a donor hears of a match only once no pending payment can change it" {
 test "messages keep to the pace, even though each takes longer than that to answer" {
   with_appeal(() => {
     expect run_command("{run_appeal} --pace 200ms", input: cleared_gifts(12)).exit_code == 0
-    times = Peers.message_times
-    expect times.size == 12
-    for n in 1..times.size { expect 200ms <= times[n] - times[n - 1] <= 250ms }
+    calls = Peers.calls_to("messages")
+    expect calls.size == 12 and gaps_between(calls).all(gap => 200ms <= gap <= 250ms)
   })
 }
 
@@ -396,7 +397,7 @@ const anns_gift =
 fn key_in_new_appeal(id: Str, line: Str) -> Text {
   earlier = Peers.calls_to("messages").size
   Peers.end_payment(id, "cleared")
-  Peers.answers_by_gift[id] = [FakeResponse {}]
+  Peers.script("messages", then: FakeResponse {}, gift: id)
   expect run_command("run sponsors.json appeal{earlier}", input: line).exit_code == 0
   [call] = Peers.calls_to("messages")[earlier..] else panic("the gift has one message")
   call.key else panic("a message has a key")
@@ -487,8 +488,8 @@ test "a run ends with 4 when only refused thank-yous are left, and the next one 
   with_appeal(() => {
     write_file("sponsors.json", `[{"name":"Acme","cap_cents":10000,"offers":[{}]}]`)
     for id in ["a", "b", "c"] { Peers.end_payment(id, "cleared") }
-    Peers.answers_by_gift["a"] = [FakeResponse { status: 400 }]
-    Peers.answers_by_gift["b"] = [FakeResponse { status: 409 }]
+    Peers.script("messages", then: FakeResponse { status: 400 }, gift: "a")
+    Peers.script("messages", then: FakeResponse { status: 409 }, gift: "b")
     process = start_on(gift("a", 10) + gift("b", 10) + gift("c", 10) + "not JSON\n")
     expect process.wait_for_exit(10m) == 4 and on_screen(process.stdout()) == [30, 30, 0, 0]
     expect process.stderr().contains("matchgift: 2 thank-yous are left")
@@ -500,7 +501,7 @@ test "a run ends with 4 when only refused thank-yous are left, and the next one 
       "c,10,cleared,final,sent,10",
     ]
 
-    Peers.answers_by_gift.clear()
+    Peers.scripts.clear()
     expect run_command(run_appeal).exit_code == 0
     calls = Peers.calls_to("messages")
     expect calls[7..].map(call => call.gift) == ["a", "b"]
@@ -524,6 +525,8 @@ table Reaction    | status: Int | delay_ms: Int {
   too_late        | 400         | 12_000
 }
 
+fn Reaction.answer(self) -> FakeResponse { FakeResponse { status: @status, delay_ms: @delay_ms } }
+
 type Reactions = List<Reaction> where it.size <= 5
 type LastingReaction = Reaction where it is not :forbidden | :slow_error | :hung_up | :too_late
 type Refusals = Int where 0 <= it <= 4
@@ -535,10 +538,9 @@ type Receptions = List<Reception> where 1 <= it.size <= 4
 
 fn feed_with(receptions: [Reception]) -> Text {
   for n, reception in receptions {
-    reactions =
-      List.filled(reception.refusals, Reaction.conflict) + reception.then + [reception.at_last]
-    Peers.answers_by_gift["g{n}"] =
-      reactions.map(each => FakeResponse { status: each.status, delay_ms: each.delay_ms })
+    reactions = List.filled(reception.refusals, Reaction.conflict) + reception.then
+    answers = reactions.map(reaction => some(reaction.answer()))
+    Peers.script("messages", answers, then: reception.at_last.answer(), gift: "g{n}")
   }
 
   cleared_gifts(receptions.size)
@@ -592,8 +594,11 @@ test "a run ends just when each thank-you is dealt with or was refused three tim
 test "a refused thank-you is tried for as long as any other work remains" {
   other_work = each("input", "payment", "message")
   with_appeal(() => {
-    Peers.answers_by_gift["g0"] = [FakeResponse { status: 400 }]
-    if other_work == "message" { Peers.answers_by_gift["b"] = [FakeResponse { status: 500 }] }
+    Peers.script("messages", then: FakeResponse { status: 400 }, gift: "g0")
+    if other_work == "message" {
+      Peers.script("messages", then: FakeResponse { status: 500 }, gift: "b")
+    }
+
     Peers.end_payment("b", "cleared", after: if other_work == "payment" { 5m } else { 0s })
     process = start_command(run_appeal)
     process.type_text(cleared_gifts(1) + gift("b", 1))
@@ -604,7 +609,7 @@ test "a refused thank-you is tried for as long as any other work remains" {
       == [1, 2, 4, 8, 16] + List.filled(8, 30)
 
     if other_work == "input" { process.close_input() }
-    Peers.answers_by_gift["b"] = [FakeResponse { status: 200 }]
+    Peers.script("messages", then: FakeResponse { status: 200 }, gift: "b")
     expect process.wait_for_exit(1m) == 4
     expect process.stderr().contains("matchgift: 1 thank-you is left")
   })
@@ -612,7 +617,7 @@ test "a refused thank-you is tried for as long as any other work remains" {
 
 test "each run gives a refused thank-you three tries, and doesn't sit out a pause after them" {
   with_appeal(() => {
-    Peers.answers_by_gift["g0"] = [FakeResponse { status: 409, headers: [("retry-after", "120")] }]
+    Peers.script("messages", then: asking_for_pause(409, "120"), gift: "g0")
     for runs in 1..=2 {
       expect start_on(cleared_gifts(1)).wait_for_exit(245s) == 4
       expect Peers.calls_to("messages").size == 3 * runs
@@ -653,7 +658,7 @@ test "a strict pace holds when the service takes no connections at first, and pa
   with_appeal(() => {
     set_peer("messages", :down)
     for n in 0..20 {
-      Peers.answers_by_gift["g{n}"] = [FakeResponse { delay_ms: 50 }]
+      Peers.script("messages", then: FakeResponse { delay_ms: 50 }, gift: "g{n}")
     }
 
     process = start_on(cleared_gifts(20), "--pace 100ms --strict-pace")
@@ -698,7 +703,7 @@ test "with a strict pace, a try starts a whole pace after the last one ended, ho
 test "a strict pace waits for the longer of the pace and a pause" {
   (retry_after, seconds) = each(("2", 5), ("60", 60))
   with_appeal(() => {
-    pause = FakeResponse { status: 429, headers: [("retry-after", retry_after)], delay_ms: 3000 }
+    pause = FakeResponse { ..asking_for_pause(429, retry_after), delay_ms: 3000 }
     Peers.script("messages", [pause])
     expect start_on(cleared_gifts(2), "--pace 5s --strict-pace").wait_for_exit(2m) == 0
     expect rests_between(Peers.calls_to("messages")) == [seconds, 5]
@@ -725,7 +730,7 @@ fn rests_between(calls: [Call]) -> List<Int> {
 
 test "a call is made again after 1 s, doubling up to 30 s, however many tries it takes" {
   (service, answer) = each(
-    ("payments", FakeResponse { body: `{"status":"pending"}` }),
+    ("payments", still_pending),
     ("payments", FakeResponse { status: 500 }),
     ("messages", FakeResponse { status: 500 }),
   )
@@ -742,7 +747,7 @@ test "a pause lasts as long as the service asks, up to five minutes" {
   (retry_after, seconds) =
     each(("299", 299), ("301", 300), ("86400", 300), ("Fri, 01 Jan 2100 00:00:00 GMT", 300))
   with_appeal(() => {
-    Peers.script(service, [FakeResponse { status: 503, headers: [("retry-after", retry_after)] }])
+    Peers.script(service, [asking_for_pause(503, retry_after)])
     expect start_on(cleared_gifts(1)).wait_for_exit(6m) == 0
     expect rests_between(Peers.calls_to(service)) == [seconds]
   })
@@ -751,7 +756,7 @@ test "a pause lasts as long as the service asks, up to five minutes" {
 test "a pause holds back calls that have been tried many times, whatever the error" {
   (service, status) = (each("payments", "messages"), each(404, 429, 500, 503))
   with_appeal(() => {
-    pause = FakeResponse { status, headers: [("retry-after", "120")] }
+    pause = asking_for_pause(status, "120")
     Peers.script(
       service,
       List.filled_by(31, n => some(if n < 30 { FakeResponse { status } } else { pause })),
@@ -768,7 +773,7 @@ test "one service's pause doesn't hold up the other" {
     Peers.script("messages", List.filled(100, FakeResponse { status: 500 }))
     process = start_on(cleared_gifts(1) + gift("unknown", 1))
     wait(5s)
-    Peers.script(paused, [FakeResponse { status: 429, headers: [("retry-after", "120")] }])
+    Peers.script(paused, [asking_for_pause(429, "120")])
     wait(4m)
     expect rests_between(Peers.calls_to(paused)).has(120)
     expect rests_between(Peers.calls_to(other)).max() == 30
@@ -780,19 +785,19 @@ test "one service's pause doesn't hold up the other" {
 
 const too_slow = FakeResponse { delay_ms: 11_000 }
 
-// Returns a gift whose calls to one service get these answers, and the last of them for ever.
-fn gift_answered(id: Str, service: Str, take answers: List<FakeResponse>) -> Text {
-  if service == "payments" {
-    Peers.check_answers_by_gift[id] = answers
-  } else {
-    Peers.answers_by_gift[id] = answers
-  }
-
+// Returns a gift whose calls to one service get the earlier answers, and then this one for ever.
+fn gift_answered(
+  id: Str,
+  service: Str,
+  answer: FakeResponse,
+  earlier: [FakeResponse] = [],
+) -> Text {
+  Peers.script(service, earlier.map(each => some(each)), then: answer, gift: id)
   cleared_gift(id, 100)
 }
 
 fn gifts_answered(prefix: Str, count: Int, service: Str, answer: FakeResponse) -> Text {
-  List.filled_by(count, n => gift_answered("{prefix}{n}", service, [answer])).join("")
+  List.filled_by(count, n => gift_answered("{prefix}{n}", service, answer)).join("")
 }
 
 // Starts the worker on these lines, and leaves its input open.
@@ -821,11 +826,7 @@ test "checks that time out hold up a new gift for one timeout at most" {
     expect_call_within(10.1s, process, "payments", "new")
 
     // This one is pending at its first check.
-    answers = ["pending", "cleared"].map(status => FakeResponse {
-      body: json.object().put("status", status).finish(),
-    })
-
-    process.type_text(gift_answered("later", "payments", answers))
+    process.type_text(gift_answered("later", "payments", good_answer(0), earlier: [still_pending]))
     wait(25s)
     expect Peers.told() == [("later", 100), ("new", 100)]
     process.signal(:kill)
@@ -934,7 +935,7 @@ test "however many retries there are, a lone other call waits for one timeout an
     // A message waits 100 ms for its payment, and a call takes a moment to arrive.
     limit = 10s + if setup.is_for_messages { setup.pace() * 2 + 150ms } else { 50ms }
     for n, (rest, delay) in lone_calls {
-      process.type_text(gift_answered("g{n}", service, [good_answer(delay)]))
+      process.type_text(gift_answered("g{n}", service, good_answer(delay)))
       expect becomes_true(limit, () => not Peers.tries_of(service, "g{n}").is_empty())
       wait(1s * delay + 100ms * rest + 10ms)
     }
@@ -982,13 +983,9 @@ test "while retries and other calls are both due, each get a third of the servic
   })
 }
 
-fn asking_for_pause(status: Int, seconds: Int) -> FakeResponse {
-  FakeResponse { status, headers: [("retry-after", "{seconds}")] }
-}
-
 test "an unknown payment's Retry-After holds up no other gift" {
   with_appeal(() => {
-    process = start_with(gift_answered("bad", "payments", [asking_for_pause(404, 30)]))
+    process = start_with(gift_answered("bad", "payments", asking_for_pause(404, "30")))
     wait(2s)
     expect_call_within(1s, process, "messages", "new")
 
@@ -1001,7 +998,7 @@ test "an unknown payment's Retry-After holds up no other gift" {
 test "one message's Retry-After holds up other donors for one pause at most" {
   (seconds, pause) = each((30, 30s), (3600, 5m))
   with_appeal(() => {
-    process = start_with(gift_answered("bad", "messages", [asking_for_pause(429, seconds)]))
+    process = start_with(gift_answered("bad", "messages", asking_for_pause(429, "{seconds}")))
     wait(2s)
     expect_call_within(pause - 1s, process, "messages", "early")
     expect gaps_between(Peers.calls_to("messages"))[0] >= pause
@@ -1040,19 +1037,19 @@ test "a Retry-After pauses a service's retries, and its other calls just if it m
     service = if is_for_messages and last_try is not :pending { "messages" } else { "payments" }
     earlier: List<FakeResponse> = match last_try {
       :no_try => []
-      :pending => [FakeResponse { status: 500 }, FakeResponse { body: `{"status":"pending"}` }]
+      :pending => [FakeResponse { status: 500 }, still_pending]
       :error => [FakeResponse { status: 500 }]
       :timeout => [too_slow]
     }
 
-    answers = earlier + [asking_for_pause(failing.status, seconds), good_answer(0)]
-    feed = gift_answered("asker", service, answers)
+    pause = asking_for_pause(failing.status, "{seconds}")
+    feed = gift_answered("asker", service, good_answer(0), earlier: earlier + [pause])
     process = start_with(feed, if is_strict { "--strict-pace" } else { "" })
     while Peers.tries_of(service, "asker").size <= earlier.size { wait(100ms) }
 
     // The newcomer's first try goes wrong, so its second is a retry.
     wait(100ms)
-    process.type_text(gift_answered("new", service, [bad_answer(0), good_answer(0)]))
+    process.type_text(gift_answered("new", service, good_answer(0), earlier: [bad_answer(0)]))
     process.close_input()
     expect process.wait_for_exit(10m) == 0
 
@@ -1073,7 +1070,7 @@ test "a Retry-After pauses nothing if its message has been dealt with" {
   (status, thanks) = each((200, "sent"), (422, "undeliverable"))
   with_appeal(() => {
     write_acme(1000)
-    feed = ["a", "b"].map(id => gift_answered(id, "messages", [asking_for_pause(status, 60)]))
+    feed = ["a", "b"].map(id => gift_answered(id, "messages", asking_for_pause(status, "60")))
     expect start_on(feed.join("")).wait_for_exit(5s) == 0
     expect report_rows() == ["a,100,cleared,final,{thanks},100", "b,100,cleared,final,{thanks},100"]
   })
@@ -1182,7 +1179,7 @@ test "after a power cut it carries on, with the order of arrival that it had" {
     run = run_command(run_appeal, input: gift("c", 100) + gift("b", 90) + gift("a", 30))
     expect run.exit_code == 0 and on_screen(run.stdout) == [270, 100, 0, 0]
     expect Peers.told() == [("a", 30), ("b", 20), ("c", 0), ("slow", 50)]
-    expect Peers.message_times.size == 4
+    expect Peers.calls_to("messages").size == 4
   })
 }
 
@@ -1255,7 +1252,7 @@ test "a restart doesn't break the pace" {
       expect run_command("{run_appeal} --pace 1m", input: cleared_gifts(count)).exit_code == 0
     }
 
-    expect Peers.message_times is [first, second] and second - first >= 1m
+    expect gaps_between(Peers.calls_to("messages")) is [gap] and gap >= 1m
   })
 }
 
@@ -1286,7 +1283,7 @@ test "a second worker can't run the same appeal" {
     first = start_command(run_appeal)
     wait(1s)
     second = run_command(run_appeal, input: cleared_gifts(1))
-    expect second.exit_code == 2 and second.stdout == "" and Peers.checks == 0
+    expect second.exit_code == 2 and second.stdout == "" and Peers.calls_to("payments").is_empty()
 
     first.close_input()
     expect first.wait_for_exit(5s) == 0
@@ -1809,7 +1806,7 @@ test "gifts that cleared in an earlier run wait from the start of this one, and 
   with_appeal(() => {
     write_appeal_that_is_held_up()
     Peers.end_payment("a", "cleared", after: 1000h)
-    Peers.answers_by_gift["c"] = [FakeResponse { status: 422 }]
+    Peers.script("messages", then: FakeResponse { status: 422 }, gift: "c")
     feed = gift("a", 1000) + ["b", "c", "d"].map(id => cleared_gift(id, 200)).join("")
     began_at = Clock.now()
     process = start_on(feed, "--thank-within 3s --pace 500ms {each("", "--strict-pace")}")
@@ -1938,7 +1935,7 @@ test "an early thank-you is tried again in the same words, though its gift has g
 test "an early thank-you that keeps being refused is left for the next run, once all is settled" {
   with_appeal(() => {
     feed = held_up_feed()
-    Peers.answers_by_gift["b"] = [FakeResponse { status: 400 }]
+    Peers.script("messages", then: FakeResponse { status: 400 }, gift: "b")
     process = start_on(feed, "--thank-within 1s")
     expect process.wait_for_exit(1m) is none and Peers.calls_to("messages").size > 3
     expect report_rows()[1] == "b,600,cleared,provisional,waiting,0,300"
@@ -1946,7 +1943,7 @@ test "an early thank-you that keeps being refused is left for the next run, once
     Peers.end_payment("a", "failed")
     expect process.wait_for_exit(1m) == 4 and process.stderr().contains("1 thank-you is left")
 
-    Peers.answers_by_gift.clear()
+    Peers.scripts.clear()
     expect run_command(run_appeal).exit_code == 0 and messages_sent() == ["b: Borealis 300"]
   })
 }
