@@ -82,6 +82,15 @@ fn Services.calls_to(self, service: Str) -> List<Call> {
   @calls.filter(call => call.service == service)
 }
 
+fn Services.tries_of(self, service: Str, gift_id: Str) -> List<Call> {
+  @calls.filter(call => call.service == service and call.gift == gift_id)
+}
+
+// Returns when the last answer about a gift's payment was given.
+fn Services.learned_at(self, gift_id: Str) -> Moment {
+  @tries_of("payments", gift_id).last()?.answered_at else panic("it has been checked")
+}
+
 // Returns the time from the start of each call to the start of the next.
 fn gaps_between(calls: [Call]) -> List<Duration> {
   List.filled_by(max(calls.size - 1, 0), n => calls[n + 1].at - calls[n].at)
@@ -168,13 +177,7 @@ fn gift(id: Str, cents: Int, first_time: Bool = false) -> Text {
 }
 
 fn cleared_gifts(count: Int) -> Text {
-  var feed = ""
-  for n in 0..count {
-    Peers.end_payment("g{n}", "cleared")
-    feed += gift("g{n}", 1)
-  }
-
-  feed
+  List.filled_by(count, n => cleared_gift("g{n}", 1)).join("")
 }
 
 fn totals_in(output: Str) -> List<Total> {
@@ -188,12 +191,24 @@ fn on_screen(output: Str) -> List<Int> {
   [certain.given_cents, certain.matched_cents, pending.given_cents, pending.matched_cents]
 }
 
-// Starts the worker on a feed that has these lines and then ends.
-fn start_on(feed: Str, options: Str = "") -> HostProcess {
+// Starts the worker on these lines, and leaves its input open for more.
+fn start_on_open_feed(feed: Str, options: Str = "") -> HostProcess {
   process = start_command("{run_appeal} {options}")
   process.type_text(feed)
+  process
+}
+
+// Starts the worker on a feed that has these lines and then ends.
+fn start_on_whole_feed(feed: Str, options: Str = "") -> HostProcess {
+  process = start_on_open_feed(feed, options)
   process.close_input()
   process
+}
+
+// Kills a worker, and waits until it has gone.
+fn kill_run(process: HostProcess) {
+  process.signal(:kill)
+  _ = process.wait_for_exit(1s)
 }
 
 // ## Confirming payments
@@ -202,8 +217,7 @@ test "the studio's total follows the payments as they settle" {
   with_appeal(() => {
     Peers.end_payment("a", "failed", after: 1m)
     Peers.end_payment("b", "cleared")
-    process = start_command(run_appeal)
-    process.type_text(gift("a", 80) + gift("b", 70))
+    process = start_on_open_feed(gift("a", 80) + gift("b", 70))
     wait(10s)
     expect on_screen(process.stdout()) == [70, 70, 80, 30]
 
@@ -224,21 +238,21 @@ test "payments are checked several at a time, and slow ones hold up no others" {
     }
 
     // One at a time, these would take four seconds.
-    process = start_on(feed, "--max-calls 10")
+    process = start_on_whole_feed(feed, "--max-calls 10")
     wait(1.5s)
     expect on_screen(process.stdout()) == [20, 20, 20, 20]
 
     // The checks of a slow payment become rarer, and the studio only hears of changes.
     wait(2m)
     expect Peers.calls_to("payments").size <= 20 + 20 * 9 and totals_in(process.stdout()).size == 2
-    process.signal(:kill)
+    kill_run(process)
   })
 }
 
 test "a payment stays pending while the service is down or hasn't heard of it" {
   with_appeal(() => {
     set_peer("payments", each(:down, :stall, :status(500), :ok))
-    process = start_on(gift("a", 80))
+    process = start_on_whole_feed(gift("a", 80))
     wait(5m)
     expect on_screen(process.stdout()) == [0, 0, 80, 80]
     expect process.stderr().contains("can't check payment a, and will try again")
@@ -252,7 +266,7 @@ test "a payment stays pending while the service is down or hasn't heard of it" {
 test "every check waits when the service asks for a pause" {
   with_appeal(() => {
     set_peer_behavior("payments", busy_for_a_minute())
-    process = start_on(cleared_gifts(3))
+    process = start_on_whole_feed(cleared_gifts(3))
     wait(500ms)
     set_peer("payments", :ok)
     wait(55s)
@@ -268,7 +282,7 @@ test "a donor hears of a match only once no pending payment can change it" {
     outcome = each("cleared", "failed")
     Peers.end_payment("slow", outcome, after: 10m)
     for id in ["a", "b", "c"] { Peers.end_payment(id, "cleared") }
-    process = start_on(gift("slow", 50) + gift("a", 30) + gift("b", 90) + gift("c", 10))
+    process = start_on_whole_feed(gift("slow", 50) + gift("a", 30) + gift("b", 90) + gift("c", 10))
 
     // Whatever happens to the first gift, a is matched in full and nothing is left for c.
     wait(9m)
@@ -315,7 +329,7 @@ fn expect_every_try_to_keep_pace(pace: Duration, answers: [Answer]) {
       FakeResponse { status: answer.status }
     }))
 
-    process = start_on(cleared_gifts(3), "--pace {pace}")
+    process = start_on_whole_feed(cleared_gifts(3), "--pace {pace}")
     expect becomes_true(30m, () => process.exit_code() == 0)
     expect Peers.told() == [("g0", 1), ("g1", 1), ("g2", 1)]
     expect gaps_between(Peers.calls_to("messages")).all(gap => gap >= pace)
@@ -334,7 +348,7 @@ test "messages keep to the pace whatever the service answers" (is_slow: Bool, an
 test "every message waits when the service asks for a pause" {
   with_appeal(() => {
     set_peer_behavior("messages", busy_for_a_minute())
-    process = start_on(cleared_gifts(3), "--pace 1s")
+    process = start_on_whole_feed(cleared_gifts(3), "--pace 1s")
     wait(5s)
     set_peer("messages", :ok)
     wait(50s)
@@ -346,7 +360,7 @@ test "every message waits when the service asks for a pause" {
 test "a message is sent again until it's accepted, and the studio's total doesn't wait for it" {
   with_appeal(() => {
     set_peer("messages", each(:down, :slow(20s), :status(401), :status(500)))
-    process = start_on(cleared_gifts(2))
+    process = start_on_whole_feed(cleared_gifts(2))
     wait(2m)
     expect on_screen(process.stdout()) == [2, 2, 0, 0]
     expect process.stderr().contains("can't send the thank-you for g0, and will try again")
@@ -372,7 +386,8 @@ test "only a 2xx counts as sent, and only a 422 as unreachable" {
       301, 303, 304, 307, 400, 401, 403, 404, 409, 410, 421, 423, 429, 500, 503,
     ]
     Peers.script("messages", statuses.map(status => some(FakeResponse { status })))
-    expect start_on(cleared_gifts(1)).wait_for_exit(10m) == 0 and Peers.told() == [("g0", 1)]
+    expect start_on_whole_feed(cleared_gifts(1)).wait_for_exit(10m) == 0
+      and Peers.told() == [("g0", 1)]
     expect Peers.calls_to("messages").size == statuses.size + 1
   })
 }
@@ -486,11 +501,11 @@ test "in new appeals, two thank-yous have one key just if they're for the same d
 
 test "a run ends with 4 when only refused thank-yous are left, and the next one sends them" {
   with_appeal(() => {
-    write_file("sponsors.json", `[{"name":"Acme","cap_cents":10000,"offers":[{}]}]`)
+    write_acme(10_000)
     for id in ["a", "b", "c"] { Peers.end_payment(id, "cleared") }
     Peers.script("messages", then: FakeResponse { status: 400 }, gift: "a")
     Peers.script("messages", then: FakeResponse { status: 409 }, gift: "b")
-    process = start_on(gift("a", 10) + gift("b", 10) + gift("c", 10) + "not JSON\n")
+    process = start_on_whole_feed(gift("a", 10) + gift("b", 10) + gift("c", 10) + "not JSON\n")
     expect process.wait_for_exit(10m) == 4 and on_screen(process.stdout()) == [30, 30, 0, 0]
     expect process.stderr().contains("matchgift: 2 thank-yous are left")
     expect Peers.calls_to("messages").map(call => call.gift).sorted()
@@ -551,8 +566,8 @@ fn Call.ended_at(self) -> Moment { min(@answered_at, @at + 10s - 1010us) }
 
 // Returns what has become of a thank-you, from the tries that had ended by then.
 fn standing_of(gift_id: Str, by: Moment) -> Text {
-  statuses = Peers.calls_to("messages")
-    .filter(call => call.gift == gift_id and call.ended_at() <= by)
+  statuses = Peers.tries_of("messages", gift_id)
+    .filter(call => call.ended_at() <= by)
     .map(call => if call.answered_at == call.ended_at() { call.status } else { 0 })
   match statuses {
     [.., 200] => "sent"
@@ -571,7 +586,7 @@ test "a run ends just when each thank-you is dealt with or was refused three tim
   with_appeal(() => {
     ids = List.filled_by(receptions.size, n => "g{n}")
     options = "--pace {if is_slow { 45s } else { 100ms }} --max-calls {max_calls}"
-    exit_code = start_on(feed_with(receptions), options).wait_for_exit(1h)
+    exit_code = start_on_whole_feed(feed_with(receptions), options).wait_for_exit(1h)
 
     exited_at = Clock.now() + timing_error
 
@@ -600,13 +615,11 @@ test "a refused thank-you is tried for as long as any other work remains" {
     }
 
     Peers.end_payment("b", "cleared", after: if other_work == "payment" { 5m } else { 0s })
-    process = start_command(run_appeal)
-    process.type_text(cleared_gifts(1) + gift("b", 1))
+    process = start_on_open_feed(cleared_gifts(1) + gift("b", 1))
     if other_work != "input" { process.close_input() }
 
     expect process.wait_for_exit(5m) is none
-    expect rests_between(Peers.calls_to("messages").filter(call => call.gift == "g0"))
-      == [1, 2, 4, 8, 16] + List.filled(8, 30)
+    expect rests_between(Peers.tries_of("messages", "g0")) == [1, 2, 4, 8, 16] + List.filled(8, 30)
 
     if other_work == "input" { process.close_input() }
     Peers.script("messages", then: FakeResponse { status: 200 }, gift: "b")
@@ -619,7 +632,7 @@ test "each run gives a refused thank-you three tries, and doesn't sit out a paus
   with_appeal(() => {
     Peers.script("messages", then: asking_for_pause(409, "120"), gift: "g0")
     for runs in 1..=2 {
-      expect start_on(cleared_gifts(1)).wait_for_exit(245s) == 4
+      expect start_on_whole_feed(cleared_gifts(1)).wait_for_exit(245s) == 4
       expect Peers.calls_to("messages").size == 3 * runs
     }
   })
@@ -647,7 +660,7 @@ test "each service has as many calls at once as --max-calls allows, and no more"
       Peers.script(service, List.filled_by(40, n => if n % 4 == 3 { none } else { slow_error }))
     }
 
-    process = start_on(cleared_gifts(40), "--pace 1ms {option}")
+    process = start_on_whole_feed(cleared_gifts(40), "--pace 1ms {option}")
     expect process.wait_for_exit(10m) == 0 and Peers.told().size == 40
     expect most_at_once(Peers.calls_to("payments")) == limit
     expect most_at_once(Peers.calls_to("messages")) == limit
@@ -661,7 +674,7 @@ test "a strict pace holds when the service takes no connections at first, and pa
       Peers.script("messages", then: FakeResponse { delay_ms: 50 }, gift: "g{n}")
     }
 
-    process = start_on(cleared_gifts(20), "--pace 100ms --strict-pace")
+    process = start_on_whole_feed(cleared_gifts(20), "--pace 100ms --strict-pace")
     wait(3s)
     expect on_screen(process.stdout()) == [20, 20, 0, 0]
     expect most_at_once(Peers.calls_to("payments")) == 16
@@ -685,7 +698,7 @@ test "with a strict pace, a try starts a whole pace after the last one ended, ho
   with_appeal(() => {
     pace = if is_slow { 45s } else { 700ms }
     options = "--pace {pace} --max-calls {max_calls} --strict-pace"
-    exit_code = start_on(feed_with(receptions), options).wait_for_exit(2h)
+    exit_code = start_on_whole_feed(feed_with(receptions), options).wait_for_exit(2h)
 
     standings =
       List.filled_by(receptions.size, n => standing_of("g{n}", by: Clock.now() + timing_error))
@@ -705,7 +718,7 @@ test "a strict pace waits for the longer of the pace and a pause" {
   with_appeal(() => {
     pause = FakeResponse { ..asking_for_pause(429, retry_after), delay_ms: 3000 }
     Peers.script("messages", [pause])
-    expect start_on(cleared_gifts(2), "--pace 5s --strict-pace").wait_for_exit(2m) == 0
+    expect start_on_whole_feed(cleared_gifts(2), "--pace 5s --strict-pace").wait_for_exit(2m) == 0
     expect rests_between(Peers.calls_to("messages")) == [seconds, 5]
   })
 }
@@ -736,7 +749,7 @@ test "a call is made again after 1 s, doubling up to 30 s, however many tries it
   )
   with_appeal(() => {
     Peers.script(service, List.filled(100, answer))
-    process = start_on(cleared_gifts(1))
+    process = start_on_whole_feed(cleared_gifts(1))
     expect becomes_true(1h, () => process.exit_code() == 0) and Peers.told() == [("g0", 1)]
     expect rests_between(Peers.calls_to(service)) == [1, 2, 4, 8, 16] + List.filled(95, 30)
   })
@@ -748,7 +761,7 @@ test "a pause lasts as long as the service asks, up to five minutes" {
     each(("299", 299), ("301", 300), ("86400", 300), ("Fri, 01 Jan 2100 00:00:00 GMT", 300))
   with_appeal(() => {
     Peers.script(service, [asking_for_pause(503, retry_after)])
-    expect start_on(cleared_gifts(1)).wait_for_exit(6m) == 0
+    expect start_on_whole_feed(cleared_gifts(1)).wait_for_exit(6m) == 0
     expect rests_between(Peers.calls_to(service)) == [seconds]
   })
 }
@@ -761,7 +774,7 @@ test "a pause holds back calls that have been tried many times, whatever the err
       service,
       List.filled_by(31, n => some(if n < 30 { FakeResponse { status } } else { pause })),
     )
-    expect start_on(cleared_gifts(3), "--max-calls 1").wait_for_exit(10m) == 0
+    expect start_on_whole_feed(cleared_gifts(3), "--max-calls 1").wait_for_exit(10m) == 0
     expect rests_between(Peers.calls_to(service))[30] == 120
   })
 }
@@ -771,18 +784,19 @@ test "one service's pause doesn't hold up the other" {
   with_appeal(() => {
     // The first gift keeps the message service busy, and the unknown one the payment service.
     Peers.script("messages", List.filled(100, FakeResponse { status: 500 }))
-    process = start_on(cleared_gifts(1) + gift("unknown", 1))
+    process = start_on_whole_feed(cleared_gifts(1) + gift("unknown", 1))
     wait(5s)
     Peers.script(paused, [asking_for_pause(429, "120")])
     wait(4m)
     expect rests_between(Peers.calls_to(paused)).has(120)
     expect rests_between(Peers.calls_to(other)).max() == 30
-    process.signal(:kill)
+    kill_run(process)
   })
 }
 
 // ## Calls that keep failing
 
+const ample_cap = 1_000_000_000
 const too_slow = FakeResponse { delay_ms: 11_000 }
 
 // Returns a gift whose calls to one service get the earlier answers, and then this one for ever.
@@ -800,18 +814,6 @@ fn gifts_answered(prefix: Str, count: Int, service: Str, answer: FakeResponse) -
   List.filled_by(count, n => gift_answered("{prefix}{n}", service, answer)).join("")
 }
 
-// Starts the worker on these lines, and leaves its input open.
-fn start_with(feed: Str, options: Str = "") -> HostProcess {
-  write_acme(1_000_000_000)
-  process = start_command("{run_appeal} {options}")
-  process.type_text(feed)
-  process
-}
-
-fn Services.tries_of(self, service: Str, gift_id: Str) -> List<Call> {
-  @calls.filter(call => call.service == service and call.gift == gift_id)
-}
-
 // Feeds a healthy gift, and expects a service to hear of it within a limit.
 fn expect_call_within(limit: Duration, process: HostProcess, service: Str, id: Str) {
   process.type_text(cleared_gift(id, 100))
@@ -821,7 +823,8 @@ fn expect_call_within(limit: Duration, process: HostProcess, service: Str, id: S
 
 test "checks that time out hold up a new gift for one timeout at most" {
   with_appeal(() => {
-    process = start_with(gifts_answered("h", 300, "payments", too_slow))
+    write_acme(ample_cap)
+    process = start_on_open_feed(gifts_answered("h", 300, "payments", too_slow))
     wait(200s)
     expect_call_within(10.1s, process, "payments", "new")
 
@@ -829,7 +832,7 @@ test "checks that time out hold up a new gift for one timeout at most" {
     process.type_text(gift_answered("later", "payments", good_answer(0), earlier: [still_pending]))
     wait(25s)
     expect Peers.told() == [("later", 100), ("new", 100)]
-    process.signal(:kill)
+    kill_run(process)
   })
 }
 
@@ -842,16 +845,18 @@ test "messages that keep failing hold up a new donor for one timeout at most" {
     (1500, FakeResponse { status: 503 }, ""),
   )
   with_appeal(() => {
-    process = start_with(gifts_answered("h", count, "messages", answer), options)
+    write_acme(ample_cap)
+    process = start_on_open_feed(gifts_answered("h", count, "messages", answer), options)
     wait(220s)
     for n in 0..3 { expect_call_within(10.4s, process, "messages", "new{n}") }
-    process.signal(:kill)
+    kill_run(process)
   })
 }
 
 test "with a strict pace, a hundred donors are thanked within a minute among messages that time out" {
   with_appeal(() => {
-    process = start_with(gifts_answered("h", 20, "messages", too_slow), "--strict-pace")
+    write_acme(ample_cap)
+    process = start_on_open_feed(gifts_answered("h", 20, "messages", too_slow), "--strict-pace")
     wait(each(220s, 230s, 600s))
     process.type_text(gifts_answered("g", 100, "messages", FakeResponse { delay_ms: 50 }))
     wait(60s)
@@ -861,20 +866,21 @@ test "with a strict pace, a hundred donors are thanked within a minute among mes
       expect calls[n].at - calls[n - 1].ended_at() > 100ms - timing_error
     }
 
-    process.signal(:kill)
+    kill_run(process)
   })
 }
 
 test "a retry doesn't wait for a long line of first tries" {
   with_appeal(() => {
     Peers.script("messages", [FakeResponse { status: 503 }])
-    process = start_with(cleared_gifts(600))
+    write_acme(ample_cap)
+    process = start_on_open_feed(cleared_gifts(600))
     wait(6s)
     calls = Peers.calls_to("messages")
     expect Peers.tries_of("messages", calls[0].gift) is [first, second]
       and second.at - first.at <= 5s
     expect calls.size < 100
-    process.signal(:kill)
+    kill_run(process)
   })
 }
 
@@ -925,7 +931,8 @@ test "however many retries there are, a lone other call waits for one timeout an
     service = setup.service()
     feed =
       List.filled_by(failing.size, n => gifts_answered("h{n}-", 4, service, bad_answer(failing[n])))
-    process = start_with(feed.join(""), setup.options())
+    write_acme(ample_cap)
+    process = start_on_open_feed(feed.join(""), setup.options())
     while Set.of(Peers.calls_to(service).map(call => call.gift)).size < 4 * failing.size {
       wait(10s)
     }
@@ -940,7 +947,7 @@ test "however many retries there are, a lone other call waits for one timeout an
       wait(1s * delay + 100ms * rest + 10ms)
     }
 
-    process.signal(:kill)
+    kill_run(process)
   })
 }
 
@@ -962,7 +969,8 @@ test "while retries and other calls are both due, each get a third of the servic
     }
 
     count = 40s / setup.time_for(min(1ms * bad.delay_ms, 10s)) + 4
-    process = start_with(gifts_answered("h", count, service, bad), setup.options())
+    write_acme(ample_cap)
+    process = start_on_open_feed(gifts_answered("h", count, service, bad), setup.options())
     while Set.of(Peers.calls_to(service).map(call => call.gift)).size < count { wait(10s) }
 
     earlier = Peers.calls_to(service).size
@@ -979,26 +987,29 @@ test "while retries and other calls are both due, each get a third of the servic
     }
 
     expect retries >= 40s and others >= 40s
-    process.signal(:kill)
+    kill_run(process)
   })
 }
 
 test "an unknown payment's Retry-After holds up no other gift" {
   with_appeal(() => {
-    process = start_with(gift_answered("bad", "payments", asking_for_pause(404, "30")))
+    write_acme(ample_cap)
+    process = start_on_open_feed(gift_answered("bad", "payments", asking_for_pause(404, "30")))
     wait(2s)
     expect_call_within(1s, process, "messages", "new")
 
     wait(1m)
     expect rests_between(Peers.tries_of("payments", "bad")) == [30, 30]
-    process.signal(:kill)
+    kill_run(process)
   })
 }
 
 test "one message's Retry-After holds up other donors for one pause at most" {
   (seconds, pause) = each((30, 30s), (3600, 5m))
   with_appeal(() => {
-    process = start_with(gift_answered("bad", "messages", asking_for_pause(429, "{seconds}")))
+    write_acme(ample_cap)
+    process =
+      start_on_open_feed(gift_answered("bad", "messages", asking_for_pause(429, "{seconds}")))
     wait(2s)
     expect_call_within(pause - 1s, process, "messages", "early")
     expect gaps_between(Peers.calls_to("messages"))[0] >= pause
@@ -1008,7 +1019,7 @@ test "one message's Retry-After holds up other donors for one pause at most" {
 
     wait(pause)
     expect rests_between(Peers.tries_of("messages", "bad")) == [pause.seconds(), pause.seconds()]
-    process.signal(:kill)
+    kill_run(process)
   })
 }
 
@@ -1044,7 +1055,8 @@ test "a Retry-After pauses a service's retries, and its other calls just if it m
 
     pause = asking_for_pause(failing.status, "{seconds}")
     feed = gift_answered("asker", service, good_answer(0), earlier: earlier + [pause])
-    process = start_with(feed, if is_strict { "--strict-pace" } else { "" })
+    write_acme(ample_cap)
+    process = start_on_open_feed(feed, if is_strict { "--strict-pace" } else { "" })
     while Peers.tries_of(service, "asker").size <= earlier.size { wait(100ms) }
 
     // The newcomer's first try goes wrong, so its second is a retry.
@@ -1071,7 +1083,7 @@ test "a Retry-After pauses nothing if its message has been dealt with" {
   with_appeal(() => {
     write_acme(1000)
     feed = ["a", "b"].map(id => gift_answered(id, "messages", asking_for_pause(status, "60")))
-    expect start_on(feed.join("")).wait_for_exit(5s) == 0
+    expect start_on_whole_feed(feed.join("")).wait_for_exit(5s) == 0
     expect report_rows() == ["a,100,cleared,final,{thanks},100", "b,100,cleared,final,{thanks},100"]
   })
 }
@@ -1104,7 +1116,7 @@ test "the studio gets a total each second while it keeps changing, and no more o
 
     expect times.size == 5
     for n in 1..times.size { expect 1s <= times[n] - times[n - 1] <= 1040ms }
-    process.signal(:kill)
+    kill_run(process)
   })
 }
 
@@ -1115,7 +1127,7 @@ test "five failed calls a minute are logged, for the two services together" {
     var feed = cleared_gifts(60)
     for n in 0..10 { feed += gift("unknown{n}", 1) }
 
-    process = start_on(feed, "--pace 500ms")
+    process = start_on_whole_feed(feed, "--pace 500ms")
     warnings = times_of_lines(
       170,
       () => process.stderr().lines().filter(line => line != new_journal).join("\n"),
@@ -1123,7 +1135,7 @@ test "five failed calls a minute are logged, for the two services together" {
     )
     expect warnings.size == 15
     for n in 5..warnings.size { expect warnings[n] - warnings[n - 5] >= 1m }
-    process.signal(:kill)
+    kill_run(process)
   })
 }
 
@@ -1133,10 +1145,10 @@ test "a wrong token for the messages is logged, even while some payments are unk
     var feed = cleared_gifts(1)
     for n in 0..50 { feed += gift("unknown{n}", 1) }
 
-    process = start_on(feed)
+    process = start_on_whole_feed(feed)
     wait(10m)
     expect process.stderr().contains("the thank-you for g0, and will try again: status 401")
-    process.signal(:kill)
+    kill_run(process)
   })
 }
 
@@ -1153,7 +1165,7 @@ test "a service that keeps failing keeps being logged, however often the other o
     for n in 0..checks { feed += gift("unknown{n}", 1) }
 
     // A service may have to wait a minute for room in the log, and then 30 s for its next try.
-    process = start_on(feed)
+    process = start_on_whole_feed(feed)
     for _ in 0..3 {
       seen = process.stderr().size
       wait(100s)
@@ -1161,7 +1173,7 @@ test "a service that keeps failing keeps being logged, however often the other o
       expect news.contains("can't check payment") and news.contains("can't send the thank-you")
     }
 
-    process.signal(:kill)
+    kill_run(process)
   })
 }
 
@@ -1171,7 +1183,7 @@ test "after a power cut it carries on, with the order of arrival that it had" {
   with_appeal(() => {
     Peers.end_payment("slow", "cleared", after: 10m)
     for id in ["a", "b", "c"] { Peers.end_payment(id, "cleared") }
-    _ = start_on(gift("a", 30) + gift("slow", 50) + gift("b", 90))
+    _ = start_on_whole_feed(gift("a", 30) + gift("slow", 50) + gift("b", 90))
     wait(1m)
     power_loss()
 
@@ -1293,7 +1305,7 @@ test "a second worker can't run the same appeal" {
 test "an appeal can't be carried on under other terms" {
   with_appeal(() => {
     expect run_command(run_appeal, input: cleared_gifts(1)).exit_code == 0
-    write_file("sponsors.json", `[{"name":"Acme","cap_cents":0,"offers":[{}]}]`)
+    write_acme(0)
     run = run_command(run_appeal)
     expect run.exit_code == 2 and run.stderr.contains("other sponsors or terms")
   })
@@ -1498,7 +1510,8 @@ test "added money goes only to later gifts, and freed money to the earliest that
     write_acme(1000)
     feed = topped_up_feed()
     Peers.end_payment(failing, "failed", after: each(0s, 1m))
-    expect start_on(feed).wait_for_exit(5m) == 0 and reported_matches().join(" ") == matches
+    expect start_on_whole_feed(feed).wait_for_exit(5m) == 0
+      and reported_matches().join(" ") == matches
   })
 }
 
@@ -1507,7 +1520,7 @@ test "a payment from before a pledge holds up just the thank-yous that it could 
     write_acme(1000)
     feed = topped_up_feed()
     Peers.end_payment("a", "cleared", after: 10m)
-    process = start_on(feed)
+    process = start_on_whole_feed(feed)
     wait(9m)
     expect Peers.told() == [("c", 400)]
     expect sponsors_on_screen(process.stdout())
@@ -1640,8 +1653,7 @@ test "an earlier program's appeal takes a pledge, which the studio sees at once 
     wait(1s)
     expect sponsors_on_screen(process.stdout())
       == [SponsorTotal { name: "Acme", cap_cents: 1800, certain_cents: 1000, pending_cents: 0 }]
-    process.signal(:kill)
-    _ = process.wait_for_exit(1s)
+    kill_run(process)
 
     feed = gift("a", 1500) + top_up(800) + cleared_gift("b", 500) + cleared_gift("c", 500)
     run = run_command(run_appeal, input: feed)
@@ -1692,19 +1704,6 @@ fn messages_sent() -> List<Text> {
   })
 }
 
-// Returns when the last answer about a gift's payment was given.
-fn learned_at(gift_id: Str) -> Moment {
-  check = Peers.calls_to("payments").last_where(call => call.gift == gift_id)
-  check?.answered_at else panic("it has been checked")
-}
-
-// Returns the time from the last answer about a gift's payment to the first try of its thank-you.
-fn wait_for_thanks(gift_id: Str) -> Duration? {
-  check = try Peers.calls_to("payments").last_where(call => call.gift == gift_id)
-  message = try Peers.calls_to("messages").first_where(call => call.gift == gift_id)
-  message.at - check.answered_at
-}
-
 test "--thank-within takes 1s to 24h, and nothing else" {
   with_appeal(() => {
     for limit in ["999ms", "25h", "soon", "86400001ms", "0s", "-1s", "5", "forever"] {
@@ -1729,9 +1728,10 @@ test "a thank-you that's held up goes out when its time is up, and its gift can 
 
     // The time counts from the answer that b has cleared, and not from its arrival.
     Peers.end_payment("b", "cleared", after: each(0s, 20s))
-    process = start_on(feed, "--thank-within 2s")
+    process = start_on_whole_feed(feed, "--thank-within 2s")
     wait(1m)
-    expect wait_for_thanks("b") is some(waited) and 2s - timing_error <= waited <= 2050ms
+    waited = Peers.tries_of("messages", "b")[0].at - Peers.learned_at("b")
+    expect 2s - timing_error <= waited <= 2050ms
 
     // What Acme has set aside could still change, so the donor isn't told of it.
     expect messages_sent() == ["b: Borealis 300"]
@@ -1751,7 +1751,7 @@ test "a thank-you that's ready sooner goes sooner, and the run doesn't wait for 
     feed = held_up_feed()
     Peers.end_payment("a", "failed", after: 5s)
     began_at = Clock.now()
-    expect start_on(feed, "--thank-within 1h").wait_for_exit(1m) == 0
+    expect start_on_whole_feed(feed, "--thank-within 1h").wait_for_exit(1m) == 0
     expect messages_sent() == ["b: Acme 600, Borealis 300"]
     expect Peers.calls_to("messages") is [call]
       and call.at >= began_at + 5s
@@ -1763,23 +1763,22 @@ test "a gift that was thanked in time, is pending or has failed gets nothing whe
   with_appeal(() => {
     feed = held_up_feed() + gift("unknown", 10)
     Peers.end_payment("a", "failed", after: 5s)
-    process = start_on(feed, "--thank-within 20s")
+    process = start_on_whole_feed(feed, "--thank-within 20s")
     expect process.wait_for_exit(5m) is none and messages_sent() == ["b: Acme 600, Borealis 300"]
-    process.signal(:kill)
+    kill_run(process)
   })
 }
 
 test "a donor who was thanked early isn't thanked again by the next run, whatever its option" {
   with_appeal(() => {
     feed = held_up_feed()
-    first = start_on(feed, "--thank-within 2s")
+    first = start_on_whole_feed(feed, "--thank-within 2s")
     wait(5s)
     expect report_rows()[1] == "b,600,cleared,provisional,sent,0,300"
-    first.signal(:kill)
-    _ = first.wait_for_exit(1s)
+    kill_run(first)
 
     Peers.end_payment("a", "cleared", after: 5s)
-    expect start_on(feed, each("", "--thank-within 1s")).wait_for_exit(1m) == 0
+    expect start_on_whole_feed(feed, each("", "--thank-within 1s")).wait_for_exit(1m) == 0
     expect messages_sent() == ["b: Borealis 300", "a: Acme 1000, Borealis 500"]
     expect report_rows()[1] == "b,600,cleared,final,sent,0,300"
   })
@@ -1809,7 +1808,8 @@ test "gifts that cleared in an earlier run wait from the start of this one, and 
     Peers.script("messages", then: FakeResponse { status: 422 }, gift: "c")
     feed = gift("a", 1000) + ["b", "c", "d"].map(id => cleared_gift(id, 200)).join("")
     began_at = Clock.now()
-    process = start_on(feed, "--thank-within 3s --pace 500ms {each("", "--strict-pace")}")
+    process =
+      start_on_whole_feed(feed, "--thank-within 3s --pace 500ms {each("", "--strict-pace")}")
     expect process.wait_for_exit(1m) is none
 
     calls = Peers.calls_to("messages")
@@ -1821,7 +1821,7 @@ test "gifts that cleared in an earlier run wait from the start of this one, and 
       "c,200,cleared,provisional,undeliverable,0",
       "d,200,cleared,provisional,sent,0",
     ]
-    process.signal(:kill)
+    kill_run(process)
   })
 }
 
@@ -1831,9 +1831,9 @@ test "an early thank-you lists a match that became final while it waited for its
     Peers.end_payment("large", "failed", after: 3s)
     var feed = gift("large", 100_000)
     for n in 0..300 { feed += cleared_gift("g{n}", 100) }
-    expect start_on(feed, "--thank-within 1s").wait_for_exit(2m) == 0
+    expect start_on_whole_feed(feed, "--thank-within 1s").wait_for_exit(2m) == 0
 
-    failed_at = learned_at("large")
+    failed_at = Peers.learned_at("large")
     later = Peers.calls_to("messages").filter(call => call.at > failed_at + 20ms)
     expect later.size > 250
     for call in later {
@@ -1848,7 +1848,7 @@ test "an early thank-you's words are settled by its first try, and not by anothe
     Peers.end_payment("a", "failed", after: 6s)
     Peers.script("messages", [FakeResponse { status: 503 }])
     feed = gift("a", 1000) + cleared_gift("b", 200) + cleared_gift("c", 200)
-    expect start_on(feed, "--thank-within 1s --pace 5s").wait_for_exit(1m) == 0
+    expect start_on_whole_feed(feed, "--thank-within 1s --pace 5s").wait_for_exit(1m) == 0
 
     // The two clear at the same moment, so either may be the one that gets the 503.
     (first, other) = if Peers.calls_to("messages")[0].gift == "b" { ("b", "c") } else { ("c", "b") }
@@ -1859,7 +1859,7 @@ test "an early thank-you's words are settled by its first try, and not by anothe
 
 test "the time that it takes to save a thank-you's words doesn't come out of the pace" {
   with_appeal(() => {
-    process = start_on(held_up_feed() + cleared_gifts(5), "--thank-within 1s --pace 2s")
+    process = start_on_whole_feed(held_up_feed() + cleared_gifts(5), "--thank-within 1s --pace 2s")
     wait(1s)
     for delay in [700ms, 1ms, 3s, 1ms] {
       set_disk_fault(:slow(delay))
@@ -1869,7 +1869,7 @@ test "the time that it takes to save a thank-you's words doesn't come out of the
     set_disk_fault(:ok)
     expect becomes_true(1m, () => Peers.letters.size == 6)
     expect gaps_between(Peers.calls_to("messages")).all(gap => gap >= 2s)
-    process.signal(:kill)
+    kill_run(process)
   })
 }
 
@@ -1878,12 +1878,11 @@ test "an early thank-you that had no try before a stop is held up like any other
     each(("", "b: Acme 600, Borealis 300"), ("--thank-within 20s", "b: Borealis 300"))
   with_appeal(() => {
     feed = held_up_feed()
-    first = start_on(feed, "--thank-within 1s --pace 1m")
+    first = start_on_whole_feed(feed, "--thank-within 1s --pace 1m")
     wait(30s)
-    first.signal(:kill)
-    _ = first.wait_for_exit(1s)
+    kill_run(first)
 
-    second = start_on(feed, option)
+    second = start_on_whole_feed(feed, option)
     wait(19s)
     expect messages_sent() == []
 
@@ -1915,7 +1914,8 @@ test "an early thank-you that an earlier program worded keeps its words" {
     write_appeal_with_words()
     Peers.end_payment("a", "failed")
     feed = cleared_gift("b", 200) + cleared_gift("c", 200)
-    expect start_on(feed, "--pace 5s").wait_for_exit(1m) == 0 and messages_sent() == ["b:", "c:"]
+    expect start_on_whole_feed(feed, "--pace 5s").wait_for_exit(1m) == 0
+      and messages_sent() == ["b:", "c:"]
     expect reported_matches() == ["0", "200", "200"]
   })
 }
@@ -1925,7 +1925,7 @@ test "an early thank-you is tried again in the same words, though its gift has g
     feed = held_up_feed()
     Peers.end_payment("a", "failed", after: 5s)
     Peers.script("messages", List.filled(5, FakeResponse { status: 500 }))
-    expect start_on(feed, "--thank-within 1s").wait_for_exit(5m) == 0
+    expect start_on_whole_feed(feed, "--thank-within 1s").wait_for_exit(5m) == 0
     expect rests_between(Peers.calls_to("messages")) == [1, 2, 4, 8, 16]
     expect messages_sent() == ["b: Borealis 300"]
     expect report_rows()[1] == "b,600,cleared,final,sent,600,300"
@@ -1936,7 +1936,7 @@ test "an early thank-you that keeps being refused is left for the next run, once
   with_appeal(() => {
     feed = held_up_feed()
     Peers.script("messages", then: FakeResponse { status: 400 }, gift: "b")
-    process = start_on(feed, "--thank-within 1s")
+    process = start_on_whole_feed(feed, "--thank-within 1s")
     expect process.wait_for_exit(1m) is none and Peers.calls_to("messages").size > 3
     expect report_rows()[1] == "b,600,cleared,provisional,waiting,0,300"
 
@@ -1951,12 +1951,11 @@ test "an early thank-you that keeps being refused is left for the next run, once
 test "after a kill, an early thank-you that wasn't answered is sent again at once, and unchanged" {
   with_appeal(() => {
     feed = held_up_feed()
-    first = start_on(feed, "--thank-within 1s")
+    first = start_on_whole_feed(feed, "--thank-within 1s")
     expect becomes_true(5s, () => Peers.letters.size == 1)
-    first.signal(:kill)
-    _ = first.wait_for_exit(1s)
+    kill_run(first)
 
-    second = start_on(feed, each("", "--thank-within 1s", "--thank-within 1h"))
+    second = start_on_whole_feed(feed, each("", "--thank-within 1s", "--thank-within 1h"))
     wait(900ms)
     expect messages_sent() == ["b: Borealis 300", "b: Borealis 300"]
 
@@ -2083,8 +2082,8 @@ fn expect_plain_pass(
   stops: Stops,
   impatient_runs: u8,
 ) {
-  commands = List.filled_by(stops.size + 1, n => {
-    "{run_appeal} {if ((impatient_runs >> n) & 1) == 1 { "--thank-within 1s" } else { "" }}"
+  options: List<Str> = List.filled_by(stops.size + 1, n => {
+    if ((impatient_runs >> n) & 1) == 1 { "--thank-within 1s" } else { "" }
   })
 
   with_appeal(() => {
@@ -2092,15 +2091,13 @@ fn expect_plain_pass(
     feed = drawn_feed(gifts)
     var shown = ""
     for n, stop in stops {
-      process = start_command(commands[n])
-      process.type_text(feed)
+      process = start_on_open_feed(feed, options[n])
       wait(100ms * stop.after)
-      if stop.is_power_cut { power_loss() } else { process.signal(:kill) }
-      _ = process.wait_for_exit(1s)
+      if stop.is_power_cut { power_loss() } else { kill_run(process) }
       shown += process.stdout()
     }
 
-    last_run = run_command(commands[stops.size], input: feed)
+    last_run = run_command("{run_appeal} {options[stops.size]}", input: feed)
     Expected { letters, rows, pledge_rows: recorded } = plain_pass(acme_cap, borealis_cap, gifts)
     expect last_run.exit_code == 0
     sent = Peers.letters.values().sorted_by(letter => letter.gift[..])
@@ -2165,7 +2162,7 @@ test "they agree with it too if some of the runs thank early" (
 fn final_matches(cap: Int, gifts: [DrawnGift], gift_id: Str, by: Moment) -> List<Match> {
   [if_failed, if_cleared] = [false, true].map(clears => {
     supposed = List.filled_by(gifts.size, n => {
-      if learned_at("g{n}") <= by { gifts[n] } else { DrawnGift { ..gifts[n], clears } }
+      if Peers.learned_at("g{n}") <= by { gifts[n] } else { DrawnGift { ..gifts[n], clears } }
     })
 
     plain_pass(cap, cap, supposed).letters.first_where(each => each.gift == gift_id)?.matches
@@ -2191,15 +2188,14 @@ test "every thank-you lists just the matches that are final when its first try s
 
     // No thank-you gets its turn in this run.
     if stopped_after is some(tenths) {
-      first = start_on(feed, "--thank-within 1s --pace 1h")
+      first = start_on_whole_feed(feed, "--thank-within 1s --pace 1h")
       wait(100ms * tenths)
-      first.signal(:kill)
-      _ = first.wait_for_exit(1s)
+      kill_run(first)
     }
 
     options =
       "--thank-within 1s --pace {100ms * pace + 1ms} {if is_strict { "--strict-pace" } else { "" }}"
-    expect start_on(feed, options).wait_for_exit(2m) == 0
+    expect start_on_whole_feed(feed, options).wait_for_exit(2m) == 0
 
     // A call or its answer takes a moment to arrive.
     for call in Peers.calls_to("messages") {
@@ -2219,7 +2215,8 @@ test "the report shows what's set aside while the worker runs, and then the fina
   with_appeal(() => {
     Peers.end_payment("slow", "failed", after: 10m)
     for id in ["a", "b", "moved"] { Peers.end_payment(id, "cleared") }
-    process = start_on(gift("slow", 50) + gift("a", 30) + gift("b", 90) + gift("moved", 10))
+    process =
+      start_on_whole_feed(gift("slow", 50) + gift("a", 30) + gift("b", 90) + gift("moved", 10))
     wait(1m)
     expect run_command("report appeal").stdout.lines() == [
       "gift,cents,payment,match,thanks,Acme",
@@ -2269,15 +2266,15 @@ test "there's no report on an appeal that isn't there" {
 test "the record of pledges can be read while the worker runs, and counts failed gifts" {
   with_appeal(() => {
     Peers.end_payment("a", "failed")
-    process = start_command(run_appeal)
-    process.type_text(gift("a", 10) + gift("unknown", 10) + gift("a", 10) + gift("bad", 0))
+    process =
+      start_on_open_feed(gift("a", 10) + gift("unknown", 10) + gift("a", 10) + gift("bad", 0))
     wait(5s)
     expect pledge_rows() == []
 
     process.type_text(top_up(5) + top_up(7).replace("p1", "p0"))
     wait(1s)
     expect pledge_rows() == ["p1,Acme,2,5,105", "p0,Acme,2,7,112"]
-    process.signal(:kill)
+    kill_run(process)
   })
 }
 
