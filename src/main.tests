@@ -1177,6 +1177,15 @@ test "a service that keeps failing keeps being logged, however often the other o
   })
 }
 
+test "it stops if the studio goes away" {
+  with_appeal(() => {
+    process = start_command(run_appeal)
+    process.close_output()
+    process.type_text(gift("a", 80))
+    expect process.wait_for_exit(1m) == 3
+  })
+}
+
 // ## Crashes and restarts
 
 test "after a power cut it carries on, with the order of arrival that it had" {
@@ -1701,23 +1710,6 @@ fn messages_sent() -> List<Text> {
   Peers.calls_to("messages").filter(call => call.status == 202).map(call => {
     matches = Peers.letter_for(call.gift).matches
     "{call.gift}:{matches.map(each => " {each.sponsor} {each.cents}").join(",")}"
-  })
-}
-
-test "--thank-within takes 1s to 24h, and nothing else" {
-  with_appeal(() => {
-    for limit in ["999ms", "25h", "soon", "86400001ms", "0s", "-1s", "5", "forever"] {
-      run = run_command("{run_appeal} --thank-within {limit}")
-      expect run.exit_code == 2 and run.stdout == "" and run.stderr.contains("--thank-within")
-    }
-
-    for limit in ["1s", "1.5s", "24h"] {
-      expect run_command("{run_appeal} --thank-within {limit}").exit_code == 0
-    }
-
-    write_file("sponsors.json", two_sponsors(1000, 500).replace("Borealis", "Acme"))
-    twice = run_command("{run_appeal} --thank-within 24h")
-    expect twice.exit_code == 2 and twice.stdout == "" and twice.stderr.contains("twice")
   })
 }
 
@@ -2256,11 +2248,8 @@ test "a report that can't be written out isn't taken for a success" {
   })
 }
 
-test "there's no report on an appeal that isn't there" {
-  with_appeal(() => {
-    run = run_command("report appeal")
-    expect run.exit_code == 2 and run.stdout == "" and run.stderr.contains("can't read the appeal")
-  })
+test "there's no report or record of pledges for an appeal that isn't there" {
+  with_appeal(() => expect_no_appeal(each("appeal", "nowhere")))
 }
 
 test "the record of pledges can be read while the worker runs, and counts failed gifts" {
@@ -2299,26 +2288,7 @@ test "a pledge can't put a formula or a column into a spreadsheet" {
   })
 }
 
-test "a pledge makes up for nothing in the sponsors' file, and leaves no record then" {
-  (sponsor, complaint) = each(
-    (`{"name":"Acme","cap_cents":1000,"add_cents":500,"offers":[{}]}`, "allowed"),
-    (`{"name":"Acme","cap_cents":1000,"offers":[]}`, "offer"),
-  )
-  with_appeal(() => {
-    write_file("sponsors.json", "[{sponsor}]\n")
-    line = `{"pledge":"p1","sponsor":"Acme","add_cents":500,"offers":[{}]}`
-    run = run_command(run_appeal, input: line)
-    expect run.exit_code == 2 and run.stdout == "" and run.stderr.contains(complaint)
-
-    for folder in ["appeal", "nowhere"] {
-      record = run_command("pledges {folder}")
-      expect record.exit_code == 2 and record.stdout == ""
-      expect record.stderr.contains("can't read the appeal")
-    }
-  })
-}
-
-// ## Mistakes in the input
+// ## Mistakes in the feed
 
 test "a repeated line is counted once, and a bad one is reported and passed over" {
   with_appeal(() => {
@@ -2365,79 +2335,95 @@ test "one bad line of any kind shows in the exit code, and a blank one doesn't" 
   })
 }
 
-test "it doesn't start without valid sponsors and settings" {
-  with_appeal(() => {
-    expect run_command("run x appeal")
-      == CommandResult { exit_code: 2, stderr: "matchgift: \"x\": no such file or folder\n" }
-    expect run_command("{run_appeal} --max-calls 0").exit_code == 2
+// ## Mistakes that keep a run from starting
 
-    write_file("sponsors.json", `[{"name":"Acme","cap_cents":-1,"offers":[{}]}]`)
-    run = run_command(run_appeal)
-    expect run.exit_code == 2 and run.stderr.contains("cap_cents")
-  })
+fn expect_no_appeal(folder: Str) {
+  for command in ["report", "pledges"] {
+    run = run_command("{command} {folder}")
+    expect run.exit_code == 2 and run.stdout == "" and run.stderr.contains("can't read the appeal")
+  }
 }
 
-test "it names what's wrong with an offer that has a null or a blank region" {
-  (offer, complaint) =
-    each((`{"first_time_only":null}`, "first_time_only"), (`{"regions":["North","  "]}`, "blank"))
-  with_appeal(() => {
-    write_file("sponsors.json", `[{"name":"Acme","cap_cents":10000,"offers":[` + offer + "]}]")
-    run = run_command(run_appeal)
+// Nothing in the feed makes up for the mistake, not even a pledge of money and offers.
+fn expect_not_to_start(command: Str, complaint: Str) {
+  for feed in [
+    "",
+    gift("a", 100),
+    `{"pledge":"p1","sponsor":"Acme","add_cents":500,"offers":[{}]}`,
+  ] {
+    run = run_command(command, input: feed)
     expect run.exit_code == 2 and run.stdout == "" and run.stderr.contains(complaint)
-  })
+    expect_no_appeal("appeal")
+  }
 }
 
-test "it names what's out of range in the sponsors' file, or the file if it's missing" {
-  empty_hour = `{"from":"2027-03-01T20:00:00Z","until":"2027-03-01T21:00:00+01:00"}`
-  (file, cap_cents, offer, complaint) = each(
-    ("sponsors.json", 1000, empty_hour, "until"),
-    ("sponsors.json", 1000, `{"percent":10001}`, "percent"),
-    ("sponsors.json", 1000, `{"regions":[]}`, "region"),
-    ("sponsors.json", 1_000_000_000_001, `{}`, "cap_cents"),
-    ("nowhere.json", 1000, `{}`, "nowhere.json"),
+const bad_options: [(Str, Str)] = [
+  ("--max-calls", "0"),
+  ("--max-calls", "257"),
+  ("--pace", "0ms"),
+  ("--pace", "61m"),
+  ("--thank-within", "999ms"),
+  ("--thank-within", "0s"),
+  ("--thank-within", "-1s"),
+  ("--thank-within", "86400001ms"),
+  ("--thank-within", "25h"),
+  ("--thank-within", "5"),
+  ("--thank-within", "soon"),
+  ("--thank-within", "forever"),
+]
+
+test "an option that's out of range is named, whatever else is given, and no appeal is begun" {
+  (name, value) = each(bad_options)
+  others = each(
+    "",
+    "--strict-pace",
+    if name == "--thank-within" { "--pace 1s" } else { "--thank-within 1s" },
   )
+  with_appeal(() => expect_not_to_start("{run_appeal} {others} {name} {value}", complaint: name))
+}
+
+test "--thank-within takes 1s to 24h" {
+  limit = each("1s", "1.5s", "24h")
   with_appeal(() => {
-    write_file(
-      "sponsors.json",
-      `[{"name":"Acme","cap_cents":` + "{cap_cents},\"offers\":[{offer}]}]\n",
-    )
-    run = run_command("run {file} appeal")
-    expect run.exit_code == 2 and run.stdout == "" and run.stderr.contains(complaint)
+    expect run_command("{run_appeal} --thank-within {limit}").exit_code == 0
   })
 }
 
-test "a strict pace doesn't excuse a pace of 0, or a sponsor who's listed twice" {
-  with_appeal(() => {
-    no_pace = run_command("{run_appeal} --strict-pace --pace 0ms")
-    expect no_pace.exit_code == 2 and no_pace.stdout == "" and no_pace.stderr.contains("--pace")
+// Each is what the list of sponsors holds, and a word of the complaint about it.
+const bad_sponsors: [(Str, Str)] = [
+  (`{"name":"Acme","cap_cents":-1,"offers":[{}]}`, "cap_cents"),
+  (`{"name":"Acme","cap_cents":1000000000001,"offers":[{}]}`, "cap_cents"),
+  (`{"name":"Acme","cap_cents":1000,"add_cents":500,"offers":[{}]}`, "allowed"),
+  (`{"name":"Acme","cap_cents":1000,"offers":[]}`, "offer"),
+  (`{"name":"Acme","cap_cents":1000,"offers":[{"percent":10001}]}`, "percent"),
+  (`{"name":"Acme","cap_cents":1000,"offers":[{"first_time_only":null}]}`, "first_time_only"),
+  (`{"name":"Acme","cap_cents":1000,"offers":[{"regions":[]}]}`, "region"),
+  (`{"name":"Acme","cap_cents":1000,"offers":[{"regions":["North","  "]}]}`, "blank"),
+  (
+    `{"name":"Acme","cap_cents":1000,`
+      + `"offers":[{"from":"2027-03-01T20:00:00Z","until":"2027-03-01T21:00:00+01:00"}]}`,
+    "until",
+  ),
+  (
+    `{"name":"Acme","cap_cents":1000,"offers":[{}]},`
+      + `{"name":"Acme","cap_cents":500,"offers":[{"percent":50}]}`,
+    "twice",
+  ),
+]
 
-    write_file("sponsors.json", two_sponsors(1, 1).replace("Borealis", "Acme"))
-    twice = run_command("{run_appeal} --strict-pace")
-    expect twice.exit_code == 2 and twice.stdout == "" and twice.stderr.contains("twice")
+test "a mistake in the sponsors' file is named, whatever the options, and no appeal is begun" {
+  (listed, complaint) = each(bad_sponsors)
+  options = each("", "--strict-pace", "--thank-within 24h")
+  with_appeal(() => {
+    write_file("sponsors.json", "[{listed}]\n")
+    expect_not_to_start("{run_appeal} {options}", complaint)
   })
 }
 
-test "an option that's out of range is named, and no appeal is begun" {
-  (options, name) = each(
-    ("--max-calls 0", "--max-calls"),
-    ("--strict-pace --max-calls 257", "--max-calls"),
-    ("--thank-within 1s --pace 61m", "--pace"),
-  )
+test "a sponsors' file that's missing is named" {
+  file = each("x", "nowhere.json")
   with_appeal(() => {
-    write_acme(1000)
-    run = run_command("{run_appeal} {options}", input: anns_gift)
-    expect run.exit_code == 2 and run.stdout == "" and run.stderr.contains(name)
-
-    report = run_command("report appeal")
-    expect report.exit_code == 2 and report.stdout == "" and report.stderr.contains("appeal")
-  })
-}
-
-test "it stops if the studio goes away" {
-  with_appeal(() => {
-    process = start_command(run_appeal)
-    process.close_output()
-    process.type_text(gift("a", 80))
-    expect process.wait_for_exit(1m) == 3
+    expect run_command("run {file} appeal")
+      == CommandResult { exit_code: 2, stderr: "matchgift: \"{file}\": no such file or folder\n" }
   })
 }
