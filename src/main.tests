@@ -3,145 +3,20 @@ import codec
 import json
 import random
 import server/scenarios {
-  Behavior, becomes_true, set_peer_behavior, CommandResult, FakeResponse, HostProcess, PeerRequest,
-  Peers, peer_address, power_loss, read_file_bytes, set_disk_fault, run_command, set_peer,
-  start_command, wait, write_file,
+  becomes_true, CommandResult, FakeResponse, HostProcess, peer_address, Peers, power_loss,
+  read_file_bytes, run_command, set_disk_fault, set_peer, set_peer_behavior, start_command, wait,
+  write_file,
 }
 import ./donations { Donation }
+import ./end_to_end/fake_services {
+  asking_for_pause, busy_for_a_minute, Call, gaps_between, rests_between, Services, still_pending,
+  timing_error,
+}
 import ./studio { SponsorTotal, Total }
 import ./thanks { Letter, Match }
 
 with scenarios
-
-// ## The fake services
-
-// A payment is pending until its `ends_at`, and one that isn't listed is unknown.
-data FakePayment { outcome: Text, ends_at: Moment }
-
-// A call that reached a service, whatever its answer was.
-data Call { service: Text, gift: Text, key: Text?, at: Moment, answered_at: Moment, status: Int }
-
-// A fake counts its delays in whole milliseconds, so it may answer this long before `answered_at`.
-const timing_error = 1ms
-
-// Answers to give in place of the usual ones: these in turn, and `then` for ever after. A none
-// leaves the call to be answered as usual.
-data Script { answers: List<FakeResponse?>, then: FakeResponse? }
-
-shared type Services {
-  payments: Map<Text, FakePayment> = Map(),
-  letters: Map<Text, Letter> = Map(),  // These are kept by their idempotency keys.
-  calls: List<Call> = [],
-  scripts: Map<(Text, Text?), Script> = Map(),  // Each is for a service, and one gift or any.
-}
-
-Services is Peers {
-  fn respond(edit self, request: PeerRequest) -> FakeResponse {
-    expect request.header("authorization") == "Bearer {request.peer}-token"
-    (gift, response) = match request.route {
-      ["GET", "payments", id] =>
-        (copy id, @scripted_answer(request.peer, id) else @payment_status(id, request.at))
-      ["POST", "messages"] => {
-        id = request.text_at("gift")
-        (id, @scripted_answer(request.peer, id) else @deliver(request))
-      }
-      else => return FakeResponse { status: 404 }
-    }
-
-    answered_at = request.at + Duration.from_ms(response.delay_ms)
-    @calls.push(Call {
-      service: request.peer,
-      gift,
-      key: request.header("idempotency-key"),
-      at: request.at,
-      answered_at,
-      status: response.status,
-    })
-
-    response
-  }
-}
-
-// Replaces the script for a service's calls about one gift, or else the one for all of its calls.
-fn Services.script(
-  edit self,
-  service: Str,
-  take answers: List<FakeResponse?> = [],
-  take then: FakeResponse? = none,
-  take gift: Text? = none,
-) {
-  @scripts[(service, gift)] = Script { answers, then }
-}
-
-fn Services.scripted_answer(edit self, service: Text, gift: Text) -> FakeResponse? {
-  edit script = @scripts.get((service, gift)) else @scripts.get((service, none)) else return none
-  if script.answers.is_empty() { script.then } else { script.answers.remove(0) }
-}
-
-fn Services.calls_to(self, service: Str) -> List<Call> {
-  @calls.filter(call => call.service == service)
-}
-
-fn Services.tries_of(self, service: Str, gift_id: Str) -> List<Call> {
-  @calls.filter(call => call.service == service and call.gift == gift_id)
-}
-
-// Returns when the last answer about a gift's payment was given.
-fn Services.learned_at(self, gift_id: Str) -> Moment {
-  @tries_of("payments", gift_id).last()?.answered_at else panic("it has been checked")
-}
-
-// Returns the time from the start of each call to the start of the next.
-fn gaps_between(calls: [Call]) -> List<Duration> {
-  List.filled_by(max(calls.size - 1, 0), n => calls[n + 1].at - calls[n].at)
-}
-
-fn Services.payment_status(self, id: Str, now: Moment) -> FakeResponse {
-  payment = @payments.get(id) else return FakeResponse { status: 404 }
-  status = if now < payment.ends_at { "pending" } else { payment.outcome }
-  FakeResponse { body: json.object().put("status", status).finish(), delay_ms: 100 }
-}
-
-fn Services.deliver(edit self, request: PeerRequest) -> FakeResponse {
-  letter = json.try_decode<Letter>(request.body) else panic("a message is a letter")
-  key = request.header("idempotency-key") else panic("a message has a key")
-
-  // Nobody is thanked before their payment has cleared, thanked twice, or told two things.
-  expect @payments.get(letter.gift) is some(paid)
-    and paid.outcome == "cleared"
-    and paid.ends_at <= request.at
-  expect @letters.all((other_key, other) => (other_key == key) == (other.gift == letter.gift))
-  expect (@letters.get(key) else letter) == letter
-
-  if letter.gift == "moved" { return FakeResponse { status: 422 } }
-  @letters[key] = letter
-  FakeResponse { status: 202, delay_ms: 500 }
-}
-
-// Returns each gift that has been thanked, and the match that its donor was told of.
-fn Services.told(self) -> List<(Text, Int)> {
-  @letters.map((_, letter) => (letter.gift, letter.matches.sum(each => each.cents))).sorted()
-}
-
-fn Services.letter_for(self, gift_id: Str) -> Letter {
-  @letters.values().first_where(letter => letter.gift == gift_id) else panic("it has been thanked")
-}
-
-fn Services.end_payment(edit self, id: Str, outcome: Str, after: Duration = 0s) {
-  @payments[id] = FakePayment { outcome, ends_at: Clock.now() + after }
-}
-
-const still_pending = FakeResponse { body: `{"status":"pending"}` }
-
-fn asking_for_pause(status: Int, retry_after: Str) -> FakeResponse {
-  FakeResponse { status, headers: [("retry-after", retry_after)] }
-}
-
-fn busy_for_a_minute() -> Behavior {
-  Behavior { response: :status(429), headers: [("retry-after", "60")] }
-}
-
-with Peers = Services {}
+with Peers = Services.new()
 
 // ## Running the tool
 
@@ -516,7 +391,7 @@ test "a run ends with 4 when only refused thank-yous are left, and the next one 
       "c,10,cleared,final,sent,10",
     ]
 
-    Peers.scripts.clear()
+    Peers.clear_scripts()
     expect run_command(run_appeal).exit_code == 0
     calls = Peers.calls_to("messages")
     expect calls[7..].map(call => call.gift) == ["a", "b"]
@@ -560,9 +435,6 @@ fn feed_with(receptions: [Reception]) -> Text {
 
   cleared_gifts(receptions.size)
 }
-
-// A call's 10 s began before it reached the service, by the time that the fake takes to connect.
-fn Call.ended_at(self) -> Moment { min(@answered_at, @at + 10s - 1010us) }
 
 // Returns what has become of a thank-you, from the tries that had ended by then.
 fn standing_of(gift_id: Str, by: Moment) -> Text {
@@ -734,11 +606,6 @@ test "a strict pace holds from the last run's messages, and may be dropped in th
     expect calls.size == 6 and most_at_once(calls[..2]) == 2 and most_at_once(calls[4..]) == 2
     for n in [2, 3] { expect calls[n].at - calls[n - 1].answered_at >= 200ms }
   })
-}
-
-// Returns the whole seconds from each answer to the next call.
-fn rests_between(calls: [Call]) -> List<Int> {
-  List.filled_by(max(calls.size - 1, 0), n => (calls[n + 1].at - calls[n].answered_at).seconds())
 }
 
 test "a call is made again after 1 s, doubling up to 30 s, however many tries it takes" {
@@ -1935,7 +1802,7 @@ test "an early thank-you that keeps being refused is left for the next run, once
     Peers.end_payment("a", "failed")
     expect process.wait_for_exit(1m) == 4 and process.stderr().contains("1 thank-you is left")
 
-    Peers.scripts.clear()
+    Peers.clear_scripts()
     expect run_command(run_appeal).exit_code == 0 and messages_sent() == ["b: Borealis 300"]
   })
 }
