@@ -1,5 +1,4 @@
 // These tests run the real main against fake services, on a simulated network, disk and clock.
-import codec
 import json
 import random
 import server/scenarios {
@@ -12,7 +11,18 @@ import ./end_to_end/fake_services {
   asking_for_pause, busy_for_a_minute, Call, gaps_between, rests_between, Services, still_pending,
   timing_error,
 }
-import ./studio { SponsorTotal, Total }
+import ./end_to_end/inputs {
+  anns_gift, cleared_gift, cleared_gift_from, cleared_gifts, contested_feed, gift, gift_answered,
+  gifts_answered, Tenths, top_up, two_sponsors, write_acme, write_acme_for_munich,
+}
+import ./end_to_end/old_journals {
+  write_appeal_from_before_early_thanks, write_appeal_from_before_pledges,
+  write_appeal_with_ascii_regions, write_appeal_with_keys_by_id, write_appeal_with_untried_words,
+}
+import ./end_to_end/outputs {
+  on_screen, pledge_rows, report_rows, reported_matches, sponsors_on_screen, totals_in,
+}
+import ./studio { SponsorTotal }
 import ./thanks { Letter, Match }
 
 with scenarios
@@ -38,32 +48,6 @@ fn with_appeal(story: fn()) {
     files: [("sponsors.json", acme)],
     story,
   )
-}
-
-fn gift(id: Str, cents: Int, first_time: Bool = false) -> Text {
-  json.object()
-      .put("id", id)
-      .put("donor", "{id}@example.org")
-      .put("cents", cents)
-      .put("first_time", first_time)
-      .put("given_at", "2027-03-01T09:00:00Z")
-      .finish()
-    + "\n"
-}
-
-fn cleared_gifts(count: Int) -> Text {
-  List.filled_by(count, n => cleared_gift("g{n}", 1)).join("")
-}
-
-fn totals_in(output: Str) -> List<Total> {
-  output.lines().map(line => json.try_decode<Total>(line) else panic("each line is a total"))
-}
-
-// Returns the last total's certain gifts and matches, and then its pending ones, in cents.
-fn on_screen(output: Str) -> List<Int> {
-  totals = totals_in(output)
-  Total { certain, pending, .. } = totals.last() else return []
-  [certain.given_cents, certain.matched_cents, pending.given_cents, pending.matched_cents]
 }
 
 // Starts the worker on these lines, and leaves its input open for more.
@@ -280,9 +264,6 @@ test "a restart sends nothing again to a donor who was thanked or can't be reach
 
 // ## Keys
 
-const anns_gift =
-  `{"id":"1001","donor":"ann@example.org","cents":100,"given_at":"2027-03-01T09:00:00Z"}`
-
 // Runs a new appeal on a line with this id, and returns the key of its thank-you.
 fn key_in_new_appeal(id: Str, line: Str) -> Text {
   earlier = Peers.calls_to("messages").size
@@ -302,19 +283,6 @@ test "two appeals' gifts with one id have different keys, unless they're the sam
       + `"donor":"ann@example.org","id":"1001"}`
     expect key_in_new_appeal("1001", reordered) == key
   })
-}
-
-// Writes the files that the last program with keys by id left when it was killed. Acme had a cap of
-// 1000, and ann's gift had cleared. Her thank-you had had a 503.
-fn write_appeal_with_keys_by_id() {
-  write_acme(1000)
-  write_journal(
-    "0a323138343231333439362031200a0a313334343535353134372031352081abed61c2e76aa103df3041"
-      + "3a32ab4441636d6519e803a10677016612b8158c3ba38ffa9be0e0e0001864e0c0d0900a0a3230303534"
-      + "353830322037382081abed61c120fd864318e92be058d85d646367fd1e0004083ea168064f616e6e4065"
-      + "78616d706c652e6f72670044313030311864e00a0a32383433333231373935203134362081abed61c2c6"
-      + "6700c01af40a0a33373537353733393732203d3137340a"
-  )
 }
 
 test "an appeal that an earlier program began keeps its keys, for its later gifts too" {
@@ -665,21 +633,6 @@ test "one service's pause doesn't hold up the other" {
 
 const ample_cap = 1_000_000_000
 const too_slow = FakeResponse { delay_ms: 11_000 }
-
-// Returns a gift whose calls to one service get the earlier answers, and then this one for ever.
-fn gift_answered(
-  id: Str,
-  service: Str,
-  answer: FakeResponse,
-  earlier: [FakeResponse] = [],
-) -> Text {
-  Peers.script(service, earlier.map(each => some(each)), then: answer, gift: id)
-  cleared_gift(id, 100)
-}
-
-fn gifts_answered(prefix: Str, count: Int, service: Str, answer: FakeResponse) -> Text {
-  List.filled_by(count, n => gift_answered("{prefix}{n}", service, answer)).join("")
-}
 
 // Feeds a healthy gift, and expects a service to hear of it within a limit.
 fn expect_call_within(limit: Duration, process: HostProcess, service: Str, id: Str) {
@@ -1071,13 +1024,6 @@ test "after a power cut it carries on, with the order of arrival that it had" {
   })
 }
 
-// Sets up three gifts that ask for more than the cap, and one that comes late. Returns the three.
-fn contested_feed() -> Text {
-  Peers.end_payment("a", "failed", after: 2s)
-  for id in ["b", "c", "late"] { Peers.end_payment(id, "cleared") }
-  gift("a", 30) + gift("b", 60) + gift("c", 60)
-}
-
 // If the first run lost a gift that it had announced, the late one would take its money.
 fn expect_restart_to_stand_by(first: CommandResult, feed: Str) {
   second = run_command(run_appeal, input: gift("late", 100) + feed)
@@ -1209,15 +1155,6 @@ test "any change to the terms is noticed, even one that leaves the caps alone" {
 
 // ## Regions
 
-fn cleared_gift_from(id: Str, cents: Int, region: Str) -> Text {
-  Peers.end_payment(id, "cleared")
-  gift(id, cents).replace(`"first_time":false`, "\"region\":{json.quote(region)}")
-}
-
-fn report_rows() -> List<Text> {
-  run_command("report appeal").stdout.lines()[1..].map(row => copy row)
-}
-
 test "a region matches in any case, with spaces around it, and however its accents are written" {
   with_appeal(() => {
     write_file(
@@ -1292,35 +1229,10 @@ test "a gift gets a regional match just when it names the region, however either
   })
 }
 
-// Writes the files that the program left when it ignored only the case of A to Z. In that appeal
-// Acme offered 1500 for München, and a and b each gave 1000 and were thanked.
-fn write_earlier_appeal() {
-  write_journal(
-    "0a323138343231333439362031200a0a313132303237373533312031352081abed61c110a1a103df3041"
-      + "3a32ab4441636d6519dc05a10677016612b8158c3ba38ffa9b61484dc3bc6e6368656ee0e0001864e00a"
-      + "0a323437353432373131382038342081abed62c120fd864318e92be058d85d646367fd1e0004083ea168"
-      + "064d61406578616d706c652e6f726700416119e803484dc39c4e4348454ec120fd864318e92be058d85d"
-      + "646367fd1e0004083ea168064d62406578616d706c652e6f726700416219e803484dc3bc6e6368656e0a"
-      + "0a32373333363535333435203231302081abed61c2c66700c01af40a0a32393236343731333520323338"
-      + "2081abed61c2476800c01ecd0a0a363334393037323237203236352081abed61c2c66701c01af40a0a37"
-      + "3535313032323530203239322081abed61c2476801c01ecd0a0a31313831373633373638203d3331390a"
-  )
-}
-
-fn write_journal(hex: Str) {
-  written = codec.from_hex(hex) else panic("that's hex")
-  write_file("appeal/journal.0", written + List.filled(69_632 - written.size, u8(0)))
-  write_file("appeal/journal.1", "\n{"-".repeat(62)}\n")
-}
-
 test "an appeal compares regions to its end as it did when it began" {
   is_earlier = each(true, false)
   with_appeal(() => {
-    write_file(
-      "sponsors.json",
-      `[{"name":"Acme","cap_cents":1500,"offers":[{"regions":["München"]}]}]`,
-    )
-    if is_earlier { write_earlier_appeal() }
+    if is_earlier { write_appeal_with_ascii_regions() } else { write_acme_for_munich() }
 
     var feed = cleared_gift_from("a", 1000, "MÜNCHEN") + cleared_gift_from("b", 1000, "München")
     for next in [cleared_gift_from("c", 400, "MÜNCHEN"), cleared_gift_from("d", 800, "München")] {
@@ -1340,36 +1252,6 @@ test "an appeal compares regions to its end as it did when it began" {
 }
 
 // ## Pledges
-
-fn write_acme(cap_cents: Int) {
-  write_file("sponsors.json", `[{"name":"Acme","offers":[{}],"cap_cents":` + "{cap_cents}}]")
-}
-
-fn cleared_gift(id: Str, cents: Int) -> Text {
-  Peers.end_payment(id, "cleared")
-  gift(id, cents)
-}
-
-fn top_up(cents: Int) -> Text {
-  `{"pledge":"p1","sponsor":"Acme","add_cents":` + "{cents}}\n"
-}
-
-// Returns each gift's columns of matches, from the report.
-fn reported_matches() -> List<Text> {
-  report_rows().map(row => row.split(',').list()[5..].join(","))
-}
-
-fn pledge_rows() -> List<Text> {
-  run = run_command("pledges appeal")
-  lines = run.stdout.lines()
-  expect run.exit_code == 0 and lines[0] == "pledge,sponsor,gifts_before,add_cents,cap_cents"
-  lines[1..].map(row => copy row)
-}
-
-// Returns the sponsors in the last total.
-fn sponsors_on_screen(output: Str) -> List<SponsorTotal> {
-  totals_in(output).last()?.sponsors else []
-}
 
 fn topped_up_feed() -> Text {
   cleared_gift("a", 600)
@@ -1506,20 +1388,6 @@ test "an appeal may begin with no sponsors, and its file stays the one that it b
   })
 }
 
-// Writes the files that the last program before pledges left. In that appeal Acme had a cap of
-// 1000, and a gave 1500 and was thanked.
-fn write_appeal_from_before_pledges() {
-  write_acme(1000)
-  write_journal(
-    "0a323138343231333439362031200a0a313334343535353134372031352081abed61c2e76aa103df3041"
-      + "3a32ab4441636d6519e803a10677016612b8158c3ba38ffa9be0e0e0001864e0c0d0900a0a3333363134"
-      + "31353830362037382081abed61c120fd864318e92be058d85d646367fd1e0004083ea168064d61406578"
-      + "616d706c652e6f726700416119dc05e00a0a31353234383537393036203134332081abed61c2c66700c0"
-      + "1af40a0a31363036323131393737203137312081abed61c2476800c01ecd0a0a32343833383034343239"
-      + "203d3139390a"
-  )
-}
-
 test "an earlier program's appeal takes a pledge, which the studio sees at once and a kill can't undo" {
   with_appeal(() => {
     write_appeal_from_before_pledges()
@@ -1541,11 +1409,7 @@ test "an earlier program's appeal takes a pledge, which the studio sees at once 
 
 test "a pledge's offers compare regions as its appeal always has" {
   with_appeal(() => {
-    write_file(
-      "sponsors.json",
-      `[{"name":"Acme","cap_cents":1500,"offers":[{"regions":["München"]}]}]`,
-    )
-    write_earlier_appeal()
+    write_appeal_with_ascii_regions()
     offers = `"offers":[{"regions":["Köln"]}]}` + "\n"
     feed = `{"pledge":"p1","sponsor":"Acme",`
       + offers
@@ -1643,26 +1507,9 @@ test "a donor who was thanked early isn't thanked again by the next run, whateve
   })
 }
 
-// Writes the files that the last program before --thank-within left when it was killed. Acme had a
-// cap of 1000, a's 1000 was pending, and b, c and d had each cleared 200 and not been thanked.
-fn write_appeal_that_is_held_up() {
-  write_acme(1000)
-  write_journal(
-    "0a323138343231333439362031200a0a313334343535353134372031352081abed61c2e76aa103df3041"
-      + "3a32ab4441636d6519e803a10677016612b8158c3ba38ffa9be0e0e0001864e0c0d0900a0a3333323839"
-      + "31383537342037382081abed64c120fd864318e92be058d85d646367fd1e0004083ea168064d61406578"
-      + "616d706c652e6f726700416119e803e0c120fd864318e92be058d85d646367fd1e0004083ea168064d62"
-      + "406578616d706c652e6f726700416218c8e0c120fd864318e92be058d85d646367fd1e0004083ea16806"
-      + "4d63406578616d706c652e6f726700416318c8e0c120fd864318e92be058d85d646367fd1e0004083ea1"
-      + "68064d64406578616d706c652e6f726700416418c8e00a0a31393039353035383231203237352081abed"
-      + "61c2c66701c01af40a0a32313337353536353638203330332081abed61c2c66702c01af40a0a31303635"
-      + "333935313638203333312081abed61c2c66703c01af40a0a313530363132333234203d3335390a"
-  )
-}
-
 test "gifts that cleared in an earlier run wait from the start of this one, and keep to the pace" {
   with_appeal(() => {
-    write_appeal_that_is_held_up()
+    write_appeal_from_before_early_thanks()
     Peers.end_payment("a", "cleared", after: 1000h)
     Peers.script("messages", then: FakeResponse { status: 422 }, gift: "c")
     feed = gift("a", 1000) + ["b", "c", "d"].map(id => cleared_gift(id, 200)).join("")
@@ -1750,27 +1597,9 @@ test "an early thank-you that had no try before a stop is held up like any other
   })
 }
 
-// Writes the files that the last program that worded a thank-you before its first try left when it
-// was killed. Acme had a cap of 1000, a's 1000 was pending, and b and c had each cleared 200. Their
-// thank-yous had been worded, and not tried.
-fn write_appeal_with_words() {
-  write_acme(1000)
-  write_journal(
-    "0a323138343231333439362031200a0a313334343535353134372031352081abed61c2e76aa103df3041"
-      + "3a32ab4441636d6519e803a10677016612b8158c3ba38ffa9be0e0e0001864e0c0d0900a0a3431393234"
-      + "30373639392037382081abed63c120fd864318e92be058d85d646367fd1e0004083ea168064d61406578"
-      + "616d706c652e6f726700416119e803e0c120fd864318e92be058d85d646367fd1e0004083ea168064d62"
-      + "406578616d706c652e6f726700416218c8e0c120fd864318e92be058d85d646367fd1e0004083ea16806"
-      + "4d63406578616d706c652e6f726700416318c8e00a0a33383832343530323732203233312081abed61c2"
-      + "c66701c01af40a0a34323234333035333831203235392081abed61c2c66702c01af40a0a333932333435"
-      + "39333735203238372081abed61c1f7d7010a0a343131393933373936203331322081abed61c1f7d7020a"
-      + "0a31303539343732343938203d3333360a"
-  )
-}
-
 test "an early thank-you that an earlier program worded keeps its words" {
   with_appeal(() => {
-    write_appeal_with_words()
+    write_appeal_with_untried_words()
     Peers.end_payment("a", "failed")
     feed = cleared_gift("b", 200) + cleared_gift("c", 200)
     expect start_on_whole_feed(feed, "--pace 5s").wait_for_exit(1m) == 0
@@ -1840,7 +1669,6 @@ test "whatever fails, a donor who is thanked early is told one thing" {
 
 type SmallCents = Int where 1 <= it <= 9
 type SmallCap = Int where 0 <= it <= 25
-type Tenths = Int where 0 <= it <= 40
 
 // A gift, and what Acme and Newco pledge just before it. Newco joins with its first pledge.
 type DrawnGift {
@@ -1855,13 +1683,6 @@ type DrawnGift {
 type DrawnGifts = List<DrawnGift> where it.size <= 6
 type Stop { after: Tenths, is_power_cut: Bool }
 type Stops = List<Stop> where it.size <= 3
-
-// Acme matches every gift, and Borealis matches half of a first one.
-fn two_sponsors(acme_cap: Int, borealis_cap: Int) -> Text {
-  acme = `{"name":"Acme","offers":[{}],"cap_cents":`
-  borealis = `{"name":"Borealis","offers":[{"percent":50,"first_time_only":true}],"cap_cents":`
-  "[{acme}{acme_cap}},{borealis}{borealis_cap}}]"
-}
 
 fn drawn_pledges(n: Int, drawn: DrawnGift) -> Text {
   var lines = ""
