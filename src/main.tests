@@ -3,21 +3,18 @@ import json
 import random
 import server/scenarios {
   becomes_true, CommandResult, FakeResponse, HostProcess, peer_address, Peers, power_loss,
-  read_file_bytes, run_command, set_disk_fault, set_peer, set_peer_behavior, start_command, wait,
-  write_file,
+  read_file_bytes, run_command, set_disk_fault, set_peer, start_command, wait, write_file,
 }
-import ./donations { Donation }
 import ./end_to_end/fake_services {
-  asking_for_pause, busy_for_a_minute, Call, gaps_between, rests_between, Services, still_pending,
-  timing_error,
+  asking_for_pause, Call, gaps_between, rests_between, Services, still_pending, timing_error,
 }
 import ./end_to_end/inputs {
-  anns_gift, cleared_gift, cleared_gift_from, cleared_gifts, contested_feed, gift, gift_answered,
+  cleared_gift, cleared_gift_from, cleared_gifts, contested_feed, gift, gift_answered,
   gifts_answered, Tenths, top_up, two_sponsors, write_acme, write_acme_for_munich,
 }
 import ./end_to_end/old_journals {
   write_appeal_from_before_early_thanks, write_appeal_from_before_pledges,
-  write_appeal_with_ascii_regions, write_appeal_with_keys_by_id, write_appeal_with_untried_words,
+  write_appeal_with_ascii_regions, write_appeal_with_untried_words,
 }
 import ./end_to_end/outputs {
   on_screen, pledge_rows, report_rows, reported_matches, sponsors_on_screen, totals_in,
@@ -30,10 +27,10 @@ with Peers = Services.new()
 
 // ## Running the tool
 
-const run_appeal = "run sponsors.json appeal"
-const new_journal = "journal: journal wasn't in appeal, so a new empty one was created there"
+pub const run_appeal = "run sponsors.json appeal"
+pub const new_journal = "journal: journal wasn't in appeal, so a new empty one was created there"
 
-fn with_appeal(story: fn()) {
+pub fn with_appeal(story: fn()) {
   variables: [Str] = [
     "PAYMENTS_URL={peer_address("payments")}",
     "PAYMENTS_TOKEN=payments-token",
@@ -51,293 +48,23 @@ fn with_appeal(story: fn()) {
 }
 
 // Starts the worker on these lines, and leaves its input open for more.
-fn start_on_open_feed(feed: Str, options: Str = "") -> HostProcess {
+pub fn start_on_open_feed(feed: Str, options: Str = "") -> HostProcess {
   process = start_command("{run_appeal} {options}")
   process.type_text(feed)
   process
 }
 
 // Starts the worker on a feed that has these lines and then ends.
-fn start_on_whole_feed(feed: Str, options: Str = "") -> HostProcess {
+pub fn start_on_whole_feed(feed: Str, options: Str = "") -> HostProcess {
   process = start_on_open_feed(feed, options)
   process.close_input()
   process
 }
 
 // Kills a worker, and waits until it has gone.
-fn kill_run(process: HostProcess) {
+pub fn kill_run(process: HostProcess) {
   process.signal(:kill)
   _ = process.wait_for_exit(1s)
-}
-
-// ## Confirming payments
-
-test "the studio's total follows the payments as they settle" {
-  with_appeal(() => {
-    Peers.end_payment("a", "failed", after: 1m)
-    Peers.end_payment("b", "cleared")
-    process = start_on_open_feed(gift("a", 80) + gift("b", 70))
-    wait(10s)
-    expect on_screen(process.stdout()) == [70, 70, 80, 30]
-
-    wait(2m)
-    expect on_screen(process.stdout()) == [70, 70, 0, 0]
-
-    process.close_input()
-    expect process.wait_for_exit(5s) == 0 and process.stderr().lines() == [new_journal]
-  })
-}
-
-test "payments are checked several at a time, and slow ones hold up no others" {
-  with_appeal(() => {
-    var feed = ""
-    for n in 0..40 {
-      Peers.end_payment("g{n}", "cleared", after: if n < 20 { 1h } else { 0s })
-      feed += gift("g{n}", 1)
-    }
-
-    // One at a time, these would take four seconds.
-    process = start_on_whole_feed(feed, "--max-calls 10")
-    wait(1.5s)
-    expect on_screen(process.stdout()) == [20, 20, 20, 20]
-
-    // The checks of a slow payment become rarer, and the studio only hears of changes.
-    wait(2m)
-    expect Peers.calls_to("payments").size <= 20 + 20 * 9 and totals_in(process.stdout()).size == 2
-    kill_run(process)
-  })
-}
-
-test "a payment stays pending while the service is down or hasn't heard of it" {
-  with_appeal(() => {
-    set_peer("payments", each(:down, :stall, :status(500), :ok))
-    process = start_on_whole_feed(gift("a", 80))
-    wait(5m)
-    expect on_screen(process.stdout()) == [0, 0, 80, 80]
-    expect process.stderr().contains("can't check payment a, and will try again")
-
-    set_peer("payments", :ok)
-    Peers.end_payment("a", "cleared")
-    expect process.wait_for_exit(1m) == 0 and on_screen(process.stdout()) == [80, 80, 0, 0]
-  })
-}
-
-test "every check waits when the service asks for a pause" {
-  with_appeal(() => {
-    set_peer_behavior("payments", busy_for_a_minute())
-    process = start_on_whole_feed(cleared_gifts(3))
-    wait(500ms)
-    set_peer("payments", :ok)
-    wait(55s)
-    expect Peers.calls_to("payments").is_empty()
-    expect process.wait_for_exit(10s) == 0 and on_screen(process.stdout()) == [3, 3, 0, 0]
-  })
-}
-
-// ## Thanking donors
-
-test "a donor hears of a match only once no pending payment can change it" {
-  with_appeal(() => {
-    outcome = each("cleared", "failed")
-    Peers.end_payment("slow", outcome, after: 10m)
-    for id in ["a", "b", "c"] { Peers.end_payment(id, "cleared") }
-    process = start_on_whole_feed(gift("slow", 50) + gift("a", 30) + gift("b", 90) + gift("c", 10))
-
-    // Whatever happens to the first gift, a is matched in full and nothing is left for c.
-    wait(9m)
-    expect Peers.told() == [("a", 30), ("c", 0)]
-
-    expect process.wait_for_exit(2m) == 0
-    expect Peers.told()
-      == if outcome == "failed" {
-        [("a", 30), ("b", 70), ("c", 0)]
-      } else {
-        [("a", 30), ("b", 20), ("c", 0), ("slow", 50)]
-      }
-
-    expect json.encode(Peers.letters.values()).contains(
-      `{"gift":"a","donor":"a@example.org","cents":30,"matches":[{"sponsor":"Acme","cents":30}]}`
-    )
-    expect json.encode(Peers.letters.values()).contains(`"cents":10,"matches":[]`)
-  })
-}
-
-test "messages keep to the pace, even though each takes longer than that to answer" {
-  with_appeal(() => {
-    expect run_command("{run_appeal} --pace 200ms", input: cleared_gifts(12)).exit_code == 0
-    calls = Peers.calls_to("messages")
-    expect calls.size == 12 and gaps_between(calls).all(gap => 200ms <= gap <= 250ms)
-  })
-}
-
-table Answer | status: Int {
-  accepted   | 202
-  hung_up    | 0
-  too_many   | 429
-  broken     | 500
-}
-
-type Answers = List<Answer> where it.size <= 20
-
-// Thanks three donors, while the service gives these answers.
-fn expect_every_try_to_keep_pace(pace: Duration, answers: [Answer]) {
-  with_appeal(() => {
-    Peers.script("messages", answers.map(answer => if answer is :accepted {
-      none
-    } else {
-      FakeResponse { status: answer.status }
-    }))
-
-    process = start_on_whole_feed(cleared_gifts(3), "--pace {pace}")
-    expect becomes_true(30m, () => process.exit_code() == 0)
-    expect Peers.told() == [("g0", 1), ("g1", 1), ("g2", 1)]
-    expect gaps_between(Peers.calls_to("messages")).all(gap => gap >= pace)
-  })
-}
-
-// This pace is longer than any retry's delay, so a try that skipped its turn would come early.
-test "a message keeps to the pace however often it has been tried" {
-  expect_every_try_to_keep_pace(45s, List.filled(30, each(Answer.hung_up, :too_many, :broken)))
-}
-
-test "messages keep to the pace whatever the service answers" (is_slow: Bool, answers: Answers) {
-  expect_every_try_to_keep_pace(if is_slow { 45s } else { 700ms }, answers)
-}
-
-test "every message waits when the service asks for a pause" {
-  with_appeal(() => {
-    set_peer_behavior("messages", busy_for_a_minute())
-    process = start_on_whole_feed(cleared_gifts(3), "--pace 1s")
-    wait(5s)
-    set_peer("messages", :ok)
-    wait(50s)
-    expect Peers.told() == []
-    expect process.wait_for_exit(20s) == 0 and Peers.told().size == 3
-  })
-}
-
-test "a message is sent again until it's accepted, and the studio's total doesn't wait for it" {
-  with_appeal(() => {
-    set_peer("messages", each(:down, :slow(20s), :status(401), :status(500)))
-    process = start_on_whole_feed(cleared_gifts(2))
-    wait(2m)
-    expect on_screen(process.stdout()) == [2, 2, 0, 0]
-    expect process.stderr().contains("can't send the thank-you for g0, and will try again")
-
-    set_peer("messages", :ok)
-    expect process.wait_for_exit(1m) == 0 and Peers.told() == [("g0", 1), ("g1", 1)]
-  })
-}
-
-test "a donor who can't be reached is reported, and keeps their match" {
-  with_appeal(() => {
-    for id in ["moved", "b"] { Peers.end_payment(id, "cleared") }
-    run = run_command(run_appeal, input: gift("moved", 80) + gift("b", 80))
-    expect run.exit_code == 0 and Peers.told() == [("b", 20)]
-    expect run.stderr.lines()
-      == [new_journal, "matchgift: the thank-you for moved can't be delivered"]
-  })
-}
-
-test "only a 2xx counts as sent, and only a 422 as unreachable" {
-  with_appeal(() => {
-    statuses: List<Int> = [
-      301, 303, 304, 307, 400, 401, 403, 404, 409, 410, 421, 423, 429, 500, 503,
-    ]
-    Peers.script("messages", statuses.map(status => some(FakeResponse { status })))
-    expect start_on_whole_feed(cleared_gifts(1)).wait_for_exit(10m) == 0
-      and Peers.told() == [("g0", 1)]
-    expect Peers.calls_to("messages").size == statuses.size + 1
-  })
-}
-
-test "a restart sends nothing again to a donor who was thanked or can't be reached" {
-  with_appeal(() => {
-    for id in ["moved", "b"] { Peers.end_payment(id, "cleared") }
-    for _ in 0..2 {
-      expect run_command(run_appeal, input: gift("moved", 80) + gift("b", 80)).exit_code == 0
-    }
-
-    expect Peers.calls.map(call => call.gift).sorted() == ["b", "b", "moved", "moved"]
-  })
-}
-
-// ## Keys
-
-// Runs a new appeal on a line with this id, and returns the key of its thank-you.
-fn key_in_new_appeal(id: Str, line: Str) -> Text {
-  earlier = Peers.calls_to("messages").size
-  Peers.end_payment(id, "cleared")
-  Peers.script("messages", then: FakeResponse {}, gift: id)
-  expect run_command("run sponsors.json appeal{earlier}", input: line).exit_code == 0
-  [call] = Peers.calls_to("messages")[earlier..] else panic("the gift has one message")
-  call.key else panic("a message has a key")
-}
-
-test "two appeals' gifts with one id have different keys, unless they're the same donation" {
-  with_appeal(() => {
-    key = key_in_new_appeal("1001", anns_gift)
-    expect key_in_new_appeal("1001", anns_gift.replace("ann", "bob")) != key
-
-    reordered = `{"given_at":"2027-03-01T10:00:00+01:00","region":null,"cents":100,"tv":2,`
-      + `"donor":"ann@example.org","id":"1001"}`
-    expect key_in_new_appeal("1001", reordered) == key
-  })
-}
-
-test "an appeal that an earlier program began keeps its keys, for its later gifts too" {
-  with_appeal(() => {
-    write_appeal_with_keys_by_id()
-    Peers.end_payment("1001", "cleared")
-    var feed = anns_gift + "\n"
-    for id in ["1002", "1003"] {
-      feed += cleared_gift(id, 100)
-      expect run_command(run_appeal, input: feed).exit_code == 0
-    }
-
-    expect Peers.letters.keys() == ["thanks-1001", "thanks-1002", "thanks-1003"]
-  })
-}
-
-// Returns donations that are as near to this one as they can be.
-fn near_misses(donation: Donation) -> List<Donation> {
-  Donation { id, donor, cents, given_at, region, first_time } = donation
-  [
-    Donation { ..donation, id: if id.size < 200 { id + "1" } else { "1" } },
-    Donation { ..donation, donor: donor + " " },
-    Donation { ..donation, cents: if cents > 1 { cents - 1 } else { 2 } },
-    Donation { ..donation, given_at: given_at + 1us },
-    Donation { ..donation, region: (region else "") + " " },
-    Donation { ..donation, region: if region is none { "" } else { none } },
-    Donation { ..donation, first_time: not first_time },
-    Donation { ..donation, donor: donor + (region else ""), region: "" },
-  ]
-}
-
-fn line_for(donation: Donation) -> Text {
-  json.object()
-    .put("id", donation.id)
-    .put("donor", donation.donor)
-    .put("cents", donation.cents)
-    .put("given_at", "{donation.given_at}")
-    .put("region", donation.region)
-    .put("first_time", donation.first_time)
-    .finish()
-}
-
-test "in new appeals, two thank-yous have one key just if they're for the same donation" (
-  donation: Donation,
-) {
-  set_time_limit(120s)
-  with_appeal(() => {
-    gifts = [donation] + near_misses(donation) + [donation]
-    keys = gifts.map(each => key_in_new_appeal(each.id, line_for(each)))
-    for n, key in keys {
-      expect key.size <= 255
-      expect key.bytes.all(byte => byte.is_letter() or byte.is_digit() or byte is '-' | '_')
-      for other in 0..n { expect (keys[other] == key) == (gifts[other] == gifts[n]) }
-    }
-  })
 }
 
 // ## Thank-yous that are refused
