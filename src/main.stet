@@ -12,7 +12,7 @@ import ./report
 import ./sponsors
 import ./thanks
 import ./worker
-import ./worker/callers
+import ./worker/callers { CallCount }
 import ./worker/coordinator { Ending, Patience }
 import ./worker/pace { Interval, Pace }
 
@@ -38,8 +38,6 @@ data RunOptions {
   max_calls: CallCount = 16,  // make at most N calls at once to each service
   thank_within: Patience?,    // thank a donor once their gift has been cleared for this long
 }
-
-type CallCount = Int where 1 <= it <= 256
 
 Command is cli.Cli
 

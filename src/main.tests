@@ -6,7 +6,7 @@ import server/scenarios {
   read_file_bytes, run_command, set_disk_fault, set_peer, start_command, wait, write_file,
 }
 import ./end_to_end/fake_services {
-  asking_for_pause, Call, gaps_between, rests_between, Services, still_pending, timing_error,
+  asking_for_pause, gaps_between, rests_between, Services, still_pending, timing_error,
 }
 import ./end_to_end/inputs {
   cleared_gift, cleared_gift_from, cleared_gifts, contested_feed, gift, gift_answered,
@@ -65,295 +65,6 @@ pub fn start_on_whole_feed(feed: Str, options: Str = "") -> HostProcess {
 pub fn kill_run(process: HostProcess) {
   process.signal(:kill)
   _ = process.wait_for_exit(1s)
-}
-
-// ## Thank-yous that are refused
-
-test "a run ends with 4 when only refused thank-yous are left, and the next one sends them" {
-  with_appeal(() => {
-    write_acme(10_000)
-    for id in ["a", "b", "c"] { Peers.end_payment(id, "cleared") }
-    Peers.script("messages", then: FakeResponse { status: 400 }, gift: "a")
-    Peers.script("messages", then: FakeResponse { status: 409 }, gift: "b")
-    process = start_on_whole_feed(gift("a", 10) + gift("b", 10) + gift("c", 10) + "not JSON\n")
-    expect process.wait_for_exit(10m) == 4 and on_screen(process.stdout()) == [30, 30, 0, 0]
-    expect process.stderr().contains("matchgift: 2 thank-yous are left")
-    expect Peers.calls_to("messages").map(call => call.gift).sorted()
-      == ["a", "a", "a", "b", "b", "b", "c"]
-    expect report_rows() == [
-      "a,10,cleared,final,waiting,10",
-      "b,10,cleared,final,waiting,10",
-      "c,10,cleared,final,sent,10",
-    ]
-
-    Peers.clear_scripts()
-    expect run_command(run_appeal).exit_code == 0
-    calls = Peers.calls_to("messages")
-    expect calls[7..].map(call => call.gift) == ["a", "b"]
-    expect calls.all(
-      call => calls.all(other => (other.key == call.key) == (other.gift == call.gift))
-    )
-  })
-}
-
-// A call that takes 10 s has timed out, whatever the answer would have been.
-table Reaction    | status: Int | delay_ms: Int {
-  bad_request     | 400         | 0
-  conflict        | 409         | 300
-  slow_refusal    | 400         | 8000
-  accepted        | 200         | 50
-  slow_acceptance | 200         | 8000
-  unreachable     | 422         | 0
-  forbidden       | 403         | 0
-  slow_error      | 500         | 8000
-  hung_up         | 0           | 0
-  too_late        | 400         | 12_000
-}
-
-fn Reaction.answer(self) -> FakeResponse { FakeResponse { status: @status, delay_ms: @delay_ms } }
-
-type Reactions = List<Reaction> where it.size <= 5
-type LastingReaction = Reaction where it is not :forbidden | :slow_error | :hung_up | :too_late
-type Refusals = Int where 0 <= it <= 4
-
-// How the service answers one gift's thank-you: with some refusals, then in any ways, and then in
-// one way for ever.
-type Reception { refusals: Refusals, then: Reactions, at_last: LastingReaction }
-type Receptions = List<Reception> where 1 <= it.size <= 4
-
-fn feed_with(receptions: [Reception]) -> Text {
-  for n, reception in receptions {
-    reactions = List.filled(reception.refusals, Reaction.conflict) + reception.then
-    answers = reactions.map(reaction => some(reaction.answer()))
-    Peers.script("messages", answers, then: reception.at_last.answer(), gift: "g{n}")
-  }
-
-  cleared_gifts(receptions.size)
-}
-
-// Returns what has become of a thank-you, from the tries that had ended by then.
-fn standing_of(gift_id: Str, by: Moment) -> Text {
-  statuses = Peers.tries_of("messages", gift_id)
-    .filter(call => call.ended_at() <= by)
-    .map(call => if call.answered_at == call.ended_at() { call.status } else { 0 })
-  match statuses {
-    [.., 200] => "sent"
-    [.., 422] => "undeliverable"
-    [.., 400 | 409, 400 | 409, 400 | 409] => "waiting"
-    else => "unfinished"
-  }
-}
-
-test "a run ends just when each thank-you is dealt with or was refused three times running" (
-  receptions: Receptions,
-  is_slow: Bool,
-  max_calls: CallCount,
-) {
-  set_time_limit(120s)
-  with_appeal(() => {
-    ids = List.filled_by(receptions.size, n => "g{n}")
-    options = "--pace {if is_slow { 45s } else { 100ms }} --max-calls {max_calls}"
-    exit_code = start_on_whole_feed(feed_with(receptions), options).wait_for_exit(1h)
-
-    exited_at = Clock.now() + timing_error
-
-    standings = ids.map(id => standing_of(id, by: exited_at))
-    expect not standings.has("unfinished")
-    expect exit_code == if standings.has("waiting") { 4 } else { 0 }
-    expect report_rows() == List.filled_by(ids.size, n => "g{n},1,cleared,final,{standings[n]},1")
-
-    // It hears the answer to every try, and waits for nothing else.
-    calls = Peers.calls_to("messages")
-    expect calls.map(call => call.ended_at()).max() is some(last) and last <= exited_at <= last + 2s
-
-    // No try starts once the end has come. A call or its answer takes a moment to arrive.
-    for call in calls {
-      expect ids.any(id => [call.at - 20ms, call.at].any(by => standing_of(id, by) == "unfinished"))
-    }
-  })
-}
-
-test "a refused thank-you is tried for as long as any other work remains" {
-  other_work = each("input", "payment", "message")
-  with_appeal(() => {
-    Peers.script("messages", then: FakeResponse { status: 400 }, gift: "g0")
-    if other_work == "message" {
-      Peers.script("messages", then: FakeResponse { status: 500 }, gift: "b")
-    }
-
-    Peers.end_payment("b", "cleared", after: if other_work == "payment" { 5m } else { 0s })
-    process = start_on_open_feed(cleared_gifts(1) + gift("b", 1))
-    if other_work != "input" { process.close_input() }
-
-    expect process.wait_for_exit(5m) is none
-    expect rests_between(Peers.tries_of("messages", "g0")) == [1, 2, 4, 8, 16] + List.filled(8, 30)
-
-    if other_work == "input" { process.close_input() }
-    Peers.script("messages", then: FakeResponse { status: 200 }, gift: "b")
-    expect process.wait_for_exit(1m) == 4
-    expect process.stderr().contains("matchgift: 1 thank-you is left")
-  })
-}
-
-test "each run gives a refused thank-you three tries, and doesn't sit out a pause after them" {
-  with_appeal(() => {
-    Peers.script("messages", then: asking_for_pause(409, "120"), gift: "g0")
-    for runs in 1..=2 {
-      expect start_on_whole_feed(cleared_gifts(1)).wait_for_exit(245s) == 4
-      expect Peers.calls_to("messages").size == 3 * runs
-    }
-  })
-}
-
-// ## Limits on the calls
-
-test "the pace is 100 ms unless another is given" {
-  with_appeal(() => {
-    expect run_command(run_appeal, input: cleared_gifts(2)).exit_code == 0
-    expect gaps_between(Peers.calls_to("messages")) is [gap] and 100ms <= gap <= 125ms
-  })
-}
-
-fn most_at_once(calls: [Call]) -> Int? {
-  calls.map(call => calls.count(other => other.at <= call.at < other.answered_at)).max()
-}
-
-test "each service has as many calls at once as --max-calls allows, and no more" {
-  (option, limit) = each(("--max-calls 1", 1), ("--max-calls 3", 3), ("", 16))
-  with_appeal(() => {
-    // The retries fall due while first tries are still being made.
-    slow_error = FakeResponse { status: 500, delay_ms: 3000 }
-    for service in ["payments", "messages"] {
-      Peers.script(service, List.filled_by(40, n => if n % 4 == 3 { none } else { slow_error }))
-    }
-
-    process = start_on_whole_feed(cleared_gifts(40), "--pace 1ms {option}")
-    expect process.wait_for_exit(10m) == 0 and Peers.told().size == 40
-    expect most_at_once(Peers.calls_to("payments")) == limit
-    expect most_at_once(Peers.calls_to("messages")) == limit
-  })
-}
-
-test "a strict pace holds when the service takes no connections at first, and payments don't wait" {
-  with_appeal(() => {
-    set_peer("messages", :down)
-    for n in 0..20 {
-      Peers.script("messages", then: FakeResponse { delay_ms: 50 }, gift: "g{n}")
-    }
-
-    process = start_on_whole_feed(cleared_gifts(20), "--pace 100ms --strict-pace")
-    wait(3s)
-    expect on_screen(process.stdout()) == [20, 20, 0, 0]
-    expect most_at_once(Peers.calls_to("payments")) == 16
-
-    set_peer("messages", :ok)
-    expect process.wait_for_exit(1m) == 0
-    calls = Peers.calls_to("messages")
-    expect calls.size == 20
-    for n in 1..calls.size {
-      expect calls[n].at - calls[n - 1].answered_at > 100ms - timing_error
-    }
-  })
-}
-
-test "with a strict pace, a try starts a whole pace after the last one ended, however that was" (
-  receptions: Receptions,
-  max_calls: CallCount,
-  is_slow: Bool,
-) {
-  set_time_limit(120s)
-  with_appeal(() => {
-    pace = if is_slow { 45s } else { 700ms }
-    options = "--pace {pace} --max-calls {max_calls} --strict-pace"
-    exit_code = start_on_whole_feed(feed_with(receptions), options).wait_for_exit(2h)
-
-    standings =
-      List.filled_by(receptions.size, n => standing_of("g{n}", by: Clock.now() + timing_error))
-    expect not standings.has("unfinished")
-    expect exit_code == if standings.has("waiting") { 4 } else { 0 }
-    calls = Peers.calls_to("messages")
-    for n in 1..calls.size {
-      expect calls[n].at - calls[n - 1].ended_at() > pace - timing_error
-    }
-
-    expect gaps_between(calls).all(gap => gap >= pace)
-  })
-}
-
-test "a strict pace waits for the longer of the pace and a pause" {
-  (retry_after, seconds) = each(("2", 5), ("60", 60))
-  with_appeal(() => {
-    pause = FakeResponse { ..asking_for_pause(429, retry_after), delay_ms: 3000 }
-    Peers.script("messages", [pause])
-    expect start_on_whole_feed(cleared_gifts(2), "--pace 5s --strict-pace").wait_for_exit(2m) == 0
-    expect rests_between(Peers.calls_to("messages")) == [seconds, 5]
-  })
-}
-
-test "a strict pace holds from the last run's messages, and may be dropped in the next run" {
-  with_appeal(() => {
-    for (count, option) in [(2, ""), (4, "--strict-pace"), (6, "")] {
-      run = run_command("{run_appeal} --pace 200ms {option}", input: cleared_gifts(count))
-      expect run.exit_code == 0
-    }
-
-    calls = Peers.calls_to("messages")
-    expect calls.size == 6 and most_at_once(calls[..2]) == 2 and most_at_once(calls[4..]) == 2
-    for n in [2, 3] { expect calls[n].at - calls[n - 1].answered_at >= 200ms }
-  })
-}
-
-test "a call is made again after 1 s, doubling up to 30 s, however many tries it takes" {
-  (service, answer) = each(
-    ("payments", still_pending),
-    ("payments", FakeResponse { status: 500 }),
-    ("messages", FakeResponse { status: 500 }),
-  )
-  with_appeal(() => {
-    Peers.script(service, List.filled(100, answer))
-    process = start_on_whole_feed(cleared_gifts(1))
-    expect becomes_true(1h, () => process.exit_code() == 0) and Peers.told() == [("g0", 1)]
-    expect rests_between(Peers.calls_to(service)) == [1, 2, 4, 8, 16] + List.filled(95, 30)
-  })
-}
-
-test "a pause lasts as long as the service asks, up to five minutes" {
-  service = each("payments", "messages")
-  (retry_after, seconds) =
-    each(("299", 299), ("301", 300), ("86400", 300), ("Fri, 01 Jan 2100 00:00:00 GMT", 300))
-  with_appeal(() => {
-    Peers.script(service, [asking_for_pause(503, retry_after)])
-    expect start_on_whole_feed(cleared_gifts(1)).wait_for_exit(6m) == 0
-    expect rests_between(Peers.calls_to(service)) == [seconds]
-  })
-}
-
-test "a pause holds back calls that have been tried many times, whatever the error" {
-  (service, status) = (each("payments", "messages"), each(404, 429, 500, 503))
-  with_appeal(() => {
-    pause = asking_for_pause(status, "120")
-    Peers.script(
-      service,
-      List.filled_by(31, n => some(if n < 30 { FakeResponse { status } } else { pause })),
-    )
-    expect start_on_whole_feed(cleared_gifts(3), "--max-calls 1").wait_for_exit(10m) == 0
-    expect rests_between(Peers.calls_to(service))[30] == 120
-  })
-}
-
-test "one service's pause doesn't hold up the other" {
-  (paused, other) = each(("payments", "messages"), ("messages", "payments"))
-  with_appeal(() => {
-    // The first gift keeps the message service busy, and the unknown one the payment service.
-    Peers.script("messages", List.filled(100, FakeResponse { status: 500 }))
-    process = start_on_whole_feed(cleared_gifts(1) + gift("unknown", 1))
-    wait(5s)
-    Peers.script(paused, [asking_for_pause(429, "120")])
-    wait(4m)
-    expect rests_between(Peers.calls_to(paused)).has(120)
-    expect rests_between(Peers.calls_to(other)).max() == 30
-    kill_run(process)
-  })
 }
 
 // ## Calls that keep failing

@@ -12,10 +12,13 @@ import ./inbox { Event, tell_coordinator }
 import ./jobs { Job, Message, Work }
 import ./pace { Pace }
 
+// How many calls each service may have at once.
+pub type CallCount = Int where 1 <= it <= 256
+
 pub data Services {
   payments: payments.Service,
   messages: thanks.Service,
-  max_calls: Size,  // This is how many calls each service may have at once.
+  max_calls: CallCount,
   pace: Pace,
 }
 
