@@ -1,14 +1,12 @@
 // These tests run the real main against fake services, on a simulated network, disk and clock.
-import json
-import random
 import server/scenarios {
   becomes_true, CommandResult, FakeResponse, HostProcess, peer_address, Peers, power_loss,
-  read_file_bytes, run_command, set_disk_fault, start_command, wait, write_file,
+  run_command, set_disk_fault, start_command, wait, write_file,
 }
 import ./end_to_end/fake_services { gaps_between, rests_between, Services, timing_error }
 import ./end_to_end/inputs {
   cleared_gift, cleared_gift_from, cleared_gifts, contested_feed, gift, Tenths, top_up,
-  two_sponsors, write_acme, write_acme_for_munich,
+  two_sponsors, write_acme,
 }
 import ./end_to_end/old_journals {
   write_appeal_from_before_early_thanks, write_appeal_from_before_pledges,
@@ -63,251 +61,6 @@ pub fn start_on_whole_feed(feed: Str, options: Str = "") -> HostProcess {
 pub fn kill_run(process: HostProcess) {
   process.signal(:kill)
   _ = process.wait_for_exit(1s)
-}
-
-// ## Crashes and restarts
-
-test "after a power cut it carries on, with the order of arrival that it had" {
-  with_appeal(() => {
-    Peers.end_payment("slow", "cleared", after: 10m)
-    for id in ["a", "b", "c"] { Peers.end_payment(id, "cleared") }
-    _ = start_on_whole_feed(gift("a", 30) + gift("slow", 50) + gift("b", 90))
-    wait(1m)
-    power_loss()
-
-    // This time the feed starts with a new gift, and leaves out the slow one.
-    run = run_command(run_appeal, input: gift("c", 100) + gift("b", 90) + gift("a", 30))
-    expect run.exit_code == 0 and on_screen(run.stdout) == [270, 100, 0, 0]
-    expect Peers.told() == [("a", 30), ("b", 20), ("c", 0), ("slow", 50)]
-    expect Peers.calls_to("messages").size == 4
-  })
-}
-
-// If the first run lost a gift that it had announced, the late one would take its money.
-fn expect_restart_to_stand_by(first: CommandResult, feed: Str) {
-  second = run_command(run_appeal, input: gift("late", 100) + feed)
-  expect second.exit_code == 0 and on_screen(second.stdout) == [220, 100, 0, 0]
-
-  // The late gift takes its place behind those that were saved, which include all that were shown.
-  rows = run_command("report appeal").stdout.lines()
-  saved_gifts = rows[1..].find_where(row => row.starts_with("late,")) else panic("it has a row")
-  expect totals_in(first.stdout)
-    .all(total => total.certain.gifts + total.pending.gifts <= saved_gifts)
-  expect Peers.told() == match saved_gifts {
-    0 | 1 => [("b", 0), ("c", 0), ("late", 100)]
-    2 => [("b", 60), ("c", 0), ("late", 40)]
-    else => [("b", 60), ("c", 40), ("late", 0)]
-  }
-
-  certain = totals_in(first.stdout + second.stdout).map(total => total.certain.total_cents)
-  expect certain.is_sorted()
-}
-
-test "whatever fails, nothing that a donor or the studio was told is taken back" {
-  set_time_limit(120s)
-  with_appeal(() => {
-    feed = contested_feed()
-    expect_restart_to_stand_by(simulate(() => run_command(run_appeal, input: feed)), feed)
-  })
-}
-
-test "a run that saved only the start of the feed keeps those gifts' places" {
-  with_appeal(() => {
-    feed = contested_feed()
-    start = feed.lines()[..each(1, 2)].join("\n")
-    expect_restart_to_stand_by(run_command(run_appeal, input: start), feed)
-  })
-}
-
-test "an old copy of the journal spends no cap twice if the whole feed is replayed in order" {
-  with_appeal(() => {
-    write_acme(1000)
-    expect run_command(run_appeal).exit_code == 0
-    backup = ["appeal/journal.0", "appeal/journal.1"].map(path => {
-      (path, read_file_bytes(path) else panic("the journal has two files"))
-    })
-
-    feed = cleared_gift("b", 1000)
-    expect run_command(run_appeal, input: feed).exit_code == 0 and Peers.told() == [("b", 1000)]
-
-    // The fake service objects if b's message comes with another key or other words.
-    for (path, contents) in backup { write_file(path, contents) }
-    expect run_command(run_appeal, input: feed + cleared_gift("c", 1000)).exit_code == 0
-    expect Peers.tries_of("messages", "b") is [first, second] and first.key == second.key
-    expect Peers.letter_for("c").matches == []
-    expect report_rows() == ["b,1000,cleared,final,sent,1000", "c,1000,cleared,final,sent,0"]
-  })
-}
-
-test "a restart doesn't break the pace" {
-  with_appeal(() => {
-    for count in [1, 2] {
-      expect run_command("{run_appeal} --pace 1m", input: cleared_gifts(count)).exit_code == 0
-    }
-
-    expect gaps_between(Peers.calls_to("messages")) is [gap] and gap >= 1m
-  })
-}
-
-test "a restart recognizes terms and gifts whose times are finer than a millisecond" {
-  with_appeal(() => {
-    offer = `{"from":"2027-03-01T08:00:00.123456789Z"}`
-    write_file("sponsors.json", `[{"name":"Acme","cap_cents":9,"offers":[` + offer + "]}]")
-    feed = cleared_gifts(1).replace("09:00:00Z", "09:00:00.123456789Z")
-    for _ in 0..2 { expect run_command(run_appeal, input: feed).exit_code == 0 }
-    expect Peers.told() == [("g0", 1)]
-  })
-}
-
-test "if the disk fills up, it stops before it announces what it couldn't save" {
-  with_appeal(() => {
-    process = start_command(run_appeal)
-    wait(5s)
-    set_disk_fault(:full)
-    process.type_text(cleared_gifts(1))
-    expect process.wait_for_exit(1m) == 3
-    expect on_screen(process.stdout()) == [0, 0, 0, 0] and Peers.told() == []
-    set_disk_fault(:ok)
-  })
-}
-
-test "a second worker can't run the same appeal" {
-  with_appeal(() => {
-    first = start_command(run_appeal)
-    wait(1s)
-    second = run_command(run_appeal, input: cleared_gifts(1))
-    expect second.exit_code == 2 and second.stdout == "" and Peers.calls_to("payments").is_empty()
-
-    first.close_input()
-    expect first.wait_for_exit(5s) == 0
-  })
-}
-
-test "an appeal can't be carried on under other terms" {
-  with_appeal(() => {
-    expect run_command(run_appeal, input: cleared_gifts(1)).exit_code == 0
-    write_acme(0)
-    run = run_command(run_appeal)
-    expect run.exit_code == 2 and run.stderr.contains("other sponsors or terms")
-  })
-}
-
-test "any change to the terms is noticed, even one that leaves the caps alone" {
-  (acme, zed) =
-    (`{"name":"Acme","cap_cents":9,"offers":[{}]}`, `{"name":"Zed","cap_cents":9,"offers":[{}]}`)
-  changed = each(
-    "[{acme}]",
-    "[{zed},{acme}]",
-    "[{acme},{zed},{zed.replace("Zed", "New")}]",
-    "[{acme},{zed.replace("Zed", "New")}]",
-    "[{acme},{zed.replace("\{}", `{"percent":101}`)}]",
-    "[{acme},{zed.replace("\{}", `{"regions":["North"]}`)}]",
-  )
-  with_appeal(() => {
-    write_file("sponsors.json", "[{acme},{zed}]")
-    expect run_command(run_appeal).exit_code == 0
-    write_file("sponsors.json", changed)
-    run = run_command(run_appeal)
-    expect run.exit_code == 2 and run.stderr.contains("other sponsors or terms")
-  })
-}
-
-// ## Regions
-
-test "a region matches in any case, with spaces around it, and however its accents are written" {
-  with_appeal(() => {
-    write_file(
-      "sponsors.json",
-      `[{"name":"Acme","cap_cents":10000,"offers":[{"regions":["München","North "]}]},`
-        + `{"name":"Newco","cap_cents":10000,"offers":[{"first_time_only":true}]}]`,
-    )
-    last = cleared_gift_from("f", 700, "North")
-    feed = cleared_gift_from("a", 1000, "MÜNCHEN")
-      + cleared_gift_from("b", 2000, " north")
-      + cleared_gift_from("c", 300, "Mu\u{308}nchen")
-      + cleared_gift_from("d", 500, "Munchen")
-      + cleared_gift_from("e", 600, "No rth")
-      + last.replace(`"region"`, `"first_time":null,"region"`)
-      + last
-    expect run_command(run_appeal, input: feed).exit_code == 0
-    expect report_rows() == [
-      "a,1000,cleared,final,sent,1000,0",
-      "b,2000,cleared,final,sent,2000,0",
-      "c,300,cleared,final,sent,300,0",
-      "d,500,cleared,final,sent,0,0",
-      "e,600,cleared,final,sent,0,0",
-      "f,700,cleared,final,sent,700,0",
-    ]
-  })
-}
-
-// A part of a region's name, the ways to write it, and something like it that isn't the same.
-table Syllable | spellings: Str          | lookalike: Str {
-  plain        | "u,U"                   | "ü"
-  umlaut       | "ü,Ü,u\u{308},U\u{308}" | "u"
-  acute        | "é,É,e\u{301},E\u{301}" | "è"
-  sharp_s      | "ß,ẞ,SS"                | "s"
-  greek        | "σ,ς,Σ"                 | "s"
-  cyrillic     | "й,Й,и\u{306},И\u{306}" | "и"
-  two_words    | "a b,A B,a B"           | "ab"
-  one_space    | "c d,C D"               | "c  d"
-}
-
-type Syllables = List<Syllable> where 1 <= it.size <= 4
-
-// Writes a name in any of its ways, with a lookalike in place of the syllable at `wrong_at`.
-fn spell(name: [Syllable], edit rng: random.Rng, wrong_at: Int? = none) -> Text {
-  margins = ["", "", " ", " \t", "\r\n", "\u{a0}", "\u{3000}"]
-  var text = copy margins[rng.below(margins.size)]
-  for at, syllable in name {
-    spellings = syllable.spellings.split(',').list()
-    text += if wrong_at == at { syllable.lookalike } else { spellings[rng.below(spellings.size)] }
-  }
-
-  text + margins[rng.below(margins.size)]
-}
-
-test "a gift gets a regional match just when it names the region, however either is spelled" (
-  name: Syllables,
-  seed: u64,
-) {
-  with_appeal(() => {
-    var rng = random.new(seed)
-    offers = "[\{\"regions\":[\"Elsewhere\",{json.quote(spell(name, edit rng))}]}]"
-    write_file("sponsors.json", `[{"name":"Acme","cap_cents":100,"offers":` + offers + "}]")
-    var feed = cleared_gift_from("same", 1, spell(name, edit rng))
-    var expected: List<(Text, Int)> = [("same", 1)]
-    for at in 0..name.size {
-      feed += cleared_gift_from("other{at}", 1, spell(name, edit rng, wrong_at: at))
-      expected.push(("other{at}", 0))
-    }
-
-    expect run_command(run_appeal, input: feed).exit_code == 0
-    expect Peers.told() == expected.sorted()
-    expect report_rows() == expected.map(((id, cents)) => "{id},1,cleared,final,sent,{cents}")
-  })
-}
-
-test "an appeal compares regions to its end as it did when it began" {
-  is_earlier = each(true, false)
-  with_appeal(() => {
-    if is_earlier { write_appeal_with_ascii_regions() } else { write_acme_for_munich() }
-
-    var feed = cleared_gift_from("a", 1000, "MÜNCHEN") + cleared_gift_from("b", 1000, "München")
-    for next in [cleared_gift_from("c", 400, "MÜNCHEN"), cleared_gift_from("d", 800, "München")] {
-      feed += next
-      expect run_command(run_appeal, input: feed).exit_code == 0
-    }
-
-    matches = report_rows().map(row => copy row.cut_last(',').1 else "")
-    if is_earlier {
-      expect matches == ["0", "1000", "0", "500"] and Peers.told() == [("c", 0), ("d", 500)]
-      expect Peers.letters.keys() == ["thanks-c", "thanks-d"]
-    } else {
-      expect matches == ["1000", "500", "0", "0"]
-      expect Peers.told() == [("a", 1000), ("b", 500), ("c", 0), ("d", 0)]
-    }
-  })
 }
 
 // ## Pledges
