@@ -1,23 +1,13 @@
-// The calls that are due to one service, and which of them goes next. A retry is a call whose last
-// try went wrong. While both are waiting, retries and other calls each get half of the service's
-// time, so neither kind can starve the other.
+// The calls that are due to one service, and which of them goes next. They wait in three lanes,
+// each in order, and time_account.stet shares the service's time so that none can starve another.
 //
-// The other calls go in order, except that once one of them goes wrong, those that are waiting
-// behind it are in doubt. Later ones may pass them, until one of the doubtful goes well.
+// - A retry is a call whose last try went wrong.
+// - Any other call starts out fresh.
+// - Once a fresh call goes wrong, those that are waiting behind it become doubtful, so that later
+//   ones may pass them. They're fresh again, and back in front, as soon as one of them goes well.
 import tasks
+import ./time_account { Costs, Lane, TimeAccount }
 import ./trouble { Trouble }
-
-const call_time_limit = 10s  // This is the HTTP client's.
-
-// What a call takes of a service, counted as time in one of its slots for calls.
-pub data Costs {
-  least: Duration = 0s,  // A turn of the pace keeps every slot from starting another call.
-  rest: Duration = 0s,   // The slot stays empty for this long after a call.
-}
-
-fn Costs.of(self, duration: Duration) -> Duration { max(duration + @rest, @least) }
-
-type Lane = fresh | doubtful | retries
 
 // A call that's under way.
 pub type Start { lane: Lane, at: MonotonicTime }
@@ -25,19 +15,17 @@ pub type Start { lane: Lane, at: MonotonicTime }
 pub fn Start.is_retry(self) -> Bool { @lane is :retries }
 
 pub port type Waitlist<T: Owned> {
-  costs: Costs,
+  account: TimeAccount,
   added: tasks.Notify,
   fresh: Deque<T> = Deque(),
   doubtful: Deque<T> = Deque(),
   retries: Deque<T> = Deque(),
   retries_resume_at: MonotonicTime = MonotonicTime.distant_past(),
-  lead: Duration = 0s,  // The other calls that have ended cost this much more than the retries.
-  surplus: Int = 0,     // This many more of them are under way.
-  was_last_a_retry: Bool = true,
-  right_of_way: Duration = 0s,  // Fresh calls go before any others until they have cost this much.
 }
 
-pub fn new<T: Owned>(costs: Costs) -> Waitlist<T> { Waitlist { costs, added: tasks.Notify.new() } }
+pub fn new<T: Owned>(costs: Costs) -> Waitlist<T> {
+  Waitlist { account: TimeAccount.new(costs), added: tasks.Notify.new() }
+}
 
 spec fn Waitlist.size(self) -> Int { @fresh.size + @doubtful.size + @retries.size }
 
@@ -86,25 +74,14 @@ pub fn Waitlist.start(edit self, now: MonotonicTime) -> (T, Start)? {
     :retries => @retries.pop_front()
   }
 
-  // A doubtful call may use up all the time that's due to its kind, so fresh ones get some on
-  // credit.
-  if lane is :doubtful { @right_of_way = @costs.of(call_time_limit) * 2 }
-  @was_last_a_retry = lane is :retries
-  @surplus += if lane is :retries { -1 } else { 1 }
+  @account.note_start(lane)
   (call, Start { lane, at: now })
 }
 
 fn Waitlist.next_lane(self, now: MonotonicTime) -> Lane {
-  if not @fresh.is_empty() and @right_of_way > 0s { return :fresh }
-  if @has_retry(now) and (not @has_other() or @is_retry_owed()) { return :retries }
+  if not @fresh.is_empty() and @account.has_right_of_way() { return :fresh }
+  if @has_retry(now) and (not @has_other() or @account.is_retry_owed()) { return :retries }
   if @doubtful.is_empty() { :fresh } else { :doubtful }
-}
-
-fn Waitlist.is_retry_owed(self) -> Bool {
-  // Any call that's under way may time out. If they counted for less, one kind could fill every
-  // slot before the first of them ended.
-  lead = @lead + @costs.of(call_time_limit) * @surplus
-  lead > 0s or (lead == 0s and not @was_last_a_retry)
 }
 
 pub fn Waitlist.finish(edit self, start: Start, problem: Trouble?, now: MonotonicTime) {
@@ -112,33 +89,31 @@ pub fn Waitlist.finish(edit self, start: Start, problem: Trouble?, now: Monotoni
   claim @retries_resume_at >= old @retries_resume_at
   claim if problem is some(cause) { @retries_resume_at >= now + cause.pause }
 
-  if problem is some(cause) {
-    @retries_resume_at = max(@retries_resume_at, now + cause.pause)
-  }
+  if problem is some(cause) { @pause_retries(until: now + cause.pause) }
+  @update_doubt(start.lane, went_well: problem is none)
+  @account.note_end(start.lane, now - start.at)
+  @account.forgive(has_retry: @has_retry(now), has_other: @has_other())
+}
 
-  cost = @costs.of(now - start.at)
-  @lead += if start.lane is :retries { -cost } else { cost }
-  @surplus -= if start.lane is :retries { -1 } else { 1 }
-  if start.lane is :fresh { @right_of_way = max(@right_of_way - cost, 0s) }
+fn Waitlist.pause_retries(edit self, until: MonotonicTime) {
+  @retries_resume_at = max(@retries_resume_at, until)
+}
 
-  if start.lane is :fresh and problem is not none { @join_lanes() }
-  if start.lane is :doubtful and problem is none {
-    @join_lanes()
-    swap(edit @fresh, edit @doubtful)
-    @right_of_way = 0s
-  }
-
-  // A kind with no call that may go saves up no time. Nor is a lone call made to pay for earlier
-  // ones.
-  if not @has_retry(now) { @lead = min(@lead, 0s) }
-  if not @has_other() {
-    @lead = 0s
-    @right_of_way = 0s
+// Moves the waiting calls into doubt or out of it, now that a call from this lane has ended.
+fn Waitlist.update_doubt(edit self, lane: Lane, went_well: Bool) {
+  if lane is :fresh and not went_well {
+    @doubtful = @take_others()
+  } else if lane is :doubtful and went_well {
+    @fresh = @take_others()
+    @account.end_right_of_way()
   }
 }
 
-// Moves the fresh calls to the back of the doubtful ones.
-fn Waitlist.join_lanes(edit self) {
-  if @doubtful.is_empty() { swap(edit @fresh, edit @doubtful) }
+// Removes all the calls but the retries, and returns them in the order that they were added.
+fn Waitlist.take_others(edit self) -> Deque<T> {
+  // A long lane is handed over whole, since this may run after every call.
+  if @doubtful.is_empty() { return replace(edit @fresh, Deque()) }
+
   while take @fresh.pop_front() is some(call) { @doubtful.push_back(call) }
+  replace(edit @doubtful, Deque())
 }

@@ -15,7 +15,8 @@ import semaphore
 import tasks
 import ./journal { History, Journal }
 import ./thanks { ThankYou }
-import ./waitlist { Costs }
+import ./time_account { Costs }
+import ./waitlist
 import ./worker/callers {
   Checks, CheckTurns, MessageGate, MessageTurns, NextSender, Outbox, Services, Words,
 }

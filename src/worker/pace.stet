@@ -1,6 +1,6 @@
 // How fast thank-you messages may go.
 import rate_limit
-import ../waitlist { Costs }
+import ../time_account { Costs }
 
 // The least time between two messages.
 pub type Interval = Duration where 1ms <= it <= 1h
