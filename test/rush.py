@@ -1,23 +1,16 @@
-#!/usr/bin/env python3
+#!/usr/bin/env -S python3 -B
 """Runs a rush of donations through the built program, over real HTTP, and kills it partway.
 
 What the donors, the studio and the report are told has to agree with a plain pass over the gifts.
 The number of donations may be given as an argument. Some 300 pledges come between them.
 """
-import csv
-import json
-import os
 import random
-import subprocess
 import sys
-import time
-from pathlib import Path
 
-sys.dont_write_bytecode = True
-sys.path.insert(0, str(Path(__file__).resolve().parent.parent / "example"))
-from services import Services
+from harness import (
+    deadline_in, read_table, read_totals, run_and_kill, run_to_end, start_services, write_appeal,
+)
 
-PROGRAM = os.environ["PROGRAM"]
 COUNT = int(sys.argv[1]) if len(sys.argv) > 1 else 10_000
 REGIONS = ["North", "South", "East", "West"]
 HOUR = ("2027-03-01T20:00:00Z", "2027-03-01T21:00:00Z")
@@ -85,35 +78,15 @@ def expected_matches():
     return matches
 
 
-def start_worker():
-    with open("feed") as feed, open("totals", "a") as totals:
-        command = [PROGRAM, "run", "sponsors.json", "appeal", "--pace", "1ms"]
-        return subprocess.Popen(command, stdin=feed, stdout=totals)
-
-
 sponsors = [{"name": name, "cap_cents": cap, "offers": [offer]} for name, (cap, offer, _) in terms.items()]
-Path("sponsors.json").write_text(json.dumps(sponsors))
-lines = [line for n, gift in enumerate(gifts) for line in [pledges.get(n), gift] if line]
-Path("feed").write_text("".join(json.dumps(line) + "\n" for line in lines))
+write_appeal(sponsors, [line for n, gift in enumerate(gifts) for line in [pledges.get(n), gift] if line])
 
 letters = []
-Services(int(os.environ["PORT"]), lambda key, letter: letters.append((key, letter)))
-for service in ["PAYMENTS", "MESSAGES"]:
-    os.environ[f"{service}_URL"] = os.environ["URL"]
-    os.environ[f"{service}_TOKEN"] = "placeholder"
+start_services(lambda key, letter: letters.append((key, letter)))
 
-deadline = time.monotonic() + 120 + COUNT / 200
-worker = start_worker()
-try:
-    while len(letters) < COUNT // 20:
-        assert worker.poll() is None and time.monotonic() < deadline
-        time.sleep(0.01)
-    worker.kill()
-    worker.wait()
-    worker = start_worker()
-    assert worker.wait(deadline - time.monotonic()) == 0
-finally:
-    worker.kill()
+deadline = deadline_in(120 + COUNT / 200)
+run_and_kill(["--pace", "1ms"], deadline, when=lambda: len(letters) >= COUNT // 20)
+run_to_end(["--pace", "1ms"], deadline)
 
 expected = expected_matches()
 assert {letter["gift"] for _, letter in letters} == set(expected)
@@ -121,20 +94,18 @@ assert len({(key, letter["gift"]) for key, letter in letters}) == len(dict(lette
 for _, letter in letters:
     assert {each["sponsor"]: each["cents"] for each in letter["matches"]} == expected[letter["gift"]]
 
-totals = [json.loads(line) for line in Path("totals").read_text().splitlines()]
+totals = read_totals()
 certain = [total["certain"]["total_cents"] for total in totals]
 given = sum(gift["cents"] for gift in gifts if gift["id"] in expected)
 assert certain == sorted(certain)
 assert certain[-1] == given + sum(sum(shares.values()) for shares in expected.values())
 assert totals[-1]["pending"]["total_cents"] == 0
 
-report = subprocess.run([PROGRAM, "report", "appeal"], check=True, capture_output=True, text=True)
-rows = list(csv.DictReader(report.stdout.splitlines()))
+rows = read_table("report")
 assert [row["gift"] for row in rows] == [gift["id"] for gift in gifts]
 for row in rows:
     shares = {name: int(row[name]) for name in [*terms, "Late", "Later"] if row[name] != "0"}
     assert row["match"] == "final" and shares == expected.get(row["gift"], {})
 
-record = subprocess.run([PROGRAM, "pledges", "appeal"], check=True, capture_output=True, text=True)
-places = [(row["pledge"], int(row["gifts_before"])) for row in csv.DictReader(record.stdout.splitlines())]
+places = [(row["pledge"], int(row["gifts_before"])) for row in read_table("pledges")]
 assert places == [(f"p{n}", n) for n in sorted(pledges)]
