@@ -173,11 +173,7 @@ pub spec fn Appeal.match_for(self, index: Int, at: Int) -> Int {
   if index < @funds.size { @funds[index].share_of(at) } else { 0 }
 }
 
-pub fn Appeal.new(
-  backers: [Sponsor],
-  comparison: Comparison,
-  keying: Keying = :by_donation,
-) -> Appeal {
+pub fn Appeal.new(backers: [Sponsor], comparison: Comparison, keying: Keying) -> Appeal {
   claim result.gifts.is_empty() and result.funds.map(fund => fund.terms.sponsor) == backers
   claim result.comparison == comparison and result.keying == keying
 

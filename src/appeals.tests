@@ -16,6 +16,7 @@ fn appeal_with(acme_cap: sponsors.Cap, borealis_cap: sponsors.Cap) -> Appeal {
       Sponsor { name: "Borealis", cap_cents: borealis_cap, offers: [northern] },
     ],
     :any_spelling,
+    :by_donation,
   )
 }
 
@@ -52,7 +53,7 @@ test "a thank-you that's written early leaves out a match that could still grow"
 }
 
 test "with no sponsors, a gift is final as soon as it clears" {
-  var appeal = Appeal.new([], :any_spelling)
+  var appeal = Appeal.new([], :any_spelling, :by_donation)
   _ = appeal.add(donation("a", 40))
   _ = appeal.add(donation("b", 40))
   expect appeal.settle(1, :cleared) == [1] and appeal.settle(0, :failed) == []
@@ -81,7 +82,7 @@ test "new offers replace the old ones, but only for later gifts" {
 }
 
 test "a sponsor who joins matches no earlier gift, and no earlier payment holds their money up" {
-  var appeal = Appeal.new([], :any_spelling)
+  var appeal = Appeal.new([], :any_spelling, :by_donation)
   for id in ["a", "b"] { _ = appeal.add(donation(id, 10)) }
   expect appeal.pledge(joining("p1", "Zed", 5)) == :accepted
   _ = appeal.add(donation("c", 10))
@@ -120,7 +121,7 @@ test "a new sponsor needs money and offers, and the refusal stands once they hav
 }
 
 test "a new name that's only another spelling is refused, however the appeal compares regions" {
-  var appeal = Appeal.new([], each(Comparison.all))
+  var appeal = Appeal.new([], each(Comparison.all), :by_donation)
   expect appeal.pledge(joining("p1", "Müller", 5)) == :accepted
   slip = each("müller", "MÜLLER", "Müller\u{a0}", " Müller", "Mu\u{308}ller")
   expect appeal.pledge(joining("p2", slip, 5)) == :refused(:misspelled("Müller"))
@@ -131,6 +132,7 @@ test "a pledge goes to the sponsor that it names exactly, even if the file has a
   var appeal = Appeal.new(
     ["ACME", "Acme"].map(name => Sponsor { name, cap_cents: 1, offers: [Offer {}] }),
     :any_spelling,
+    :by_donation,
   )
   expect appeal.pledge(top_up("p1", "Acme", 5)) == :accepted
   expect appeal.funds.map(fund => Int(fund.pool.cap)) == [1, 6]
@@ -311,6 +313,7 @@ test "a slow payment doesn't make the work grow with the square of the number of
         offers: [Offer {}],
       }),
       :any_spelling,
+      :by_donation,
     )
 
     _ = appeal.add(donation("slow", 1000))
@@ -350,6 +353,7 @@ test "each gift costs a few steps for each sponsor, however the caps and the pay
       cap_order.positions(sponsor_count, edit rng)
         .map(rank => Sponsor { name: "s{rank}", cap_cents: rank * gift_count, offers: [Offer {}] }),
       :any_spelling,
+      :by_donation,
     )
 
     for n in 0..gift_count { _ = appeal.add(donation("g{n}", 1000)) }

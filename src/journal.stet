@@ -20,15 +20,24 @@ const keying_for_new_appeals = Keying.by_donation
 
 // `at` is a gift's position in the order of arrival.
 pub type Entry =
-  | opened(List<Sponsor>)  // Only earlier programs wrote this, and they compared by `:ascii_case`.
-  | began(List<Sponsor>, Comparison)  // So too with this. Both had their keys `:by_id`.
-  | founded(List<Sponsor>, Comparison, Keying)
+  | begun(List<Sponsor>, Comparison, Keying)
   | arrived(Donation)
   | settled(at: Size, Outcome)
   | thanked(at: Size, Delivery)
   | accepted(Pledge)
   | refused(Pledge)          // A replay might find that its sponsor has joined since.
   | written_early(at: Size)  // Its thank-you says what was final here, whenever it's sent.
+
+  // Only earlier programs wrote these, each in place of `begun`. `replay` fills in what they lack.
+  | begun_without_keying(List<Sponsor>, Comparison)
+  | begun_without_comparison(List<Sponsor>)
+
+// On disk, the beginnings keep the names that they were first saved under.
+Entry is Bytes {
+  begun as "founded"
+  begun_without_keying as "began"
+  begun_without_comparison as "opened"
+}
 
 // Entries that are saved together, with one sync.
 data Batch { entries: List<Entry> = [] }
@@ -69,7 +78,7 @@ pub fn open(folder: Path, sponsors: [Sponsor]) -> (Journal, History) {
   // Even an empty batch is saved, since that makes sure of what a killed run may have left
   // unsynced.
   entries: List<Entry> = if history is none {
-    [:founded(sponsors, comparison_for_new_appeals, keying_for_new_appeals)]
+    [:begun(sponsors, comparison_for_new_appeals, keying_for_new_appeals)]
   } else {
     []
   }
@@ -118,9 +127,9 @@ fn replay(edit history: History?, record: [u8]) -> Bool {
       if not past.apply(entry) { return false }
     } else {
       history = match entry {
-        :opened(sponsors) => History.new(sponsors, :ascii_case, :by_id)
-        :began(sponsors, comparison) => History.new(sponsors, comparison, :by_id)
-        :founded(sponsors, comparison, keying) => History.new(sponsors, comparison, keying)
+        :begun(sponsors, comparison, keying) => History.new(sponsors, comparison, keying)
+        :begun_without_keying(sponsors, comparison) => History.new(sponsors, comparison, :by_id)
+        :begun_without_comparison(sponsors) => History.new(sponsors, :ascii_case, :by_id)
         else => return false
       }
     }
@@ -131,7 +140,7 @@ fn replay(edit history: History?, record: [u8]) -> Bool {
 
 fn History.apply(edit self, entry: Entry) -> Bool {
   match entry {
-    :opened(_) | :began(_, _) | :founded(_, _, _) => return false
+    :begun(_, _, _) | :begun_without_keying(_, _) | :begun_without_comparison(_) => return false
     :arrived(donation) => if @appeal.add(donation) is not :added(_) { return false }
     :settled(at, outcome) => {
       if @appeal.gifts.get(at)?.payment != :pending { return false }

@@ -1,32 +1,45 @@
+import codec
+
 fn replays(take entries: List<Entry>) -> Bool {
   var history: History? = none
   replay(edit history, bytes.encode(Batch { entries }))
 }
 
+// These bytes came from a program in which the cases had the names that they have on disk.
+test "each kind of beginning is saved as it always was" {
+  (entry, saved) = each(
+    (Entry.begun([], :any_spelling, :by_donation), "81abed61c38d1360c0d090c07f96"),
+    (Entry.begun_without_keying([], :any_spelling), "81abed61c2e76a60c0d090"),
+    (Entry.begun_without_comparison([]), "81abed61c110a160"),
+  )
+  expect codec.hex(bytes.encode(Batch { entries: [entry] })) == saved
+}
+
 test "entries that couldn't have happened are refused" {
-  opened = each(
-    Entry.opened([]),
-    Entry.began([], :any_spelling),
-    Entry.founded([], :any_spelling, :by_donation),
+  begun = each(
+    Entry.begun([], :any_spelling, :by_donation),
+    Entry.begun_without_keying([], :any_spelling),
+    Entry.begun_without_comparison([]),
   )
   arrived = Entry.arrived(Donation { id: "a", donor: "ann", cents: 5, given_at: Moment.epoch() })
   (cleared, thanked) = (Entry.settled(0, :cleared), Entry.thanked(0, :sent))
-  expect replays([opened, arrived, cleared, thanked])
+  expect replays([begun, arrived, cleared, thanked])
 
   expect not replays([arrived])
-  expect not replays([opened, opened])
-  expect not replays([opened, arrived, arrived])
-  expect not replays([opened, cleared])
-  expect not replays([opened, arrived, cleared, :settled(0, :failed)])
-  expect not replays([opened, arrived, thanked])
-  expect not replays([opened, arrived, cleared, thanked, thanked])
+  expect not replays([begun, begun])
+  expect not replays([begun, arrived, arrived])
+  expect not replays([begun, cleared])
+  expect not replays([begun, arrived, cleared, :settled(0, :failed)])
+  expect not replays([begun, arrived, thanked])
+  expect not replays([begun, arrived, cleared, thanked, thanked])
 }
 
 // Gift 1 has cleared, and gets Acme's money only if gift 0 fails.
 fn held_up_entries() -> List<Entry> {
   gift = Donation { id: "a", donor: "ann", cents: 5, given_at: Moment.epoch() }
+  acme = Sponsor { name: "Acme", cap_cents: 5, offers: [sponsors.Offer {}] }
   [
-    :began([Sponsor { name: "Acme", cap_cents: 5, offers: [sponsors.Offer {}] }], :any_spelling),
+    :begun([acme], :any_spelling, :by_donation),
     :arrived(gift),
     :arrived(Donation { ..gift, id: "b" }),
     :settled(1, :cleared),
@@ -60,15 +73,15 @@ test "an early thank-you is read back as it was written, until it has been dealt
 }
 
 test "a pledge has to be decided as it was the first time, and only once" {
-  began = Entry.began([], :any_spelling)
+  begun = Entry.begun([], :any_spelling, :by_donation)
   incomplete = Pledge { id: "p1", sponsor: "Zed", add_cents: 5 }
   complete = Pledge { ..incomplete, offers: [sponsors.Offer {}] }
-  expect replays([began, :refused(incomplete), :accepted(complete)])
+  expect replays([begun, :refused(incomplete), :accepted(complete)])
 
-  expect not replays([began, :accepted(incomplete)])
-  expect not replays([began, :refused(complete)])
-  expect not replays([began, :accepted(complete), :accepted(complete)])
-  expect not replays([began, :refused(incomplete), :refused(incomplete)])
+  expect not replays([begun, :accepted(incomplete)])
+  expect not replays([begun, :refused(complete)])
+  expect not replays([begun, :accepted(complete), :accepted(complete)])
+  expect not replays([begun, :refused(incomplete), :refused(incomplete)])
 }
 
 test "a record that isn't a batch is refused, and not passed over" {

@@ -8,6 +8,7 @@ fn appeal_with(gifts: [donations.GiftCents]) -> Appeal {
       Sponsor { name: "Borealis", cap_cents: 1000, offers: [Offer { percent: 50 }] },
     ],
     :any_spelling,
+    :by_donation,
   )
   for at, cents in gifts {
     _ = appeal.add(Donation { id: "g{at}", donor: "ann", cents, given_at: Moment.epoch() })
