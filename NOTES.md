@@ -34,7 +34,7 @@ These are the ones that neither SPEC.md nor README.md gives.
   with a `pledge` and `"id": null` is a bad donation. Blank lines and a donation's unknown fields
   are ignored.
 - The sponsors' file is refused if it has an unknown field or lists a name twice. Its names may
-  otherwise be as alike as they please, but a pledge names a sponsor exactly, in any appeal.
+  otherwise be as alike as they please, so a pledge names a sponsor exactly.
 - Two donations, or two pledges, are the same if they say the same, however the JSON is laid out. A
   null is a field left out, an offer's default is the same as writing it, and `given_at` counts as
   an instant, to the microsecond. The order of offers and the spelling of regions do count, also in
@@ -72,13 +72,11 @@ These are the ones that neither SPEC.md nor README.md gives.
 - A service's time is shared by what each call takes of it. That's its length divided by
   `--max-calls`, but for a message at least one pace. With `--strict-pace` it's its length and a
   pace.
-- A call is *lone* if no other call but retries is waiting or under way.
 - Only a Retry-After on an error that's tried again counts.
 - At most five failed calls a minute are logged: three for payments, and two for messages.
 - A restart may forget a pause, and starts the limits on the studio's totals and on the log afresh.
 
 **The folder and the report**
 - Only one worker can use a folder at a time.
-- A journal that has lost its end isn't refused, since it looks like one from a crash.
 - The report is for a spreadsheet, so an id or a name that could run as a formula gets a `'` in
   front, and the gift `-abc` is listed as `'-abc`.
