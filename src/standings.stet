@@ -12,8 +12,6 @@ pub type Standing =
   | worded(refusals: Size)  // This many of its latest tries were refused, one after another.
   | dealt_with
 
-pub fn Standing.is_left(self) -> Bool { self is :unworded | :worded(_) }
-
 fn Standing.is_hopeful(self) -> Bool {
   self is :unworded or (self is :worded(refusals) and refusals < refusals_to_be_stuck)
 }
@@ -82,12 +80,14 @@ fn Standings.set(edit self, at: Size, standing: Standing) {
   @by_position[at] = standing
 }
 
-pub fn Standings.count_left(self) -> Size { @by_position.count(standing => standing.is_left()) }
+pub fn Standings.count_left(self) -> Size {
+  @by_position.count(standing => standing is :unworded | :worded(_))
+}
 
 // Whether every thank-you that's left was refused at each of its last three tries.
 pub spec fn Standings.are_all_stuck(self) -> Bool {
   every at: Size {
-    not @of(at).is_left() or (@of(at) is :worded(refusals) and refusals >= 3)
+    @of(at) is :unplanned | :dealt_with or (@of(at) is :worded(refusals) and refusals >= 3)
   }
 }
 
